@@ -4,9 +4,12 @@ import time
 // A count of days from January 1, 1970.
 pub type Day = time.DayNumber
 
+pub const first_recorded_day = -25_567
+pub const last_recorded_day = 47_481
+
 // A day from 1900 to 2099, which is what a record or a form may hold. That catches a mistyped year,
 // and leaves room to add leave, a contract and a margin.
-pub type RecordedDay = Day where -25_567 <= it <= 47_481
+pub type RecordedDay = Day where first_recorded_day <= it <= last_recorded_day
 
 // Both ends belong to the period, as the days of signing on and signing off do at sea.
 pub data Period { first: Day, last: Day } where first <= last

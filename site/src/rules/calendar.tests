@@ -1,6 +1,6 @@
 import ./examples { day, period }
 
-expect day("1900-01-01") == -25_567 and day("2099-12-31") == 47_481
+expect day("1900-01-01") == first_recorded_day and day("2099-12-31") == last_recorded_day
 
 test "a period counts both of its ends" {
   expect period("2027-03-01", "2027-03-01").days() == 1

@@ -86,6 +86,8 @@ pub fn Logbook.of(services: [Service], window: Period) -> Logbook {
 pub fn Logbook.days(self) -> Int { @entries.sum(entry => entry.counted.days()) }
 
 pub fn Logbook.days_where(self, is_wanted: fn(Service) -> Bool) -> Int {
+  claim 0 <= result <= @days()
+
   @entries.sum(entry => if is_wanted(entry.service) { entry.counted.days() } else { 0 })
 }
 

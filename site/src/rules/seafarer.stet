@@ -1,0 +1,60 @@
+// A person in the directory, and when their contracts and leave let them go.
+import ./calendar { Day, RecordedDay }
+import ./logbook { Service }
+import ./trade { Paper, Rank }
+
+pub data Seafarer {
+  key id: Int,
+  name: Text,
+  hometown: Text,
+  rank: Rank,
+  services: List<Service>,
+  // The last day on which each document is valid.
+  papers: Map<Paper, RecordedDay>,
+}
+
+// Leave begins on the day after signing off.
+pub spec fn is_aboard_or_on_leave(seafarer: Seafarer, day: Int) -> Bool {
+  any service in seafarer.services {
+    service.signed_on <= day <= service.signed_off + service.leave_days
+  }
+}
+
+// The first day, from today on, that's after every contract.
+pub fn Seafarer.ashore_from(self, today: RecordedDay) -> Day {
+  claim result >= today and every service in @services { result > service.signed_off }
+  claim result == today or any service in @services { result == service.signed_off + 1 }
+
+  max(today, @services.map(service => service.signed_off + 1).max() else today)
+}
+
+// The first day, from today on, that's after every contract and the leave promised with it. The
+// last contract isn't enough, since a short relief job can fall inside an earlier one's leave.
+pub fn Seafarer.free_from(self, today: RecordedDay) -> Day {
+  claim result >= today
+    and every service in @services { result > service.signed_off + service.leave_days }
+  claim result == today
+    or any service in @services { result == service.signed_off + service.leave_days + 1 }
+
+  max(today, @services.map(service => service.signed_off + service.leave_days + 1).max() else today)
+}
+
+pub table Whereabouts | label: Str {
+  at_home             | "Available"
+  on_leave            | "On leave"
+  aboard              | "Aboard"
+}
+
+pub fn Seafarer.whereabouts(self, today: RecordedDay) -> Whereabouts {
+  if @ashore_from(today) > today {
+    :aboard
+  } else if @free_from(today) > today {
+    :on_leave
+  } else {
+    :at_home
+  }
+}
+
+pub fn Seafarer.is_valid_through(self, paper: Paper, day: Day) -> Bool {
+  @papers.get(paper) is some(expires) and expires >= day
+}

@@ -1,0 +1,43 @@
+// A berth to fill, with what the shipowner asks of whoever fills it.
+import ./calendar { Day, RecordedDay, months_after }
+import ./trade { Paper, Rank, VesselType }
+
+// The Maritime Labour Convention keeps a tour under a year.
+pub const longest_contract = 12
+pub const longest_margin = 6
+
+pub type ContractMonths = Int where 1 <= it <= longest_contract
+pub type MarginMonths = Int where 0 <= it <= longest_margin
+pub type SeaMonths = Int where 0 <= it <= 600, "Enter from 0 to 600 months."
+
+// How far back service still counts.
+pub table LookBack | label: Str          | years: Int? {
+  career           | "The whole career"  | none
+  ten_years        | "The last 10 years" | 10
+  five_years       | "The last 5 years"  | 5
+  three_years      | "The last 3 years"  | 3
+}
+
+pub data Vacancy {
+  ship: Text,
+  rank: Rank,
+  vessel_type: VesselType,
+  joining: RecordedDay,
+  months: ContractMonths,
+  // How long the documents have to stay valid once the contract has ended.
+  margin: MarginMonths,
+  papers: List<Paper>,
+  // Time on these counts as time on the ship's own type.
+  similar_types: List<VesselType>,
+  look_back: LookBack,
+  months_in_rank: SeaMonths,
+  months_on_type: SeaMonths,
+  months_in_rank_on_type: SeaMonths,
+}
+
+// The day of signing off. Someone who can't join until a later `day` still serves a whole contract,
+// while being early changes nothing.
+pub fn Vacancy.contract_end(self, day: Day) -> Day { months_after(max(day, @joining), @months) }
+
+// The last day on which the documents have to be valid, for someone who can join on `day`.
+pub fn Vacancy.margin_end(self, day: Day) -> Day { months_after(@contract_end(day), @margin) }
