@@ -1,0 +1,80 @@
+// Whether a seafarer can take a berth, and if not on its joining date, then when.
+import ./calendar { Day, RecordedDay }
+import ./experience { tallies }
+import ./seafarer { Seafarer, is_aboard_or_on_leave }
+import ./trade { Paper }
+import ./vacancy { Vacancy }
+
+pub type Standing =
+  | ready
+  | after_renewal  // Free on the joining date, but a document would run out too soon.
+  | away           // Aboard or on leave on the joining date.
+  | unqualified    // Neither waiting nor a renewal would help.
+
+// The required documents that they've never held. Getting a first one isn't a renewal.
+pub fn missing_papers(seafarer: Seafarer, vacancy: Vacancy) -> List<Paper> {
+  vacancy.papers.filter(paper => not seafarer.papers.has(paper))
+}
+
+pub fn is_qualified(seafarer: Seafarer, vacancy: Vacancy, today: RecordedDay) -> Bool {
+  seafarer.rank == vacancy.rank
+    and vacancy.papers.all(paper => seafarer.papers.has(paper))
+    and tallies(seafarer, vacancy, today).all(tally => tally.is_met())
+}
+
+pub spec fn is_free(seafarer: Seafarer, day: Int) -> Bool {
+  every service in seafarer.services { service.signed_off + service.leave_days < day }
+}
+
+pub spec fn papers_last(seafarer: Seafarer, vacancy: Vacancy) -> Bool {
+  every paper in vacancy.papers {
+    seafarer.papers.get(paper) is some(expires) and expires >= vacancy.margin_end(vacancy.joining)
+  }
+}
+
+// Where a qualified seafarer stands on the joining date.
+pub fn availability(seafarer: Seafarer, vacancy: Vacancy) -> Standing {
+  claim result != :unqualified
+  claim (result == :away) == not is_free(seafarer, vacancy.joining)
+  claim (result == :ready)
+    == (is_free(seafarer, vacancy.joining) and papers_last(seafarer, vacancy))
+
+  if seafarer.free_from(vacancy.joining) > vacancy.joining { return :away }
+
+  until = vacancy.margin_end(vacancy.joining)
+  if vacancy.papers.all(paper => seafarer.is_valid_through(paper, until)) {
+    :ready
+  } else {
+    :after_renewal
+  }
+}
+
+pub fn standing(seafarer: Seafarer, vacancy: Vacancy, today: RecordedDay) -> Standing {
+  claim (result == :unqualified) == not is_qualified(seafarer, vacancy, today)
+  claim (result == :ready)
+    == (result != :unqualified
+      and is_free(seafarer, vacancy.joining)
+      and papers_last(seafarer, vacancy))
+  claim (result == :away) == (result != :unqualified and not is_free(seafarer, vacancy.joining))
+
+  // Someone who's called ready is never taken off a ship or out of their leave,
+  claim if result == :ready {
+    every day: Int {
+      day < vacancy.joining or not is_aboard_or_on_leave(seafarer, day)
+    }
+  }
+
+  // and is never left at sea with a document that has run out.
+  claim if result == :ready {
+    every paper in vacancy.papers {
+      seafarer.is_valid_through(paper, vacancy.joining)
+        and seafarer.is_valid_through(paper, vacancy.contract_end(vacancy.joining))
+    }
+  }
+
+  if is_qualified(seafarer, vacancy, today) {
+    availability(seafarer, vacancy)
+  } else {
+    :unqualified
+  }
+}
