@@ -1,7 +1,7 @@
-// Whether a seafarer can take a berth, and if not on its joining date, then when.
+// Whether a seafarer can take a berth on its joining date.
 import ./calendar { Day, RecordedDay }
 import ./experience { tallies }
-import ./seafarer { Seafarer, is_aboard_or_on_leave }
+import ./seafarer { Seafarer, is_aboard_or_on_leave, is_free }
 import ./trade { Paper }
 import ./vacancy { Vacancy }
 
@@ -20,10 +20,6 @@ pub fn is_qualified(seafarer: Seafarer, vacancy: Vacancy, today: RecordedDay) ->
   seafarer.rank == vacancy.rank
     and vacancy.papers.all(paper => seafarer.papers.has(paper))
     and tallies(seafarer, vacancy, today).all(tally => tally.is_met())
-}
-
-pub spec fn is_free(seafarer: Seafarer, day: Int) -> Bool {
-  every service in seafarer.services { service.signed_off + service.leave_days < day }
 }
 
 pub spec fn papers_last(seafarer: Seafarer, vacancy: Vacancy) -> Bool {

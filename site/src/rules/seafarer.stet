@@ -20,6 +20,11 @@ pub spec fn is_aboard_or_on_leave(seafarer: Seafarer, day: Int) -> Bool {
   }
 }
 
+// All of their contracts and leave are behind them.
+pub spec fn is_free(seafarer: Seafarer, day: Int) -> Bool {
+  every service in seafarer.services { service.signed_off + service.leave_days < day }
+}
+
 // The first day, from today on, that's after every contract.
 pub fn Seafarer.ashore_from(self, today: RecordedDay) -> Day {
   claim result >= today and every service in @services { result > service.signed_off }
