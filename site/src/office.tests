@@ -1,0 +1,60 @@
+// A small directory for page tests, whose answers can be worked out by hand. Today is March 1,
+// 2027, and the page opens on a tanker that's joined on March 22 and needs papers through March 22,
+// 2028.
+import json
+import test_tabs { BrowserTab, open_blank_tab }
+import ./rules/examples { engineer, service }
+import ./rules/seafarer { Seafarer }
+import ./state/directory { Saved }
+
+pub fn small_crew() -> List<Seafarer> {
+  two_years = service("2023-01-01", "2024-12-31", id: 1)  // 731 days
+  var gil = engineer("Gil Yap", [service("2025-01-01", "2025-12-31", id: 1)], id: 7)
+  _ = gil.papers.swap_remove(:us_visa)
+
+  [
+    engineer(
+      "Ana Cruz",
+      services: [
+        service("2021-01-01", "2021-01-31", rank: :third_engineer, vessel: "MT First", id: 1),
+        service("2022-01-01", "2022-01-10", vessel_type: :bulk_carrier, vessel: "MV Second", id: 2),
+        service("2023-01-01", "2024-12-31", vessel: "MT Third", id: 3),
+        service(
+          "2024-12-01",
+          "2025-01-05",
+          vessel_type: :chemical_tanker,
+          vessel: "MT Fourth",
+          id: 4,
+        ),
+      ],
+      id: 1,
+    ),
+    engineer(
+      "Ben Diaz",
+      [two_years, service("2027-02-01", "2027-02-19", leave_days: 30, id: 2)],
+      id: 2,
+    ),
+    engineer("Cy Lim", [two_years], [(:medical, "2028-03-21")], id: 3),
+    engineer("Dan Ong", [two_years], [(:us_visa, "2027-02-10")], id: 4),
+    engineer(
+      "Eli Sy",
+      [two_years, service("2027-02-01", "2027-02-20", leave_days: 30, id: 2)],
+      id: 5,
+    ),
+    engineer(
+      "Fe Tan",
+      [two_years, service("2027-02-20", "2027-04-30", leave_days: 10, id: 2)],
+      [(:passport, "2028-04-01")],
+      id: 6,
+    ),
+    gil,
+    Seafarer { ..engineer("Hugo Uy", [two_years], id: 8), rank: :chief_engineer },
+  ]
+}
+
+pub fn open_office(crew: List<Seafarer> = small_crew()) -> BrowserTab {
+  tab = open_blank_tab()
+  tab.visit("/")
+  tab.store(:local, "directory", json.encode(Saved { crew }))
+  tab
+}

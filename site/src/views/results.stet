@@ -1,0 +1,133 @@
+// The shortlist for one vacancy.
+import avatar { Avatar }
+import ../rules/seafarer { Seafarer }
+import ../rules/shortlist { Candidate, shortlist }
+import ../rules/vacancy { Vacancy }
+import ../state/directory
+import ./wording
+
+pub view Results(vacancy: Vacancy) {
+  live found = shortlist(directory.crew, vacancy, directory.today)
+
+  <div class="results">
+    <header>
+      <h1>{wording.title(vacancy)}</h1>
+    </header>
+    <KeyDates vacancy={vacancy}/>
+    <Group
+      id="ready"
+      title="Ready to join"
+      about="Free on the joining date, with papers that last."
+      empty="Nobody is ready as things stand."
+      candidates={@found.ready}
+      vacancy={vacancy}
+    />
+    <Group
+      id="after-renewal"
+      title="Ready after a renewal"
+      about="Free on the joining date, but a document runs out too soon."
+      empty="Nobody is waiting on just a renewal."
+      candidates={@found.after_renewal}
+      vacancy={vacancy}
+    />
+    <Group
+      id="away"
+      title="Aboard or on leave"
+      about="Qualified, but not free on the joining date."
+      empty="Nobody who qualifies is away."
+      candidates={@found.away}
+      vacancy={vacancy}
+    />
+    if not @found.unqualified.is_empty() {
+      <RuledOut seafarers={@found.unqualified} vacancy={vacancy}/>
+    }
+  </div>
+}
+
+view KeyDates(vacancy: Vacancy) {
+  <dl class="key-dates">
+    <div><dt>"Joins"</dt><dd>{wording.date(vacancy.joining)}</dd></div>
+    <div>
+      <dt>"Contract ends"</dt><dd>{wording.date(vacancy.contract_end(vacancy.joining))}</dd>
+    </div>
+    <div>
+      <dt>"Papers must last through"</dt>
+      <dd>{wording.date(vacancy.margin_end(vacancy.joining))}</dd>
+    </div>
+  </dl>
+}
+
+view Group(
+  id: HtmlName,
+  title: Str,
+  about: Str,
+  empty: Str,
+  candidates: [Candidate],
+  vacancy: Vacancy,
+) {
+  <section id={id} class="group">
+    <header>
+      <h2>"{title} " <span class="count">"{candidates.size}"</span></h2>
+      <p>{about}</p>
+    </header>
+    if candidates.is_empty() {
+      <p class="nobody">{empty}</p>
+    } else {
+      <ol>
+        for candidate in candidates key candidate.seafarer.id {
+          <CandidateRow candidate={candidate} vacancy={vacancy}/>
+        }
+      </ol>
+    }
+  </section>
+}
+
+view CandidateRow(candidate: Candidate, vacancy: Vacancy) {
+  live is_late = candidate.earliest > vacancy.joining
+
+  <li class="candidate">
+    <div class="who">
+      <Avatar name={candidate.seafarer.name} aria-hidden="true"/>
+      <div>
+        <h3>{candidate.seafarer.name}</h3>
+        <dl class="tallies">
+          for tally in candidate.tallies {
+            <div><dt>{tally.measure.label}</dt><dd>{wording.sea_time(tally.served)}</dd></div>
+          }
+        </dl>
+      </div>
+    </div>
+    <div class="story">
+      for sentence in wording.hurdles(candidate, directory.today) { <p>{sentence}</p> }
+    </div>
+    <div class="earliest">
+      <small>"Earliest"</small>
+      <strong>
+        if candidate.earliest == directory.today {
+          "Today"
+        } else {
+          {wording.near_date(candidate.earliest, directory.today)}
+        }
+      </strong>
+      <span class="badge" class.danger={@is_late} class.success={not @is_late}>
+        {wording.slack(candidate.earliest, vacancy.joining)}
+      </span>
+    </div>
+  </li>
+}
+
+view RuledOut(seafarers: [Seafarer], vacancy: Vacancy) {
+  <details id="ruled-out">
+    <summary>
+      "Ruled out on experience or documents " <span class="count">"{seafarers.size}"</span>
+    </summary>
+    <ul>
+      for seafarer in seafarers {
+        <li>
+          <strong>{seafarer.name}</strong>
+          <span>{wording.shortfalls(seafarer, vacancy, directory.today).join(" · ")}</span>
+        </li>
+      }
+    </ul>
+  </details>
+}

@@ -1,0 +1,63 @@
+import test_tabs { css, open_tab, wait }
+import ../office { open_office }
+
+with test_tabs
+
+test "the page opens on a second engineer for a tanker that sails in three weeks" {
+  tab = open_tab("/")
+  expect tab.texts(css("h1")) == ["Second Engineer for MT Luzon Star"]
+  expect tab.texts(css(".key-dates dd")) == ["Mar 22, 2027", "Dec 22, 2027", "Mar 22, 2028"]
+  expect tab.count(css("#ready li")) > 0 and tab.count(css("#after-renewal li")) > 0
+}
+
+test "everyone is in their group, with their earliest date" {
+  tab = open_office()
+  expect tab.texts(css("#ready h3")) == ["Ana Cruz", "Ben Diaz"]
+  expect tab.texts(css("#after-renewal h3")) == ["Cy Lim", "Dan Ong"]
+  expect tab.texts(css("#away h3")) == ["Eli Sy", "Fe Tan"]
+  expect tab.texts(css(".count")) == ["2", "2", "2", "1"]
+  expect tab.texts(css(".earliest strong"))
+    == ["Today", "Mar 22", "Mar 4", "Apr 15", "Mar 23", "May 15"]
+  expect tab.texts(css(".earliest .badge")) == [
+    "21 days to spare", "Just in time", "18 days to spare", "24 days late", "1 day late",
+    "54 days late",
+  ]
+}
+
+test "sea time leaves out the days on two records, and those still to be served" {
+  tab = open_office()
+
+  // Ana has 10 + 731 + 5 days in rank, 31 + 731 + 5 on tankers, and 731 + 5 that are both.
+  expect tab.texts(css("#ready li:first-child dd")) == ["24 mo 26 d", "25 mo 17 d", "24 mo 16 d"]
+
+  // Fe has 731 days, and the first 10 of a contract.
+  expect tab.texts(css("#away li:last-child dd")) == ["24 mo 21 d", "24 mo 21 d", "24 mo 21 d"]
+}
+
+test "each row says what's in the way" {
+  tab = open_office()
+  expect tab.texts(css("#after-renewal .story p")) == [
+    "Medical certificate expires Mar 21, 2028, and can be renewed by Mar 4.",
+    "US crew visa expired Feb 10, 2027, and can be renewed by Apr 15.",
+  ]
+  expect tab.texts(css("#away .story p")) == [
+    "On leave through Mar 22.",
+    "Aboard through Apr 30, then on leave through May 10.",
+    "Passport expires Apr 1, 2028, and can be renewed by May 15.",
+  ]
+
+  tab.click(css("#ruled-out summary"))
+  expect tab.texts(css("#ruled-out li"))
+    == ["Gil Yap 5 mo 25 d short in rank · 11 mo 25 d short on type · US crew visa not held"]
+}
+
+test "an empty directory gets a sentence in each group" {
+  expect open_office([]).count(css(".nobody")) == 3
+}
+
+test "a page that's left open overnight moves on to the new day" {
+  tab = open_office()
+  wait(24h)
+  expect tab.is_visible("Today is Mar 2, 2027")
+  expect tab.texts(css("#after-renewal .earliest strong")) == ["Mar 5", "Apr 16"]
+}
