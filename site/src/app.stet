@@ -2,9 +2,8 @@
 // voyage.
 import icons { Icon }
 import site
-import ./sample/requests { sample_requests }
 import ./state/directory
-import ./views/results { Results }
+import ./views/desk { Desk }
 import ./views/wording
 
 const config = site.Config { base: "./" }
@@ -15,6 +14,6 @@ view Page() {
     <p class="today">"Today is {wording.date(directory.today)}"</p>
   </header>
   <main>
-    <Results vacancy={sample_requests(directory.today)[0]}/>
+    <Desk/>
   </main>
 }

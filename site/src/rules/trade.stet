@@ -1,25 +1,25 @@
 // The trade's ranks, kinds of ship and documents.
 
-pub table Rank    | label: Str        | plural: Str {
-  master          | "Master"          | "masters"
-  chief_officer   | "Chief Officer"   | "chief officers"
-  second_officer  | "Second Officer"  | "second officers"
-  third_officer   | "Third Officer"   | "third officers"
-  chief_engineer  | "Chief Engineer"  | "chief engineers"
-  second_engineer | "Second Engineer" | "second engineers"
-  third_engineer  | "Third Engineer"  | "third engineers"
-  fourth_engineer | "Fourth Engineer" | "fourth engineers"
-  bosun           | "Bosun"           | "bosuns"
-  able_seafarer   | "Able Seafarer"   | "able seafarers"
+pub table Rank    | label: Str {
+  master          | "Master"
+  chief_officer   | "Chief Officer"
+  second_officer  | "Second Officer"
+  third_officer   | "Third Officer"
+  chief_engineer  | "Chief Engineer"
+  second_engineer | "Second Engineer"
+  third_engineer  | "Third Engineer"
+  fourth_engineer | "Fourth Engineer"
+  bosun           | "Bosun"
+  able_seafarer   | "Able Seafarer"
 }
 
-pub table VesselType | label: Str        | plural: Str {
-  oil_tanker         | "Oil tanker"      | "oil tankers"
-  chemical_tanker    | "Chemical tanker" | "chemical tankers"
-  gas_carrier        | "Gas carrier"     | "gas carriers"
-  bulk_carrier       | "Bulk carrier"    | "bulk carriers"
-  container_ship     | "Container ship"  | "container ships"
-  car_carrier        | "Car carrier"     | "car carriers"
+pub table VesselType | label: Str        | short: Str {
+  oil_tanker         | "Oil tanker"      | "Tanker"
+  chemical_tanker    | "Chemical tanker" | "Chemical"
+  gas_carrier        | "Gas carrier"     | "Gas"
+  bulk_carrier       | "Bulk carrier"    | "Bulker"
+  container_ship     | "Container ship"  | "Container"
+  car_carrier        | "Car carrier"     | "Cars"
 }
 
 // The documents that an owner can ask for. `renewal_days` is the agency's allowance for getting a
