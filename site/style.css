@@ -12,6 +12,7 @@
   /* Each of these means the same thing in every drawing. */
   --ready: light-dark(#17795a, #4cc79a);
   --renewal: light-dark(#a85f00, #f0b04c);
+  --renewal-fill: light-dark(#e59a24, #d9972f);
   --aboard: light-dark(#2c5f94, #7fb0e6);
   --leave: light-dark(#a9c8e6, #36597d);
   --expiry: light-dark(#c0362c, #ff8578);

@@ -2,6 +2,7 @@
 // voyage.
 import icons { Icon }
 import site
+import widgets/tooltips { Tooltips }
 import ./state/directory
 import ./views/desk { Desk }
 import ./views/wording
@@ -16,4 +17,5 @@ view Page() {
   <main>
     <Desk/>
   </main>
+  <Tooltips/>
 }

@@ -4,6 +4,7 @@ import ../rules/seafarer { Seafarer }
 import ../rules/shortlist { Candidate, shortlist }
 import ../rules/vacancy { Vacancy }
 import ../state/directory
+import ./voyage_chart { VoyageChart, VoyageLegend }
 import ./wording
 
 pub view Results(vacancy: Vacancy) {
@@ -14,6 +15,7 @@ pub view Results(vacancy: Vacancy) {
       <h1>{wording.title(vacancy)}</h1>
     </header>
     <KeyDates vacancy={vacancy}/>
+    <VoyageLegend/>
     <Group
       id="ready"
       title="Ready to join"
@@ -98,7 +100,8 @@ view CandidateRow(candidate: Candidate, vacancy: Vacancy) {
       </div>
     </div>
     <div class="story">
-      for sentence in wording.hurdles(candidate, directory.today) { <p>{sentence}</p> }
+      <VoyageChart candidate={candidate} vacancy={vacancy}/>
+      for sentence in wording.story(candidate, vacancy, directory.today) { <p>{sentence}</p> }
     </div>
     <div class="earliest">
       <small>"Earliest"</small>

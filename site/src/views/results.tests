@@ -42,7 +42,9 @@ test "each row says what's in the way" {
   ]
   expect tab.texts(css("#away .story p")) == [
     "On leave through Mar 22.",
+    "First to expire: Passport, on Jan 1, 2031.",
     "Aboard through Apr 30, then on leave through May 10.",
+    "A later start needs papers through May 15, 2028.",
     "Passport expires Apr 1, 2028, and can be renewed by May 15.",
   ]
 

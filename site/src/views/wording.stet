@@ -1,7 +1,8 @@
 // How dates, sea time and reasons are put into words.
 import locale
-import ../rules/calendar { Day, RecordedDay, date_of }
+import ../rules/calendar { Day, Period, RecordedDay, date_of }
 import ../rules/experience { Measure, days_in_sea_month, tallies }
+import ../rules/passage { Leg, first_expiry }
 import ../rules/readiness { missing_papers }
 import ../rules/renewals { Renewal }
 import ../rules/seafarer { Seafarer }
@@ -51,11 +52,28 @@ pub fn slack(earliest: Day, joining: Day) -> Text {
   }
 }
 
-// What stands between a candidate and the ship, a sentence for each thing.
-pub fn hurdles(candidate: Candidate, today: RecordedDay) -> List<Text> {
+// When a candidate is free and how their papers stand, a sentence for each thing.
+pub fn story(candidate: Candidate, vacancy: Vacancy, today: RecordedDay) -> List<Text> {
   var sentences = List<Text>()
   if commitments(candidate.seafarer, today) is some(sentence) { sentences.push(sentence) }
+  if candidate.renewals.is_empty() and first_expiry(candidate, vacancy) is some((paper, expires)) {
+    sentences.push("First to expire: {paper.label}, on {date(expires)}.")
+  }
+
+  // This explains a renewal that the vacancy's own dates wouldn't call for.
+  if candidate.renewals.any(renewal => renewal.expires >= vacancy.margin_end(vacancy.joining)) {
+    sentences.push(
+      "A later start needs papers through {date(vacancy.margin_end(candidate.earliest))}."
+    )
+  }
+
   sentences + candidate.renewals.map(renewal => renewal_needed(renewal, today))
+}
+
+// A leg that runs off the chart's edge doesn't end there, so it's given no last day.
+pub fn leg(drawn: Leg, span: Period) -> Text {
+  start = "{drawn.phase.label} from {date(drawn.period.first)}"
+  if drawn.period.last == span.last { start } else { "{start} through {date(drawn.period.last)}" }
 }
 
 pub fn commitments(seafarer: Seafarer, today: RecordedDay) -> Text? {

@@ -1,0 +1,35 @@
+import ./examples { engineer, period, service, tanker_berth, today }
+import ./seafarer { Seafarer }
+import ./shortlist { candidate }
+
+fn legs_of(seafarer: Seafarer, vacancy: Vacancy = tanker_berth()) -> List<(Phase, Period)> {
+  found =
+    legs(candidate(seafarer, vacancy, today), vacancy, today, period("2027-03-01", "2028-04-30"))
+  found.map(leg => (leg.phase, leg.period))
+}
+
+test "the legs go from ship to leave to renewal, and on to the first expiry" {
+  ana = engineer(
+    "Ana",
+    [service("2026-09-01", "2027-03-10", leave_days: 5)],
+    [(:passport, "2027-12-01"), (:medical, "2027-10-01")],
+  )
+  expect legs_of(ana) == [
+    (:aboard, period("2027-03-01", "2027-03-10")),
+    (:on_leave, period("2027-03-11", "2027-03-15")),
+    (:renewing, period("2027-03-16", "2027-03-24")),
+    (:valid, period("2027-03-25", "2027-10-01")),
+    (:lapsed, period("2027-10-02", "2028-04-30")),
+  ]
+}
+
+test "papers that have already expired are never drawn as valid" {
+  expect legs_of(engineer("Ana", expiring: [(:medical, "2027-01-01")])).map(leg => leg.0)
+    == [:renewing, :lapsed]
+}
+
+test "with no documents asked for, nothing lapses" {
+  ana = engineer("Ana", expiring: [(:medical, "2027-01-01")])
+  expect legs_of(ana, Vacancy { ..tanker_berth(), papers: [] })
+    == [(:valid, period("2027-03-01", "2028-04-30"))]
+}
