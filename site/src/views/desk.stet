@@ -2,6 +2,7 @@
 import icons { Icon }
 import json { Json }
 import storage
+import ../rules/calendar { date_of }
 import ../rules/request { Problem, Request }
 import ../rules/vacancy { Vacancy }
 import ../sample/requests { sample_requests }
@@ -43,7 +44,7 @@ pub view Desk() {
       <div class="fields"><RequestForm request={edit @request}/></div>
     </aside>
     match @reading {
-      :complete(vacancy) => <Results vacancy={vacancy}/>
+      :complete(vacancy) => <Results vacancy={vacancy} on.move={@request.joining = date_of(value)}/>
       :incomplete(problem) => <div class="empty" role="status">
         <Icon name={icons.clipboard_pen}/>
         <h1>"The request isn't complete"</h1>

@@ -30,7 +30,7 @@ ol, ul { margin: 0; padding: 0; list-style: none; }
 .who { display: grid; grid-template-columns: auto 1fr; gap: .75rem; align-items: start; }
 h3 { margin: 0 0 .15rem; font: 600 1rem/1.3 var(--font-sans); }
 .tallies { display: block; margin: 0; font-size: .8rem; line-height: 1.45; }
-.tallies div { display: flex; justify-content: space-between; gap: .5rem; }
+.tallies div { display: flex; white-space: nowrap; justify-content: space-between; gap: .5rem; }
 .tallies dt { color: var(--muted-foreground); font-weight: 400; }
 .tallies dd { margin: 0; font-variant-numeric: tabular-nums; }
 .story p { margin: .15rem 0 0; font-size: .85rem; }
@@ -48,7 +48,12 @@ h3 { margin: 0 0 .15rem; font: 600 1rem/1.3 var(--font-sans); }
 
 @container (width < 46rem) {
   h1 { font-size: 1.5rem; }
-  .candidate { grid-template-columns: minmax(0, 15.5rem) auto; column-gap: .75rem; padding-inline: 1rem; }
+  .candidate { grid-template-columns: minmax(0, 1fr) 6.75rem; column-gap: .5rem; padding-inline: 1rem; }
+  .who { max-width: 15.5rem; column-gap: .5rem; }
+  .group > header { padding-inline: 1rem; }
+  .key-dates { column-gap: 1rem; }
+  .key-dates dt { font-size: .75rem; }
+  .key-dates dd { font-size: .95rem; }
   .story { grid-area: 2 / 1 / auto / -1; }
   #ruled-out li { grid-template-columns: 1fr; }
 }

@@ -1,13 +1,15 @@
 // The shortlist for one vacancy.
 import avatar { Avatar }
+import ../rules/calendar { RecordedDay }
 import ../rules/seafarer { Seafarer }
 import ../rules/shortlist { Candidate, shortlist }
 import ../rules/vacancy { Vacancy }
 import ../state/directory
+import ./outlook_chart { OutlookChart }
 import ./voyage_chart { VoyageChart, VoyageLegend }
 import ./wording
 
-pub view Results(vacancy: Vacancy) {
+pub view Results(vacancy: Vacancy, on.move: RecordedDay) {
   live found = shortlist(directory.crew, vacancy, directory.today)
 
   <div class="results">
@@ -15,6 +17,7 @@ pub view Results(vacancy: Vacancy) {
       <h1>{wording.title(vacancy)}</h1>
     </header>
     <KeyDates vacancy={vacancy}/>
+    <OutlookChart vacancy={vacancy} on.move={on.move(value)}/>
     <VoyageLegend/>
     <Group
       id="ready"

@@ -11,13 +11,11 @@ import ../rules/vacancy { Vacancy }
 
 pub fn date(day: Day) -> Text { locale.date(date_of(day)) }
 
+pub fn month_and_day(day: Day) -> Text { locale.date(date_of(day), :month_and_day) }
+
 // Leaves out the year if it's this one.
 pub fn near_date(day: Day, today: Day) -> Text {
-  if date_of(day).year == date_of(today).year {
-    locale.date(date_of(day), :month_and_day)
-  } else {
-    date(day)
-  }
+  if date_of(day).year == date_of(today).year { month_and_day(day) } else { date(day) }
 }
 
 pub fn days(count: Int) -> Text { count.with_noun("day", "days") }

@@ -1,0 +1,35 @@
+// How many people there would be to choose from, if the joining date moved.
+import ./calendar { RecordedDay, last_recorded_day }
+import ./readiness { availability, is_qualified }
+import ./renewals { could_join }
+import ./seafarer { Seafarer }
+import ./vacancy { Vacancy }
+
+const days_shown = 84
+
+// `after_renewal` has only those whose renewals would be done in time.
+pub data Prospect { key day: RecordedDay, ready: Int, after_renewal: Int }
+
+// Twelve weeks that include the joining date. They're counted in whole blocks from today, so that
+// they stay put while the date is dragged across them.
+pub fn outlook(crew: [Seafarer], vacancy: Vacancy, today: RecordedDay) -> List<Prospect> {
+  qualified = crew.filter(seafarer => is_qualified(seafarer, vacancy, today))
+  first = vacancy.joining - (vacancy.joining - today).floor_mod(days_shown)
+  var prospects = List<Prospect>()
+  for day in first..min(first + days_shown, last_recorded_day + 1) {
+    prospects.push(prospect(qualified, Vacancy { ..vacancy, joining: day }, today))
+  }
+
+  prospects
+}
+
+fn prospect(qualified: [Seafarer], vacancy: Vacancy, today: RecordedDay) -> Prospect {
+  Prospect {
+    day: vacancy.joining,
+    ready: qualified.count(it => availability(it, vacancy) == :ready),
+    after_renewal: qualified.count(
+      it => availability(it, vacancy) == :after_renewal
+        and could_join(it, vacancy, today, vacancy.joining)
+    ),
+  }
+}
