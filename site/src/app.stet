@@ -4,7 +4,9 @@ import icons { Icon }
 import site
 import widgets/tooltips { Tooltips }
 import ./state/directory
+import ./state/opened
 import ./views/desk { Desk }
+import ./views/seafarer_file { SeafarerFile }
 import ./views/wording
 
 const config = site.Config { base: "./" }
@@ -17,5 +19,13 @@ view Page() {
   <main>
     <Desk/>
   </main>
+  if opened.seafarer is some(seafarer) {
+    <SeafarerFile
+      key={seafarer.id}
+      seafarer={seafarer}
+      vacancy={desk.vacancy}
+      on.close={opened.close()}
+    />
+  }
   <Tooltips/>
 }

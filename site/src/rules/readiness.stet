@@ -5,11 +5,15 @@ import ./seafarer { Seafarer, is_aboard_or_on_leave, is_free }
 import ./trade { Paper }
 import ./vacancy { Vacancy }
 
-pub type Standing =
-  | ready
-  | after_renewal  // Free on the joining date, but a document would run out too soon.
-  | away           // Aboard or on leave on the joining date.
-  | unqualified    // Neither waiting nor a renewal would help.
+pub table Standing | label: Str {
+  ready            | "Ready to join"
+  // Free on the joining date, but a document would run out too soon.
+  after_renewal    | "Ready after a renewal"
+  // Aboard or on leave on the joining date.
+  away             | "Not free in time"
+  // They lack the rank, the sea time or a document, which no renewal would mend.
+  unqualified      | "Ruled out"
+}
 
 // The required documents that they've never held. Getting a first one isn't a renewal.
 pub fn missing_papers(seafarer: Seafarer, vacancy: Vacancy) -> List<Paper> {

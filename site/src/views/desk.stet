@@ -25,6 +25,8 @@ live reading = Reading.complete(@request.vacancy(directory.today)) catch problem
   Reading.incomplete(problem)
 }
 
+pub live vacancy: Vacancy? = if @reading is :complete(complete) { complete } else { none }
+
 task remember_request {
   restart on @request
 

@@ -5,6 +5,7 @@ import ../rules/seafarer { Seafarer }
 import ../rules/shortlist { Candidate, shortlist }
 import ../rules/vacancy { Vacancy }
 import ../state/directory
+import ./file_link { FileLink }
 import ./outlook_chart { OutlookChart }
 import ./voyage_chart { VoyageChart, VoyageLegend }
 import ./wording
@@ -94,7 +95,7 @@ view CandidateRow(candidate: Candidate, vacancy: Vacancy) {
     <div class="who">
       <Avatar name={candidate.seafarer.name} aria-hidden="true"/>
       <div>
-        <h3>{candidate.seafarer.name}</h3>
+        <h3><FileLink id={candidate.seafarer.id} name={candidate.seafarer.name}/></h3>
         <dl class="tallies">
           for tally in candidate.tallies {
             <div><dt>{tally.measure.label}</dt><dd>{wording.sea_time(tally.served)}</dd></div>
@@ -130,7 +131,7 @@ view RuledOut(seafarers: [Seafarer], vacancy: Vacancy) {
     <ul>
       for seafarer in seafarers {
         <li>
-          <strong>{seafarer.name}</strong>
+          <FileLink id={seafarer.id} name={seafarer.name}/>
           <span>{wording.shortfalls(seafarer, vacancy, directory.today).join(" · ")}</span>
         </li>
       }

@@ -18,7 +18,9 @@ pub fn near_date(day: Day, today: Day) -> Text {
   if date_of(day).year == date_of(today).year { month_and_day(day) } else { date(day) }
 }
 
-pub fn days(count: Int) -> Text { count.with_noun("day", "days") }
+pub fn days(count: Int) -> Text {
+  if count == 1 { "1 day" } else { "{count.with_commas()} days" }
+}
 
 pub fn months(count: Int) -> Text { count.with_noun("month", "months") }
 

@@ -1,0 +1,39 @@
+import test_tabs { css, role }
+import ../office { open_office }
+
+with test_tabs
+
+test "a name opens that person's file, and Escape closes it" {
+  tab = open_office()
+  tab.click("Fe Tan")
+  expect tab.texts(css("dialog hgroup p"))
+    == ["Second Engineer, from Iloilo. Aboard through Apr 30, then on leave through May 10."]
+  expect tab.texts(css(".verdict > p"))
+    == ["Not free in time. Earliest date: May 15, 2027. 54 days late."]
+  tab.press("escape")
+  expect not tab.is_visible(role(:dialog)) and tab.is_focused("Fe Tan")
+}
+
+test "the totals by rank and vessel type add up to the career" {
+  tab = open_office()
+  tab.click("Ana Cruz")
+  expect tab.texts(css("#sea-time > p")) == [
+    "777 days at sea so far, or 25 mo 27 d in months of 30 days. That leaves out 31 days that overlapping records repeat.",
+  ]
+  expect tab.texts(css("#sea-time td")) == [
+    "Second Engineer", "Oil tanker", "731", "24 mo 11 d",
+    "Second Engineer", "Chemical tanker", "5", "5 d",
+    "Second Engineer", "Bulk carrier", "10", "10 d",
+    "Third Engineer", "Oil tanker", "31", "1 mo 1 d",
+  ]
+}
+
+test "someone who's ruled out has a file that says by how much" {
+  tab = open_office()
+  tab.click(css("#ruled-out summary"))
+  tab.click("Gil Yap")
+  expect tab.texts(css(".gauge p"))
+    == ["12 mo 5 d of 18 mo", "12 mo 5 d of 24 mo", "12 mo 5 d of 12 mo"]
+  expect tab.texts(css(".gauge.short small")) == ["In rank", "On type"]
+  expect tab.texts(css(".verdict strong")) == ["Ruled out."]
+}
