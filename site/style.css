@@ -36,3 +36,7 @@ main { max-width: 90rem; margin: 0 auto; padding: 1.5rem; }
   .masthead .today { display: none; }
   main { padding: 1rem .75rem; }
 }
+
+/* A second, smaller line in a table's cell. */
+td .note { display: block; font-size: .75rem; font-weight: 400; line-height: 1.2; }
+td .note:not(.danger) { color: var(--muted-foreground); }

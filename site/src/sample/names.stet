@@ -21,8 +21,10 @@ pub const hometowns = list_of("""
     Legazpi, Lucena, Manila, Olongapo, Quezon City, Roxas, Tacloban, Tagbilaran, Zamboanga
     """)
 
-pub const ship_lines =
-  list_of("Amihan, Boreal, Coral, Halcyon, Kestrel, Marlin, Monsoon, Sable, Tern")
+// Each vessel type has two of these, so that a ship's name always goes with the same type.
+pub const ship_lines = list_of(
+  "Amihan, Boreal, Coral, Halcyon, Kestrel, Marlin, Monsoon, Orion, Petrel, Sable, Tern, Zephyr"
+)
 
 pub const ship_words =
   list_of("Bay, Crest, Dawn, Grace, Meridian, Passage, Pearl, Spirit, Strait, Trader")

@@ -79,10 +79,11 @@ fn fleet_for(edit rng: Rng) -> List<VesselType> {
 }
 
 fn contract(edit rng: Rng, rank: Rank, vessel_type: VesselType, signed_off: Int) -> Service {
+  line = ship_lines[2 * Int(vessel_type) + rng.below(2)]
   prefix = if endorsement_for(vessel_type) is none { "MV" } else { "MT" }
   Service {
     id: 0,
-    vessel: "{prefix} {pick(edit rng, ship_lines)} {pick(edit rng, ship_words)}",
+    vessel: "{prefix} {line} {pick(edit rng, ship_words)}",
     vessel_type,
     rank,
     signed_on: signed_off - rng.between(170, 280),

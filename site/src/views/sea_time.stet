@@ -4,6 +4,7 @@ import extra/data_table { Table, column }
 import ../rules/career { Career, career }
 import ../rules/seafarer { Seafarer }
 import ../state/directory
+import ./career_chart { CareerChart }
 import ./wording
 
 data TotalRow is Fields { rank: Text, vessel_type: Text, days: Int }
@@ -27,6 +28,7 @@ pub view SeaTime(seafarer: Seafarer) {
 
   <div id="sea-time" class="stack">
     <p>{summary(@found)}</p>
+    if not @found.lines.is_empty() { <CareerChart career={@found}/> }
     <Table
       table={@table}
       label="Sea time by rank and vessel type"

@@ -2,14 +2,23 @@
 import avatar { Avatar }
 import icons { Icon }
 import widgets/dialog { Sheet }
+import widgets/tabs { Tabs }
 import ../rules/seafarer { Seafarer }
 import ../rules/vacancy { Vacancy }
 import ../state/directory
+import ./records { Records }
 import ./sea_time { SeaTime }
 import ./verdict { Verdict }
 import ./wording
 
+table Part | label: Str {
+  sea_time | "Sea time"
+  records  | "Service records"
+}
+
 pub view SeafarerFile(seafarer: Seafarer, vacancy: Vacancy?, on.close) {
+  var part = Part.sea_time
+
   // A berth in another rank has no bearing on them.
   live berth = if vacancy?.rank == seafarer.rank { vacancy } else { none }
 
@@ -28,6 +37,20 @@ pub view SeafarerFile(seafarer: Seafarer, vacancy: Vacancy?, on.close) {
       </button>
     </header>
     if @berth is some(berth) { <Verdict seafarer={seafarer} vacancy={berth}/> }
-    <SeaTime seafarer={seafarer}/>
+    <Tabs
+      id="file"
+      aria-label="Parts of the file"
+      items={Part.all}
+      selected={@part}
+      on.select={@part = value}
+    >
+      view label(item) { {item.label} }
+    </Tabs>
+    <tabs.Panel id="file">
+      match @part {
+        :sea_time => <SeaTime seafarer={seafarer}/>
+        :records => <Records seafarer={seafarer}/>
+      }
+    </tabs.Panel>
   </Sheet>
 }

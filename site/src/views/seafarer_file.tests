@@ -37,3 +37,16 @@ test "someone who's ruled out has a file that says by how much" {
   expect tab.texts(css(".gauge.short small")) == ["In rank", "On type"]
   expect tab.texts(css(".verdict strong")) == ["Ruled out."]
 }
+
+test "the career chart has each contract in its rank's lane, and marks the repeated days" {
+  tab = open_office()
+  tab.click("Ana Cruz")
+  expect tab.texts(css(".career > small")) == ["Second Engineer", "Third Engineer"]
+  expect tab.count(css(".lane:nth-of-type(1) .contract")) == 3
+  expect tab.attribute(css(".lane .repeated"), "data-tip") == "31 days already counted"
+
+  // The chart has the 2,556 days from 2021 to 2027, and MT Fourth was joined 1,430 days into them.
+  for part in [".lane .type-chemical_tanker", ".lane .repeated"] {
+    expect tab.attribute(css(part), "style") is some(style) and style.contains("left: 55.94%")
+  }
+}
