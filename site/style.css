@@ -40,3 +40,6 @@ main { max-width: 90rem; margin: 0 auto; padding: 1.5rem; }
 /* A second, smaller line in a table's cell. */
 td .note { display: block; font-size: .75rem; font-weight: 400; line-height: 1.2; }
 td .note:not(.danger) { color: var(--muted-foreground); }
+
+/* A button that removes something stands away from Save. */
+footer .apart { margin-inline-end: auto; }

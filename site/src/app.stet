@@ -2,6 +2,7 @@
 // voyage.
 import icons { Icon }
 import site
+import widgets/toasts { ToastList }
 import widgets/tooltips { Tooltips }
 import ./state/directory
 import ./state/opened
@@ -27,5 +28,6 @@ view Page() {
       on.close={opened.close()}
     />
   }
+  <ToastList/>
   <Tooltips/>
 }

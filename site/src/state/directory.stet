@@ -2,8 +2,10 @@
 import json { Json }
 import locale
 import storage
+import widgets/toasts
 import ../rules/calendar { RecordedDay, recorded_day }
 import ../rules/seafarer { Seafarer }
+import ../rules/trade { Paper }
 import ../sample/sample_crew { sample_crew }
 
 pub data Saved { crew: List<Seafarer> }
@@ -15,6 +17,24 @@ pub var today = current_day()
 live saved = storage.slot("directory", Saved { crew: sample_crew(@today) })
 
 pub live crew = @saved.value.crew
+
+pub fn set_paper(id: Int, paper: Paper, expires: RecordedDay) {
+  @saved.change(it => it.seafarer(id).papers[paper] = expires)
+}
+
+pub action remove_paper(id: Int, paper: Paper) {
+  overlap if running
+
+  expires = @saved.change(it => it.seafarer(id).papers.swap_remove(paper)) else return
+  if await toasts.show_with_button("{paper.label} removed.", "Undo") {
+    // A date that has been entered since then is newer, so it stays.
+    @saved.change(it => _ = it.seafarer(id).papers.get_or_insert(paper, expires))
+  }
+}
+
+fn Saved.seafarer(self, id: Int) -> edit Seafarer {
+  @crew[@crew.find_where(it => it.id == id) else panic("nobody has this id")]
+}
 
 fn current_day() -> RecordedDay {
   date = locale.local_date(Clock.now()) else panic("the device's clock is wrong")

@@ -3,24 +3,32 @@ import avatar { Avatar }
 import icons { Icon }
 import widgets/dialog { Sheet }
 import widgets/tabs { Tabs }
+import ../rules/readiness { standing }
 import ../rules/seafarer { Seafarer }
 import ../rules/vacancy { Vacancy }
 import ../state/directory
+import ./documents { Documents }
 import ./records { Records }
 import ./sea_time { SeaTime }
 import ./verdict { Verdict }
 import ./wording
 
-table Part | label: Str {
-  sea_time | "Sea time"
-  records  | "Service records"
+table Part  | label: Str {
+  sea_time  | "Sea time"
+  records   | "Service records"
+  documents | "Documents"
 }
 
 pub view SeafarerFile(seafarer: Seafarer, vacancy: Vacancy?, on.close) {
-  var part = Part.sea_time
-
   // A berth in another rank has no bearing on them.
   live berth = if vacancy?.rank == seafarer.rank { vacancy } else { none }
+
+  // The file opens at what the officer most likely came for.
+  var part = if @berth is some(it) and standing(seafarer, it, directory.today) == :after_renewal {
+    Part.documents
+  } else {
+    Part.sea_time
+  }
 
   <Sheet side={:right} class="file" aria-label={seafarer.name} on.close={on.close()}>
     <header>
@@ -50,6 +58,7 @@ pub view SeafarerFile(seafarer: Seafarer, vacancy: Vacancy?, on.close) {
       match @part {
         :sea_time => <SeaTime seafarer={seafarer}/>
         :records => <Records seafarer={seafarer}/>
+        :documents => <Documents seafarer={seafarer} vacancy={@berth}/>
       }
     </tabs.Panel>
   </Sheet>

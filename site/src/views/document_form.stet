@@ -1,0 +1,54 @@
+// Records a renewal, or corrects a document's date.
+import time
+import widgets/dialog { Dialog }
+import ../rules/calendar { date_of, recorded_day }
+import ../rules/seafarer { Seafarer }
+import ../rules/trade { Paper }
+import ../state/directory
+import ./wording
+
+pub view DocumentForm(seafarer: Seafarer, paper: Paper, on.close) {
+  var expires: time.Date? = seafarer.papers.get(paper).map(day => date_of(day))
+  var is_refused = false
+
+  fn save() {
+    @is_refused = true
+    date = @expires else return
+    directory.set_paper(seafarer.id, paper, recorded_day(date) else return)
+    on.close()
+  }
+
+  fn remove() {
+    directory.remove_paper(seafarer.id, paper)
+    on.close()
+  }
+
+  <Dialog aria-label={paper.label} on.close={on.close()}>
+    <form novalidate on.submit={save()}>
+      <hgroup>
+        <h2>{paper.label}</h2>
+        <p>"For {seafarer.name}. Allow {wording.days(paper.renewal_days)} ashore for a renewal."</p>
+      </hgroup>
+      <label>"Valid through" <input type="date" autofocus value={edit @expires}/></label>
+      <div class="row">
+        <button
+          type="button"
+          class="small"
+          on.click={@expires = date_of(directory.today + paper.term_days - 1)}
+        >
+          "Issued today"
+        </button>
+      </div>
+      if @is_refused {
+        <p class="danger" role="alert">"Enter a date from 1900 to 2099."</p>
+      }
+      <footer>
+        if seafarer.papers.has(paper) {
+          <button type="button" class="ghost danger apart" on.click={remove()}>"Remove"</button>
+        }
+        <button type="button" on.click={on.close()}>"Cancel"</button>
+        <button class="primary">"Save"</button>
+      </footer>
+    </form>
+  </Dialog>
+}

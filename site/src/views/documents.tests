@@ -1,0 +1,62 @@
+import test_tabs { BrowserTab, css, open_tab, role }
+import ../office { open_office }
+
+with test_tabs
+
+fn open_documents(tab: BrowserTab, name: Str) {
+  tab.click(name)
+  tab.click(role(:tab, "Documents"))
+}
+
+fn statuses(tab: BrowserTab) -> List<Text> { tab.texts(css("#documents .badge")) }
+
+test "each document is held against the day that this person would need" {
+  tab = open_office()
+  open_documents(tab, "Fe Tan")
+  expect tab.has_text(css("#documents > p"), "last through May 15, 2028.")
+  expect tab.texts(css("#documents td:nth-child(2)"))[..2] == ["Apr 1, 2028", "Jan 1, 2031"]
+  lasts = "Lasts the voyage"
+  expect statuses(tab)
+    == ["Needs renewal", lasts, lasts, lasts, lasts, lasts, "Valid", "Valid", lasts]
+}
+
+test "recording a renewal makes someone ready, in every tab and after a reload" {
+  tab = open_office()
+  other = open_tab("/")
+  open_documents(tab, "Cy Lim")
+  tab.click("Update Medical certificate")
+  tab.click("Issued today")
+  expect tab.value("Valid through") == "2029-02-27"
+  tab.click("Save")
+  expect tab.texts(css(".verdict strong")) == ["Ready to join."]
+  tab.reload()
+  for it in [tab, other] {
+    expect it.texts(css("#ready h3")) == ["Ana Cruz", "Cy Lim", "Ben Diaz"]
+  }
+}
+
+test "a blank or mistyped date is refused, and Escape leaves the file open and unchanged" {
+  tab = open_office()
+  open_documents(tab, "Cy Lim")
+  tab.click("Update Medical certificate")
+  for text in ["", "2208-03-22"] {
+    tab.type("Valid through", text)
+    tab.click("Save")
+    expect tab.is_visible("Enter a date from 1900 to 2099.")
+  }
+
+  tab.type("Valid through", "2030-01-01")
+  tab.press("escape")
+  expect statuses(tab)[4] == "Needs renewal"
+}
+
+test "removing a required document rules someone out, until Undo" {
+  tab = open_office()
+  open_documents(tab, "Ana Cruz")
+  tab.click("Update Passport")
+  tab.click("Remove")
+  expect statuses(tab)[0] == "Required, not held"
+  expect tab.texts(css(".verdict > p")) == ["Ruled out. Passport not held."]
+  tab.click("Undo")
+  expect statuses(tab)[0] == "Lasts the voyage"
+}
