@@ -4,6 +4,7 @@ import locale
 import storage
 import widgets/toasts
 import ../rules/calendar { RecordedDay, recorded_day }
+import ../rules/logbook { Service }
 import ../rules/seafarer { Seafarer }
 import ../rules/trade { Paper }
 import ../sample/sample_crew { sample_crew }
@@ -29,6 +30,29 @@ pub action remove_paper(id: Int, paper: Paper) {
   if await toasts.show_with_button("{paper.label} removed.", "Undo") {
     // A date that has been entered since then is newer, so it stays.
     @saved.change(it => _ = it.seafarer(id).papers.get_or_insert(paper, expires))
+  }
+}
+
+// Ids go up with the clock, so that of two records that begin together, the older keeps its days.
+// The random part keeps apart those that two tabs make at once.
+pub fn new_service_id() -> Int { Clock.now().ms() * 1000 + Random.below(1000) }
+
+// Adds the record, or replaces the one that has its id.
+pub fn file_service(id: Int, service: Service) {
+  @saved.change(it => {
+    edit services = it.seafarer(id).services
+    services.retain(other => other.id != service.id)
+    services.push(service)
+    services.sort_by(other => other.id)
+  })
+}
+
+pub action remove_service(id: Int, service: Service) {
+  overlap if running
+
+  @saved.change(it => it.seafarer(id).services.retain(other => other.id != service.id))
+  if await toasts.show_with_button("The record for {service.vessel} was removed.", "Undo") {
+    file_service(id, service)
   }
 }
 

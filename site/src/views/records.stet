@@ -1,10 +1,12 @@
 // A seafarer's service records, and how many days each one adds.
 import fields { Fields }
-import extra/data_table { Table, column }
+import icons { Icon }
+import extra/data_table { Table, actions_column, column }
 import ../rules/calendar { Day }
 import ../rules/career { Line, career }
 import ../rules/seafarer { Seafarer }
 import ../state/directory
+import ./record_form { RecordForm }
 import ./wording
 
 data RecordRow is Fields {
@@ -34,6 +36,8 @@ fn row_for(line: Line) -> RecordRow {
 }
 
 pub view Records(seafarer: Seafarer) {
+  var editing: Int? = none
+
   live rows = career(seafarer, directory.today).lines.map(row_for)
   live columns = [
     column("vessel", "Ship"),
@@ -42,6 +46,7 @@ pub view Records(seafarer: Seafarer) {
     column("signed_off", "Signed off"),
     column("leave_days", "Leave"),
     column("counted", "Days counted"),
+    actions_column("Edit"),
   ]
   live table = data_table.table(
     @rows,
@@ -52,6 +57,12 @@ pub view Records(seafarer: Seafarer) {
   )
 
   <div id="records" class="stack">
+    <div class="row">
+      <p class="muted">"A day that's on two records goes to the one that began first."</p>
+      <button class="small end" on.click={@editing = directory.new_service_id()}>
+        <Icon name={icons.plus}/>"Add a record"
+      </button>
+    </div>
     <Table table={@table} label="Service records" empty="No service is on record." class="in-pane">
       view cell(row, field) {
         match field {
@@ -70,9 +81,20 @@ pub view Records(seafarer: Seafarer) {
               <small class="note danger">"{wording.days(row.repeated)} repeated"</small>
             }
           </div>
+          "actions" => <button
+            class="ghost icon small"
+            aria-label="Edit {row.vessel}, {wording.date(row.signed_on)}"
+            data-tip="Edit"
+            on.click={@editing = row.id}
+          >
+            <Icon name={icons.pencil}/>
+          </button>
           else => "{@table.cell_text(row, field)}"
         }
       }
     </Table>
   </div>
+  if @editing is some(id) {
+    <RecordForm seafarer={seafarer} id={id} on.close={@editing = none}/>
+  }
 }

@@ -6,7 +6,7 @@ form { display: grid; gap: 1rem; font-size: .875rem; }
 fieldset { display: grid; grid-template-columns: 1fr 1fr; gap: .6rem; min-width: 0; margin: 0; padding: 0; border: 0; }
 legend { margin-bottom: .4rem; padding: 0; font: 700 1.05rem/1.3 var(--font-heading); }
 label { min-width: 0; gap: .2rem; font-size: .8rem; }
-input, select { width: 100%; min-width: 0; }
+input, label :global(select) { width: 100%; min-width: 0; }
 input:invalid { border-color: var(--expiry); }
 .whole { grid-column: 1 / -1; }
 .minimums { display: grid; grid-template-columns: 1fr 1fr 1.3fr; gap: .6rem; align-items: end; }

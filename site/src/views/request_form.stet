@@ -3,10 +3,11 @@ import text_search
 import widgets/combobox { MultiSelect, Option }
 import ../rules/calendar { date_of }
 import ../rules/request { Request }
-import ../rules/trade { Paper, Rank, VesselType }
+import ../rules/trade { Paper, VesselType }
 import ../rules/vacancy { LookBack, SeaMonths, longest_contract, longest_margin }
 import ../sample/requests { sample_requests }
 import ../state/directory
+import ./choices { RankSelect, VesselTypeSelect }
 import ./wording
 
 pub view RequestForm(edit request: Request) {
@@ -40,15 +41,11 @@ view Berth(edit request: Request) {
     <label>"Ship" <input maxlength="60" value={edit @request.ship}/></label>
     <label>
       "Ship type"
-      <select value={edit @request.vessel_type}>
-        for choice in VesselType.all { <option value={choice.name}>{choice.label}</option> }
-      </select>
+      <VesselTypeSelect vessel_type={edit @request.vessel_type}/>
     </label>
     <label class="whole">
       "Rank"
-      <select value={edit @request.rank}>
-        for choice in Rank.all { <option value={choice.name}>{choice.label}</option> }
-      </select>
+      <RankSelect rank={edit @request.rank}/>
     </label>
     <label>
       "Joining date"

@@ -1,0 +1,85 @@
+import test_tabs { BrowserTab, css, open_tab, wait }
+import ../office { open_office }
+
+with test_tabs
+
+fn open_records(tab: BrowserTab, name: Str) {
+  tab.click(name)
+  tab.click("Service records")
+}
+
+fn enter_record(tab: BrowserTab, signed_on: Str, signed_off: Str) {
+  tab.click("Add a record")
+  tab.type("Ship's name", "MT Added")
+  tab.type("Signed on", signed_on)
+  tab.type("Signed off, or due off", signed_off)
+}
+
+fn counted(tab: BrowserTab) -> List<Text> { tab.texts(css("#records td:nth-child(6)")) }
+
+test "a contract that's entered twice adds its days once" {
+  tab = open_office()
+  open_records(tab, "Cy Lim")
+  for _ in 0..2 {
+    enter_record(tab, "2026-01-01", "2026-01-30")
+    tab.click("Save")
+    wait(1s)
+  }
+
+  expect counted(tab) == ["30", "0 30 days repeated", "731"]
+  expect tab.texts(css(".gauge b")) == ["25 mo 11 d", "25 mo 11 d", "25 mo 11 d"]
+}
+
+test "one more day of leave takes someone off the ready list" {
+  tab = open_office()
+  open_records(tab, "Ben Diaz")
+  tab.click("Edit MT Example, Feb 1, 2027")
+  tab.type("Days of leave promised", "31")
+  tab.click("Save")
+  expect counted(tab) == ["19", "731"]
+  tab.click("Close")
+  expect tab.texts(css("#ready h3")) == ["Ana Cruz"]
+}
+
+test "a record with a mistake isn't saved, and keeps what was typed" {
+  set_time_limit(120s)
+  tab = open_office()
+  open_records(tab, "Cy Lim")
+  enter_record(tab, "2026-01-01", "2026-01-30")
+  for (field, good, bad, mistake) in [
+    ("Ship's name", "MT Added", " ", Mistake.no_vessel),
+    ("Signed on", "2026-01-01", "", Mistake.no_dates),
+    ("Signed on", "2026-01-01", "2027-03-02", Mistake.not_begun),
+    ("Signed off, or due off", "2026-01-30", "2025-12-31", Mistake.backward),
+    ("Days of leave promised", "0", "366", Mistake.no_leave),
+  ] {
+    tab.type(field, bad)
+    tab.click("Save")
+    expect tab.is_visible(mistake.message) and counted(tab) == ["731"]
+    tab.type(field, good)
+  }
+
+  tab.click("Save")
+  expect counted(tab) == ["30", "731"]
+}
+
+test "removing a record frees the days that it shared, and Undo puts it back" {
+  tab = open_office()
+  open_records(tab, "Ana Cruz")
+  tab.click("Edit MT Third, Jan 1, 2023")
+  tab.click("Remove")
+  expect counted(tab) == ["36", "10", "31"]
+  tab.click("Undo")
+  expect counted(tab) == ["5 31 days repeated", "731", "10", "31"]
+}
+
+test "two tabs that each add a record keep both" {
+  first = open_office()
+  second = open_tab("/")
+  for tab in [first, second] { open_records(tab, "Cy Lim") }
+  enter_record(first, "2026-01-01", "2026-01-10")
+  enter_record(second, "2026-02-01", "2026-02-20")
+  for tab in [first, second] { tab.click("Save") }
+  wait(1s)
+  for tab in [first, second] { expect counted(tab) == ["20", "10", "731"] }
+}
