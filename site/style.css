@@ -28,11 +28,19 @@ body { background: var(--desk); }
 .masthead .name { display: flex; align-items: center; gap: .6rem; font: 700 1.25rem/3rem var(--font-heading); }
 .masthead .name svg { color: #f0b04c; }
 .masthead .today { margin: 0 0 0 auto; font-size: .875rem; color: #b9cbd8; }
+.masthead [role=tablist] { align-self: stretch; border: 0; box-shadow: none; }
+.masthead [role=tab] { height: auto; font-size: .95rem; color: #b9cbd8; outline-color: #fff; }
+.masthead [role=tab]:is(:hover, [aria-selected=true]) { color: #fff; }
+.masthead [role=tab][aria-selected=true] { box-shadow: inset 0 -3px #f0b04c; }
 
 main { max-width: 90rem; margin: 0 auto; padding: 1.5rem; }
+main > .alert { margin-bottom: 1rem; }
+main > [role=tabpanel] { margin: 0; padding: 0; }
 
 @media (width < 40rem) {
-  .masthead { padding: 0 1rem; }
+  .masthead { justify-content: space-between; column-gap: .5rem; padding: 0 .75rem; }
+  .masthead .name { gap: .4rem; font-size: 1.05rem; }
+  .masthead [role=tab] { font-size: .875rem; }
   .masthead .today { display: none; }
   main { padding: 1rem .75rem; }
 }

@@ -2,23 +2,52 @@
 // voyage.
 import icons { Icon }
 import site
+import widgets/dialog { ConfirmDialog }
+import widgets/tabs { Tabs }
 import widgets/toasts { ToastList }
 import widgets/tooltips { Tooltips }
 import ./state/directory
 import ./state/opened
 import ./views/desk { Desk }
+import ./views/roster { Roster }
 import ./views/seafarer_file { SeafarerFile }
 import ./views/wording
 
 const config = site.Config { base: "./" }
 
+table Screen | label: Str {
+  shortlist  | "Shortlist"
+  everyone   | "Directory"
+}
+
 view Page() {
+  var screen = Screen.shortlist
+
   <header class="masthead">
     <span class="name"><Icon name={icons.anchor}/>"Crew Ready to Join"</span>
+    <Tabs
+      id="screens"
+      aria-label="Screens"
+      items={Screen.all}
+      selected={@screen}
+      on.select={@screen = value}
+    >
+      view label(item) { {item.label} }
+    </Tabs>
     <p class="today">"Today is {wording.date(directory.today)}"</p>
   </header>
   <main>
-    <Desk/>
+    if directory.is_unreadable {
+      <p class="alert warning" role="alert">
+        "The directory that was saved here couldn't be read, so this is the sample."
+      </p>
+    }
+    <tabs.Panel id="screens">
+      match @screen {
+        :shortlist => <Desk/>
+        :everyone => <Roster/>
+      }
+    </tabs.Panel>
   </main>
   if opened.seafarer is some(seafarer) {
     <SeafarerFile
@@ -28,6 +57,7 @@ view Page() {
       on.close={opened.close()}
     />
   }
+  <ConfirmDialog/>
   <ToastList/>
   <Tooltips/>
 }

@@ -18,6 +18,9 @@ pub var today = current_day()
 live saved = storage.slot("directory", Saved { crew: sample_crew(@today) })
 
 pub live crew = @saved.value.crew
+pub live is_unreadable = @saved.is_unreadable
+
+pub fn restore_sample() { @saved.set(Saved { crew: sample_crew(@today) }) }
 
 pub fn set_paper(id: Int, paper: Paper, expires: RecordedDay) {
   @saved.change(it => it.seafarer(id).papers[paper] = expires)

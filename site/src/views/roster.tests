@@ -1,0 +1,46 @@
+import test_tabs { BrowserTab, css, role }
+import ../office { open_office }
+
+with test_tabs
+
+fn open_roster() -> BrowserTab {
+  tab = open_office()
+  tab.click(role(:tab, "Directory"))
+  tab
+}
+
+fn names(tab: BrowserTab) -> List<Text> { tab.texts(css("tbody button")) }
+
+test "a row has someone's status, sea time and first expiry" {
+  tab = open_roster()
+  expect tab.texts(css("tbody td:nth-child(4)")) == [
+    "Available", "On leave", "Available", "Available", "On leave", "Aboard", "Available",
+    "Available",
+  ]
+  expect tab.texts(css("tbody td:nth-child(5)"))[..2] == ["Today", "Mar 22, 2027"]
+  expect tab.texts(css("tbody td:nth-child(8)"))[2..4]
+    == ["Mar 21, 2028 Medical", "Feb 10, 2027 US visa, expired"]
+  tab.type("Search", "ana")
+  expect tab.texts(css("tbody td"))[..7] == [
+    "Ana Cruz Iloilo", "Second Engineer", "Oil tanker", "Available", "Today", "24 mo 26 d",
+    "25 mo 27 d",
+  ]
+}
+
+test "someone in another rank is found by it, and their file has no verdict" {
+  tab = open_roster()
+  tab.type("Search", "chief engineer")
+  expect names(tab) == ["Hugo Uy"]
+  tab.click("Hugo Uy")
+  expect tab.is_visible(role(:dialog)) and tab.count(css(".verdict")) == 0
+}
+
+test "the sample is restored only if the officer agrees" {
+  tab = open_roster()
+  tab.click("Restore the sample")
+  tab.click("Cancel")
+  expect tab.has_text(css(".roster hgroup"), "8 seafarers")
+  tab.click("Restore the sample")
+  tab.click("Restore")
+  expect tab.has_text(css(".roster hgroup"), "280 seafarers")
+}
