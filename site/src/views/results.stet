@@ -5,6 +5,7 @@ import ../rules/seafarer { Seafarer }
 import ../rules/shortlist { Candidate, shortlist }
 import ../rules/vacancy { Vacancy }
 import ../state/directory
+import ./copy_button { CopyButton }
 import ./file_link { FileLink }
 import ./outlook_chart { OutlookChart }
 import ./voyage_chart { VoyageChart, VoyageLegend }
@@ -16,6 +17,7 @@ pub view Results(vacancy: Vacancy, on.move: RecordedDay) {
   <div class="results">
     <header>
       <h1>{wording.title(vacancy)}</h1>
+      <CopyButton shortlist={@found} vacancy={vacancy}/>
     </header>
     <KeyDates vacancy={vacancy}/>
     <OutlookChart vacancy={vacancy} on.move={on.move(value)}/>

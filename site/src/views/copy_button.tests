@@ -1,0 +1,27 @@
+import test_tabs
+import ../office { open_office, small_crew }
+
+with test_tabs
+
+test "the copy has those who are ready, and then those who need a renewal" {
+  tab = open_office(small_crew().filter(it => it.id is 1 | 4 | 6 | 7))
+  tab.click("Copy the shortlist")
+  expect tab.copied() == """
+    Second Engineer for MT Luzon Star, as of Mar 1, 2027
+    Joins Mar 22, 2027 for 9 months. Papers must last through Mar 22, 2028.
+
+    Ready to join
+    1. Ana Cruz, from Mar 1, 2027 (21 days to spare)
+       In rank: 24 mo 26 d. On type: 25 mo 17 d. In rank on type: 24 mo 16 d.
+       First to expire: Passport, on Jan 1, 2031.
+
+    Ready after a renewal
+    1. Dan Ong, from Apr 15, 2027 (24 days late)
+       In rank: 24 mo 11 d. On type: 24 mo 11 d. In rank on type: 24 mo 11 d.
+       US crew visa expired Feb 10, 2027, and can be renewed by Apr 15.
+    """
+}
+
+test "an empty shortlist can't be copied" {
+  expect open_office([]).is_disabled("Copy the shortlist")
+}
