@@ -1,4 +1,5 @@
-import test_tabs { css, open_tab, role }
+import test_tabs { css, open_blank_tab, open_tab, role, wait }
+import ./office { open_office }
 
 with test_tabs
 
@@ -15,4 +16,33 @@ test "the request is still there after a look at the directory" {
   tab.click(role(:tab, "Directory"))
   tab.click(role(:tab, "Shortlist"))
   expect tab.texts(css("h1")) == ["Second Engineer for MT Maya"]
+}
+
+test "today is the device's own date, and not Greenwich's" {
+  tab = open_blank_tab()
+  tab.set_time_zone("Asia/Manila")
+  wait(8h)  // It's now 17:00 in Greenwich, and 01:00 the next day in Manila.
+  tab.visit("/")
+  expect tab.is_visible("Today is Mar 2, 2027")
+}
+
+test "every screen fits a phone, where the request unfolds" {
+  set_time_limit(120s)
+  tab = open_tab("/")
+  tab.resize(360, 800)
+  expect not tab.is_visible("Joining date") and not tab.overflows_horizontally(css("html"))
+  tab.click("Change the request")
+  expect tab.is_visible("Joining date") and not tab.overflows_horizontally(css("html"))
+  tab.click(role(:tab, "Directory"))
+  expect not tab.overflows_horizontally(css("html"))
+  tab.click(css("tbody tr:first-of-type button"))
+  for part in ["Sea time", "Service records", "Documents"] {
+    tab.click(role(:tab, part))
+    expect not tab.overflows_horizontally(css("dialog"))
+  }
+}
+
+test "clicking and typing at random never breaks the page" {
+  set_time_limit(120s)
+  open_office().run_random_steps(80)
 }

@@ -15,9 +15,10 @@ pub data Prospect { key day: RecordedDay, ready: Int, after_renewal: Int }
 pub fn outlook(crew: [Seafarer], vacancy: Vacancy, today: RecordedDay) -> List<Prospect> {
   qualified = crew.filter(seafarer => is_qualified(seafarer, vacancy, today))
   first = vacancy.joining - (vacancy.joining - today).floor_mod(days_shown)
-  var prospects = List<Prospect>()
+  var prospects = List<Prospect>(), moved = copy vacancy
   for day in first..min(first + days_shown, last_recorded_day + 1) {
-    prospects.push(prospect(qualified, Vacancy { ..vacancy, joining: day }, today))
+    moved.joining = day
+    prospects.push(prospect(qualified, moved, today))
   }
 
   prospects

@@ -14,7 +14,7 @@ small, .scale, .legend { font-size: .75rem; color: var(--muted-foreground); }
 .repeated { background: var(--expiry); }
 
 .scale { position: relative; grid-column: 2; height: 1.1rem; }
-.year { height: 100%; border-left: 1px solid var(--border); text-indent: .2rem; }
+.year { height: .3rem; border-left: 1px solid var(--input); line-height: 1.5rem; }
 
 .legend { display: flex; grid-column: 1 / -1; flex-wrap: wrap; justify-content: end; gap: .2rem 1rem; margin: 0; padding: 0; }
 .legend li { display: flex; align-items: center; gap: .35rem; margin: 0; }

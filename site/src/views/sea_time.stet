@@ -33,7 +33,7 @@ pub view SeaTime(seafarer: Seafarer) {
       table={@table}
       label="Sea time by rank and vessel type"
       empty="No service is on record."
-      cards={false}
+      class="in-pane"
     >
       view cell(row, field) {
         if field == "months" {

@@ -7,6 +7,7 @@
 h3 { margin: 0; font-size: .8rem; font-weight: 400; color: var(--muted-foreground); }
 p { margin: 0; }
 strong { font-size: 1.1rem; color: var(--tone); }
+@media (width < 40rem) { strong { display: block; } }
 small { color: var(--muted-foreground); }
 
 .gauges { display: grid; grid-template-columns: repeat(auto-fit, minmax(9rem, 1fr)); gap: .5rem 1.5rem; margin: .4rem 0; }
