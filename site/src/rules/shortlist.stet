@@ -29,9 +29,7 @@ pub fn shortlist(crew: [Seafarer], vacancy: Vacancy, today: RecordedDay) -> Shor
     ready: group(crew, vacancy, today, :ready),
     after_renewal: group(crew, vacancy, today, :after_renewal),
     away: group(crew, vacancy, today, :away),
-    unqualified: crew.filter(
-      it => it.rank == vacancy.rank and standing(it, vacancy, today) == :unqualified
-    ),
+    unqualified: nearest_misses(crew, vacancy, today),
   }
 }
 
@@ -67,6 +65,14 @@ fn group(
     .filter(seafarer => standing(seafarer, vacancy, today) == wanted)
     .map(seafarer => candidate(seafarer, vacancy, today))
     .sorted_by(it => (it.earliest, -it.days_in_rank_on_type()))
+}
+
+// Those of the right rank who don't qualify, with the smallest gap in sea time first. An owner will
+// sometimes waive a few days.
+fn nearest_misses(crew: [Seafarer], vacancy: Vacancy, today: RecordedDay) -> List<Seafarer> {
+  crew
+    .filter(it => it.rank == vacancy.rank and standing(it, vacancy, today) == :unqualified)
+    .sorted_by(it => tallies(it, vacancy, today).sum(tally => max(0, tally.wanted - tally.served)))
 }
 
 pub fn candidate(seafarer: Seafarer, vacancy: Vacancy, today: RecordedDay) -> Candidate {

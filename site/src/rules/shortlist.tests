@@ -12,6 +12,7 @@ test "each group is in order of date, and then of time in rank on type" {
     engineer("Senior", [year]),
     engineer("Quick medical", [year], [(:medical, "2027-06-01")]),
     engineer("Novice"),
+    engineer("A day short", [service("2025-01-01", "2025-03-30")]),
     Seafarer { ..engineer("Chief", [year]), rank: :chief_engineer },
   ]
 
@@ -19,7 +20,7 @@ test "each group is in order of date, and then of time in rank on type" {
   expect names(found.ready) == ["Senior", "Junior", "Back soon"]
   expect names(found.after_renewal) == ["Quick medical", "Slow visa"]
   expect names(found.away) == ["At sea"]
-  expect found.unqualified.map(it => it.name) == ["Novice"]
+  expect found.unqualified.map(it => it.name) == ["A day short", "Novice"]
 }
 
 expect shortlist([], tanker_berth(), today).ready.is_empty()
