@@ -94,13 +94,9 @@ pub fn Logbook.days_where(self, is_wanted: fn(Service) -> Bool) -> Int {
 proof fn days_ashore_add_nothing(services: [Service], from: Int, middle: Int, until: Int) {
   require from <= middle <= until, every day in middle..until { not was_aboard(services, day) }
   claim days_aboard(services, from, until) == days_aboard(services, from, middle)
-
-  range_list_join(from, middle, until)
 }
 
 proof fn days_aboard_add_up(services: [Service], from: Int, middle: Int, until: Int) {
   require from <= middle <= until, every day in middle..until { was_aboard(services, day) }
   claim days_aboard(services, from, until) == days_aboard(services, from, middle) + until - middle
-
-  range_list_join(from, middle, until)
 }

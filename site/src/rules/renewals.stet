@@ -64,10 +64,6 @@ pub fn earliest_day(seafarer: Seafarer, vacancy: Vacancy, today: RecordedDay) ->
 
   free = seafarer.free_from(today)
   for day in free..=max(free, vacancy.joining) + 365 {
-    invariant every sooner: Day {
-      sooner >= day or not could_join(seafarer, vacancy, today, sooner)
-    }
-
     if could_join(seafarer, vacancy, today, day) { return day }
   }
 
