@@ -1,4 +1,4 @@
-import ./examples { engineer, service, tanker_berth, today }
+import ./examples { day, engineer, service, tanker_berth, today }
 
 fn served(services: List<Service>, vacancy: Vacancy) -> List<Int> {
   tallies(engineer("Ana", services), vacancy, today).map(tally => tally.served)
@@ -37,4 +37,9 @@ test "a month is 30 days, and each measure has its own minimum" {
   found = tallies(engineer("Ana", [service("2026-01-01", "2026-03-01")]), berth, today)
   expect found.map(tally => tally.wanted) == [30, 60, 90]
   expect found.map(tally => tally.is_met()) == [true, true, false]
+}
+
+test "each look back begins the day after its anniversary" {
+  starts = LookBack.all.map(look_back => window(look_back, today).first)
+  expect starts == [day("1900-01-01"), day("2017-03-02"), day("2022-03-02"), day("2024-03-02")]
 }

@@ -60,3 +60,22 @@ test "removing a required document rules someone out, until Undo" {
   tab.click("Undo")
   expect statuses(tab)[0] == "Lasts the voyage"
 }
+
+test "an expired document is marked even if the owner doesn't ask for it" {
+  tab = open_office()
+  tab.click("Remove: US visa")
+  open_documents(tab, "Dan Ong")
+  expect statuses(tab)[8] == "Expired"
+}
+
+test "Undo doesn't replace a date that has been entered since" {
+  tab = open_office()
+  open_documents(tab, "Ana Cruz")
+  tab.click("Update Passport")
+  tab.click("Remove")
+  tab.click("Update Passport")
+  tab.type("Valid through", "2027-06-01")
+  tab.click("Save")
+  tab.click("Undo")
+  expect statuses(tab)[0] == "Needs renewal"
+}

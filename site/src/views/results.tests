@@ -1,5 +1,6 @@
 import test_tabs { css, open_tab, wait }
-import ../office { open_office }
+import ../office { open_office, small_crew }
+import ../rules/examples { day }
 
 with test_tabs
 
@@ -62,4 +63,18 @@ test "a page that's left open overnight moves on to the new day" {
   wait(24h)
   expect tab.is_visible("Today is Mar 2, 2027")
   expect tab.texts(css("#after-renewal .earliest strong")) == ["Mar 5", "Apr 16"]
+}
+
+test "only someone who would miss the ship is marked in red" {
+  expect open_office().texts(css(".badge.danger")) == ["24 days late", "1 day late", "54 days late"]
+}
+
+test "a document is good on its last day, and a date in another year says so" {
+  var crew = small_crew()
+  crew[2].papers[:medical] = day("2027-03-01")
+  crew[5].services[1].signed_off = day("2028-01-31")
+  tab = open_office(crew)
+  expect tab.texts(css("#after-renewal p"))[1]
+    .starts_with("Medical certificate expires Mar 1, 2027")
+  expect tab.texts(css("#away .earliest strong")) == ["Mar 23", "Feb 15, 2028"]
 }

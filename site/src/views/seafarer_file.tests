@@ -35,6 +35,8 @@ test "someone who's ruled out has a file that says by how much" {
   expect tab.texts(css(".gauge p"))
     == ["12 mo 5 d of 18 mo", "12 mo 5 d of 24 mo", "12 mo 5 d of 12 mo"]
   expect tab.texts(css(".gauge.short small")) == ["In rank", "On type"]
+  expect tab.attribute(css(".gauge:first-child i"), "style") is some(style)
+    and style.contains("67%")
   expect tab.texts(css(".verdict strong")) == ["Ruled out."]
 }
 
