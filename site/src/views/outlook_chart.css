@@ -15,6 +15,9 @@ p { margin: 0; font-size: .875rem; }
   font-size: .7rem; line-height: 1.2; white-space: nowrap; color: var(--muted-foreground);
 }
 
+/* A date this near the right edge would be cut off. */
+.day:nth-last-of-type(-n + 6) small { display: none; }
+
 /* The slider is invisible, and the chosen column is drawn as its handle. */
 input { position: absolute; inset: -1.3rem 0 0; width: 100%; height: auto; margin: 0; opacity: 0; cursor: ew-resize; appearance: none; touch-action: pan-y; }
 input::-webkit-slider-thumb { appearance: none; width: .6rem; height: 5rem; }

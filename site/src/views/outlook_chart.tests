@@ -16,7 +16,7 @@ test "the slider follows a date that's typed, even months ahead" {
   tab = open_office()
   tab.type("Joining date", "2027-05-25")
   expect tab.value("Move the joining date") == "1"
-  expect tab.texts(css(".day small")) == ["Jun 1", "Jun 15", "Jul 1", "Jul 15", "Aug 1", "Aug 15"]
+  expect tab.texts(css(".day small")) == ["Jun 1", "Jun 15", "Jul 1", "Jul 15", "Aug 1"]
 }
 
 test "a column's parts are as tall as their share of the tallest" {
