@@ -22,8 +22,21 @@ pub fn date_of(day: Day) -> time.Date { time.Date.from_day_number(day) }
 
 pub fn recorded_day(date: time.Date) -> RecordedDay? { RecordedDay.of(date.day_number()) }
 
-// The same date some months later, or that month's last day if it's too short.
+// What "some months later" means: the same date in that month, or its last day if it's too short.
+pub spec fn is_months_after(later: Int, day: Int, months: Int) -> Bool {
+  (from, to) = (time.date_of_epoch_day(day), time.date_of_epoch_day(later))
+  later == time.epoch_day(to)
+    and 12 * (to.year - from.year) + to.month - from.month == months
+    and to.day == min(from.day, time.month_length(to.year, to.month))
+}
+
 pub fn months_after(day: Day, months: Int) -> Day {
+  claim is_months_after(result, day, months)
+  // No month is cut short or drawn out.
+  claim if months >= 0 { day + 28 * months <= result <= day + 31 * months }
+
   date = date_of(day).plus_months(months) else panic("the date is outside the calendar")
+  proof time.epoch_day_round_trip(date)
+  proof time.date_round_trip_from_day(day)
   date.day_number()
 }

@@ -22,6 +22,34 @@ test "a shorter contract or margin lets a document last" {
   expect ready(tab) == ["Ana Cruz", "Ben Diaz"]
 }
 
+test "the form has contracts of 1 to 12 months, and each one ends on its own day" {
+  tab = open_office()
+  ends = [
+    "Apr 22, 2027", "May 22, 2027", "Jun 22, 2027", "Jul 22, 2027", "Aug 22, 2027", "Sep 22, 2027",
+    "Oct 22, 2027", "Nov 22, 2027", "Dec 22, 2027", "Jan 22, 2028", "Feb 22, 2028", "Mar 22, 2028",
+  ]
+  for at, end in ends {
+    tab.type("Contract", (at + 1).with_noun("month", "months"))
+    expect tab.texts(css(".key-dates dd"))[1] == end
+  }
+}
+
+test "the form has margins of 0 to 6 months, and each one holds papers to its own day" {
+  tab = open_office()
+  for (margin, end) in [
+    ("None", "Dec 22, 2027"),
+    ("1 month", "Jan 22, 2028"),
+    ("2 months", "Feb 22, 2028"),
+    ("3 months", "Mar 22, 2028"),
+    ("4 months", "Apr 22, 2028"),
+    ("5 months", "May 22, 2028"),
+    ("6 months", "Jun 22, 2028"),
+  ] {
+    tab.type("Margin after the contract", margin)
+    expect tab.texts(css(".key-dates dd"))[2] == end
+  }
+}
+
 test "documents can be dropped from the request, and put back" {
   tab = open_office()
   tab.click("Remove: US visa")
