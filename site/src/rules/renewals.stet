@@ -1,11 +1,37 @@
 // The earliest day on which someone could join, and what they'd have to renew first.
-import ./calendar { Day, RecordedDay }
+import ./calendar { Day, RecordedDay, StartDay }
 import ./seafarer { Seafarer, is_aboard_or_on_leave, is_free }
 import ./trade { Paper }
 import ./vacancy { Vacancy }
 
 // `in_hand` is the first day on which they could have the new document.
 pub data Renewal { key paper: Paper, expires: Day, in_hand: Day }
+
+// The last day of a document that's issued on `issued`, which is its first.
+pub fn new_expiry(paper: Paper, issued: RecordedDay) -> Day {
+  claim every day: Day { (day <= result) == new_one_lasts(paper, issued, day) }
+
+  issued + paper.term_days - 1
+}
+
+pub spec fn new_one_lasts(paper: Paper, issued: Int, through: Int) -> Bool {
+  through - issued < paper.term_days
+}
+
+// They could have a new document on `day`: they've been ashore for long enough to get it, and it
+// would last through `needed`.
+pub spec fn could_renew(
+  seafarer: Seafarer,
+  paper: Paper,
+  today: RecordedDay,
+  day: Int,
+  needed: Int,
+) -> Bool {
+  begun = day - paper.renewal_days
+  begun >= today
+    and (every service in seafarer.services { service.signed_off < begun })
+    and new_one_lasts(paper, day, needed)
+}
 
 // Renewals begin once someone is ashore, and go on side by side, even during leave. For a joining
 // that's far off, one may have to wait, or the new document would run out too.
@@ -18,13 +44,27 @@ pub fn renewals(
   seafarer: Seafarer,
   vacancy: Vacancy,
   today: RecordedDay,
-  day: Day,
+  day: StartDay,
 ) -> List<Renewal> {
   claim every paper: Paper {
     result.any(renewal => renewal.paper == paper)
       == (vacancy.papers.has(paper)
         and seafarer.papers.get(paper) is some(expires)
         and expires < vacancy.margin_end(day))
+  }
+
+  // Each has the old document's own date, and the first day for a new one that would last.
+  claim every renewal in result {
+    seafarer.papers.get(renewal.paper) is some(expires)
+      and expires == renewal.expires
+      and could_renew(seafarer, renewal.paper, today, renewal.in_hand, vacancy.margin_end(day))
+      and not could_renew(
+        seafarer,
+        renewal.paper,
+        today,
+        renewal.in_hand - 1,
+        vacancy.margin_end(day),
+      )
   }
 
   (ashore, until) = (seafarer.ashore_from(today), vacancy.margin_end(day))
@@ -36,12 +76,12 @@ pub fn renewals(
 }
 
 // Whether they could be free by `day`, with every document either good enough or renewed.
-pub fn could_join(seafarer: Seafarer, vacancy: Vacancy, today: RecordedDay, day: Day) -> Bool {
+pub fn could_join(seafarer: Seafarer, vacancy: Vacancy, today: RecordedDay, day: StartDay) -> Bool {
+  claim never panics
   claim result
     == (day >= today and is_free(seafarer, day) and every paper in vacancy.papers {
       seafarer.is_valid_through(paper, vacancy.margin_end(day))
-        or (day >= seafarer.ashore_from(today) + paper.renewal_days
-          and day + paper.term_days > vacancy.margin_end(day))
+        or could_renew(seafarer, paper, today, day, vacancy.margin_end(day))
     })
 
   (ashore, until) = (seafarer.ashore_from(today), vacancy.margin_end(day))
@@ -53,9 +93,10 @@ pub fn could_join(seafarer: Seafarer, vacancy: Vacancy, today: RecordedDay, day:
 
 // Waiting for one renewal moves the contract's end, which can call for another, so this tries each
 // day in turn.
-pub fn earliest_day(seafarer: Seafarer, vacancy: Vacancy, today: RecordedDay) -> Day {
+pub fn earliest_day(seafarer: Seafarer, vacancy: Vacancy, today: RecordedDay) -> StartDay {
+  claim never panics
   claim could_join(seafarer, vacancy, today, result)
-  claim every sooner: Day {
+  claim every sooner: StartDay {
     sooner >= result or not could_join(seafarer, vacancy, today, sooner)
   }
 
@@ -63,7 +104,15 @@ pub fn earliest_day(seafarer: Seafarer, vacancy: Vacancy, today: RecordedDay) ->
   claim result >= today and not is_aboard_or_on_leave(seafarer, result)
 
   free = seafarer.free_from(today)
-  for day in free..=max(free, vacancy.joining) + 365 {
+  last: StartDay = max(free, vacancy.joining) + 365
+
+  // By then any document could have been renewed, so the search always ends with a day.
+  prove every paper: Paper {
+    could_renew(seafarer, paper, today, last, vacancy.margin_end(last))
+  }
+
+  prove could_join(seafarer, vacancy, today, last)
+  for day in free..=last {
     if could_join(seafarer, vacancy, today, day) { return day }
   }
 

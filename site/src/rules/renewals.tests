@@ -18,6 +18,26 @@ test "renewals go on side by side, so the slowest one sets the day" {
   ]
 }
 
+test "each document takes its own time to renew, and a new one lasts its own term" {
+  dates = Paper.all.map(paper => {
+    ana = engineer("Ana", expiring: [(paper, "2027-06-01")])
+    in_hand = earliest_day(ana, Vacancy { ..tanker_berth(), papers: [paper] }, today)
+    (paper, in_hand, new_expiry(paper, today))
+  })
+
+  expect dates == [
+    (:passport, day("2027-03-15"), day("2037-02-25")),
+    (:seamans_book, day("2027-03-11"), day("2037-02-25")),
+    (:competency, day("2027-03-31"), day("2032-02-27")),
+    (:basic_training, day("2027-03-08"), day("2032-02-27")),
+    (:medical, day("2027-03-04"), day("2029-02-27")),
+    (:oil_tanker, day("2027-03-15"), day("2032-02-27")),
+    (:chemical_tanker, day("2027-03-15"), day("2032-02-27")),
+    (:gas_tanker, day("2027-03-15"), day("2032-02-27")),
+    (:us_visa, day("2027-04-15"), day("2032-02-27")),
+  ]
+}
+
 test "a renewal can be done on leave, but not at sea" {
   visa = [(Paper.us_visa, "2027-06-01")]
   on_leave = engineer("Ana", [service("2026-06-01", "2027-02-28", leave_days: 30)], visa)
@@ -41,6 +61,10 @@ test "for a joining that's far off, a renewal waits until the new document would
   berth = Vacancy { ..tanker_berth(), joining: day("2030-01-01") }
   ana = engineer("Ana", expiring: [(:medical, "2027-06-01")])
   expect earliest_day(ana, berth, today) == day("2029-01-02")
+
+  // A medical from that day lasts through the margin's last, January 1, 2031, and no longer.
+  expect renewals(ana, berth, today, day("2029-01-02"))
+    == [Renewal { paper: :medical, expires: day("2027-06-01"), in_hand: day("2029-01-02") }]
 }
 
 test "every renewal takes under a year, and outlasts the longest contract and margin" {

@@ -61,5 +61,7 @@ pub fn Seafarer.whereabouts(self, today: RecordedDay) -> Whereabouts {
 }
 
 pub fn Seafarer.is_valid_through(self, paper: Paper, day: Day) -> Bool {
+  claim result == any held, expires in @papers { held == paper and day <= expires }
+
   @papers.get(paper) is some(expires) and expires >= day
 }

@@ -1,5 +1,5 @@
 // Everyone of a vacancy's rank, in the order that the officer should call them.
-import ./calendar { Day, RecordedDay }
+import ./calendar { RecordedDay, StartDay }
 import ./experience { Tally, tallies }
 import ./readiness { Standing, standing }
 import ./renewals { Renewal, earliest_day, renewals }
@@ -9,7 +9,7 @@ import ./vacancy { Vacancy }
 pub data Candidate {
   seafarer: Seafarer,
   tallies: List<Tally>,
-  earliest: Day,
+  earliest: StartDay,
   renewals: List<Renewal>,
 }
 

@@ -1,5 +1,5 @@
 // A berth to fill, with what the shipowner asks of whoever fills it.
-import ./calendar { Day, RecordedDay, is_months_after, months_after }
+import ./calendar { Day, RecordedDay, StartDay, is_months_after, months_after }
 import ./trade { Paper, Rank, VesselType }
 
 // The Maritime Labour Convention keeps a tour under a year.
@@ -37,14 +37,16 @@ pub data Vacancy {
 
 // The day of signing off. Someone who can't join until a later `day` still serves a whole contract,
 // while being early changes nothing.
-pub fn Vacancy.contract_end(self, day: Day) -> Day {
+pub fn Vacancy.contract_end(self, day: StartDay) -> Day {
+  claim never panics
   claim is_months_after(result, max(day, @joining), @months)
 
   months_after(max(day, @joining), @months)
 }
 
 // The last day on which the documents have to be valid, for someone who can join on `day`.
-pub fn Vacancy.margin_end(self, day: Day) -> Day {
+pub fn Vacancy.margin_end(self, day: StartDay) -> Day {
+  claim never panics
   claim is_months_after(result, @contract_end(day), @margin)
 
   months_after(@contract_end(day), @margin)

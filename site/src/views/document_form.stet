@@ -2,6 +2,7 @@
 import time
 import widgets/dialog { Dialog }
 import ../rules/calendar { date_of, recorded_day }
+import ../rules/renewals { new_expiry }
 import ../rules/seafarer { Seafarer }
 import ../rules/trade { Paper }
 import ../state/directory
@@ -34,7 +35,7 @@ pub view DocumentForm(seafarer: Seafarer, paper: Paper, on.close) {
         <button
           type="button"
           class="small"
-          on.click={@expires = date_of(directory.today + paper.term_days - 1)}
+          on.click={@expires = date_of(new_expiry(paper, directory.today))}
         >
           "Issued today"
         </button>

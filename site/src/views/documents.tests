@@ -35,6 +35,31 @@ test "recording a renewal makes someone ready, in every tab and after a reload" 
   }
 }
 
+test "each document's form gives its own time to renew, and saves its own term" {
+  set_time_limit(120s)
+  tab = open_office()
+  open_documents(tab, "Ana Cruz")
+  for at, (label, allowed, expires) in [
+    ("Passport", 14, "Feb 25, 2037"),
+    ("Seaman's book", 10, "Feb 25, 2037"),
+    ("Certificate of competency", 30, "Feb 27, 2032"),
+    ("Basic safety training", 7, "Feb 27, 2032"),
+    ("Medical certificate", 3, "Feb 27, 2029"),
+    ("Oil tanker endorsement", 14, "Feb 27, 2032"),
+    ("Chemical tanker endorsement", 14, "Feb 27, 2032"),
+    ("Gas tanker endorsement", 14, "Feb 27, 2032"),
+    ("US crew visa", 45, "Feb 27, 2032"),
+  ] {
+    var expected = tab.texts(css("#documents td:nth-child(2)"))
+    expected[at] = expires
+    tab.click("Update {label}")
+    expect tab.is_visible("For Ana Cruz. Allow {allowed} days ashore for a renewal.")
+    tab.click("Issued today")
+    tab.click("Save")
+    expect tab.texts(css("#documents td:nth-child(2)")) == expected
+  }
+}
+
 test "a blank or mistyped date is refused, and Escape leaves the file open and unchanged" {
   tab = open_office()
   open_documents(tab, "Cy Lim")

@@ -54,6 +54,15 @@ test "each row says what's in the way" {
     == ["Gil Yap 5 mo 25 d short in rank · 11 mo 25 d short on type · US crew visa not held"]
 }
 
+test "for a joining that's far off, a row gives a day on which the new document would last" {
+  tab = open_office(small_crew().filter(it => it.name == "Cy Lim"))
+  tab.type("Joining date", "2029-06-01")
+
+  // Papers are needed through June 1, 2030, and a medical lasts 730 days.
+  expect tab.texts(css("#after-renewal .story p"))
+    == ["Medical certificate expires Mar 21, 2028, and can be renewed by Jun 2, 2028."]
+}
+
 test "an empty directory gets a sentence in each group" {
   expect open_office([]).count(css(".nobody")) == 3
 }
