@@ -1,6 +1,6 @@
 // Whether a seafarer can take a berth on its joining date.
 import ./calendar { Day, RecordedDay }
-import ./experience { tallies }
+import ./experience { sea_days, tallies }
 import ./seafarer { Seafarer, is_aboard_or_on_leave, is_free }
 import ./trade { Paper }
 import ./vacancy { Vacancy }
@@ -17,10 +17,25 @@ pub table Standing | label: Str {
 
 // The required documents that they've never held. Getting a first one isn't a renewal.
 pub fn missing_papers(seafarer: Seafarer, vacancy: Vacancy) -> List<Paper> {
+  claim every paper: Paper {
+    result.has(paper) == (vacancy.papers.has(paper) and seafarer.papers.get(paper) is none)
+  }
+
   vacancy.papers.filter(paper => not seafarer.papers.has(paper))
 }
 
+// They have the owner's rank and each minimum of sea time, and have held every required document.
+pub spec fn meets_request(seafarer: Seafarer, vacancy: Vacancy, today: RecordedDay) -> Bool {
+  seafarer.rank == vacancy.rank
+    and sea_days(seafarer, vacancy, today, :in_rank) >= 30 * vacancy.months_in_rank
+    and sea_days(seafarer, vacancy, today, :on_type) >= 30 * vacancy.months_on_type
+    and sea_days(seafarer, vacancy, today, :in_rank_on_type) >= 30 * vacancy.months_in_rank_on_type
+    and every paper in vacancy.papers { seafarer.papers.get(paper) is not none }
+}
+
 pub fn is_qualified(seafarer: Seafarer, vacancy: Vacancy, today: RecordedDay) -> Bool {
+  claim result == meets_request(seafarer, vacancy, today)
+
   seafarer.rank == vacancy.rank
     and vacancy.papers.all(paper => seafarer.papers.has(paper))
     and tallies(seafarer, vacancy, today).all(tally => tally.is_met())
@@ -50,7 +65,7 @@ pub fn availability(seafarer: Seafarer, vacancy: Vacancy) -> Standing {
 }
 
 pub fn standing(seafarer: Seafarer, vacancy: Vacancy, today: RecordedDay) -> Standing {
-  claim (result == :unqualified) == not is_qualified(seafarer, vacancy, today)
+  claim (result == :unqualified) == not meets_request(seafarer, vacancy, today)
   claim (result == :ready)
     == (result != :unqualified
       and is_free(seafarer, vacancy.joining)
