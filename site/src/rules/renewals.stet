@@ -53,6 +53,10 @@ pub fn renewals(
         and expires < vacancy.margin_end(day))
   }
 
+  claim result.is_empty() == every paper in vacancy.papers {
+    seafarer.papers.get(paper) is none or seafarer.is_valid_through(paper, vacancy.margin_end(day))
+  }
+
   // Each has the old document's own date, and the first day for a new one that would last.
   claim every renewal in result {
     seafarer.papers.get(renewal.paper) is some(expires)

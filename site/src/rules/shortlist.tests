@@ -1,4 +1,5 @@
 import ./examples { engineer, service, tanker_berth, today }
+import ./trade { Paper }
 
 fn names(candidates: [Candidate]) -> List<Text> { candidates.map(it => it.seafarer.name) }
 
@@ -21,6 +22,13 @@ test "each group is in order of date, and then of time in rank on type" {
   expect names(found.after_renewal) == ["Quick medical", "Slow visa"]
   expect names(found.away) == ["At sea"]
   expect found.unqualified.map(it => it.name) == ["A day short", "Novice"]
+}
+
+test "someone who has never held a required document is ruled out, whichever it is" {
+  var ana = engineer("Ana")
+  _ = ana.papers.swap_remove(each(Paper.all))
+  found = shortlist([ana], Vacancy { ..tanker_berth(), papers: Paper.all }, today)
+  expect found == Shortlist { ready: [], after_renewal: [], away: [], unqualified: [ana] }
 }
 
 expect shortlist([], tanker_berth(), today).ready.is_empty()

@@ -1,6 +1,8 @@
 import test_tabs { css, open_tab, wait }
 import ../office { open_office, small_crew }
-import ../rules/examples { day }
+import ../rules/examples { day, today }
+import ../rules/trade { Rank }
+import ../sample/sample_crew { sample_crew }
 
 with test_tabs
 
@@ -23,6 +25,27 @@ test "everyone is in their group, with their earliest date" {
     "21 days to spare", "Just in time", "18 days to spare", "24 days late", "1 day late",
     "54 days late",
   ]
+}
+
+test "everyone of the berth's rank is on the page just once, even with no documents at all" {
+  var crew = sample_crew(today)
+  for edit seafarer in crew {
+    if seafarer.id % 5 == 0 { _ = seafarer.papers.swap_remove(:passport) }
+    if seafarer.id % 7 == 0 { seafarer.papers = Map() }
+    if seafarer.id % 9 == 0 { seafarer.services = [] }
+  }
+
+  tab = open_office(crew)
+  tab.click(css("#ruled-out summary"))
+  for (sample, rank) in [
+    ("Tanker", Rank.second_engineer),
+    ("Bulker", Rank.master),
+    ("Container", Rank.able_seafarer),
+  ] {
+    tab.click(sample)
+    shown = tab.texts(css(".candidate h3, #ruled-out button"))
+    expect shown.sorted() == crew.filter(it => it.rank == rank).map(it => it.name).sorted()
+  }
 }
 
 test "sea time leaves out the days on two records, and those still to be served" {
