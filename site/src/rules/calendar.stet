@@ -21,9 +21,20 @@ pub fn Period.days(self) -> Int { @last - @first + 1 }
 
 pub fn Period.has(self, day: Int) -> Bool { @first <= day <= @last }
 
-pub fn date_of(day: Day) -> time.Date { time.Date.from_day_number(day) }
+pub fn date_of(day: Day) -> time.Date {
+  claim time.epoch_day(result) == day
 
-pub fn recorded_day(date: time.Date) -> RecordedDay? { RecordedDay.of(date.day_number()) }
+  time.Date.from_day_number(day)
+}
+
+pub fn recorded_day(date: time.Date) -> RecordedDay? {
+  claim (result is not none) == (1900 <= date.year <= 2099)
+  claim if result is some(day) {
+    day == time.epoch_day(date) and time.date_of_epoch_day(day) == date
+  }
+
+  RecordedDay.of(date.day_number())
+}
 
 // What "some months later" means: the same date in that month, or its last day if it's too short.
 pub spec fn is_months_after(later: Int, day: Int, months: Int) -> Bool {

@@ -1,6 +1,6 @@
 // An owner's request as the officer is entering it, which may not make a vacancy yet.
 import time
-import ./calendar { RecordedDay, date_of, recorded_day }
+import ./calendar { RecordedDay, date_of, last_recorded_day, recorded_day }
 import ./trade { Paper, Rank, VesselType }
 import ./vacancy { ContractMonths, LookBack, MarginMonths, SeaMonths, Vacancy }
 
@@ -45,6 +45,25 @@ pub fn Request.of(vacancy: Vacancy) -> Request {
 
 // A minimum that doesn't read is refused, since taking it for 0 would shortlist the wrong people.
 pub fn Request.vacancy(self, today: RecordedDay) -> Vacancy fails Problem {
+  claim succeeds
+    == (@joining is some(date)
+      and today <= time.epoch_day(date) <= last_recorded_day
+      and @months_in_rank is not none
+      and @months_on_type is not none
+      and @months_in_rank_on_type is not none)
+
+  // The shortlist answers just what was entered, and no required document is dropped.
+  claim if succeeds {
+    @joining == time.date_of_epoch_day(result.joining)
+      and (result.ship, result.rank, result.vessel_type) == (@ship, @rank, @vessel_type)
+      and (result.months, result.margin) == (@months, @margin)
+      and (result.similar_types, result.look_back) == (@similar_types, @look_back)
+      and @months_in_rank == result.months_in_rank
+      and @months_on_type == result.months_on_type
+      and @months_in_rank_on_type == result.months_in_rank_on_type
+      and every paper: Paper { result.papers.has(paper) == @papers.has(paper) }
+  }
+
   date = @joining else fail Problem.no_joining
   if date.day_number() < today { fail Problem.joining_passed }
 

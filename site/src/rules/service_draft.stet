@@ -1,6 +1,6 @@
 // A service record as the officer is entering it.
 import time
-import ./calendar { RecordedDay, date_of, recorded_day }
+import ./calendar { RecordedDay, date_of, first_recorded_day, last_recorded_day, recorded_day }
 import ./logbook { LeaveDays, Service }
 import ./trade { Rank, VesselType }
 
@@ -35,6 +35,22 @@ pub fn ServiceDraft.of(service: Service) -> ServiceDraft {
 }
 
 pub fn ServiceDraft.service(self, id: Int, today: RecordedDay) -> Service fails Mistake {
+  claim succeeds
+    == (not @vessel.is_blank()
+      and @leave_days is not none
+      and @signed_on is some(first)
+      and @signed_off is some(last)
+      and first_recorded_day <= time.epoch_day(first) <= today
+      and time.epoch_day(first) <= time.epoch_day(last) <= last_recorded_day)
+
+  // No day aboard or of leave is lost or added on the way into the file.
+  claim if succeeds {
+    (result.id, result.rank, result.vessel_type) == (id, @rank, @vessel_type)
+      and @signed_on == time.date_of_epoch_day(result.signed_on)
+      and @signed_off == time.date_of_epoch_day(result.signed_off)
+      and @leave_days == result.leave_days
+  }
+
   if @vessel.is_blank() { fail Mistake.no_vessel }
   (signed_on, signed_off) = (entered_day(@signed_on), entered_day(@signed_off))
   if signed_on > today { fail Mistake.not_begun }
