@@ -1,6 +1,6 @@
 // How many people there would be to choose from, if the joining date moved.
 import ./calendar { RecordedDay, last_recorded_day }
-import ./readiness { availability, is_qualified }
+import ./readiness { availability, is_qualified, standing }
 import ./renewals { could_join }
 import ./seafarer { Seafarer }
 import ./vacancy { Vacancy }
@@ -13,15 +13,39 @@ pub data Prospect { key day: RecordedDay, ready: Int, after_renewal: Int }
 // Twelve weeks that include the joining date. They're counted in whole blocks from today, so that
 // they stay put while the date is dragged across them.
 pub fn outlook(crew: [Seafarer], vacancy: Vacancy, today: RecordedDay) -> List<Prospect> {
+  claim every it in result {
+    counts_right(it, crew, Vacancy { ..vacancy, joining: it.day }, today)
+  }
+
+  // The slider finds a day by its place, so they have no gaps and include the joining date.
+  claim not result.is_empty() and every at, it in result { it.day == result[0].day + at }
+  claim result[0].day <= vacancy.joining < result[0].day + result.size
+
   qualified = crew.filter(seafarer => is_qualified(seafarer, vacancy, today))
   first = vacancy.joining - (vacancy.joining - today).floor_mod(days_shown)
   var prospects = List<Prospect>(), moved = copy vacancy
   for day in first..min(first + days_shown, last_recorded_day + 1) {
+    invariant prospects.size == day - first and every at, it in prospects { it.day == first + at }
+
     moved.joining = day
     prospects.push(prospect(qualified, moved, today))
   }
 
   prospects
+}
+
+// The counts are those that the shortlist for `vacancy` would have.
+pub spec fn counts_right(
+  prospect: Prospect,
+  crew: [Seafarer],
+  vacancy: Vacancy,
+  today: RecordedDay,
+) -> Bool {
+  prospect.ready == crew.count(it => standing(it, vacancy, today) == :ready)
+    and prospect.after_renewal == crew.count(
+      it => standing(it, vacancy, today) == :after_renewal
+        and could_join(it, vacancy, today, vacancy.joining)
+    )
 }
 
 fn prospect(qualified: [Seafarer], vacancy: Vacancy, today: RecordedDay) -> Prospect {

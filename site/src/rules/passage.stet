@@ -1,5 +1,6 @@
 // A candidate's coming months as runs of days, for drawing against the voyage.
 import ./calendar { Day, Period, RecordedDay }
+import ./seafarer { is_free }
 import ./shortlist { Candidate }
 import ./trade { Paper }
 import ./vacancy { Vacancy }
@@ -22,12 +23,33 @@ pub fn chart_span(vacancy: Vacancy, today: RecordedDay) -> Period {
 
 // The required document that runs out first, and its last day.
 pub fn first_expiry(candidate: Candidate, vacancy: Vacancy) -> (Paper, Day)? {
+  claim if result is some((paper, expires)) {
+    vacancy.papers.has(paper)
+      and candidate.seafarer.papers.get(paper) is some(day)
+      and day == expires
+  }
+
+  claim every paper in vacancy.papers {
+    if candidate.seafarer.papers.get(paper) is some(expires) {
+      result is some((_, first)) and first <= expires
+    }
+  }
+
   held = vacancy.papers.filter_map(paper => (paper, Day(try candidate.seafarer.papers.get(paper))))
   held.min_by(((_, expires)) => expires)
 }
 
 // The legs follow each other with no gaps, and fill `span`. A phase that has no days is left out.
 pub fn legs(candidate: Candidate, vacancy: Vacancy, today: RecordedDay, span: Period) -> List<Leg> {
+  // "Papers valid" is never drawn over a day aboard or on leave, or past a required document's end.
+  claim every leg in result {
+    if leg.phase == :valid {
+      is_free(candidate.seafarer, leg.period.first) and every paper in vacancy.papers {
+        if candidate.seafarer.papers.get(paper) is some(expires) { leg.period.last <= expires }
+      }
+    }
+  }
+
   last_days = [
     (Phase.aboard, candidate.seafarer.ashore_from(today) - 1),
     (Phase.on_leave, candidate.seafarer.free_from(today) - 1),

@@ -51,6 +51,9 @@ pub table Whereabouts | label: Str {
 }
 
 pub fn Seafarer.whereabouts(self, today: RecordedDay) -> Whereabouts {
+  claim (result == :at_home) == is_free(self, today)
+  claim (result == :aboard) == any service in @services { service.signed_off >= today }
+
   if @ashore_from(today) > today {
     :aboard
   } else if @free_from(today) > today {
