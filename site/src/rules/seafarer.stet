@@ -68,3 +68,28 @@ pub fn Seafarer.is_valid_through(self, paper: Paper, day: Day) -> Bool {
 
   @papers.get(paper) is some(expires) and expires >= day
 }
+
+// Adds the record, or replaces the one that has its id. Losing any other could take someone off a
+// ship or out of their leave.
+pub fn Seafarer.file_service(edit self, service: Service) {
+  claim is_permutation(@services, (old @services).filter(it => it.id != service.id) + [service])
+  claim identical(self, Seafarer { ..old self, services: @services })
+
+  // They stay in order of id, so correcting a record doesn't move it behind one that began with it.
+  claim every at in 1..@services.size { @services[at - 1].id <= @services[at].id }
+
+  @services.retain(other => other.id != service.id)
+  @services.push(service)
+  @services.sort_by(other => other.id)
+}
+
+// Puts back a record that was removed. One that has been filed since then is newer, so it stays.
+pub fn Seafarer.restore_service(edit self, service: Service) {
+  claim if (old @services).any(it => it.id == service.id) {
+    identical(self, old self)
+  } else {
+    is_permutation(@services, old @services + [service])
+  }
+
+  if not @services.any(it => it.id == service.id) { @file_service(service) }
+}

@@ -18,3 +18,14 @@ test "a relief job doesn't cut short the leave from an earlier contract" {
 }
 
 expect engineer("Ana").free_from(today) == today
+
+test "a corrected record keeps its place ahead of one that began on the same day" {
+  var ana = engineer("Ana", [
+    service("2026-01-01", "2026-01-10", id: 1),
+    service("2026-01-01", "2026-01-20", id: 2),
+  ])
+
+  ana.file_service(service("2026-01-01", "2026-01-12", id: 1))
+  expect ana.services.map(it => (it.id, it.signed_off))
+    == [(1, day("2026-01-12")), (2, day("2026-01-20"))]
+}

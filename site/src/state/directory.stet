@@ -40,14 +40,8 @@ pub action remove_paper(id: Int, paper: Paper) {
 // The random part keeps apart those that two tabs make at once.
 pub fn new_service_id() -> Int { Clock.now().ms() * 1000 + Random.below(1000) }
 
-// Adds the record, or replaces the one that has its id.
 pub fn file_service(id: Int, service: Service) {
-  @saved.change(it => {
-    edit services = it.seafarer(id).services
-    services.retain(other => other.id != service.id)
-    services.push(service)
-    services.sort_by(other => other.id)
-  })
+  @saved.change(it => it.seafarer(id).file_service(service))
 }
 
 pub action remove_service(id: Int, service: Service) {
@@ -55,7 +49,7 @@ pub action remove_service(id: Int, service: Service) {
 
   @saved.change(it => it.seafarer(id).services.retain(other => other.id != service.id))
   if await toasts.show_with_button("The record for {service.vessel} was removed.", "Undo") {
-    file_service(id, service)
+    @saved.change(it => it.seafarer(id).restore_service(service))
   }
 }
 

@@ -83,3 +83,22 @@ test "two tabs that each add a record keep both" {
   wait(1s)
   for tab in [first, second] { expect counted(tab) == ["20", "10", "731"] }
 }
+
+test "Undo doesn't replace a record that another tab has saved since" {
+  first = open_office()
+  second = open_tab("/")
+  for tab in [first, second] {
+    open_records(tab, "Ben Diaz")
+    tab.click("Edit MT Example, Feb 1, 2027")
+  }
+
+  second.type("Days of leave promised", "45")
+  first.click("Remove")
+  second.click("Save")
+  first.click("Undo")
+  wait(1s)
+  for tab in [first, second] {
+    expect tab.texts(css("#records td:nth-child(5)")) == ["45 d", "0 d"]
+    expect tab.texts(css(".verdict strong")) == ["Not free in time."]
+  }
+}
