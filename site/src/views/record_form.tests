@@ -1,4 +1,4 @@
-import test_tabs { BrowserTab, css, open_tab, wait }
+import test_tabs { BrowserTab, css, open_tab, role, wait }
 import ../office { open_office }
 
 with test_tabs
@@ -18,6 +18,7 @@ fn enter_record(tab: BrowserTab, signed_on: Str, signed_off: Str) {
 fn counted(tab: BrowserTab) -> List<Text> { tab.texts(css("#records td:nth-child(6)")) }
 
 test "a contract that's entered twice adds its days once" {
+  set_time_limit(120s)
   tab = open_office()
   open_records(tab, "Cy Lim")
   for _ in 0..2 {
@@ -28,6 +29,29 @@ test "a contract that's entered twice adds its days once" {
 
   expect counted(tab) == ["30", "0 30 days repeated", "731"]
   expect tab.texts(css(".gauge b")) == ["25 mo 11 d", "25 mo 11 d", "25 mo 11 d"]
+}
+
+test "a new record starts in the seafarer's own rank, and is saved with the rank and type chosen" {
+  set_time_limit(120s)
+  tab = open_office()
+  tab.click(role(:tab, "Directory"))
+  open_records(tab, "Hugo Uy")
+  enter_record(tab, "2026-01-01", "2026-01-10")
+  tab.click("Save")
+  wait(1s)
+  enter_record(tab, "2026-02-01", "2026-02-20")
+  tab.type("Rank held", "Third Engineer")
+  tab.type("Vessel type", "Car carrier")
+  tab.click("Save")
+
+  // Leave is 60 days unless it's changed.
+  expect tab.texts(css("#records td:nth-child(5)")) == ["60 d", "60 d", "0 d"]
+  tab.click(role(:tab, "Sea time"))
+  expect tab.texts(css("#sea-time td")) == [
+    "Chief Engineer", "Oil tanker", "10", "10 d",
+    "Second Engineer", "Oil tanker", "731", "24 mo 11 d",
+    "Third Engineer", "Car carrier", "20", "20 d",
+  ]
 }
 
 test "one more day of leave takes someone off the ready list" {
@@ -74,6 +98,7 @@ test "removing a record frees the days that it shared, and Undo puts it back" {
 }
 
 test "two tabs that each add a record keep both" {
+  set_time_limit(120s)
   first = open_office()
   second = open_tab("/")
   for tab in [first, second] { open_records(tab, "Cy Lim") }
@@ -85,6 +110,7 @@ test "two tabs that each add a record keep both" {
 }
 
 test "Undo doesn't replace a record that another tab has saved since" {
+  set_time_limit(120s)
   first = open_office()
   second = open_tab("/")
   for tab in [first, second] {

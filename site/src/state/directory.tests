@@ -1,0 +1,47 @@
+import json
+import test_tabs { BrowserTab, open_tab, role, wait }
+import ../office { open_office, small_crew }
+import ../rules/examples { day }
+
+with test_tabs
+
+fn saved_crew(tab: BrowserTab) -> List<Seafarer> {
+  json.decode<Saved>(tab.stored(:local, "directory") else panic("nothing is saved")).crew
+}
+
+test "two tabs that change one person at once save both changes, and touch nothing else" {
+  set_time_limit(120s)
+  first = open_office()
+  second = open_tab("/")
+  for tab in [first, second] { tab.click("Ben Diaz") }
+  first.click(role(:tab, "Documents"))
+  first.click("Update Passport")
+  first.type("Valid through", "2027-06-01")
+  second.click(role(:tab, "Service records"))
+  second.click("Edit MT Example, Feb 1, 2027")
+  second.type("Signed off, or due off", "2027-04-01")
+  for tab in [first, second] { tab.click("Save") }
+  wait(1s)
+
+  var expected = small_crew()
+  expected[1].papers[:passport] = day("2027-06-01")
+  expected[1].services[1].signed_off = day("2027-04-01")
+  expect saved_crew(first) == expected
+}
+
+test "a removal takes just that document or record, from just that person" {
+  set_time_limit(120s)
+  tab = open_office()
+  tab.click("Ben Diaz")
+  tab.click(role(:tab, "Documents"))
+  tab.click("Update Medical certificate")
+  tab.click("Remove")
+  tab.click(role(:tab, "Service records"))
+  tab.click("Edit MT Example, Jan 1, 2023")
+  tab.click("Remove")
+
+  var expected = small_crew()
+  _ = expected[1].papers.swap_remove(:medical)
+  _ = expected[1].services.remove(0)
+  expect saved_crew(tab) == expected
+}
