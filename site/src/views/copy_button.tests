@@ -25,3 +25,29 @@ test "the copy has those who are ready, and then those who need a renewal" {
 test "an empty shortlist can't be copied" {
   expect open_office([]).is_disabled("Copy the shortlist")
 }
+
+test "a shortlist with just one group is copied too, with its people numbered" {
+  (ids, expected) = each(
+    (
+      [1, 2],
+      [
+        "Ready to join",
+        "1. Ana Cruz, from Mar 1, 2027 (21 days to spare)",
+        "2. Ben Diaz, from Mar 22, 2027 (just in time)",
+      ],
+    ),
+    (
+      [3, 4],
+      [
+        "Ready after a renewal",
+        "1. Cy Lim, from Mar 4, 2027 (18 days to spare)",
+        "2. Dan Ong, from Apr 15, 2027 (24 days late)",
+      ],
+    ),
+  )
+
+  tab = open_office(small_crew().filter(it => ids.has(it.id)))
+  tab.click("Copy the shortlist")
+  letter = tab.copied() else panic("nothing was copied")
+  expect letter.lines()[3..].filter(line => not line.starts_with(" ")) == expected
+}

@@ -18,6 +18,8 @@ test "each document is held against the day that this person would need" {
   lasts = "Lasts the voyage"
   expect statuses(tab)
     == ["Needs renewal", lasts, lasts, lasts, lasts, lasts, "Valid", "Valid", lasts]
+  expect tab.texts(css("#documents .badge.warning")) == ["Needs renewal"]
+  expect tab.texts(css("#documents .badge.success")) == List.filled(6, Text(lasts))
 }
 
 test "recording a renewal makes someone ready, in every tab and after a reload" {

@@ -10,6 +10,8 @@ test "moving the slider moves the joining date, and the shortlist with it" {
   expect tab.value("Joining date") == "2027-04-15"
   expect tab.texts(css(".outlook p")) == ["Apr 15, 2027: 3 ready, and 2 more could renew in time"]
   expect tab.texts(css("#ready h3")) == ["Ana Cruz", "Ben Diaz", "Eli Sy"]
+  tab.type("Move the joining date", "0")
+  expect tab.value("Joining date") == "2027-03-01"
 }
 
 test "the slider follows a date that's typed, even months ahead" {

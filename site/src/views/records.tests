@@ -1,5 +1,6 @@
 import test_tabs { BrowserTab, css }
 import ../office { open_office }
+import ../rules/examples { engineer, service }
 
 with test_tabs
 
@@ -25,4 +26,12 @@ test "a contract that's under way counts only as far as today" {
   expect column_texts(tab, 4) == ["Apr 30, 2027 Due off", "Dec 31, 2024"]
   expect column_texts(tab, 5) == ["10 d", "0 d"]
   expect column_texts(tab, 6) == ["10", "731"]
+}
+
+test "a contract that began and ends today has one day, and isn't over yet" {
+  tab = open_office([engineer("Ana", [service("2027-03-01", "2027-03-01")])])
+  tab.click(css("#ruled-out summary"))
+  tab.click("Ana")
+  tab.click("Service records")
+  expect column_texts(tab, 4) == ["Mar 1, 2027 Due off"] and column_texts(tab, 6) == ["1"]
 }

@@ -110,3 +110,28 @@ test "a document is good on its last day, and a date in another year says so" {
     .starts_with("Medical certificate expires Mar 1, 2027")
   expect tab.texts(css("#away .earliest strong")) == ["Mar 23", "Feb 15, 2028"]
 }
+
+test "someone with no leave to come is still said to be aboard, and why they need more" {
+  var fe = small_crew()[5]
+  fe.services[1].leave_days = 0
+  fe.papers[:passport] = day("2028-03-22")  // That would just do for the ship's own dates.
+  expect open_office([fe]).texts(css("#away .story p")) == [
+    "Aboard through Apr 30.",
+    "A later start needs papers through May 15, 2028.",
+    "Passport expires Mar 22, 2028, and can be renewed by May 15.",
+  ]
+}
+
+test "each minimum that's missed is named, with its own gap" {
+  tab = open_office(small_crew()[..1])
+  for minimum in ["In rank", "On type", "In rank on type"] { tab.type(minimum, "26") }
+  tab.click(css("#ruled-out summary"))
+  expect tab.texts(css("#ruled-out li span"))
+    == ["1 mo 4 d short in rank · 13 d short on type · 1 mo 14 d short in rank on type"]
+}
+
+test "a request with no ship's name is headed by its rank" {
+  tab = open_office()
+  tab.type("Ship", " ")
+  expect tab.texts(css("h1")) == ["Second Engineer"]
+}

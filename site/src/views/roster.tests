@@ -1,5 +1,6 @@
 import test_tabs { BrowserTab, css, role }
 import ../office { open_office }
+import ../rules/examples { engineer, service }
 
 with test_tabs
 
@@ -43,4 +44,13 @@ test "the sample is restored only if the officer agrees" {
   tab.click("Restore the sample")
   tab.click("Restore")
   expect tab.has_text(css(".roster hgroup"), "280 seafarers")
+}
+
+test "a row counts the whole career, and a document is good on its last day" {
+  ana = engineer("Ana", [service("2001-01-01", "2001-01-10")], [(:medical, "2027-03-01")], id: 1)
+  tab = open_office([ana, Seafarer { ..engineer("Ben", id: 2), papers: Map() }])
+  tab.click(role(:tab, "Directory"))
+  expect tab.texts(css("tbody td:nth-child(7)")) == ["10 d", "0 d"]
+  expect tab.texts(css("tbody td:nth-child(8)")) == ["Mar 1, 2027 Medical", ""]
+  expect tab.texts(css("tbody td:nth-child(3)")) == ["Oil tanker", ""]
 }

@@ -52,3 +52,14 @@ test "the career chart has each contract in its rank's lane, and marks the repea
     expect tab.attribute(css(part), "style") is some(style) and style.contains("left: 55.94%")
   }
 }
+
+test "the verdict counts the years that the owner looks at, and says which" {
+  tab = open_office()
+  tab.type("Count service from", "The last 3 years")
+  tab.click(css("#ruled-out summary"))
+  tab.click("Ana Cruz")
+
+  // That leaves her the 310 days from March 2, 2024 to January 5, 2025.
+  expect tab.texts(css(".gauge b")) == ["10 mo 10 d", "10 mo 10 d", "10 mo 10 d"]
+  expect tab.texts(css(".verdict > small")) == ["This counts service from the last 3 years."]
+}
