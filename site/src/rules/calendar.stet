@@ -51,6 +51,8 @@ pub fn months_after(day: Day, months: Int) -> Day {
   claim if months >= 0 { day + 28 * months <= result <= day + 31 * months }
 
   date = date_of(day).plus_months(months) else panic("the date is outside the calendar")
+
+  // Nothing is lost in going from a day to its date and back.
   proof time.epoch_day_round_trip(date)
   proof time.date_round_trip_from_day(day)
   date.day_number()

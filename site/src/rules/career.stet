@@ -63,8 +63,6 @@ fn totals(book: Logbook) -> List<Total> {
 
   var found = List<Total>()
   for at, rank in Rank.all {
-    invariant are_totals_so_far(found, book, at, 0)
-
     for place, vessel_type in VesselType.all {
       invariant are_totals_so_far(found, book, at, place)
 

@@ -98,7 +98,6 @@ pub fn Logbook.of(services: [Service], window: Period) -> Logbook {
   in_order = services.sorted_by(service => service.signed_on)
   var entries = List<Entry>(), next_day: Int = window.first
   for at, service in in_order {
-    invariant window.first <= next_day <= window.last + 1
     invariant every entry in entries {
       services.has(entry.service)
         and window.first <= entry.counted.first
@@ -109,6 +108,7 @@ pub fn Logbook.of(services: [Service], window: Period) -> Logbook {
       done.signed_on > window.last or min(done.signed_off, window.last) < next_day
     }
 
+    // Each day so far has gone to the right record, and none has been missed.
     invariant every entry in entries {
       every day in entry.counted.first..=entry.counted.last {
         record_for(services, day) == entry.service

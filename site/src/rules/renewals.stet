@@ -115,7 +115,6 @@ pub fn earliest_day(seafarer: Seafarer, vacancy: Vacancy, today: RecordedDay) ->
     could_renew(seafarer, paper, today, last, vacancy.margin_end(last))
   }
 
-  prove could_join(seafarer, vacancy, today, last)
   for day in free..=last {
     if could_join(seafarer, vacancy, today, day) { return day }
   }

@@ -33,9 +33,7 @@ proof fn entries_add_up(book: Logbook, count: Int, until: Int, is_wanted: fn(Ser
     0
   }) == days_served(book.services, book.window.first, until, is_wanted)
 
-  if count == 0 {
-    run_adds(book.services, book.window.first, book.window.first, until, none, is_wanted)
-  } else {
+  if count > 0 {
     entry = book.entries[count - 1]
     entries_add_up(book, count - 1, entry.counted.first, is_wanted)
     run_adds(
