@@ -41,6 +41,11 @@ pub fn first_expiry(candidate: Candidate, vacancy: Vacancy) -> (Paper, Day)? {
 
 // The legs follow each other with no gaps, and fill `span`. A phase that has no days is left out.
 pub fn legs(candidate: Candidate, vacancy: Vacancy, today: RecordedDay, span: Period) -> List<Leg> {
+  claim not result.is_empty()
+    and result[0].period.first == span.first
+    and result[result.size - 1].period.last == span.last
+  claim every at in 1..result.size { result[at].period.first == result[at - 1].period.last + 1 }
+
   // "Papers valid" is never drawn over a day aboard or on leave, or past a required document's end.
   claim every leg in result {
     if leg.phase == :valid {

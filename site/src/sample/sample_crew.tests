@@ -17,3 +17,9 @@ test "each sample request has people in every group, at any time of year" {
     expect not found.away.is_empty() and not found.unqualified.is_empty()
   }
 }
+
+test "nobody shares an id, and nor do two of someone's records" {
+  crew = sample_crew(today)
+  expect Set.of(crew.map(it => it.id)).size == crew.size
+  expect crew.all(it => Set.of(it.services.map(service => service.id)).size == it.services.size)
+}
