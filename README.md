@@ -24,34 +24,64 @@ Changes are kept in this browser. Until the first one, the sample's dates are la
 
 ## The rules that it keeps
 
-These are proved for every input, in site/src/rules. A proof says nothing of a call that panics.
+These are proved for every input, in site/src/rules.
 
 1. **Overlapping records never count a day twice.** Someone's total sea time is exactly the number of
-   calendar days, in the years looked at, that are on at least one of their records. Each day is
-   credited to just one record, so no figure by rank or vessel type can have it twice.
+   calendar days, in the years looked at, that are on at least one of their records. Each figure by
+   rank or vessel type is exactly the number of those days whose record is of that kind, where a
+   shared day goes to the record that began first.
 2. **Someone is ready only if every required document stays valid through the contract's end and
-   the owner's margin.**
+   the owner's margin.** Those two dates are the right number of calendar months on.
 3. **Nobody who's aboard or inside their promised leave on the joining date is listed as ready.**
-4. **Nobody is left out.** Everyone who qualifies, is free and has papers that last is listed as
-   ready, and everyone else who qualifies is in one of the next two groups. Each is in order of date.
-5. **An earliest date really is the earliest** on which that person could be free with every
-   required document either lasting or renewed. It's never in the past, or in a contract or leave.
+4. **Someone qualifies exactly when** they have the owner's rank and each minimum of sea time, and
+   hold every required document, even an expired one. Nobody else is offered.
+5. **Nobody of the berth's rank is left out.** Each is in just one of the four groups. Everyone who
+   qualifies, is free and has papers that last is listed as ready. The first three groups are each in
+   order of date.
+6. **There's always an earliest date, and it really is the earliest** on which that person could be
+   free with every required document either lasting or renewed. It's never in the past, or in a
+   contract or leave. For someone who's ready, it's never after the joining date.
+7. **A row has just the renewals that are needed,** each with the first day on which that person
+   could have a new document that lasts the voyage.
+8. **The other answers agree.** The counts for other joining dates are those that the shortlist would
+   have. A document lasts the voyage only if it reaches the day that's needed, which is never before
+   the margin's end. "Papers valid" never covers leave, a contract, or a day past a required
+   document's expiry.
+9. **What's entered isn't changed or lost.** A request or a service record is accepted exactly when
+   it's complete and its dates are allowed, and keeps its dates, figures and choices. Filing a record
+   keeps all of that person's others, and putting one back never replaces a newer one.
+
+Where the proofs stop:
+
+- They're about the values that the rules return. That the page gives them the right values, and
+  draws what they answer, is only tested.
+- They say nothing of a call that panics. Finding the contract's end, the margin's end, the years
+  looked at and an earliest date are proved never to.
+- They take each document's days to renew and its term from the table below, and calendar dates from
+  Stet's own library.
+- A record's "Days counted" is proved for all the records that have its id. That no two of someone's
+  records share an id in the sample is only tested.
 
 These are only tested:
 
-- Adding calendar months, to find the contract's end and the margin's. Rules 2 and 5 rely on that.
-- Who qualifies: which records count toward each of the owner's minimums, how far back they go, and
-  which of two records gets a shared day.
-- That the search for an earliest date always finds one, and the date shown for each renewal.
-- The forms, saving, and all that the page draws or copies. Page tests read those figures back from a
-  small directory, and compare them with answers that were worked out by hand.
+- The figures in the table below, and that the forms offer every rank, ship type, document, contract,
+  margin and look back.
+- The order of those who share a date, and of those who are ruled out.
+- The count of a record's repeated days, the drawings apart from what rule 8 says, and the
+  directory's other columns.
+- The forms, saving, removing, two tabs at once, and all that the page draws or copies. Page tests
+  read those figures back from a small directory, and compare them with answers that were worked out
+  by hand. One finds everyone of the berth's rank on the page, in a directory of 280.
+
+The limits on dates, months and leave are checked as the page runs, when a form or a save is read.
 
 ## What was decided where the brief is silent
 
 - The days of signing on and off both count, and a month of sea time is 30 days. Service counts up
   to today, and a look back of some years is measured from today too.
-- A day on two records goes to the one that began first. So for a promotion on board, end the old
-  rank's record there, or the days after it stay with the old rank.
+- A day on two records goes to the one that began first. If they began together, it goes to the one
+  that was filed first. So for a promotion on board, end the old rank's record there, or the days
+  after it stay with the old rank.
 - Only people who now hold the berth's rank are considered.
 - Leave starts on the day after signing off. Someone is taken to have left on their record's last
   day, so if a contract is extended, its record has to be changed.
@@ -59,14 +89,28 @@ These are only tested:
   to 6. A document is valid on its expiry date.
 - A document that was never held rules someone out, since a first issue isn't a renewal.
 - Renewals can start today, or once someone is ashore, and go on side by side, even during leave.
-  How long each takes and lasts is made up, in site/src/rules/trade.stet.
+  For a joining that's far off, one waits until the new document would last.
 - Someone who would join late still serves a whole contract, so their papers have to last longer.
 - Those who qualify but are aboard or on leave get a third group, also with their earliest dates.
+- Undo puts back a removed document or record, unless a newer one has been saved since.
+
+How long a renewal takes and lasts is made up. A new document's term begins on the day of issue.
+
+| Document | Days to renew | Days it lasts |
+|-|-:|-:|
+| Passport | 14 | 3,650 |
+| Seaman's book | 10 | 3,650 |
+| Certificate of competency | 30 | 1,825 |
+| Basic safety training | 7 | 1,825 |
+| Medical certificate | 3 | 730 |
+| Oil, chemical or gas tanker endorsement | 14 | 1,825 |
+| US crew visa | 45 | 1,825 |
 
 ## The code
 
-In site/src, rules/ has the plain functions and their claims, sample/ makes up the people, state/
-keeps them, and views/ draws them. Each file's tests are beside it.
+In site/src, rules/ has the plain functions and their claims, with the longer lemmas in
+rules/proofs. sample/ makes up the people, state/ keeps them, and views/ draws them. Each file's
+tests are beside it.
 
 It uses Stet's look, data table, dialogs, tabs, toasts, tooltips, MultiSelect, avatars and icons.
 The shortlist is a plain list and not a data table, since its order is part of the answer and
