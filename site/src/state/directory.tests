@@ -1,5 +1,5 @@
 import json
-import test_tabs { BrowserTab, open_tab, role, wait }
+import test_tabs { BrowserTab, css, open_tab, role, wait }
 import ../office { open_office, small_crew }
 import ../rules/examples { day }
 
@@ -44,4 +44,14 @@ test "a removal takes just that document or record, from just that person" {
   _ = expected[1].papers.swap_remove(:medical)
   _ = expected[1].services.remove(0)
   expect saved_crew(tab) == expected
+}
+
+test "a document in the sample has the same expiry date on the next day" {
+  tab = open_tab("/")
+  tab.type("Ship", "MT Maya")
+  first_expiry = css("#ready li:first-child .story p")
+  expect tab.texts(first_expiry) == ["First to expire: Medical certificate, on Jun 8, 2028."]
+  wait(24h)
+  tab.reload()
+  expect tab.texts(first_expiry) == ["First to expire: Medical certificate, on Jun 8, 2028."]
 }
