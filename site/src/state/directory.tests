@@ -55,3 +55,33 @@ test "a document in the sample has the same expiry date on the next day" {
   tab.reload()
   expect tab.texts(first_expiry) == ["First to expire: Medical certificate, on Jun 8, 2028."]
 }
+
+type Happening = night_passes | reload | new_tab | request_changed | save_damaged
+
+// Each person's first document to expire, for the directory's first page.
+fn expiry_dates(tab: BrowserTab) -> List<Text> {
+  tab.click(role(:tab, "Directory"))
+  cells = tab.texts(css("tbody td:nth-child(8)"))
+  tab.click(role(:tab, "Shortlist"))
+  cells.map(cell => cell.replace(", expired", ""))
+}
+
+test "no date on file changes unless the officer changes it" {
+  set_time_limit(120s)
+  var tab = open_tab("/")
+  at_first = expiry_dates(tab)
+  for happening in [each(Happening.all), :night_passes, each(Happening.reload, :new_tab)] {
+    match happening {
+      :night_passes => wait(24h)
+      :reload => tab.reload()
+      :new_tab => {
+        tab.close()
+        tab = open_tab("/")
+      }
+      :request_changed => tab.click("Bulker")
+      :save_damaged => tab.store(:local, "directory", "damaged")
+    }
+  }
+
+  expect at_first.size == 25 and expiry_dates(tab) == at_first
+}
