@@ -20,7 +20,8 @@ It's written in Stet, whose pages are experimental. It has been tried only in Ch
   renewal or correct a contract, and see their standing change.
 - **Copy the shortlist** to paste into a message, or look through everyone under **Directory**.
 
-Changes are kept in this browser. Until the first one, the sample's dates are laid out around today.
+Changes are kept in this browser. The sample's dates are laid out around the day of the first visit,
+and stay there. **Restore the sample** lays them out afresh around today.
 
 ## The rules that it keeps
 

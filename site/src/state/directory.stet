@@ -12,10 +12,19 @@ import ../sample/sample_crew { sample_crew }
 pub data Saved { crew: List<Seafarer> }
 Saved is Json
 
+data FirstVisit { day: RecordedDay }
+FirstVisit is Json
+
 pub var today = current_day()
 
-// Nothing is saved before the first change, so until then the sample is laid out afresh each day.
-live saved = storage.slot("directory", Saved { crew: sample_crew(@today) })
+// The directory isn't saved before its first change. Until then it's the sample, which is always
+// laid out around the same day, so that nobody's dates move overnight.
+live first_visit = storage.slot("first-visit", FirstVisit { day: @today }, shows_notice: false)
+live saved = storage.slot("directory", Saved { crew: sample_crew(@first_visit.value.day) })
+
+task remember_first_visit {
+  if @first_visit.found is none { @first_visit.set(FirstVisit { day: @today }) }
+}
 
 pub live crew = @saved.value.crew
 pub live is_unreadable = @saved.is_unreadable
