@@ -1,4 +1,4 @@
-import test_tabs { BrowserTab, css, open_tab, role }
+import test_tabs { BrowserTab, css, open_tab, role, wait }
 import ../office { open_office }
 
 with test_tabs
@@ -105,4 +105,21 @@ test "Undo doesn't replace a date that has been entered since" {
   tab.click("Save")
   tab.click("Undo")
   expect statuses(tab)[0] == "Needs renewal"
+}
+
+test "a form that was left open doesn't put back a date that another tab has corrected" {
+  set_time_limit(120s)
+  first = open_office()
+  second = open_tab("/")
+  for tab in [first, second] {
+    open_documents(tab, "Ana Cruz")
+    tab.click("Update Passport")
+  }
+
+  second.type("Valid through", "2027-06-01")
+  second.click("Save")
+  wait(1s)
+  first.click("Save")
+  wait(1s)
+  expect second.texts(css(".verdict strong")) == ["Ready after a renewal."]
 }

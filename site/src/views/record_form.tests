@@ -128,3 +128,22 @@ test "Undo doesn't replace a record that another tab has saved since" {
     expect tab.texts(css(".verdict strong")) == ["Not free in time."]
   }
 }
+
+test "correcting a ship's name doesn't take away leave that another tab has added since" {
+  set_time_limit(120s)
+  first = open_office()
+  second = open_tab("/")
+  for tab in [first, second] {
+    open_records(tab, "Ben Diaz")
+    tab.click("Edit MT Example, Feb 1, 2027")
+  }
+
+  second.type("Days of leave promised", "45")
+  second.click("Save")
+  wait(1s)
+  first.type("Ship's name", "MT Maya")
+  first.click("Save")
+  wait(1s)
+  expect second.texts(css("#records td:nth-child(5)")) == ["45 d", "0 d"]
+  expect second.texts(css(".verdict strong")) == ["Not free in time."]
+}
