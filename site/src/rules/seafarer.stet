@@ -69,9 +69,21 @@ pub fn Seafarer.is_valid_through(self, paper: Paper, day: Day) -> Bool {
   @papers.get(paper) is some(expires) and expires >= day
 }
 
+// Records a document's last day. `seen` is what the officer last saw on file for it.
+pub fn Seafarer.file_paper(edit self, paper: Paper, expires: RecordedDay, seen: RecordedDay?) {
+  // No date is lost, except the one that the officer was looking at.
+  claim every held, day in old @papers {
+    (held == paper and seen == day) or @papers.get(held) == day
+  }
+
+  @papers[paper] = expires
+}
+
 // Adds the record, or replaces the one that has its id. Losing any other could take someone off a
-// ship or out of their leave.
-pub fn Seafarer.file_service(edit self, service: Service) {
+// ship or out of their leave. `seen` is what the officer last saw on file under that id.
+pub fn Seafarer.file_service(edit self, service: Service, seen: Service?) {
+  // No record is lost, except the version that the officer was looking at.
+  claim every it in old @services { seen == it or @services.has(it) }
   claim is_permutation(@services, (old @services).filter(it => it.id != service.id) + [service])
   claim identical(self, Seafarer { ..old self, services: @services })
 
@@ -91,5 +103,5 @@ pub fn Seafarer.restore_service(edit self, service: Service) {
     is_permutation(@services, old @services + [service])
   }
 
-  if not @services.any(it => it.id == service.id) { @file_service(service) }
+  if not @services.any(it => it.id == service.id) { @file_service(service, none) }
 }

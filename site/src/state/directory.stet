@@ -31,8 +31,8 @@ pub live is_unreadable = @saved.is_unreadable
 
 pub fn restore_sample() { @saved.set(Saved { crew: sample_crew(@today) }) }
 
-pub fn set_paper(id: Int, paper: Paper, expires: RecordedDay) {
-  @saved.change(it => it.seafarer(id).papers[paper] = expires)
+pub fn file_paper(id: Int, paper: Paper, expires: RecordedDay, seen: RecordedDay?) {
+  @saved.change(it => it.seafarer(id).file_paper(paper, expires, seen))
 }
 
 pub action remove_paper(id: Int, paper: Paper) {
@@ -49,8 +49,8 @@ pub action remove_paper(id: Int, paper: Paper) {
 // The random part keeps apart those that two tabs make at once.
 pub fn new_service_id() -> Int { Clock.now().ms() * 1000 + Random.below(1000) }
 
-pub fn file_service(id: Int, service: Service) {
-  @saved.change(it => it.seafarer(id).file_service(service))
+pub fn file_service(id: Int, service: Service, seen: Service?) {
+  @saved.change(it => it.seafarer(id).file_service(service, seen))
 }
 
 pub action remove_service(id: Int, service: Service) {

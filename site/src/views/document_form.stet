@@ -1,7 +1,7 @@
 // Records a renewal, or corrects a document's date.
 import time
 import widgets/dialog { Dialog }
-import ../rules/calendar { date_of, recorded_day }
+import ../rules/calendar { RecordedDay, date_of, recorded_day }
 import ../rules/renewals { new_expiry }
 import ../rules/seafarer { Seafarer }
 import ../rules/trade { Paper }
@@ -9,13 +9,14 @@ import ../state/directory
 import ./wording
 
 pub view DocumentForm(seafarer: Seafarer, paper: Paper, on.close) {
-  var expires: time.Date? = seafarer.papers.get(paper).map(day => date_of(day))
+  var opened_on: RecordedDay? = seafarer.papers.get(paper)
+  var expires: time.Date? = @opened_on.map(day => date_of(day))
   var is_refused = false
 
   fn save() {
     @is_refused = true
     date = @expires else return
-    directory.set_paper(seafarer.id, paper, recorded_day(date) else return)
+    directory.file_paper(seafarer.id, paper, recorded_day(date) else return, @opened_on)
     on.close()
   }
 

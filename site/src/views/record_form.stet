@@ -9,6 +9,7 @@ import ./choices { RankSelect, VesselTypeSelect }
 pub view RecordForm(seafarer: Seafarer, id: Int, on.close) {
   live filed = seafarer.services.first_where(service => service.id == id)
   live title = if @filed is none { "New service record" } else { "Service record" }
+  var opened_on = @filed
   var draft = @filed.map(service => ServiceDraft.of(service))
     else ServiceDraft { rank: seafarer.rank }
   var mistake: Mistake? = none
@@ -19,7 +20,7 @@ pub view RecordForm(seafarer: Seafarer, id: Int, on.close) {
       return
     }
 
-    directory.file_service(seafarer.id, service)
+    directory.file_service(seafarer.id, service, @opened_on)
     on.close()
   }
 
