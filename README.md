@@ -93,6 +93,7 @@ The limits on dates, months and leave are checked as the page runs, when a form 
   For a joining that's far off, one waits until the new document would last.
 - Someone who would join late still serves a whole contract, so their papers have to last longer.
 - Those who qualify but are aboard or on leave get a third group, also with their earliest dates.
+- If another tab has changed or removed what a form was opened on, Save shows that and asks first.
 - Undo puts back a removed document or record, unless a newer one has been saved since.
 
 How long a renewal takes and lasts is made up. A new document's term begins on the day of issue.

@@ -69,30 +69,62 @@ pub fn Seafarer.is_valid_through(self, paper: Paper, day: Day) -> Bool {
   @papers.get(paper) is some(expires) and expires >= day
 }
 
-// Records a document's last day. `seen` is what the officer last saw on file for it.
-pub fn Seafarer.file_paper(edit self, paper: Paper, expires: RecordedDay, seen: RecordedDay?) {
+// Records a document's last day. `seen` is what the officer last saw on file for it. If that has
+// changed since, this returns false and does nothing.
+pub fn Seafarer.file_paper(
+  edit self,
+  paper: Paper,
+  expires: RecordedDay,
+  seen: RecordedDay?,
+) -> Bool {
+  claim result == (old @papers.get(paper) == seen)
+  claim if result { @papers.get(paper) == expires } else { identical(self, old self) }
+  claim identical(self, Seafarer { ..old self, papers: @papers })
+  claim every other: Paper {
+    other == paper or @papers.get(other) == (old @papers).get(other)
+  }
+
   // No date is lost, except the one that the officer was looking at.
   claim every held, day in old @papers {
     (held == paper and seen == day) or @papers.get(held) == day
   }
 
+  if @papers.get(paper) != seen { return false }
   @papers[paper] = expires
+  true
 }
 
 // Adds the record, or replaces the one that has its id. Losing any other could take someone off a
-// ship or out of their leave. `seen` is what the officer last saw on file under that id.
-pub fn Seafarer.file_service(edit self, service: Service, seen: Service?) {
-  // No record is lost, except the version that the officer was looking at.
-  claim every it in old @services { seen == it or @services.has(it) }
-  claim is_permutation(@services, (old @services).filter(it => it.id != service.id) + [service])
+// ship or out of their leave. `seen` is what the officer last saw on file under that id. If that
+// has changed since, this returns false and does nothing.
+pub fn Seafarer.file_service(edit self, service: Service, seen: Service?) -> Bool {
+  claim result
+    == ((every it in old @services { it.id != service.id or seen == it })
+      and (seen is none or (old @services).any(it => it.id == service.id)))
+  claim if result {
+    is_permutation(@services, (old @services).filter(it => it.id != service.id) + [service])
+  } else {
+    identical(self, old self)
+  }
+
   claim identical(self, Seafarer { ..old self, services: @services })
 
+  // No record is lost, except the version that the officer was looking at.
+  claim every it in old @services { seen == it or @services.has(it) }
+
   // They stay in order of id, so correcting a record doesn't move it behind one that began with it.
-  claim every at in 1..@services.size { @services[at - 1].id <= @services[at].id }
+  claim if result {
+    every at in 1..@services.size { @services[at - 1].id <= @services[at].id }
+  }
+
+  is_changed = @services.any(it => it.id == service.id and seen != it)
+  is_removed = seen is not none and not @services.any(it => it.id == service.id)
+  if is_changed or is_removed { return false }
 
   @services.retain(other => other.id != service.id)
   @services.push(service)
   @services.sort_by(other => other.id)
+  true
 }
 
 // Puts back a record that was removed. One that has been filed since then is newer, so it stays.
@@ -103,5 +135,7 @@ pub fn Seafarer.restore_service(edit self, service: Service) {
     is_permutation(@services, old @services + [service])
   }
 
-  if not @services.any(it => it.id == service.id) { @file_service(service, none) }
+  claim identical(self, Seafarer { ..old self, services: @services })
+
+  _ = @file_service(service, none)
 }

@@ -29,9 +29,13 @@ task remember_first_visit {
 pub live crew = @saved.value.crew
 pub live is_unreadable = @saved.is_unreadable
 
+// A view's parameter is what was last drawn, so a handler that needs the newest file asks here.
+pub fn newest(id: Int) -> Seafarer { @saved.value.seafarer(id) }
+
 pub fn restore_sample() { @saved.set(Saved { crew: sample_crew(@today) }) }
 
-pub fn file_paper(id: Int, paper: Paper, expires: RecordedDay, seen: RecordedDay?) {
+// This and `file_service` return false if what's on file is no longer `seen`.
+pub fn file_paper(id: Int, paper: Paper, expires: RecordedDay, seen: RecordedDay?) -> Bool {
   @saved.change(it => it.seafarer(id).file_paper(paper, expires, seen))
 }
 
@@ -49,7 +53,7 @@ pub action remove_paper(id: Int, paper: Paper) {
 // The random part keeps apart those that two tabs make at once.
 pub fn new_service_id() -> Int { Clock.now().ms() * 1000 + Random.below(1000) }
 
-pub fn file_service(id: Int, service: Service, seen: Service?) {
+pub fn file_service(id: Int, service: Service, seen: Service?) -> Bool {
   @saved.change(it => it.seafarer(id).file_service(service, seen))
 }
 

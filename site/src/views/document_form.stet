@@ -6,6 +6,7 @@ import ../rules/renewals { new_expiry }
 import ../rules/seafarer { Seafarer }
 import ../rules/trade { Paper }
 import ../state/directory
+import ./replace_question { may_replace }
 import ./wording
 
 pub view DocumentForm(seafarer: Seafarer, paper: Paper, on.close) {
@@ -16,8 +17,16 @@ pub view DocumentForm(seafarer: Seafarer, paper: Paper, on.close) {
   fn save() {
     @is_refused = true
     date = @expires else return
-    directory.file_paper(seafarer.id, paper, recorded_day(date) else return, @opened_on)
-    on.close()
+    day = recorded_day(date) else return
+    @is_refused = false
+
+    var seen = @opened_on
+    while not directory.file_paper(seafarer.id, paper, day, seen) {
+      seen = directory.newest(seafarer.id).papers.get(paper)
+      if not await may_replace(seen.map(it => "valid through {wording.date(it)}")) { return }
+    }
+
+    await on.close()
   }
 
   fn remove() {
@@ -26,7 +35,7 @@ pub view DocumentForm(seafarer: Seafarer, paper: Paper, on.close) {
   }
 
   <Dialog aria-label={paper.label} on.close={on.close()}>
-    <form novalidate on.submit={save()}>
+    <form novalidate on.submit={await save()}>
       <hgroup>
         <h2>{paper.label}</h2>
         <p>"For {seafarer.name}. Allow {wording.days(paper.renewal_days)} ashore for a renewal."</p>

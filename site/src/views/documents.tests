@@ -122,4 +122,12 @@ test "a form that was left open doesn't put back a date that another tab has cor
   first.click("Save")
   wait(1s)
   expect second.texts(css(".verdict strong")) == ["Ready after a renewal."]
+  expect first.is_visible("It now says: valid through Jun 1, 2027.")
+  first.click("Go back")
+  expect statuses(first)[0] == "Needs renewal" and first.value("Valid through") == "2031-01-01"
+
+  first.click("Save")
+  first.click("Save mine instead")
+  wait(1s)
+  expect statuses(second)[0] == "Lasts the voyage" and not first.is_visible("Issued today")
 }

@@ -4,6 +4,8 @@ import ../rules/seafarer { Seafarer }
 import ../rules/service_draft { Mistake, ServiceDraft }
 import ../state/directory
 import ./choices { RankSelect, VesselTypeSelect }
+import ./replace_question { may_replace }
+import ./wording
 
 // The record is a new one if the seafarer has none with this id.
 pub view RecordForm(seafarer: Seafarer, id: Int, on.close) {
@@ -20,8 +22,15 @@ pub view RecordForm(seafarer: Seafarer, id: Int, on.close) {
       return
     }
 
-    directory.file_service(seafarer.id, service, @opened_on)
-    on.close()
+    @mistake = none
+
+    var seen = @opened_on
+    while not directory.file_service(seafarer.id, service, seen) {
+      seen = directory.newest(seafarer.id).services.first_where(it => it.id == id)
+      if not await may_replace(seen.map(it => wording.record(it))) { return }
+    }
+
+    await on.close()
   }
 
   fn remove() {
@@ -31,7 +40,7 @@ pub view RecordForm(seafarer: Seafarer, id: Int, on.close) {
 
   // A stray click outside mustn't throw away a half-filled form.
   <AlertDialog aria-label={@title} on.close={on.close()}>
-    <form novalidate on.submit={save()}>
+    <form novalidate on.submit={await save()}>
       <hgroup>
         <h2>{@title}</h2>
         <p>"For {seafarer.name}. Days that another record has are counted only once."</p>

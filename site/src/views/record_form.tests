@@ -1,5 +1,7 @@
+import json
 import test_tabs { BrowserTab, css, open_tab, role, wait }
-import ../office { open_office }
+import ../office { open_office, small_crew }
+import ../state/directory { Saved }
 
 with test_tabs
 
@@ -121,6 +123,8 @@ test "Undo doesn't replace a record that another tab has saved since" {
   second.type("Days of leave promised", "45")
   first.click("Remove")
   second.click("Save")
+  expect second.is_visible("It has been removed.")
+  second.click("Save mine instead")
   first.click("Undo")
   wait(1s)
   for tab in [first, second] {
@@ -146,4 +150,33 @@ test "correcting a ship's name doesn't take away leave that another tab has adde
   wait(1s)
   expect second.texts(css("#records td:nth-child(5)")) == ["45 d", "0 d"]
   expect second.texts(css(".verdict strong")) == ["Not free in time."]
+}
+
+test "Save shows a newer record, and replaces it only if the officer says so" {
+  set_time_limit(120s)
+  tab = open_office()
+  open_records(tab, "Ben Diaz")
+  tab.click("Edit MT Example, Feb 1, 2027")
+  tab.type("Days of leave promised", "50")
+
+  var crew = small_crew()
+  crew[1].services[1].leave_days = 45
+  tab.store(:local, "directory", json.encode(Saved { crew }), is_heard: each(true, false))
+  tab.click("Save")
+  expect tab.is_visible(
+    "It now says: Second Engineer on MT Example (Oil tanker), Feb 1, 2027 to Feb 19, 2027, with 45 days of leave."
+  )
+  tab.click("Go back")
+  expect tab.value("Days of leave promised") == "50"
+  expect tab.texts(css("#records td:nth-child(5)")) == ["45 d", "0 d"]
+
+  // A change that's made while the question is open is asked about too.
+  tab.click("Save")
+  crew[1].services[1].leave_days = 46
+  tab.store(:local, "directory", json.encode(Saved { crew }))
+  tab.click("Save mine instead")
+  expect tab.texts(css("#records td:nth-child(5)")) == ["46 d", "0 d"]
+  tab.click("Save mine instead")
+  expect tab.texts(css("#records td:nth-child(5)")) == ["50 d", "0 d"]
+  expect not tab.is_visible("Days of leave promised")
 }

@@ -2,6 +2,7 @@
 import locale
 import ../rules/calendar { Day, Period, RecordedDay, date_of }
 import ../rules/experience { Measure, days_in_sea_month, tallies }
+import ../rules/logbook { Service }
 import ../rules/passage { Leg, first_expiry }
 import ../rules/readiness { missing_papers }
 import ../rules/renewals { Renewal }
@@ -39,6 +40,11 @@ pub fn title(vacancy: Vacancy) -> Text {
   } else {
     "{vacancy.rank.label} for {vacancy.ship.trim()}"
   }
+}
+
+pub fn record(service: Service) -> Text {
+  dates = "{date(service.signed_on)} to {date(service.signed_off)}"
+  "{service.rank.label} on {service.vessel} ({service.vessel_type.label}), {dates}, with {days(service.leave_days)} of leave"
 }
 
 // How an earliest date compares with the joining date.
