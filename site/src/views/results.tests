@@ -82,8 +82,11 @@ test "for a joining that's far off, a row gives a day on which the new document 
   tab.type("Joining date", "2029-06-01")
 
   // Papers are needed through June 1, 2030, and a medical lasts 730 days.
-  expect tab.texts(css("#after-renewal .story p"))
-    == ["Medical certificate expires Mar 21, 2028, and can be renewed by Jun 2, 2028."]
+  expect tab.texts(css("#after-renewal .story p")) == [
+    "Medical certificate expires Mar 21, 2028, and can be renewed from Jun 2, 2028. One issued before Jun 2, 2028 wouldn't last.",
+  ]
+  expect tab.attribute(css(".leg.phase-renewing"), "data-tip")
+    == "Renewing from May 30, 2028 through Jun 1, 2028"
 }
 
 test "an empty directory gets a sentence in each group" {
