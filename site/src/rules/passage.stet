@@ -55,6 +55,13 @@ pub fn legs(candidate: Candidate, vacancy: Vacancy, today: RecordedDay, span: Pe
     }
   }
 
+  // "Renewing" is never drawn sooner than a renewal has to begin, since that one may not last.
+  claim every leg in result {
+    leg.phase != :renewing or any renewal in candidate.renewals {
+      candidate.earliest - renewal.paper.renewal_days <= leg.period.first
+    }
+  }
+
   last_days = [
     (Phase.aboard, candidate.seafarer.ashore_from(today) - 1),
     (Phase.on_leave, candidate.seafarer.free_from(today) - 1),

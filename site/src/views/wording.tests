@@ -1,0 +1,35 @@
+import messages
+import ../rules/calendar { months_after }
+import ../rules/examples { engineer, tanker_berth, today }
+import ../rules/readiness { standing }
+import ../rules/renewals { new_expiry }
+import ../rules/shortlist { candidate }
+import ../rules/trade { Paper }
+import ../rules/vacancy { ContractMonths, MarginMonths }
+
+with Intl = messages.English {}
+
+type Offset = Int where -100 <= it <= 100
+
+test "a renewal on any day that a row allows would last, and the row rules out no other day" (
+  paper: Paper,
+  months: ContractMonths,
+  margin: MarginMonths,
+  offset: Offset,
+) {
+  // Near this joining date, a document that's issued today stops being enough.
+  joining = months_after(today + paper.term_days, -months - margin) + offset
+  berth = Vacancy { ..tanker_berth(), papers: [paper], joining, months, margin }
+  var ana = engineer("Ana", expiring: [(paper, "2027-06-01")])
+  row = story(candidate(ana, berth, today), berth, today).join(" ")
+
+  var issued: RecordedDay = today
+  loop {
+    ana.papers[paper] = new_expiry(paper, issued)
+    if standing(ana, berth, today) == :ready { break }
+    issued += 1
+  }
+
+  expect row.contains("can be renewed by") == (issued == today)
+  expect row.contains("issued before {date(issued)} wouldn't last") == (issued > today)
+}
