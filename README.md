@@ -90,7 +90,7 @@ The limits on dates, months and leave are checked as the page runs, when a form 
   to 6. A document is valid on its expiry date.
 - A document that was never held rules someone out, since a first issue isn't a renewal.
 - Renewals can start today, or once someone is ashore, and go on side by side, even during leave.
-  For a joining that's far off, one waits until the new document would last.
+  For a joining that's far off, one waits until the new document would last, and the row says so.
 - Someone who would join late still serves a whole contract, so their papers have to last longer.
 - Those who qualify but are aboard or on leave get a third group, also with their earliest dates.
 - If another tab has changed or removed what a form was opened on, Save shows that and asks first.

@@ -8,6 +8,7 @@ import ./vacancy { Vacancy }
 pub table Phase | label: Str {
   aboard        | "Aboard"
   on_leave      | "On leave"
+  waiting       | "Waiting to renew"
   renewing      | "Renewing"
   valid         | "Papers valid"
   lapsed        | "Only with new papers"
@@ -62,9 +63,11 @@ pub fn legs(candidate: Candidate, vacancy: Vacancy, today: RecordedDay, span: Pe
     }
   }
 
+  slowest = candidate.renewals.map(renewal => renewal.paper.renewal_days).max() else 0
   last_days = [
     (Phase.aboard, candidate.seafarer.ashore_from(today) - 1),
     (Phase.on_leave, candidate.seafarer.free_from(today) - 1),
+    (Phase.waiting, candidate.earliest - slowest - 1),
     (Phase.renewing, candidate.earliest - 1),
     (Phase.valid, first_expiry(candidate, vacancy)?.1 else span.last),
     (Phase.lapsed, span.last),

@@ -1,4 +1,4 @@
-import ./examples { engineer, period, service, tanker_berth, today }
+import ./examples { day, engineer, period, service, tanker_berth, today }
 import ./seafarer { Seafarer }
 import ./shortlist { candidate }
 
@@ -32,4 +32,13 @@ test "with no documents asked for, nothing lapses" {
   ana = engineer("Ana", expiring: [(:medical, "2027-01-01")])
   expect legs_of(ana, Vacancy { ..tanker_berth(), papers: [] })
     == [(:valid, period("2027-03-01", "2028-04-30"))]
+}
+
+test "a renewal that would be too soon is waited for" {
+  // Papers are needed through March 22, 2029, so a medical can't be issued before March 24, 2027.
+  berth = Vacancy { ..tanker_berth(), joining: day("2028-03-22") }
+  expect legs_of(engineer("Ana", expiring: [(:medical, "2027-10-01")]), berth)[..2] == [
+    (:waiting, period("2027-03-01", "2027-03-20")),
+    (:renewing, period("2027-03-21", "2027-03-23")),
+  ]
 }

@@ -12,6 +12,7 @@
 .leg { top: 1.3rem; height: .75rem; min-width: 2px; }
 .phase-aboard { background: var(--aboard); }
 .phase-on_leave { background: var(--leave); }
+.phase-waiting { background: color-mix(in srgb, var(--renewal-fill) 35%, transparent); }
 .phase-renewing { background: var(--renewal-fill); }
 .phase-valid { background: var(--ready); }
 .phase-lapsed {

@@ -5,7 +5,7 @@ import ../rules/experience { Measure, days_in_sea_month, tallies }
 import ../rules/logbook { Service }
 import ../rules/passage { Leg, first_expiry }
 import ../rules/readiness { missing_papers }
-import ../rules/renewals { Renewal }
+import ../rules/renewals { Renewal, first_issue }
 import ../rules/seafarer { Seafarer }
 import ../rules/shortlist { Candidate }
 import ../rules/vacancy { Vacancy }
@@ -66,14 +66,14 @@ pub fn story(candidate: Candidate, vacancy: Vacancy, today: RecordedDay) -> List
     sentences.push("First to expire: {paper.label}, on {date(expires)}.")
   }
 
+  needed = vacancy.margin_end(candidate.earliest)
+
   // This explains a renewal that the vacancy's own dates wouldn't call for.
   if candidate.renewals.any(renewal => renewal.expires >= vacancy.margin_end(vacancy.joining)) {
-    sentences.push(
-      "A later start needs papers through {date(vacancy.margin_end(candidate.earliest))}."
-    )
+    sentences.push("A later start needs papers through {date(needed)}.")
   }
 
-  sentences + candidate.renewals.map(renewal => renewal_needed(renewal, today))
+  sentences + candidate.renewals.map(renewal => renewal_needed(renewal, needed, today))
 }
 
 // A leg that runs off the chart's edge doesn't end there, so it's given no last day.
@@ -93,9 +93,12 @@ pub fn commitments(seafarer: Seafarer, today: RecordedDay) -> Text? {
   }
 }
 
-fn renewal_needed(renewal: Renewal, today: Day) -> Text {
+fn renewal_needed(renewal: Renewal, needed: Day, today: Day) -> Text {
   verb = if renewal.expires < today { "expired" } else { "expires" }
-  "{renewal.paper.label} {verb} {date(renewal.expires)}, and can be renewed by {near_date(renewal.in_hand, today)}."
+  start = "{renewal.paper.label} {verb} {date(renewal.expires)}, and can be renewed"
+  first = first_issue(renewal.paper, needed)
+  if first <= today { return "{start} by {near_date(renewal.in_hand, today)}." }
+  "{start} from {date(renewal.in_hand)}. One issued before {date(first)} wouldn't last."
 }
 
 table where_served(measure: Measure) -> Str {
