@@ -1,4 +1,4 @@
-import test_tabs { BrowserTab, css, role, wait }
+import test_tabs { BrowserTab, css, open_tab, role, wait }
 import ../office { open_office }
 
 with test_tabs
@@ -111,4 +111,25 @@ test "the request is kept over a reload, until its joining date has passed" {
   expect tab.texts(css("h1")) == ["Master for MV Maya"]
   wait(24h)
   expect tab.is_visible(Problem.joining_passed.message)
+}
+
+test "a reload keeps this tab's request, and a new tab starts from the one last changed" {
+  first = open_office()
+  second = open_tab("/")
+  first.type("Ship", "MT Maya")
+  second.type("Ship", "MT Agila")
+  first.reload()
+  expect first.value("Ship") == "MT Maya"
+  expect open_tab("/").value("Ship") == "MT Agila"
+}
+
+test "a request that a sample has replaced can be brought back" {
+  tab = open_office()
+  tab.click("Container")
+  expect not tab.is_visible("Undo")
+  tab.type("Ship", "MT Maya")
+  tab.click("Bulker")
+  expect tab.is_visible("Undo")
+  tab.click("Undo")
+  expect tab.texts(css("h1")) == ["Able Seafarer for MT Maya"]
 }
