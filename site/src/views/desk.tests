@@ -1,3 +1,4 @@
+import random
 import test_tabs { BrowserTab, css, open_tab, role, wait }
 import ../office { open_office }
 
@@ -132,4 +133,36 @@ test "a request that a sample has replaced can be brought back" {
   expect tab.is_visible("Undo")
   tab.click("Undo")
   expect tab.texts(css("h1")) == ["Able Seafarer for MT Maya"]
+}
+
+type Step = enter | reload | close_and_open | try_sample_and_undo
+
+test "each tab keeps the request that was entered in it" {
+  set_time_limit(120s)
+  var tabs = [open_office([]), open_tab("/")], ships: List<Text> = ["MT Left", "MT Right"]
+  for at, tab in tabs { tab.type("Ship", ships[at]) }
+  var last_changed = copy ships[1]
+  var rng = random.new(each(1, 2, 3))
+  for number in 0..24 {
+    at = rng.below(2)
+    tab = copy tabs[at]
+    match Step.all[rng.below(Step.all.size)] {
+      :enter => {
+        ship = "MT {number}"
+        tab.type("Ship", ship)
+        (ships[at], last_changed) = (ship, ship)
+      }
+      :reload => tab.reload()
+      :close_and_open => {
+        tab.close()
+        (tabs[at], ships[at]) = (open_tab("/"), last_changed)
+      }
+      :try_sample_and_undo => {
+        for control in ["Bulker", "Container", "Undo"] { tab.click(control) }
+        last_changed = ships[at]
+      }
+    }
+
+    expect tabs.map(it => it.value("Ship")) == ships
+  }
 }
