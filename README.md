@@ -93,6 +93,8 @@ The limits on dates, months and leave are checked as the page runs, when a form 
   For a joining that's far off, one waits until the new document would last, and the row says so.
 - Someone who would join late still serves a whole contract, so their papers have to last longer.
 - Those who qualify but are aboard or on leave get a third group, also with their earliest dates.
+- Each tab keeps a request of its own, and a new tab starts from the one that was last changed. A
+  sample that replaces an entered request has an Undo.
 - If another tab has changed or removed what a form was opened on, Save shows that and asks first.
 - Undo puts back a removed document or record, unless a newer one has been saved since.
 

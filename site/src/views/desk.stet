@@ -2,6 +2,7 @@
 import icons { Icon }
 import json { Json }
 import storage
+import widgets/toasts
 import ../rules/calendar { date_of }
 import ../rules/request { Problem, Request }
 import ../rules/vacancy { Vacancy }
@@ -15,11 +16,12 @@ SavedRequest is Json
 
 type Reading = complete(Vacancy) | incomplete(Problem)
 
-live saved =
+live latest =
   storage.slot("request", SavedRequest { request: Request.of(sample_requests(directory.today)[0]) })
 
-// Each tab works on a request of its own, and starts from the one that was last changed.
-var request = @saved.value.request
+// Each tab works on a request of its own, and a new one starts from the one that was last changed.
+live own = storage.slot("own-request", @latest.value, area: :session, shows_notice: false)
+var request = @own.value.request
 
 live reading = Reading.complete(@request.vacancy(directory.today)) catch problem {
   Reading.incomplete(problem)
@@ -30,7 +32,18 @@ pub live vacancy: Vacancy? = if @reading is :complete(complete) { complete } els
 task remember_request {
   restart on @request
 
-  if @request != @saved.value.request { @saved.set(SavedRequest { request: @request }) }
+  saved = SavedRequest { request: @request }
+  if saved != @own.value { @latest.set(saved) }
+  @own.set(saved)
+}
+
+// Whatever the officer had entered can be brought back, even if it's an Undo that replaces it.
+action replace_request(take next: Request) {
+  overlap if running
+
+  before = replace(edit @request, next)
+  if sample_requests(directory.today).any(sample => Request.of(sample) == before) { return }
+  if await toasts.show_with_button("Your request was replaced.", "Undo") { replace_request(before) }
 }
 
 pub view Desk() {
@@ -43,7 +56,9 @@ pub view Desk() {
         <Icon name={icons.sliders_horizontal}/>
         if @is_unfolded { "Hide the request" } else { "Change the request" }
       </button>
-      <div class="fields"><RequestForm request={edit @request}/></div>
+      <div class="fields">
+        <RequestForm request={edit @request} on.sample={replace_request(value)}/>
+      </div>
     </aside>
     match @reading {
       :complete(vacancy) => <Results vacancy={vacancy} on.move={@request.joining = date_of(value)}/>

@@ -10,24 +10,24 @@ import ../state/directory
 import ./choices { RankSelect, VesselTypeSelect }
 import ./wording
 
-pub view RequestForm(edit request: Request) {
+pub view RequestForm(edit request: Request, on.sample: Request) {
   <form aria-label="Owner's request" on.submit={}>
-    <Samples request={edit @request}/>
+    <Samples request={@request} on.choose={on.sample(value)}/>
     <Berth request={edit @request}/>
     <Documents request={edit @request}/>
     <SeaTime request={edit @request}/>
   </form>
 }
 
-view Samples(edit request: Request) {
+view Samples(request: Request, on.choose: Request) {
   <div class="samples" role="group" aria-label="Samples">
     <small>"Samples"</small>
     for vacancy in sample_requests(directory.today) key vacancy.ship {
       <button
         type="button"
         class="small"
-        aria-pressed={@request == Request.of(vacancy)}
-        on.click={@request = Request.of(vacancy)}
+        aria-pressed={request == Request.of(vacancy)}
+        on.click={on.choose(Request.of(vacancy))}
       >
         {vacancy.vessel_type.short}
       </button>
