@@ -131,3 +131,15 @@ test "a form that was left open doesn't put back a date that another tab has cor
   wait(1s)
   expect statuses(second)[0] == "Lasts the voyage" and not first.is_visible("Issued today")
 }
+
+test "a stray click outside the form keeps the date that was typed" {
+  set_time_limit(120s)
+  tab = open_office()
+  open_documents(tab, "Cy Lim")
+  tab.click("Update Medical certificate")
+  tab.type("Valid through", "2029-01-01")
+  tab.point_at(css("dialog dialog"), -100.0, 10.0)
+  tab.pointer_down()
+  tab.pointer_up()
+  expect tab.is_visible("Issued today") and tab.value("Valid through") == "2029-01-01"
+}
