@@ -1,6 +1,6 @@
 // Records a renewal, or corrects a document's date.
 import time
-import widgets/dialog { Dialog }
+import widgets/dialog { AlertDialog }
 import ../rules/calendar { RecordedDay, date_of, recorded_day }
 import ../rules/renewals { new_expiry }
 import ../rules/seafarer { Seafarer }
@@ -34,7 +34,8 @@ pub view DocumentForm(seafarer: Seafarer, paper: Paper, on.close) {
     on.close()
   }
 
-  <Dialog aria-label={paper.label} on.close={on.close()}>
+  // A stray click outside mustn't throw away the date.
+  <AlertDialog aria-label={paper.label} on.close={on.close()}>
     <form novalidate on.submit={await save()}>
       <hgroup>
         <h2>{paper.label}</h2>
@@ -61,5 +62,5 @@ pub view DocumentForm(seafarer: Seafarer, paper: Paper, on.close) {
         <button class="primary">"Save"</button>
       </footer>
     </form>
-  </Dialog>
+  </AlertDialog>
 }
