@@ -11,6 +11,25 @@ It's written in Stet, whose pages are experimental. It has been tried only in Ch
     stet prove
     stet release        # writes the site to site/dist
 
+## Questions for the owner
+
+The brief doesn't settle these. Each of the first five can list someone as ready who shouldn't be.
+
+1. **Should signing off have to be confirmed?** Someone is taken to have left on the day that they
+   were due off. If they stay aboard and nobody extends the record, they're listed as ready.
+2. **Should a contract that hasn't begun go on record?** The form refuses one, so someone who's
+   already booked for another ship is listed as ready.
+3. **Should an unlikely date be questioned?** A medical that's valid until 2092 is accepted, and so
+   is a contract of twenty years.
+4. **Should sea time be measured on the joining date?** It's measured today. So service counts that
+   will be too old by then, and days aboard between now and then don't.
+5. **Should a margin from a month's end run to a month's end?** August 31 plus 6 months ends on
+   February 29, and a month's margin then ends on March 29. A passport that expires then will do,
+   though it wouldn't if the margin ran to March 31.
+6. **Should a promotion on board take over from the old rank?** Shared days go to the record that
+   began first, so they stay with the old rank until its record is ended by hand. Nor can someone's
+   present rank be changed.
+
 ## Using it
 
 - **Fill in the request,** or start from a sample. The shortlist follows each change. Each row draws
@@ -47,10 +66,11 @@ These are proved for every input, in site/src/rules.
 8. **The other answers agree.** The counts for other joining dates are those that the shortlist would
    have. A document lasts the voyage only if it reaches the day that's needed, which is never before
    the margin's end. "Papers valid" never covers leave, a contract, or a day past a required
-   document's expiry.
-9. **What's entered isn't changed or lost.** A request or a service record is accepted exactly when
-   it's complete and its dates are allowed, and keeps its dates, figures and choices. Filing a record
-   keeps all of that person's others, and putting one back never replaces a newer one.
+   document's expiry, and "Renewing" never starts sooner than the slowest renewal has to.
+9. **What's entered reaches the file as it is.** A request or a service record is accepted exactly
+   when it's complete and its dates are allowed, and keeps its dates, figures and choices. A record
+   or a document is filed exactly when what's on file is still what the officer saw, and that keeps
+   all of the person's others. Putting a record back never replaces a newer one.
 
 Where the proofs stop:
 
@@ -70,6 +90,8 @@ These are only tested:
 - The order of those who share a date, and of those who are ruled out.
 - The count of a record's repeated days, the drawings apart from what rule 8 says, and the
   directory's other columns.
+- That the sample's dates stay put, that each tab keeps its request, and that a row's words never
+  advise a renewal that wouldn't last.
 - The forms, saving, removing, two tabs at once, and all that the page draws or copies. Page tests
   read those figures back from a small directory, and compare them with answers that were worked out
   by hand. One finds everyone of the berth's rank on the page, in a directory of 280.
@@ -96,6 +118,7 @@ The limits on dates, months and leave are checked as the page runs, when a form 
 - Each tab keeps a request of its own, and a new tab starts from the one that was last changed. A
   sample that replaces an entered request has an Undo.
 - If another tab has changed or removed what a form was opened on, Save shows that and asks first.
+- Cancel, Escape or a reload drops a half-filled record or document, and a click outside doesn't.
 - Undo puts back a removed document or record, unless a newer one has been saved since.
 
 How long a renewal takes and lasts is made up. A new document's term begins on the day of issue.
