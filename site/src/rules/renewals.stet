@@ -19,7 +19,7 @@ pub spec fn new_one_lasts(paper: Paper, issued: Int, through: Int) -> Bool {
 }
 
 // A new document that's issued before this day wouldn't last through `needed`.
-pub fn first_issue(paper: Paper, needed: Day) -> Day {
+pub fn earliest_issue(paper: Paper, needed: Day) -> Day {
   claim every issued: Day { (issued >= result) == new_one_lasts(paper, issued, needed) }
 
   needed - paper.term_days + 1
@@ -43,7 +43,7 @@ pub spec fn could_renew(
 // Renewals begin once someone is ashore, and go on side by side, even during leave. For a joining
 // that's far off, one may have to wait, or the new document would run out too.
 fn in_hand(paper: Paper, ashore: Day, valid_until: Day) -> Day {
-  max(ashore + paper.renewal_days, first_issue(paper, valid_until))
+  max(ashore + paper.renewal_days, earliest_issue(paper, valid_until))
 }
 
 // The documents that they hold which wouldn't last if they could join on `day`.

@@ -5,7 +5,7 @@ import ../rules/experience { Measure, days_in_sea_month, tallies }
 import ../rules/logbook { Service }
 import ../rules/passage { Leg, first_expiry }
 import ../rules/readiness { missing_papers }
-import ../rules/renewals { Renewal, first_issue }
+import ../rules/renewals { Renewal, earliest_issue }
 import ../rules/seafarer { Seafarer }
 import ../rules/shortlist { Candidate }
 import ../rules/vacancy { Vacancy }
@@ -96,7 +96,7 @@ pub fn commitments(seafarer: Seafarer, today: RecordedDay) -> Text? {
 fn renewal_needed(renewal: Renewal, needed: Day, today: Day) -> Text {
   verb = if renewal.expires < today { "expired" } else { "expires" }
   start = "{renewal.paper.label} {verb} {date(renewal.expires)}, and can be renewed"
-  first = first_issue(renewal.paper, needed)
+  first = earliest_issue(renewal.paper, needed)
   if first <= today { return "{start} by {near_date(renewal.in_hand, today)}." }
   "{start} from {date(renewal.in_hand)}. One issued before {date(first)} wouldn't last."
 }
