@@ -11,24 +11,25 @@ It's written in Stet, whose pages are experimental. It has been tried only in Ch
     stet prove
     stet release        # writes the site to site/dist
 
-## Questions for the owner
+## What the owner decided
 
-The brief doesn't settle these. Each of the first five can list someone as ready who shouldn't be.
-
-1. **Should signing off have to be confirmed?** Someone is taken to have left on the day that they
-   were due off. If they stay aboard and nobody extends the record, they're listed as ready.
-2. **Should a contract that hasn't begun go on record?** The form refuses one, so someone who's
-   already booked for another ship is listed as ready.
-3. **Should an unlikely date be questioned?** A medical that's valid until 2092 is accepted, and so
-   is a contract of twenty years.
-4. **Should sea time be measured on the joining date?** It's measured today. So service counts that
-   will be too old by then, and days aboard between now and then don't.
-5. **Should a margin from a month's end run to a month's end?** August 31 plus 6 months ends on
-   February 29, and a month's margin then ends on March 29. A passport that expires then will do,
-   though it wouldn't if the margin ran to March 31.
-6. **Should a promotion on board take over from the old rank?** Shared days go to the record that
-   began first, so they stay with the old rank until its record is ended by hand. Nor can someone's
-   present rank be changed.
+1. **Signing off isn't confirmed.** The record is the truth, and an extension has to be entered.
+   Until it is, someone who has stayed aboard past their due-off day can be listed as ready.
+2. **A contract that hasn't begun is refused as a service record,** since a booking isn't sea
+   service. So someone who's booked for another ship can be listed as ready.
+3. **Save questions an unlikely date,** and the officer chooses "Save anyway" or "Go back". That's a
+   document that's valid through a later day than "Issued today" gives, or a record whose signing
+   off or due-off day is more than 12 calendar months after its signing on. A Save that leaves the
+   dates as they are on file isn't questioned, and dates on file count as they stand. A slip that
+   stays inside these limits can't be told from the truth, and can list someone as ready.
+4. **Sea time and its look back are measured today,** since an owner can only be shown days that
+   have been served. So service counts that will be too old by the joining date, and days aboard
+   between now and then don't.
+5. **The margin runs from the day that the contract ends.** August 31, 2027 plus 6 months ends on
+   February 29, and a month's margin then ends on March 29. A passport that expires then will do.
+6. **A shared day stays with the record that began first.** For a promotion on board, the officer
+   ends the old rank's record, or the days after it stay with the old rank. The present rank can be
+   changed in the person's file, to any rank, and that changes no record or document.
 
 ## Using it
 
@@ -100,14 +101,10 @@ The limits on dates, months and leave are checked as the page runs, when a form 
 
 ## What was decided where the brief is silent
 
-- The days of signing on and off both count, and a month of sea time is 30 days. Service counts up
-  to today, and a look back of some years is measured from today too.
-- A day on two records goes to the one that began first. If they began together, it goes to the one
-  that was filed first. So for a promotion on board, end the old rank's record there, or the days
-  after it stay with the old rank.
+- The days of signing on and off both count, and a month of sea time is 30 days.
+- If two records began together, their shared days go to the one that was filed first.
 - Only people who now hold the berth's rank are considered.
-- Leave starts on the day after signing off. Someone is taken to have left on their record's last
-  day, so if a contract is extended, its record has to be changed.
+- Leave starts on the day after signing off.
 - A 9-month contract from March 22 ends on December 22. It can be 1 to 12 months, and the margin 0
   to 6. A document is valid on its expiry date.
 - A document that was never held rules someone out, since a first issue isn't a renewal.
