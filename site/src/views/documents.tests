@@ -1,5 +1,6 @@
 import test_tabs { BrowserTab, css, open_tab, role, wait }
 import ../office { open_office }
+import ../rules/examples { engineer, service }
 
 with test_tabs
 
@@ -142,4 +143,39 @@ test "a stray click outside the form keeps the date that was typed" {
   tab.pointer_down()
   tab.pointer_up()
   expect tab.is_visible("Issued today") and tab.value("Valid through") == "2029-01-01"
+}
+
+// His medical runs through June 1, 2027, and is all that keeps him from being ready.
+fn only_cy() -> List<Seafarer> {
+  [engineer("Cy Lim", [service("2023-01-01", "2024-12-31")], [(:medical, "2027-06-01")])]
+}
+
+fn save_medical(tab: BrowserTab, expires: Str) {
+  tab.click("Update Medical certificate")
+  tab.type("Valid through", expires)
+  tab.click("Save")
+}
+
+fn medical_on_file(tab: BrowserTab) -> Text { tab.texts(css("#documents td:nth-child(2)"))[4] }
+
+test "a medical with a mistyped year is questioned, and filed only on Save anyway" {
+  set_time_limit(120s)
+  tab = open_office(only_cy())
+  open_documents(tab, "Cy Lim")
+  save_medical(tab, "2037-06-01")
+  expect medical_on_file(tab) == "Jun 1, 2027"
+  expect tab.is_visible(
+    "You entered Jun 1, 2037, but one issued today would be valid only through Feb 27, 2029."
+  )
+  if each(true, false) { tab.click("Go back") } else { tab.press("escape") }
+  expect tab.value("Valid through") == "2037-06-01" and medical_on_file(tab) == "Jun 1, 2027"
+  expect tab.texts(css("#after-renewal h3")) == ["Cy Lim"]
+
+  tab.click("Save")
+  tab.click("Save anyway")
+  expect medical_on_file(tab) == "Jun 1, 2037" and tab.texts(css("#ready h3")) == ["Cy Lim"]
+
+  tab.click("Update Medical certificate")
+  tab.click("Save")
+  expect not tab.is_visible("Save anyway") and not tab.is_visible("Issued today")
 }

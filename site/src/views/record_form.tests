@@ -180,3 +180,33 @@ test "Save shows a newer record, and replaces it only if the officer says so" {
   expect tab.texts(css("#records td:nth-child(5)")) == ["50 d", "0 d"]
   expect not tab.is_visible("Days of leave promised")
 }
+
+test "a record with a mistyped year is questioned, and Escape closes just the question" {
+  set_time_limit(120s)
+  tab = open_office()
+  open_records(tab, "Cy Lim")
+  enter_record(tab, "2015-03-01", "2025-11-30")
+  tab.type("Vessel type", "Gas carrier")
+  tab.type("Rank held", "Third Engineer")
+  tab.type("Days of leave promised", "45")
+  fields = [
+    "Ship's name",
+    "Vessel type",
+    "Signed on",
+    "Signed off, or due off",
+    "Rank held",
+    "Days of leave promised",
+  ]
+  typed = fields.map(field => tab.value(field))
+  tab.click("Save")
+  expect counted(tab) == ["731"]
+  expect tab.is_visible("Mar 1, 2015 to Nov 30, 2025 is 3,928 days, which is over 12 months.")
+  tab.press("escape")
+  expect not tab.is_visible("Save anyway") and fields.map(field => tab.value(field)) == typed
+  expect tab.texts(css(".gauge b")) == ["24 mo 11 d", "24 mo 11 d", "24 mo 11 d"]
+
+  tab.click("Save")
+  tab.click("Save anyway")
+  expect tab.texts(css("#records tr:last-child td"))[..6]
+    == ["MT Added Gas carrier", "Third Engineer", "Mar 1, 2015", "Nov 30, 2025", "45 d", "3928"]
+}
