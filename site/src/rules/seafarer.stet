@@ -70,12 +70,15 @@ pub fn Seafarer.is_valid_through(self, paper: Paper, day: Day) -> Bool {
 }
 
 // Records a document's last day. `seen` is what the officer last saw on file for it. If that has
-// changed since, this returns false and does nothing.
+// changed since, this returns false and does nothing. `is_confirmed` is whether they've said to
+// save an unlikely date anyway.
 pub fn Seafarer.file_paper(
   edit self,
   paper: Paper,
   expires: RecordedDay,
   seen: RecordedDay?,
+  today: RecordedDay,
+  is_confirmed: Bool,
 ) -> Bool {
   claim result == (old @papers.get(paper) == seen)
   claim if result { @papers.get(paper) == expires } else { identical(self, old self) }
@@ -89,6 +92,11 @@ pub fn Seafarer.file_paper(
     (held == paper and seen == day) or @papers.get(held) == day
   }
 
+  // Unless the officer says so, no document comes to last longer than one that's issued today.
+  claim is_confirmed or every held, day in @papers {
+    (old @papers).get(held) == day or day - today < held.term_days
+  }
+
   if @papers.get(paper) != seen { return false }
   @papers[paper] = expires
   true
@@ -97,7 +105,12 @@ pub fn Seafarer.file_paper(
 // Adds the record, or replaces the one that has its id. Losing any other could take someone off a
 // ship or out of their leave. `seen` is what the officer last saw on file under that id. If that
 // has changed since, this returns false and does nothing.
-pub fn Seafarer.file_service(edit self, service: Service, seen: Service?) -> Bool {
+pub fn Seafarer.file_service(
+  edit self,
+  service: Service,
+  seen: Service?,
+  is_confirmed: Bool,
+) -> Bool {
   claim result
     == ((every it in old @services { it.id != service.id or seen == it })
       and (seen is none or (old @services).any(it => it.id == service.id)))
@@ -115,6 +128,15 @@ pub fn Seafarer.file_service(edit self, service: Service, seen: Service?) -> Boo
   // They stay in order of id, so correcting a record doesn't move it behind one that began with it.
   claim if result {
     every at in 1..@services.size { @services[at - 1].id <= @services[at].id }
+  }
+
+  // Unless the officer says so, no record gets new dates that are over a leap year apart.
+  claim is_confirmed or every it in @services {
+    it.signed_off - it.signed_on <= 366
+      or (old @services).any(
+        earlier => (earlier.id, earlier.signed_on, earlier.signed_off)
+          == (it.id, it.signed_on, it.signed_off)
+      )
   }
 
   is_changed = @services.any(it => it.id == service.id and seen != it)
@@ -137,5 +159,6 @@ pub fn Seafarer.restore_service(edit self, service: Service) {
 
   claim identical(self, Seafarer { ..old self, services: @services })
 
-  _ = @file_service(service, none)
+  // Its dates were on file already, so they aren't questioned.
+  _ = @file_service(service, none, is_confirmed: true)
 }

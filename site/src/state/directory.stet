@@ -35,8 +35,15 @@ pub fn newest(id: Int) -> Seafarer { @saved.value.seafarer(id) }
 pub fn restore_sample() { @saved.set(Saved { crew: sample_crew(@today) }) }
 
 // This and `file_service` return false if what's on file is no longer `seen`.
-pub fn file_paper(id: Int, paper: Paper, expires: RecordedDay, seen: RecordedDay?) -> Bool {
-  @saved.change(it => it.seafarer(id).file_paper(paper, expires, seen))
+pub fn file_paper(
+  id: Int,
+  paper: Paper,
+  expires: RecordedDay,
+  seen: RecordedDay?,
+  is_confirmed: Bool,
+) -> Bool {
+  day = @today
+  @saved.change(it => it.seafarer(id).file_paper(paper, expires, seen, day, is_confirmed))
 }
 
 pub action remove_paper(id: Int, paper: Paper) {
@@ -53,8 +60,8 @@ pub action remove_paper(id: Int, paper: Paper) {
 // The random part keeps apart those that two tabs make at once.
 pub fn new_service_id() -> Int { Clock.now().ms() * 1000 + Random.below(1000) }
 
-pub fn file_service(id: Int, service: Service, seen: Service?) -> Bool {
-  @saved.change(it => it.seafarer(id).file_service(service, seen))
+pub fn file_service(id: Int, service: Service, seen: Service?, is_confirmed: Bool) -> Bool {
+  @saved.change(it => it.seafarer(id).file_service(service, seen, is_confirmed))
 }
 
 pub action remove_service(id: Int, service: Service) {

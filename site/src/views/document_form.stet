@@ -21,7 +21,7 @@ pub view DocumentForm(seafarer: Seafarer, paper: Paper, on.close) {
     @is_refused = false
 
     var seen = @opened_on
-    while not directory.file_paper(seafarer.id, paper, day, seen) {
+    while not directory.file_paper(seafarer.id, paper, day, seen, is_confirmed: false) {
       seen = directory.newest(seafarer.id).papers.get(paper)
       if not await may_replace(seen.map(it => "valid through {wording.date(it)}")) { return }
     }

@@ -25,7 +25,7 @@ pub view RecordForm(seafarer: Seafarer, id: Int, on.close) {
     @mistake = none
 
     var seen = @opened_on
-    while not directory.file_service(seafarer.id, service, seen) {
+    while not directory.file_service(seafarer.id, service, seen, is_confirmed: false) {
       seen = directory.newest(seafarer.id).services.first_where(it => it.id == id)
       if not await may_replace(seen.map(it => wording.record(it))) { return }
     }
