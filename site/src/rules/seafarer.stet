@@ -2,6 +2,7 @@
 import ./calendar { Day, RecordedDay }
 import ./logbook { Service }
 import ./trade { Paper, Rank }
+import ./unlikely { is_overlong, outlasts_a_new_one }
 
 pub data Seafarer {
   key id: Int,
@@ -69,9 +70,11 @@ pub fn Seafarer.is_valid_through(self, paper: Paper, day: Day) -> Bool {
   @papers.get(paper) is some(expires) and expires >= day
 }
 
-// Records a document's last day. `seen` is what the officer last saw on file for it. If that has
-// changed since, this returns false and does nothing. `is_confirmed` is whether they've said to
-// save an unlikely date anyway.
+// Why something wasn't filed. The officer is asked about it, and can have it filed after all.
+pub type Objection = unlikely_date | changed_since
+
+// Records a document's last day. `seen` is what the officer last saw on file for it, and
+// `is_confirmed` is whether they've said to save an unlikely date anyway.
 pub fn Seafarer.file_paper(
   edit self,
   paper: Paper,
@@ -79,9 +82,13 @@ pub fn Seafarer.file_paper(
   seen: RecordedDay?,
   today: RecordedDay,
   is_confirmed: Bool,
-) -> Bool {
-  claim result == (old @papers.get(paper) == seen)
-  claim if result { @papers.get(paper) == expires } else { identical(self, old self) }
+) fails Objection {
+  spec is_questioned = not is_confirmed
+    and outlasts_a_new_one(paper, expires, today)
+    and old @papers.get(paper) != expires
+  claim succeeds == (old @papers.get(paper) == seen and not is_questioned)
+  claim (fails :unlikely_date) == is_questioned
+  claim if succeeds { @papers.get(paper) == expires } else { identical(self, old self) }
   claim identical(self, Seafarer { ..old self, papers: @papers })
   claim every other: Paper {
     other == paper or @papers.get(other) == (old @papers).get(other)
@@ -97,24 +104,30 @@ pub fn Seafarer.file_paper(
     (old @papers).get(held) == day or day - today < held.term_days
   }
 
-  if @papers.get(paper) != seen { return false }
+  is_new = @papers.get(paper) != expires
+  if is_new and outlasts_a_new_one(paper, expires, today) and not is_confirmed {
+    fail Objection.unlikely_date
+  }
+
+  if @papers.get(paper) != seen { fail Objection.changed_since }
   @papers[paper] = expires
-  true
 }
 
 // Adds the record, or replaces the one that has its id. Losing any other could take someone off a
-// ship or out of their leave. `seen` is what the officer last saw on file under that id. If that
-// has changed since, this returns false and does nothing.
-pub fn Seafarer.file_service(
-  edit self,
-  service: Service,
-  seen: Service?,
-  is_confirmed: Bool,
-) -> Bool {
-  claim result
+// ship or out of their leave. `seen` is what the officer last saw on file under that id, and
+// `is_confirmed` is whether they've said to save unlikely dates anyway.
+pub fn Seafarer.file_service(edit self, service: Service, seen: Service?, is_confirmed: Bool)
+    fails Objection {
+  spec is_questioned = not is_confirmed and is_overlong(service) and every it in old @services {
+    (it.id, it.signed_on, it.signed_off) != (service.id, service.signed_on, service.signed_off)
+  }
+
+  claim succeeds
     == ((every it in old @services { it.id != service.id or seen == it })
-      and (seen is none or (old @services).any(it => it.id == service.id)))
-  claim if result {
+      and (seen is none or (old @services).any(it => it.id == service.id))
+      and not is_questioned)
+  claim (fails :unlikely_date) == is_questioned
+  claim if succeeds {
     is_permutation(@services, (old @services).filter(it => it.id != service.id) + [service])
   } else {
     identical(self, old self)
@@ -126,7 +139,7 @@ pub fn Seafarer.file_service(
   claim every it in old @services { seen == it or @services.has(it) }
 
   // They stay in order of id, so correcting a record doesn't move it behind one that began with it.
-  claim if result {
+  claim if succeeds {
     every at in 1..@services.size { @services[at - 1].id <= @services[at].id }
   }
 
@@ -139,14 +152,20 @@ pub fn Seafarer.file_service(
       )
   }
 
+  is_new = not @services.any(
+    it => it.id == service.id
+      and it.signed_on == service.signed_on
+      and it.signed_off == service.signed_off
+  )
+  if is_new and is_overlong(service) and not is_confirmed { fail Objection.unlikely_date }
+
   is_changed = @services.any(it => it.id == service.id and seen != it)
   is_removed = seen is not none and not @services.any(it => it.id == service.id)
-  if is_changed or is_removed { return false }
+  if is_changed or is_removed { fail Objection.changed_since }
 
   @services.retain(other => other.id != service.id)
   @services.push(service)
   @services.sort_by(other => other.id)
-  true
 }
 
 // Puts back a record that was removed. One that has been filed since then is newer, so it stays.
@@ -160,5 +179,5 @@ pub fn Seafarer.restore_service(edit self, service: Service) {
   claim identical(self, Seafarer { ..old self, services: @services })
 
   // Its dates were on file already, so they aren't questioned.
-  _ = @file_service(service, none, is_confirmed: true)
+  @file_service(service, none, is_confirmed: true) catch :changed_since { return }
 }

@@ -25,7 +25,7 @@ test "a corrected record keeps its place ahead of one that began on the same day
     service("2026-01-01", "2026-01-20", id: 2),
   ])
 
-  expect ana.file_service(
+  ana.file_service(
     service("2026-01-01", "2026-01-12", id: 1),
     copy ana.services[0],
     is_confirmed: false,

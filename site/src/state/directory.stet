@@ -5,7 +5,7 @@ import storage
 import widgets/toasts
 import ../rules/calendar { RecordedDay, recorded_day }
 import ../rules/logbook { Service }
-import ../rules/seafarer { Seafarer }
+import ../rules/seafarer { Objection, Seafarer }
 import ../rules/trade { Paper }
 import ../sample/sample_crew { sample_crew }
 
@@ -34,16 +34,22 @@ pub fn newest(id: Int) -> Seafarer { @saved.value.seafarer(id) }
 
 pub fn restore_sample() { @saved.set(Saved { crew: sample_crew(@today) }) }
 
-// This and `file_service` return false if what's on file is no longer `seen`.
+// This and `file_service` return none once it's filed. With an objection, nothing is saved.
 pub fn file_paper(
   id: Int,
   paper: Paper,
   expires: RecordedDay,
   seen: RecordedDay?,
   is_confirmed: Bool,
-) -> Bool {
+) -> Objection? {
   day = @today
-  @saved.change(it => it.seafarer(id).file_paper(paper, expires, seen, day, is_confirmed))
+  @saved.change(
+    it => it.seafarer(id).file_paper(paper, expires, seen, day, is_confirmed)
+  ) catch objection {
+    return objection
+  }
+
+  none
 }
 
 pub action remove_paper(id: Int, paper: Paper) {
@@ -60,8 +66,12 @@ pub action remove_paper(id: Int, paper: Paper) {
 // The random part keeps apart those that two tabs make at once.
 pub fn new_service_id() -> Int { Clock.now().ms() * 1000 + Random.below(1000) }
 
-pub fn file_service(id: Int, service: Service, seen: Service?, is_confirmed: Bool) -> Bool {
-  @saved.change(it => it.seafarer(id).file_service(service, seen, is_confirmed))
+pub fn file_service(id: Int, service: Service, seen: Service?, is_confirmed: Bool) -> Objection? {
+  @saved.change(it => it.seafarer(id).file_service(service, seen, is_confirmed)) catch objection {
+    return objection
+  }
+
+  none
 }
 
 pub action remove_service(id: Int, service: Service) {

@@ -6,6 +6,7 @@ import ../rules/renewals { new_expiry }
 import ../rules/seafarer { Seafarer }
 import ../rules/trade { Paper }
 import ../state/directory
+import ./date_question { may_save_expiry }
 import ./replace_question { may_replace }
 import ./wording
 
@@ -20,10 +21,18 @@ pub view DocumentForm(seafarer: Seafarer, paper: Paper, on.close) {
     day = recorded_day(date) else return
     @is_refused = false
 
-    var seen = @opened_on
-    while not directory.file_paper(seafarer.id, paper, day, seen, is_confirmed: false) {
-      seen = directory.newest(seafarer.id).papers.get(paper)
-      if not await may_replace(seen.map(it => "valid through {wording.date(it)}")) { return }
+    var seen = @opened_on, is_confirmed = false
+    while directory.file_paper(seafarer.id, paper, day, seen, is_confirmed) is some(objection) {
+      match objection {
+        :unlikely_date => {
+          is_confirmed = await may_save_expiry(paper, day)
+          if not is_confirmed { return }
+        }
+        :changed_since => {
+          seen = directory.newest(seafarer.id).papers.get(paper)
+          if not await may_replace(seen.map(it => "valid through {wording.date(it)}")) { return }
+        }
+      }
     }
 
     await on.close()

@@ -4,6 +4,7 @@ import ../rules/seafarer { Seafarer }
 import ../rules/service_draft { Mistake, ServiceDraft }
 import ../state/directory
 import ./choices { RankSelect, VesselTypeSelect }
+import ./date_question { may_save_record }
 import ./replace_question { may_replace }
 import ./wording
 
@@ -24,10 +25,18 @@ pub view RecordForm(seafarer: Seafarer, id: Int, on.close) {
 
     @mistake = none
 
-    var seen = @opened_on
-    while not directory.file_service(seafarer.id, service, seen, is_confirmed: false) {
-      seen = directory.newest(seafarer.id).services.first_where(it => it.id == id)
-      if not await may_replace(seen.map(it => wording.record(it))) { return }
+    var seen = @opened_on, is_confirmed = false
+    while directory.file_service(seafarer.id, service, seen, is_confirmed) is some(objection) {
+      match objection {
+        :unlikely_date => {
+          is_confirmed = await may_save_record(service)
+          if not is_confirmed { return }
+        }
+        :changed_since => {
+          seen = directory.newest(seafarer.id).services.first_where(it => it.id == id)
+          if not await may_replace(seen.map(it => wording.record(it))) { return }
+        }
+      }
     }
 
     await on.close()

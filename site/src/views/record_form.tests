@@ -207,6 +207,6 @@ test "a record with a mistyped year is questioned, and Escape closes just the qu
 
   tab.click("Save")
   tab.click("Save anyway")
-  expect tab.texts(css("#records tr:last-child td"))[..6]
+  expect tab.texts(css("#records td"))[7..13]
     == ["MT Added Gas carrier", "Third Engineer", "Mar 1, 2015", "Nov 30, 2025", "45 d", "3928"]
 }
