@@ -1,6 +1,8 @@
+import json
 import test_tabs { BrowserTab, css, open_tab, role, wait }
 import ../office { open_office }
-import ../rules/examples { engineer, service }
+import ../rules/examples { day, engineer, service }
+import ../state/directory { Saved }
 
 with test_tabs
 
@@ -178,4 +180,79 @@ test "a medical with a mistyped year is questioned, and filed only on Save anywa
   tab.click("Update Medical certificate")
   tab.click("Save")
   expect not tab.is_visible("Save anyway") and not tab.is_visible("Issued today")
+}
+
+test "the first day past a document's own term is questioned, and the last day in it isn't" {
+  set_time_limit(120s)
+  tab = open_office()
+  open_documents(tab, "Cy Lim")
+  for (label, last, too_late) in [
+    ("Medical certificate", "2029-02-27", "2029-02-28"),
+    ("Passport", "2037-02-25", "2037-02-26"),
+  ] {
+    tab.click("Update {label}")
+    tab.type("Valid through", too_late)
+    tab.click("Save")
+    expect tab.is_visible("Is this date right?")
+    tab.click("Go back")
+    tab.type("Valid through", last)
+    tab.click("Save")
+    expect not tab.is_visible("Issued today")
+  }
+
+  expect tab.texts(css("#documents td:nth-child(2)"))[0] == "Feb 25, 2037"
+  expect medical_on_file(tab) == "Feb 27, 2029"
+}
+
+test "a second Enter goes back from the question, and going back saves nothing at all" {
+  set_time_limit(120s)
+  tab = open_tab("/")
+  tab.click(css("#after-renewal li:first-child h3 button"))
+  tab.click("Update Medical certificate")
+  tab.type("Valid through", "2037-06-01")
+  tab.press_in("Valid through", "enter")
+  expect tab.is_focused("Go back")
+  tab.press("enter")
+  expect tab.is_focused("Valid through") and tab.stored(:local, "directory") is none
+}
+
+test "Save anyway still asks before it replaces what another tab saved during the question" {
+  set_time_limit(120s)
+  first = open_office(only_cy())
+  second = open_tab("/")
+  for tab in [first, second] { open_documents(tab, "Cy Lim") }
+  save_medical(first, "2037-06-01")
+  save_medical(second, "2027-07-01")
+  wait(1s)
+
+  // The second question appears where the first was, and a double click mustn't answer both.
+  first.double_click("Save anyway")
+  expect first.is_visible("It now says: valid through Jul 1, 2027.")
+  first.click("Go back")
+  wait(1s)
+  for tab in [first, second] { expect medical_on_file(tab) == "Jul 1, 2027" }
+
+  for control in ["Save", "Save anyway", "Save mine instead"] { first.click(control) }
+  wait(1s)
+  for tab in [first, second] { expect medical_on_file(tab) == "Jun 1, 2037" }
+}
+
+test "an untouched form is questioned once another tab has corrected its unlikely date" {
+  set_time_limit(120s)
+  var mistyped = only_cy()
+  mistyped[0].papers[:medical] = day("2037-06-01")
+  tab = open_office(mistyped)
+  open_documents(tab, "Cy Lim")
+  tab.click("Update Medical certificate")
+  tab.store(
+    :local,
+    "directory",
+    json.encode(Saved { crew: only_cy() }),
+    is_heard: each(true, false),
+  )
+  tab.click("Save")
+  tab.click("Save anyway")
+  expect tab.is_visible("It now says: valid through Jun 1, 2027.")
+  tab.click("Go back")
+  expect medical_on_file(tab) == "Jun 1, 2027"
 }

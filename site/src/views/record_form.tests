@@ -210,3 +210,74 @@ test "a record with a mistyped year is questioned, and Escape closes just the qu
   expect tab.texts(css("#records td"))[7..13]
     == ["MT Added Gas carrier", "Third Engineer", "Mar 1, 2015", "Nov 30, 2025", "45 d", "3928"]
 }
+
+test "a record is questioned from the first day past 12 months, even if that's its due-off day" {
+  set_time_limit(120s)
+  tab = open_office()
+  open_records(tab, "Cy Lim")
+  for (signed_on, last, too_late) in [
+    ("2024-02-29", "2025-02-28", "2025-03-01"),
+    ("2025-01-10", "2026-01-10", "2026-01-11"),
+    ("2027-03-01", "2028-03-01", "2028-03-02"),
+  ] {
+    enter_record(tab, signed_on, too_late)
+    tab.click("Save")
+    expect tab.is_visible("Are these dates right?")
+    tab.click("Go back")
+    tab.type("Signed off, or due off", last)
+    tab.click("Save")
+  }
+
+  expect tab.texts(css("#records td:nth-child(4)"))
+    == ["Mar 1, 2028 Due off", "Jan 10, 2026", "Feb 28, 2025", "Dec 31, 2024"]
+}
+
+test "a long record that's on file is questioned only if one of its dates is changed" {
+  set_time_limit(120s)
+  tab = open_office()
+  open_records(tab, "Cy Lim")
+  for (field, text) in [("Days of leave promised", "10"), ("Ship's name", "MT Maya")] {
+    tab.click("Edit MT Example, Jan 1, 2023")
+    tab.type(field, text)
+    tab.click("Save")
+    expect not tab.is_visible(field) and counted(tab) == ["731"]
+  }
+
+  for (field, text, dates) in [
+    ("Signed off, or due off", "2024-12-30", "Jan 1, 2023 to Dec 30, 2024"),
+    ("Signed on", "2023-01-02", "Jan 2, 2023 to Dec 31, 2024"),
+  ] {
+    tab.click("Edit MT Maya, Jan 1, 2023")
+    tab.type(field, text)
+    tab.click("Save")
+    expect tab.is_visible("{dates} is 730 days, which is over 12 months.")
+    for control in ["Go back", "Cancel"] { tab.click(control) }
+  }
+
+  // A second record with the same dates is a new one, and a mistake is refused before any question.
+  enter_record(tab, "2023-01-01", "2024-12-31")
+  tab.click("Save")
+  tab.click("Go back")
+  tab.type("Ship's name", "")
+  tab.click("Save")
+  expect tab.is_visible(Mistake.no_vessel.message) and not tab.is_visible("Save anyway")
+  expect counted(tab) == ["731"]
+}
+
+test "Save anyway still asks before it replaces a record that was saved during the question" {
+  set_time_limit(120s)
+  tab = open_office()
+  open_records(tab, "Ben Diaz")
+  tab.click("Edit MT Example, Feb 1, 2027")
+  tab.type("Signed on", "2017-02-01")
+  tab.click("Save")
+
+  var crew = small_crew()
+  crew[1].services[1].leave_days = 45
+  tab.store(:local, "directory", json.encode(Saved { crew }), is_heard: each(true, false))
+  tab.click("Save anyway")
+  expect tab.is_visible("This has been changed in another tab")
+  tab.click("Go back")
+  expect tab.texts(css("#records td:nth-child(5)")) == ["45 d", "0 d"]
+    and counted(tab) == ["19", "731"]
+}
