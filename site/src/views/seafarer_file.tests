@@ -63,3 +63,14 @@ test "the verdict counts the years that the owner looks at, and says which" {
   expect tab.texts(css(".gauge b")) == ["10 mo 10 d", "10 mo 10 d", "10 mo 10 d"]
   expect tab.texts(css(".verdict > small")) == ["This counts service from the last 3 years."]
 }
+
+test "closing a file puts the focus on the name, in the group that a renewal has moved it to" {
+  set_time_limit(120s)
+  tab = open_office()
+  tab.press_in(css("#after-renewal button", text: "Cy Lim"), "enter")
+  for control in ["Update Medical certificate", "Issued today", "Save", "Close"] {
+    tab.press_in(control, "enter")
+  }
+
+  expect tab.is_focused(css("#ready button", text: "Cy Lim"))
+}
