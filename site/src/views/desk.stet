@@ -8,6 +8,7 @@ import ../rules/request { Problem, Request }
 import ../rules/vacancy { Vacancy }
 import ../sample/requests { sample_requests }
 import ../state/directory
+import ../state/opened
 import ./request_form { RequestForm }
 import ./results { Results }
 
@@ -64,7 +65,7 @@ pub view Desk() {
       :complete(vacancy) => <Results vacancy={vacancy} on.move={@request.joining = date_of(value)}/>
       :incomplete(problem) => <div class="empty" role="status">
         <Icon name={icons.clipboard_pen}/>
-        <h1>"The request isn't complete"</h1>
+        <h1 id={opened.heading_id} tabindex="-1">"The request isn't complete"</h1>
         <p>{problem.message}</p>
       </div>
     }

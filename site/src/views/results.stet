@@ -5,6 +5,7 @@ import ../rules/seafarer { Seafarer }
 import ../rules/shortlist { Candidate, shortlist }
 import ../rules/vacancy { Vacancy }
 import ../state/directory
+import ../state/opened
 import ./copy_button { CopyButton }
 import ./file_link { FileLink }
 import ./outlook_chart { OutlookChart }
@@ -16,7 +17,7 @@ pub view Results(vacancy: Vacancy, on.move: RecordedDay) {
 
   <div class="results">
     <header>
-      <h1>{wording.title(vacancy)}</h1>
+      <h1 id={opened.heading_id} tabindex="-1">{wording.title(vacancy)}</h1>
       <CopyButton shortlist={@found} vacancy={vacancy}/>
     </header>
     <KeyDates vacancy={vacancy}/>

@@ -8,6 +8,7 @@ import ../rules/logbook { Logbook }
 import ../rules/seafarer { Seafarer, Whereabouts }
 import ../rules/trade { Rank, VesselType }
 import ../state/directory
+import ../state/opened
 import ./file_link { FileLink }
 import ./wording
 
@@ -87,7 +88,7 @@ pub view Roster() {
   <section class="roster">
     <header>
       <hgroup>
-        <h1>"Directory"</h1>
+        <h1 id={opened.heading_id} tabindex="-1">"Directory"</h1>
         <p>
           "{@rows.size.with_noun("seafarer", "seafarers")}, all made up. Your changes stay in this browser."
         </p>
