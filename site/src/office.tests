@@ -58,3 +58,7 @@ pub fn open_office(crew: List<Seafarer> = small_crew()) -> BrowserTab {
   tab.store(:local, "directory", json.encode(Saved { crew }))
   tab
 }
+
+pub fn saved_crew(tab: BrowserTab) -> List<Seafarer> {
+  json.decode<Saved>(tab.stored(:local, "directory") else panic("nothing is saved")).crew
+}

@@ -181,3 +181,12 @@ pub fn Seafarer.restore_service(edit self, service: Service) {
   // Its dates were on file already, so they aren't questioned.
   @file_service(service, none, is_confirmed: true) catch :changed_since { return }
 }
+
+// Changes their present rank. `seen` is the rank that the officer last saw on file.
+pub fn Seafarer.file_rank(edit self, rank: Rank, seen: Rank) fails Objection {
+  claim succeeds == (old @rank == seen)
+  claim identical(self, if succeeds { Seafarer { ..old self, rank } } else { old self })
+
+  if @rank != seen { fail Objection.changed_since }
+  @rank = rank
+}

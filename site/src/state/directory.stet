@@ -6,7 +6,7 @@ import widgets/toasts
 import ../rules/calendar { RecordedDay, recorded_day }
 import ../rules/logbook { Service }
 import ../rules/seafarer { Objection, Seafarer }
-import ../rules/trade { Paper }
+import ../rules/trade { Paper, Rank }
 import ../sample/sample_crew { sample_crew }
 
 pub data Saved { crew: List<Seafarer> }
@@ -34,7 +34,7 @@ pub fn newest(id: Int) -> Seafarer { @saved.value.seafarer(id) }
 
 pub fn restore_sample() { @saved.set(Saved { crew: sample_crew(@today) }) }
 
-// This and `file_service` return none once it's filed. With an objection, nothing is saved.
+// This, `file_service` and `file_rank` return none once it's filed. With an objection, nothing is saved.
 pub fn file_paper(
   id: Int,
   paper: Paper,
@@ -81,6 +81,21 @@ pub action remove_service(id: Int, service: Service) {
   if await toasts.show_with_button("The record for {service.vessel} was removed.", "Undo") {
     @saved.change(it => it.seafarer(id).restore_service(service))
   }
+}
+
+pub fn file_rank(id: Int, rank: Rank, seen: Rank) -> Objection? {
+  @saved.change(it => it.file_rank(id, rank, seen)) catch objection { return objection }
+  none
+}
+
+fn Saved.file_rank(edit self, id: Int, rank: Rank, seen: Rank) fails Objection {
+  // Nobody comes or goes, and nothing changes except that person's rank.
+  claim @crew.size == old @crew.size
+  claim every at, was in old @crew {
+    identical(@crew[at], was) or (was.id == id and identical(@crew[at], Seafarer { ..was, rank }))
+  }
+
+  @seafarer(id).file_rank(rank, seen)
 }
 
 fn Saved.seafarer(self, id: Int) -> edit Seafarer {

@@ -1,13 +1,8 @@
-import json
 import test_tabs { BrowserTab, css, open_tab, role, wait }
-import ../office { open_office, small_crew }
+import ../office { open_office, saved_crew, small_crew }
 import ../rules/examples { day }
 
 with test_tabs
-
-fn saved_crew(tab: BrowserTab) -> List<Seafarer> {
-  json.decode<Saved>(tab.stored(:local, "directory") else panic("nothing is saved")).crew
-}
 
 test "two tabs that change one person at once save both changes, and touch nothing else" {
   set_time_limit(120s)

@@ -8,6 +8,7 @@ import ../rules/seafarer { Seafarer }
 import ../rules/vacancy { Vacancy }
 import ../state/directory
 import ./documents { Documents }
+import ./rank_form { RankForm }
 import ./records { Records }
 import ./sea_time { SeaTime }
 import ./verdict { Verdict }
@@ -30,6 +31,8 @@ pub view SeafarerFile(seafarer: Seafarer, vacancy: Vacancy?, on.close) {
     Part.sea_time
   }
 
+  var is_changing_rank = false
+
   <Sheet side={:right} class="file" aria-label={seafarer.name} on.close={on.close()}>
     <header>
       <Avatar name={seafarer.name} aria-hidden="true"/>
@@ -42,6 +45,9 @@ pub view SeafarerFile(seafarer: Seafarer, vacancy: Vacancy?, on.close) {
       </hgroup>
       <button class="ghost icon" aria-label="Close" on.click={on.close()}>
         <Icon name={icons.x}/>
+      </button>
+      <button class="small rank" on.click={@is_changing_rank = true}>
+        <Icon name={icons.pencil}/>"Change rank"
       </button>
     </header>
     if @berth is some(berth) { <Verdict seafarer={seafarer} vacancy={berth}/> }
@@ -61,5 +67,8 @@ pub view SeafarerFile(seafarer: Seafarer, vacancy: Vacancy?, on.close) {
         :documents => <Documents seafarer={seafarer} vacancy={@berth}/>
       }
     </tabs.Panel>
+    if @is_changing_rank {
+      <RankForm seafarer={seafarer} on.close={@is_changing_rank = false}/>
+    }
   </Sheet>
 }

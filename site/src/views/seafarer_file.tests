@@ -73,4 +73,13 @@ test "closing a file puts the focus on the name, in the group that a renewal has
   }
 
   expect tab.is_focused(css("#ready button", text: "Cy Lim"))
+
+  // In another rank he's off this shortlist, so the focus goes to its top.
+  tab.press("enter")
+  tab.press_in("Change rank", "enter")
+  tab.type("Present rank", "Chief Engineer")
+  for control in ["Save", "Close"] { tab.press_in(control, "enter") }
+  expect not tab.is_visible("Cy Lim") and tab.is_focused(css(".results h1"))
+  tab.press("tab")
+  expect tab.is_focused(css(".results > header button"))
 }
