@@ -67,8 +67,8 @@ pub view SeafarerFile(seafarer: Seafarer, vacancy: Vacancy?, on.close) {
         :documents => <Documents seafarer={seafarer} vacancy={@berth}/>
       }
     </tabs.Panel>
-    if @is_changing_rank {
-      <RankForm seafarer={seafarer} on.close={@is_changing_rank = false}/>
-    }
   </Sheet>
+  if @is_changing_rank {
+    <RankForm seafarer={seafarer} on.close={@is_changing_rank = false}/>
+  }
 }
