@@ -37,7 +37,8 @@ It's written in Stet, whose pages are experimental. It has been tried only in Ch
   that person's leave and papers against the contract and its margin.
 - **Drag across the columns** to see who would be ready if the joining date moved.
 - **Click a name** for their sea time, service records and documents. There you can record a
-  renewal or correct a contract, and see their standing change.
+  renewal, correct a contract or change their rank, and see their standing change. Closing the file
+  puts the focus on their name, or on the shortlist's or directory's heading if that isn't showing.
 - **Copy the shortlist** to paste into a message, or look through everyone under **Directory**.
 
 Changes are kept in this browser. The sample's dates are laid out around the day of the first visit,
@@ -45,7 +46,7 @@ and stay there. **Restore the sample** lays them out afresh around today.
 
 ## The rules that it keeps
 
-These are proved for every input, in site/src/rules.
+These are proved for every input, in site/src/rules and site/src/state/directory.stet.
 
 1. **Overlapping records never count a day twice.** Someone's total sea time is exactly the number of
    calendar days, in the years looked at, that are on at least one of their records. Each figure by
@@ -70,8 +71,14 @@ These are proved for every input, in site/src/rules.
    document's expiry, and "Renewing" never starts sooner than the slowest renewal has to.
 9. **What's entered reaches the file as it is.** A request or a service record is accepted exactly
    when it's complete and its dates are allowed, and keeps its dates, figures and choices. A record
-   or a document is filed exactly when what's on file is still what the officer saw, and that keeps
-   all of the person's others. Putting a record back never replaces a newer one.
+   or a document is filed exactly when what's on file is still what the officer saw and rule 10
+   allows it, and that keeps all of the person's others. Putting a record back never replaces a
+   newer one.
+10. **A new, unlikely date is filed only if it's confirmed,** and then just as it's given. Exactly
+    those beyond the owner's two limits are held back, unless they're on file already. That the
+    forms confirm one only after "Save anyway" is only tested.
+11. **Changing a rank changes nothing else,** about that person or anyone else. It's filed exactly
+    when the rank on file is still the one that the officer saw.
 
 Where the proofs stop:
 
@@ -93,6 +100,7 @@ These are only tested:
   directory's other columns.
 - That the sample's dates stay put, that each tab keeps its request, and that a row's words never
   advise a renewal that wouldn't last.
+- Where the focus goes when a file closes.
 - The forms, saving, removing, two tabs at once, and all that the page draws or copies. Page tests
   read those figures back from a small directory, and compare them with answers that were worked out
   by hand. One finds everyone of the berth's rank on the page, in a directory of 280.
@@ -115,8 +123,12 @@ The limits on dates, months and leave are checked as the page runs, when a form 
 - Each tab keeps a request of its own, and a new tab starts from the one that was last changed. A
   sample that replaces an entered request has an Undo.
 - If another tab has changed or removed what a form was opened on, Save shows that and asks first.
-- Cancel, Escape or a reload drops a half-filled record or document, and a click outside doesn't.
-- Undo puts back a removed document or record, unless a newer one has been saved since.
+  An unlikely date is questioned before that, and is new if it isn't on file at that moment, even in
+  a form that wasn't touched.
+- Cancel, Escape or a reload drops a half-filled form, and a click outside doesn't.
+- Undo puts back a removed document or record, unless a newer one has been saved since. Its dates
+  aren't questioned.
+- A name under "Ruled out" counts as showing only while that group is unfolded.
 
 How long a renewal takes and lasts is made up. A new document's term begins on the day of issue.
 
