@@ -34,7 +34,8 @@ pub fn newest(id: Int) -> Seafarer { @saved.value.seafarer(id) }
 
 pub fn restore_sample() { @saved.set(Saved { crew: sample_crew(@today) }) }
 
-// This, `file_service` and `file_rank` return none once it's filed. With an objection, nothing is saved.
+// This, `file_service` and `file_rank` return none once it's filed. With an objection, nothing is
+// saved.
 pub fn file_paper(
   id: Int,
   paper: Paper,
@@ -89,6 +90,9 @@ pub fn file_rank(id: Int, rank: Rank, seen: Rank) -> Objection? {
 }
 
 fn Saved.file_rank(edit self, id: Int, rank: Rank, seen: Rank) fails Objection {
+  claim succeeds == (old @seafarer(id).rank == seen)
+  claim fails or @crew.any(it => it.id == id and it.rank == rank)
+
   // Nobody comes or goes, and nothing changes except that person's rank.
   claim @crew.size == old @crew.size
   claim every at, was in old @crew {
