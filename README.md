@@ -16,7 +16,7 @@ It's written in Stet, whose pages are experimental. It has been tried only in Ch
 1. **Signing off isn't confirmed.** The record is the truth, and an extension has to be entered.
    Until it is, someone who has stayed aboard past their due-off day can be listed as ready.
 2. **A contract that hasn't begun is refused as a service record,** since a booking isn't sea
-   service. So someone who's booked for another ship can be listed as ready.
+   service. It's recorded by booking that person to a berth.
 3. **Save questions an unlikely date,** and the officer chooses "Save anyway" or "Go back". That's a
    document that's valid through a later day than "Issued today" gives, or a record whose signing
    off or due-off day is more than 12 calendar months after its signing on. A Save that leaves the
@@ -43,6 +43,39 @@ It's written in Stet, whose pages are experimental. It has been tried only in Ch
 
 Changes are kept in this browser. The sample's dates are laid out around the day of the first visit,
 and stay there. **Restore the sample** lays them out afresh around today.
+
+## Berths and bookings
+
+- **Keep this berth** saves a complete request that names its ship. **Berths** lists them by joining
+  date, and then in the order kept. Opening one shows its shortlist. A request that then differs
+  isn't that berth's, and alters it only on **Update the berth**. Only an unbooked berth can be
+  updated or removed.
+- **Book** is offered for exactly those who are ready, or could renew in time for the joining date.
+  A booking holds them from then through the contract's end and 60 days of leave, whatever its
+  status, until **Release** or **Sign on**. It never blocks a correction to their file.
+- **A booking counts on every shortlist except its own berth's.** Someone is free for a start only if
+  no booking holds a day from then through that contract's end and 60 days of leave. For a start
+  after a booking, renewals begin once that booking's contract has ended.
+- **Sign on,** from the joining date onward, replaces a booked berth with one service record.
+- An action that another tab has made impossible is refused, with the reason. **Restore the sample**
+  clears the berths.
+
+A berth's status is the first of these that fits, and the tab counts those that are marked.
+
+| Status | When | Counted |
+|-|-|-|
+| Overdue | The joining date has passed | Yes |
+| Open | Nobody is booked | |
+| Booked | The person is ready for it | |
+| Renewal due | They can renew in time | Yes |
+| At risk | They no longer qualify, aren't free, or can't renew in time | Yes |
+
+These must always hold:
+
+- No two of a person's bookings hold the same day, and no berth has two people, even with two tabs.
+- Nobody is listed as ready, or given an earliest date, for a start that clashes with their booking
+  for another berth.
+- A booking never adds a day of sea time, and a berth says "Booked" only while its person is ready.
 
 ## The rules that it keeps
 
