@@ -57,3 +57,10 @@ h3 { margin: 0 0 .15rem; font: 600 1rem/1.3 var(--font-sans); }
   .story { grid-area: 2 / 1 / auto / -1; }
   #ruled-out li { grid-template-columns: 1fr; }
 }
+
+/* A phone has no room for the earliest date beside the sea time, so it gets a line of its own. */
+@container (width < 26rem) {
+  .candidate { grid-template-columns: minmax(0, 1fr); }
+  .story { grid-area: auto; }
+  .earliest { display: flex; flex-wrap: wrap; align-items: center; gap: .4rem .5rem; }
+}

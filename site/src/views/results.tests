@@ -138,3 +138,15 @@ test "a request with no ship's name is headed by its rank" {
   tab.type("Ship", " ")
   expect tab.texts(css("h1")) == ["Second Engineer"]
 }
+
+test "on a narrow phone, no row's badge covers the sea time beside it" {
+  set_time_limit(120s)
+  tab = open_tab("/")
+  tab.resize(each(320, 360), 800)
+  figures = tab.bounding_boxes(css(".tallies dd"))
+  for badge in tab.bounding_boxes(css(".earliest > *")) {
+    expect not figures.any(figure => figure.overlaps(badge))
+  }
+
+  expect not tab.overflows_horizontally(css("html"))
+}
