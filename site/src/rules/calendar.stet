@@ -11,8 +11,9 @@ pub const last_recorded_day = 47_481
 // and leaves room to add leave, a contract and a margin.
 pub type RecordedDay = Day where first_recorded_day <= it <= last_recorded_day
 
-// A day on which someone might join: at most a year's leave and a year's wait past any record.
-pub type StartDay = Day where it <= last_recorded_day + 2 * 366
+// A day on which someone might join: at most a booked contract, its leave and a year's wait past
+// any record.
+pub type StartDay = Day where it <= last_recorded_day + 3 * 366
 
 // Both ends belong to the period, as the days of signing on and signing off do at sea.
 pub data Period { first: Day, last: Day } where first <= last

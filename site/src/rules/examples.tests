@@ -1,5 +1,6 @@
 // Short ways for tests to write their data.
 import time
+import ./booking { Booking }
 import ./calendar { Period, RecordedDay, recorded_day }
 import ./logbook { LeaveDays, Service }
 import ./seafarer { Seafarer }
@@ -45,6 +46,18 @@ pub fn engineer(
   var papers = Map.of(Paper.all, paper => (paper, day("2031-01-01")))
   for (paper, expires) in expiring { papers[paper] = day(expires) }
   Seafarer { id, name, hometown: "Iloilo", rank: :second_engineer, services, papers }
+}
+
+// The same person, booked for one more contract.
+pub fn booked(seafarer: Seafarer, joining: Str, contract_end: Str) -> Seafarer {
+  booking = Booking {
+    berth_id: seafarer.bookings.size,
+    ship: "MT Booked",
+    joining: day(joining),
+    contract_end: day(contract_end),
+  }
+
+  Seafarer { ..seafarer, bookings: seafarer.bookings + [booking] }
 }
 
 // It asks for no experience. The contract ends on 2027-12-22, and the margin on 2028-03-22.

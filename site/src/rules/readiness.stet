@@ -9,7 +9,7 @@ pub table Standing | label: Str {
   ready            | "Ready to join"
   // Free on the joining date, but a document would run out too soon.
   after_renewal    | "Ready after a renewal"
-  // Aboard or on leave on the joining date.
+  // Aboard or on leave on the joining date, or booked for a day that this contract needs.
   away             | "Not free in time"
   // They lack the rank, the sea time or a document, which no renewal would mend.
   unqualified      | "Ruled out"
@@ -47,14 +47,19 @@ pub spec fn papers_last(seafarer: Seafarer, vacancy: Vacancy) -> Bool {
   }
 }
 
+pub spec fn is_free_to_join(seafarer: Seafarer, vacancy: Vacancy) -> Bool {
+  is_free(seafarer, vacancy.joining) and seafarer.is_unbooked_for(vacancy, vacancy.joining)
+}
+
 // Where a qualified seafarer stands on the joining date.
 pub fn availability(seafarer: Seafarer, vacancy: Vacancy) -> Standing {
   claim result != :unqualified
-  claim (result == :away) == not is_free(seafarer, vacancy.joining)
+  claim (result == :away) == not is_free_to_join(seafarer, vacancy)
   claim (result == :ready)
-    == (is_free(seafarer, vacancy.joining) and papers_last(seafarer, vacancy))
+    == (is_free_to_join(seafarer, vacancy) and papers_last(seafarer, vacancy))
 
   if seafarer.free_from(vacancy.joining) > vacancy.joining { return :away }
+  if not seafarer.is_unbooked_for(vacancy, vacancy.joining) { return :away }
 
   until = vacancy.margin_end(vacancy.joining)
   if vacancy.papers.all(paper => seafarer.is_valid_through(paper, until)) {
@@ -68,14 +73,22 @@ pub fn standing(seafarer: Seafarer, vacancy: Vacancy, today: RecordedDay) -> Sta
   claim (result == :unqualified) == not meets_request(seafarer, vacancy, today)
   claim (result == :ready)
     == (result != :unqualified
-      and is_free(seafarer, vacancy.joining)
+      and is_free_to_join(seafarer, vacancy)
       and papers_last(seafarer, vacancy))
-  claim (result == :away) == (result != :unqualified and not is_free(seafarer, vacancy.joining))
+  claim (result == :away) == (result != :unqualified and not is_free_to_join(seafarer, vacancy))
 
   // Someone who's called ready is never taken off a ship or out of their leave,
   claim if result == :ready {
     every day: Int {
       day < vacancy.joining or not is_aboard_or_on_leave(seafarer, day)
+    }
+  }
+
+  // is never wanted on two ships at once,
+  claim if result == :ready {
+    every booking in seafarer.bookings {
+      booking.contract_end + 60 < vacancy.joining
+        or vacancy.contract_end(vacancy.joining) + 60 < booking.joining
     }
   }
 

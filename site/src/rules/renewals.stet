@@ -25,18 +25,22 @@ pub fn earliest_issue(paper: Paper, needed: Day) -> Day {
   needed - paper.term_days + 1
 }
 
-// They could have a new document on `day`: they've been ashore for long enough to get it, and it
-// would last through `needed`.
+// They could have a new document on `day`, for a contract from `start`: they've been ashore for
+// long enough to get it, and it would last through `needed`.
 pub spec fn could_renew(
   seafarer: Seafarer,
   paper: Paper,
   today: RecordedDay,
+  start: Int,
   day: Int,
   needed: Int,
 ) -> Bool {
   begun = day - paper.renewal_days
   begun >= today
     and (every service in seafarer.services { service.signed_off < begun })
+    and (every booking in seafarer.bookings {
+      booking.last_day() >= start or booking.contract_end < begun
+    })
     and new_one_lasts(paper, day, needed)
 }
 
@@ -68,17 +72,18 @@ pub fn renewals(
   claim every renewal in result {
     seafarer.papers.get(renewal.paper) is some(expires)
       and expires == renewal.expires
-      and could_renew(seafarer, renewal.paper, today, renewal.in_hand, vacancy.margin_end(day))
+      and could_renew(seafarer, renewal.paper, today, day, renewal.in_hand, vacancy.margin_end(day))
       and not could_renew(
         seafarer,
         renewal.paper,
         today,
+        day,
         renewal.in_hand - 1,
         vacancy.margin_end(day),
       )
   }
 
-  (ashore, until) = (seafarer.ashore_from(today), vacancy.margin_end(day))
+  (ashore, until) = (seafarer.renews_from(today, day), vacancy.margin_end(day))
   vacancy.papers.filter_map(paper => {
     expires = try seafarer.papers.get(paper)
     if expires >= until { return none }
@@ -90,13 +95,17 @@ pub fn renewals(
 pub fn could_join(seafarer: Seafarer, vacancy: Vacancy, today: RecordedDay, day: StartDay) -> Bool {
   claim never panics
   claim result
-    == (day >= today and is_free(seafarer, day) and every paper in vacancy.papers {
-      seafarer.is_valid_through(paper, vacancy.margin_end(day))
-        or could_renew(seafarer, paper, today, day, vacancy.margin_end(day))
-    })
+    == (day >= today
+      and is_free(seafarer, day)
+      and seafarer.is_unbooked_for(vacancy, day)
+      and every paper in vacancy.papers {
+        seafarer.is_valid_through(paper, vacancy.margin_end(day))
+          or could_renew(seafarer, paper, today, day, day, vacancy.margin_end(day))
+      })
 
-  (ashore, until) = (seafarer.ashore_from(today), vacancy.margin_end(day))
+  (ashore, until) = (seafarer.renews_from(today, day), vacancy.margin_end(day))
   day >= seafarer.free_from(today)
+    and seafarer.is_unbooked_for(vacancy, day)
     and vacancy.papers.all(
       paper => seafarer.is_valid_through(paper, until) or in_hand(paper, ashore, until) <= day
     )
@@ -111,15 +120,20 @@ pub fn earliest_day(seafarer: Seafarer, vacancy: Vacancy, today: RecordedDay) ->
     sooner >= result or not could_join(seafarer, vacancy, today, sooner)
   }
 
-  // The date never asks anyone to leave a ship or to give up leave.
+  // The date never asks anyone to leave a ship or to give up leave,
   claim result >= today and not is_aboard_or_on_leave(seafarer, result)
 
+  // or to break a booking.
+  claim every booking in seafarer.bookings {
+    booking.contract_end + 60 < result or vacancy.contract_end(result) + 60 < booking.joining
+  }
+
   free = seafarer.free_from(today)
-  last: StartDay = max(free, vacancy.joining) + 365
+  last: StartDay = max(seafarer.free_for_good(today), vacancy.joining) + 365
 
   // By then any document could have been renewed, so the search always ends with a day.
   prove every paper: Paper {
-    could_renew(seafarer, paper, today, last, vacancy.margin_end(last))
+    could_renew(seafarer, paper, today, last, last, vacancy.margin_end(last))
   }
 
   for day in free..=last {

@@ -1,8 +1,11 @@
-// A person in the directory, and when their contracts and leave let them go.
-import ./calendar { Day, RecordedDay }
+// A person in the directory, and when their contracts, leave and bookings let them go.
+import json { Json }
+import ./booking { Booking, booked_leave }
+import ./calendar { Day, RecordedDay, StartDay }
 import ./logbook { Service }
 import ./trade { Paper, Rank }
 import ./unlikely { is_overlong, outlasts_a_new_one }
+import ./vacancy { Vacancy }
 
 pub data Seafarer {
   key id: Int,
@@ -12,7 +15,11 @@ pub data Seafarer {
   services: List<Service>,
   // The last day on which each document is valid.
   papers: Map<Paper, RecordedDay>,
+  // These aren't saved with the person. They're filled in from the berths, which are the record.
+  bookings: List<Booking> = [],
 }
+
+Seafarer is Json { skip bookings }
 
 // Leave begins on the day after signing off.
 pub spec fn is_aboard_or_on_leave(seafarer: Seafarer, day: Int) -> Bool {
@@ -43,6 +50,32 @@ pub fn Seafarer.free_from(self, today: RecordedDay) -> Day {
     or any service in @services { result == service.signed_off + service.leave_days + 1 }
 
   max(today, @services.map(service => service.signed_off + service.leave_days + 1).max() else today)
+}
+
+// The first day, from today on, that's after every booking too.
+pub fn Seafarer.free_for_good(self, today: RecordedDay) -> Day {
+  claim result >= @free_from(today) and every it in @bookings { result > it.last_day() }
+  claim result == @free_from(today) or any it in @bookings { result == it.last_day() + 1 }
+
+  max(@free_from(today), @bookings.map(it => it.last_day() + 1).max() else today)
+}
+
+// No booking holds any day from `start` through that contract's end and its leave.
+pub fn Seafarer.is_unbooked_for(self, vacancy: Vacancy, start: StartDay) -> Bool {
+  claim result == every booking in @bookings {
+    every day in start..=vacancy.contract_end(start) + 60 { not booking.holds(day) }
+  }
+
+  @bookings.all(
+    it => it.last_day() < start or vacancy.contract_end(start) + booked_leave < it.joining
+  )
+}
+
+// The first day on which they could begin a renewal for a contract from `start`. That's once
+// they're ashore, and any booked contract that comes before it has ended.
+pub fn Seafarer.renews_from(self, today: RecordedDay, start: StartDay) -> Day {
+  ended = @bookings.filter(it => it.last_day() < start).map(it => it.contract_end + 1)
+  max(@ashore_from(today), ended.max() else today)
 }
 
 pub table Whereabouts | label: Str {

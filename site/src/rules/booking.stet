@@ -1,0 +1,17 @@
+// The days for which a berth holds the person who's booked to it.
+import ./calendar { Day, RecordedDay }
+import ./vacancy { longest_contract }
+
+// The leave that's set aside after a booked contract.
+pub const booked_leave = 60
+
+pub data Booking { key berth_id: Int, ship: Text, joining: RecordedDay, contract_end: Day }
+  where joining <= contract_end <= joining + 31 * longest_contract
+
+pub fn Booking.last_day(self) -> Day { @contract_end + booked_leave }
+
+pub fn Booking.holds(self, day: Int) -> Bool {
+  claim result == (@joining <= day <= @contract_end + 60)
+
+  @joining <= day <= @last_day()
+}
