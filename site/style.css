@@ -15,6 +15,7 @@
   --renewal-fill: light-dark(#e59a24, #d9972f);
   --aboard: light-dark(#2c5f94, #7fb0e6);
   --leave: light-dark(#a9c8e6, #36597d);
+  --booked: light-dark(#74489d, #bd9be0);
   --expiry: light-dark(#c0362c, #ff8578);
 }
 

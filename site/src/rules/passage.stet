@@ -1,4 +1,5 @@
 // A candidate's coming months as runs of days, for drawing against the voyage.
+import ./booking { Booking }
 import ./calendar { Day, Period, RecordedDay }
 import ./seafarer { is_free }
 import ./shortlist { Candidate }
@@ -8,13 +9,15 @@ import ./vacancy { Vacancy }
 pub table Phase | label: Str {
   aboard        | "Aboard"
   on_leave      | "On leave"
+  booked        | "Booked"
+  gap           | "Too short a gap"
   waiting       | "Waiting to renew"
   renewing      | "Renewing"
   valid         | "Papers valid"
   lapsed        | "Only with new papers"
 }
 
-pub data Leg { key phase: Phase, period: Period }
+pub data Leg { phase: Phase, period: Period }
 
 // From today until a little after the margin, so that it shows who clears that.
 pub fn chart_span(vacancy: Vacancy, today: RecordedDay) -> Period {
@@ -40,7 +43,8 @@ pub fn first_expiry(candidate: Candidate, vacancy: Vacancy) -> (Paper, Day)? {
   held.min_by(((_, expires)) => expires)
 }
 
-// The legs follow each other with no gaps, and fill `span`. A phase that has no days is left out.
+// The legs follow each other with no gaps, and fill `span`. A phase that has no days is left out,
+// and a booking can cut one in two.
 pub fn legs(candidate: Candidate, vacancy: Vacancy, today: RecordedDay, span: Period) -> List<Leg> {
   claim not result.is_empty()
     and result[0].period.first == span.first
@@ -56,6 +60,13 @@ pub fn legs(candidate: Candidate, vacancy: Vacancy, today: RecordedDay, span: Pe
     }
   }
 
+  // "Booked" is drawn over just the days that a booking holds.
+  claim every leg in result {
+    every day in leg.period.first..=leg.period.last {
+      (leg.phase == :booked) == candidate.seafarer.bookings.any(it => it.holds(day))
+    }
+  }
+
   // "Renewing" is never drawn sooner than a renewal has to begin, since that one may not last.
   claim every leg in result {
     leg.phase != :renewing or any renewal in candidate.renewals {
@@ -64,9 +75,12 @@ pub fn legs(candidate: Candidate, vacancy: Vacancy, today: RecordedDay, span: Pe
   }
 
   slowest = candidate.renewals.map(renewal => renewal.paper.renewal_days).max() else 0
+  bookings = candidate.seafarer.bookings
+  in_the_way = bookings.filter(it => it.last_day() < candidate.earliest)
   last_days = [
     (Phase.aboard, candidate.seafarer.ashore_from(today) - 1),
     (Phase.on_leave, candidate.seafarer.free_from(today) - 1),
+    (Phase.gap, in_the_way.map(it => it.last_day()).max() else today - 1),
     (Phase.waiting, candidate.earliest - slowest - 1),
     (Phase.renewing, candidate.earliest - 1),
     (Phase.valid, first_expiry(candidate, vacancy)?.1 else span.last),
@@ -75,11 +89,26 @@ pub fn legs(candidate: Candidate, vacancy: Vacancy, today: RecordedDay, span: Pe
 
   var found = List<Leg>(), first: Int = span.first
   for (phase, last_day) in last_days {
-    last = min(last_day, span.last)
-    if last < first { continue }
-    found.push(Leg { phase, period: Period { first, last } })
-    first = last + 1
+    while first <= min(last_day, span.last) {
+      leg = next_leg(phase, Period { first, last: min(last_day, span.last) }, bookings, span)
+      found.push(leg)
+      first = leg.period.last + 1
+    }
   }
 
   found
+}
+
+// The booking that holds the first of these `days`, or else `phase` until a booking begins.
+fn next_leg(phase: Phase, days: Period, bookings: [Booking], span: Period) -> Leg {
+  first = days.first
+  if bookings.first_where(it => it.holds(first)) is some(booking) {
+    return Leg {
+      phase: :booked,
+      period: Period { first, last: min(booking.last_day(), span.last) },
+    }
+  }
+
+  eves = bookings.filter(it => it.joining > first).map(it => it.joining - 1)
+  Leg { phase, period: Period { first, last: min(days.last, eves.min() else days.last) } }
 }

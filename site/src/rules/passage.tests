@@ -1,4 +1,4 @@
-import ./examples { day, engineer, period, service, tanker_berth, today }
+import ./examples { booked, day, engineer, period, service, tanker_berth, today }
 import ./seafarer { Seafarer }
 import ./shortlist { candidate }
 
@@ -40,5 +40,30 @@ test "a renewal that would be too soon is waited for" {
   expect legs_of(engineer("Ana", expiring: [(:medical, "2027-10-01")]), berth)[..2] == [
     (:waiting, period("2027-03-01", "2027-03-20")),
     (:renewing, period("2027-03-21", "2027-03-23")),
+  ]
+}
+
+test "a booking that's in the way is drawn after the gap that's too short" {
+  expect legs_of(booked(engineer("Ana"), "2027-04-05", "2027-10-05")) == [
+    (:gap, period("2027-03-01", "2027-04-04")),
+    (:booked, period("2027-04-05", "2027-12-04")),
+    (:valid, period("2027-12-05", "2028-04-30")),
+  ]
+}
+
+test "a later booking cuts valid papers in two" {
+  ana = booked(engineer("Ana"), "2027-08-22", "2027-09-22")
+  expect legs_of(ana, Vacancy { ..tanker_berth(), months: 3 }) == [
+    (:valid, period("2027-03-01", "2027-08-21")),
+    (:booked, period("2027-08-22", "2027-11-21")),
+    (:valid, period("2027-11-22", "2028-04-30")),
+  ]
+}
+
+test "a booking is drawn even over leave that has grown into it" {
+  ana = engineer("Ana", [service("2026-09-01", "2027-02-19", leave_days: 40)])
+  expect legs_of(booked(ana, "2027-03-22", "2028-03-22")) == [
+    (:on_leave, period("2027-03-01", "2027-03-21")),
+    (:booked, period("2027-03-22", "2028-04-30")),
   ]
 }

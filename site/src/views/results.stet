@@ -41,8 +41,8 @@ pub view Results(vacancy: Vacancy, on.move: RecordedDay) {
     />
     <Group
       id="away"
-      title="Aboard or on leave"
-      about="Qualified, but not free on the joining date."
+      title="Aboard, on leave or booked"
+      about="Qualified, but not free for this contract."
       empty="Nobody who qualifies is away."
       candidates={@found.away}
       vacancy={vacancy}

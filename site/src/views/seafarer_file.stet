@@ -24,6 +24,8 @@ pub view SeafarerFile(seafarer: Seafarer, vacancy: Vacancy?, on.close) {
   // A berth in another rank has no bearing on them.
   live berth = if vacancy?.rank == seafarer.rank { vacancy } else { none }
 
+  live commitments = wording.commitments(seafarer, directory.today)
+
   // The file opens at what the officer most likely came for.
   var part = if @berth is some(it) and standing(seafarer, it, directory.today) == :after_renewal {
     Part.documents
@@ -40,7 +42,7 @@ pub view SeafarerFile(seafarer: Seafarer, vacancy: Vacancy?, on.close) {
         <h2>{seafarer.name}</h2>
         <p>
           "{seafarer.rank.label}, from {seafarer.hometown}. "
-          {wording.commitments(seafarer, directory.today) else "Available now."}
+          if @commitments.is_empty() { "Available now." } else { {@commitments.join(" ")} }
         </p>
       </hgroup>
       <button class="ghost icon" aria-label="Close" on.click={on.close()}>

@@ -12,11 +12,19 @@
 .leg { top: 1.3rem; height: .75rem; min-width: 2px; }
 .phase-aboard { background: var(--aboard); }
 .phase-on_leave { background: var(--leave); }
+.phase-booked { background: var(--booked); }
+.phase-gap { background: color-mix(in srgb, var(--booked) 25%, transparent); }
 .phase-waiting { background: color-mix(in srgb, var(--renewal-fill) 35%, transparent); }
 .phase-renewing { background: var(--renewal-fill); }
 .phase-valid { background: var(--ready); }
 .phase-lapsed {
   background: repeating-linear-gradient(135deg, var(--renewal-fill) 0 2px, transparent 2px 6px);
+}
+
+.beyond { top: 1.3rem; height: .75rem; }
+.beyond::after {
+  content: ""; position: absolute; top: -.2rem; right: -.5rem; width: .9rem; height: 1.15rem;
+  background: var(--booked); clip-path: polygon(0 0, 100% 50%, 0 100%);
 }
 
 .expiry::after {

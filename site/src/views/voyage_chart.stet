@@ -24,12 +24,21 @@ pub view VoyageChart(candidate: Candidate, vacancy: Vacancy) {
         "Margin"
       </Bar>
     }
-    for leg in legs(candidate, vacancy, directory.today, @span) {
+    for leg in legs(candidate, vacancy, directory.today, @span) key leg.period.first {
       <Bar
         class="leg phase-{leg.phase.name}"
         period={leg.period}
         span={@span}
         data-tip={wording.leg(leg, @span)}
+      />
+    }
+    // A booking that begins past the chart's edge is an arrow there.
+    for booking in candidate.seafarer.bookings if booking.joining > @span.last {
+      <Bar
+        class="beyond"
+        period={Period { first: @span.last, last: @span.last }}
+        span={@span}
+        data-tip="Booked from {wording.date(booking.joining)}"
       />
     }
     for renewal in candidate.renewals if @span.has(renewal.expires) {

@@ -1,5 +1,6 @@
 // How dates, sea time and reasons are put into words.
 import locale
+import ../rules/booking { Booking }
 import ../rules/calendar { Day, Period, RecordedDay, date_of }
 import ../rules/experience { Measure, days_in_sea_month, tallies }
 import ../rules/logbook { Service }
@@ -60,8 +61,7 @@ pub fn slack(earliest: Day, joining: Day) -> Text {
 
 // When a candidate is free and how their papers stand, a sentence for each thing.
 pub fn story(candidate: Candidate, vacancy: Vacancy, today: RecordedDay) -> List<Text> {
-  var sentences = List<Text>()
-  if commitments(candidate.seafarer, today) is some(sentence) { sentences.push(sentence) }
+  var sentences = commitments(candidate.seafarer, today)
   if candidate.renewals.is_empty() and first_expiry(candidate, vacancy) is some((paper, expires)) {
     sentences.push("First to expire: {paper.label}, on {date(expires)}.")
   }
@@ -82,7 +82,19 @@ pub fn leg(drawn: Leg, span: Period) -> Text {
   if drawn.period.last == span.last { start } else { "{start} through {date(drawn.period.last)}" }
 }
 
-pub fn commitments(seafarer: Seafarer, today: RecordedDay) -> Text? {
+// A sentence for the ship or the leave that they're on, and one for each booking.
+pub fn commitments(seafarer: Seafarer, today: RecordedDay) -> List<Text> {
+  var sentences = List<Text>()
+  if ship_and_leave(seafarer, today) is some(sentence) { sentences.push(sentence) }
+  sentences + seafarer.bookings.sorted_by(it => it.joining).map(booked_for)
+}
+
+fn booked_for(booking: Booking) -> Text {
+  dates = "{date(booking.joining)} to {date(booking.contract_end)}"
+  "Booked for {booking.ship}, {dates}, with leave through {date(booking.last_day())}."
+}
+
+fn ship_and_leave(seafarer: Seafarer, today: RecordedDay) -> Text? {
   (ashore, free) = (seafarer.ashore_from(today), seafarer.free_from(today))
   (off, back) = (near_date(ashore - 1, today), near_date(free - 1, today))
   match seafarer.whereabouts(today) {

@@ -1,6 +1,6 @@
 import messages
 import ../rules/calendar { months_after }
-import ../rules/examples { engineer, tanker_berth, today }
+import ../rules/examples { booked, engineer, tanker_berth, today }
 import ../rules/readiness { standing }
 import ../rules/renewals { new_expiry }
 import ../rules/shortlist { candidate }
@@ -32,4 +32,12 @@ test "a renewal on any day that a row allows would last, and the row rules out n
 
   expect row.contains("can be renewed by") == (issued == today)
   expect row.contains("issued before {date(issued)} wouldn't last") == (issued > today)
+}
+
+test "a row names each booking, soonest first" {
+  ana = booked(booked(engineer("Ana"), "2028-06-01", "2028-07-01"), "2027-03-22", "2027-12-22")
+  expect story(candidate(ana, tanker_berth(), today), tanker_berth(), today)[..2] == [
+    "Booked for MT Booked, Mar 22, 2027 to Dec 22, 2027, with leave through Feb 20, 2028.",
+    "Booked for MT Booked, Jun 1, 2028 to Jul 1, 2028, with leave through Aug 30, 2028.",
+  ]
 }
