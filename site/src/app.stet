@@ -8,6 +8,7 @@ import widgets/toasts { ToastList }
 import widgets/tooltips { Tooltips }
 import ./state/directory
 import ./state/opened
+import ./views/berth_list { BerthList }
 import ./views/desk { Desk }
 import ./views/roster { Roster }
 import ./views/seafarer_file { SeafarerFile }
@@ -17,6 +18,7 @@ const config = site.Config { base: "./" }
 
 table Screen | label: Str {
   shortlist  | "Shortlist"
+  berths     | "Berths"
   everyone   | "Directory"
 }
 
@@ -45,6 +47,12 @@ view Page() {
     <tabs.Panel id="screens">
       match @screen {
         :shortlist => <Desk/>
+        :berths => <BerthList
+          on.open={
+            @screen = :shortlist
+            desk.open_berth(value)
+          }
+        />
         :everyone => <Roster/>
       }
     </tabs.Panel>

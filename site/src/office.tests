@@ -2,7 +2,7 @@
 // 2027, and the page opens on a tanker that's joined on March 22 and needs papers through March 22,
 // 2028.
 import json
-import test_tabs { BrowserTab, open_blank_tab }
+import test_tabs { BrowserTab, css, open_blank_tab, role }
 import ./rules/examples { engineer, service }
 import ./rules/seafarer { Seafarer }
 import ./state/directory { Saved }
@@ -52,6 +52,17 @@ pub fn small_crew() -> List<Seafarer> {
   ]
 }
 
+// The four people of the cases for berths. Ana and Ben are ready for the tanker.
+pub fn four_engineers() -> List<Seafarer> {
+  two_years = service("2023-01-01", "2024-12-31", id: 1)
+  [
+    engineer("Ana", [two_years], id: 1),
+    engineer("Ben", [two_years, service("2027-02-01", "2027-02-19", leave_days: 30, id: 2)], id: 2),
+    engineer("Cy", [two_years], [(:medical, "2027-06-01")], id: 3),
+    engineer("Dan", [two_years], [(:us_visa, "2027-02-10")], id: 4),
+  ]
+}
+
 pub fn open_office(crew: List<Seafarer> = small_crew()) -> BrowserTab {
   tab = open_blank_tab()
   tab.visit("/")
@@ -61,4 +72,28 @@ pub fn open_office(crew: List<Seafarer> = small_crew()) -> BrowserTab {
 
 pub fn saved_crew(tab: BrowserTab) -> List<Seafarer> {
   json.decode<Saved>(tab.stored(:local, "directory") else panic("nothing is saved")).crew
+}
+
+pub fn enter_request(tab: BrowserTab, ship: Str, joining: Str) {
+  tab.click(role(:tab, "Shortlist"))
+  tab.type("Ship", ship)
+  tab.type("Joining date", joining)
+}
+
+pub fn keep_berth(tab: BrowserTab, ship: Str = "MT Luzon Star", joining: Str = "2027-03-22") {
+  enter_request(tab, ship, joining)
+  tab.click("Keep this berth")
+}
+
+pub const berths_tab = ".masthead [role=tab]:nth-child(2)"
+
+// One column of the list of berths, counting from 1.
+pub fn listed(tab: BrowserTab, column: Int) -> List<Text> {
+  tab.click(css(berths_tab))
+  tab.texts(css("#berths tbody tr:has(.ship) td:nth-child({column})"))
+}
+
+pub fn open_berth(tab: BrowserTab, ship: Str) {
+  tab.click(css(berths_tab))
+  tab.click(css("#berths .ship", text: ship))
 }

@@ -1,6 +1,6 @@
 // An owner's request as the officer is entering it, which may not make a vacancy yet.
 import time
-import ./calendar { RecordedDay, date_of, last_recorded_day, recorded_day }
+import ./calendar { RecordedDay, date_of, first_recorded_day, last_recorded_day, recorded_day }
 import ./trade { Paper, Rank, VesselType }
 import ./vacancy { ContractMonths, LookBack, MarginMonths, SeaMonths, Vacancy }
 
@@ -41,6 +41,12 @@ pub fn Request.of(vacancy: Vacancy) -> Request {
     months_on_type: vacancy.months_on_type,
     months_in_rank_on_type: vacancy.months_in_rank_on_type,
   }
+}
+
+// Whether it's just this vacancy, even if the joining date has passed.
+pub fn Request.asks_for(self, vacancy: Vacancy) -> Bool {
+  entered = @vacancy(first_recorded_day) catch _ { return false }
+  entered.is_same_as(vacancy)
 }
 
 // A minimum that doesn't read is refused, since taking it for 0 would shortlist the wrong people.

@@ -35,6 +35,14 @@ pub data Vacancy {
   months_in_rank_on_type: SeaMonths,
 }
 
+// The order in which documents and types were picked makes no difference.
+pub fn Vacancy.is_same_as(self, other: Vacancy) -> Bool {
+  @joining == other.joining
+    and Vacancy { ..self, papers: other.papers, similar_types: other.similar_types } == other
+    and Paper.all.all(it => @papers.has(it) == other.papers.has(it))
+    and VesselType.all.all(it => @similar_types.has(it) == other.similar_types.has(it))
+}
+
 // The day of signing off. Someone who can't join until a later `day` still serves a whole contract,
 // while being early changes nothing.
 pub fn Vacancy.contract_end(self, day: StartDay) -> Day {

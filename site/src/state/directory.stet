@@ -1,15 +1,18 @@
-// Today's date, and the people on the agency's books.
+// Today's date, the people on the agency's books, and the berths.
 import json { Json }
 import locale
 import storage
 import widgets/toasts
+import ../rules/berths { Berth, Berths, Refusal }
 import ../rules/calendar { RecordedDay, recorded_day }
 import ../rules/logbook { Service }
 import ../rules/seafarer { Objection, Seafarer }
 import ../rules/trade { Paper, Rank }
+import ../rules/vacancy { Vacancy }
 import ../sample/sample_crew { sample_crew }
 
-pub data Saved { crew: List<Seafarer> }
+// The berths are saved with the people, so that one change can check both, or alter both.
+pub data Saved { crew: List<Seafarer>, berths: Berths = Berths() }
 Saved is Json
 
 data FirstVisit { day: RecordedDay }
@@ -27,6 +30,7 @@ task remember_first_visit {
 }
 
 pub live crew = @saved.value.crew
+pub live berths = @saved.value.berths
 pub live is_unreadable = @saved.is_unreadable
 
 // A view's parameter is what was last drawn, so a handler that needs the newest file asks here.
@@ -65,7 +69,7 @@ pub action remove_paper(id: Int, paper: Paper) {
 
 // Ids go up with the clock, so that of two records that begin together, the older keeps its days.
 // The random part keeps apart those that two tabs make at once.
-pub fn new_service_id() -> Int { Clock.now().ms() * 1000 + Random.below(1000) }
+pub fn new_id() -> Int { Clock.now().ms() * 1000 + Random.below(1000) }
 
 pub fn file_service(id: Int, service: Service, seen: Service?, is_confirmed: Bool) -> Objection? {
   @saved.change(it => it.seafarer(id).file_service(service, seen, is_confirmed)) catch objection {
@@ -87,6 +91,11 @@ pub action remove_service(id: Int, service: Service) {
 pub fn file_rank(id: Int, rank: Rank, seen: Rank) -> Objection? {
   @saved.change(it => it.file_rank(id, rank, seen)) catch objection { return objection }
   none
+}
+
+pub fn keep_berth(vacancy: Vacancy) -> Int fails Refusal {
+  id = new_id()
+  @saved.change(it => it.berths.keep(vacancy, id))
 }
 
 fn Saved.file_rank(edit self, id: Int, rank: Rank, seen: Rank) fails Objection {

@@ -3,16 +3,19 @@ import icons { Icon }
 import json { Json }
 import storage
 import widgets/toasts
+import ../rules/berths { Berth }
 import ../rules/calendar { date_of }
 import ../rules/request { Problem, Request }
 import ../rules/vacancy { Vacancy }
 import ../sample/requests { sample_requests }
 import ../state/directory
 import ../state/opened
+import ./berth_bar { BerthBar }
 import ./request_form { RequestForm }
 import ./results { Results }
 
-data SavedRequest { request: Request }
+// `berth_id` is the berth that was last opened or kept, which the request may since have left.
+data SavedRequest { request: Request, berth_id: Int? = none }
 SavedRequest is Json
 
 type Reading = complete(Vacancy) | incomplete(Problem)
@@ -23,6 +26,7 @@ live latest =
 // Each tab works on a request of its own, and a new one starts from the one that was last changed.
 live own = storage.slot("own-request", @latest.value, area: :session, shows_notice: false)
 var request = @own.value.request
+var berth_id = @own.value.berth_id
 
 live reading = Reading.complete(@request.vacancy(directory.today)) catch problem {
   Reading.incomplete(problem)
@@ -30,21 +34,39 @@ live reading = Reading.complete(@request.vacancy(directory.today)) catch problem
 
 pub live vacancy: Vacancy? = if @reading is :complete(complete) { complete } else { none }
 
-task remember_request {
-  restart on @request
+pub live opened_berth = directory.berths.with_id(@berth_id)
 
-  saved = SavedRequest { request: @request }
+// The berth whose shortlist this is. A request that differs from it isn't that berth's.
+pub live own_berth: Berth? = if @opened_berth is some(berth) and @request.asks_for(berth.vacancy) {
+  berth
+} else {
+  none
+}
+
+task remember_request {
+  restart on @request, @berth_id
+
+  saved = SavedRequest { request: @request, berth_id: @berth_id }
   if saved != @own.value { @latest.set(saved) }
   @own.set(saved)
 }
 
 // Whatever the officer had entered can be brought back, even if it's an Undo that replaces it.
-action replace_request(take next: Request) {
+action replace_request(take next: Request, next_berth_id: Int?) {
   overlap if running
 
-  before = replace(edit @request, next)
+  is_kept = @own_berth is not none
+  (before, berth_id_before) = (replace(edit @request, next), replace(edit @berth_id, next_berth_id))
+  if is_kept or before == @request { return }
   if sample_requests(directory.today).any(sample => Request.of(sample) == before) { return }
-  if await toasts.show_with_button("Your request was replaced.", "Undo") { replace_request(before) }
+  if await toasts.show_with_button("Your request was replaced.", "Undo") {
+    replace_request(before, berth_id_before)
+  }
+}
+
+pub fn open_berth(berth: Berth) {
+  replace_request(Request.of(berth.vacancy), berth.id)
+  Window.focus(opened.heading_id)
 }
 
 pub view Desk() {
@@ -58,11 +80,13 @@ pub view Desk() {
         if @is_unfolded { "Hide the request" } else { "Change the request" }
       </button>
       <div class="fields">
-        <RequestForm request={edit @request} on.sample={replace_request(value)}/>
+        <RequestForm request={edit @request} on.sample={replace_request(value, @berth_id)}/>
       </div>
     </aside>
     match @reading {
-      :complete(vacancy) => <Results vacancy={vacancy} on.move={@request.joining = date_of(value)}/>
+      :complete(vacancy) => <Results vacancy={vacancy} on.move={@request.joining = date_of(value)}>
+        <BerthBar vacancy={vacancy} on.keep={@berth_id = value}/>
+      </Results>
       :incomplete(problem) => <div class="empty" role="status">
         <Icon name={icons.clipboard_pen}/>
         <h1 id={opened.heading_id} tabindex="-1">"The request isn't complete"</h1>

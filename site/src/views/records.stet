@@ -59,7 +59,7 @@ pub view Records(seafarer: Seafarer) {
   <div id="records" class="stack">
     <div class="row">
       <p class="muted">"A day that's on two records goes to the one that began first."</p>
-      <button class="small end" on.click={@editing = directory.new_service_id()}>
+      <button class="small end" on.click={@editing = directory.new_id()}>
         <Icon name={icons.plus}/>"Add a record"
       </button>
     </div>

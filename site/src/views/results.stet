@@ -12,7 +12,7 @@ import ./outlook_chart { OutlookChart }
 import ./voyage_chart { VoyageChart, VoyageLegend }
 import ./wording
 
-pub view Results(vacancy: Vacancy, on.move: RecordedDay) {
+pub view Results(vacancy: Vacancy, children: view(), on.move: RecordedDay) {
   live found = shortlist(directory.crew, vacancy, directory.today)
 
   <div class="results">
@@ -21,6 +21,7 @@ pub view Results(vacancy: Vacancy, on.move: RecordedDay) {
       <CopyButton shortlist={@found} vacancy={vacancy}/>
     </header>
     <KeyDates vacancy={vacancy}/>
+    children()
     <OutlookChart vacancy={vacancy} on.move={on.move(value)}/>
     <VoyageLegend/>
     <Group

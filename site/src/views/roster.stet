@@ -74,7 +74,7 @@ pub view Roster() {
   live table = data_table.table(@rows, row => "{row.id}", columns(), default_sort: "name")
 
   fn start_over() {
-    detail = "Every change to ranks, documents and service records will be lost."
+    detail = "Every change to ranks, documents and service records will be lost, and so will all the berths and their bookings."
     if await dialog.confirm(
       "Restore the sample directory?",
       detail: detail,

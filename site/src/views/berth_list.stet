@@ -1,0 +1,53 @@
+// The berths that have been kept, soonest first.
+import fields { Fields }
+import extra/data_table { Table, column }
+import ../rules/berths { Berth }
+import ../state/directory
+import ../state/opened
+import ./wording
+
+data BerthRow is Fields { id: Int, ship: Text, rank: Text, dates: Text }
+
+fn row_for(berth: Berth) -> BerthRow {
+  BerthRow {
+    id: berth.id,
+    ship: berth.vacancy.ship.trim(),
+    rank: berth.vacancy.rank.label,
+    dates: wording.contract(berth.vacancy),
+  }
+}
+
+// The order is part of the answer, so it can't be sorted away.
+fn columns() -> List<data_table.Column> {
+  [
+    column("ship", "Ship", sortable: false),
+    column("rank", "Rank", sortable: false),
+    column("dates", "Contract", sortable: false),
+  ]
+}
+
+pub view BerthList(on.open: Berth) {
+  live rows = directory.berths.by_joining_date().map(row_for)
+  live table = data_table.table(@rows, row => "{row.id}", columns(), is_paged: false)
+
+  <section id="berths" class="berths">
+    <hgroup>
+      <h1 id={opened.heading_id} tabindex="-1">"Berths"</h1>
+      <p>"In order of joining date. Open one for its shortlist."</p>
+    </hgroup>
+    <Table
+      table={@table}
+      label="Berths"
+      empty="None yet. Enter a request under Shortlist, and choose “Keep this berth”."
+      class="in-pane"
+    >
+      view cell(row, field) {
+        berth = directory.berths.with_id(row.id) else return
+        match field {
+          "ship" => <button class="link ship" on.click={on.open(berth)}>{row.ship}</button>
+          else => "{@table.cell_text(row, field)}"
+        }
+      }
+    </Table>
+  </section>
+}

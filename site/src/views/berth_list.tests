@@ -1,0 +1,69 @@
+import test_tabs { css, open_tab, role }
+import ../office { four_engineers, keep_berth, listed, open_berth, open_office }
+
+with test_tabs
+
+test "berths are listed by joining date and then as kept, after a reload and in another tab" {
+  set_time_limit(120s)
+  tab = open_office(four_engineers())
+  expect listed(tab, 1).is_empty() and tab.has_text(css("#berths"), "None yet.")
+  keep_berth(tab, "MT Visayas", "2027-04-05")
+  keep_berth(tab)
+  keep_berth(tab, "MT Bohol")
+  tab.reload()
+  for each_tab in [tab, open_tab("/")] {
+    expect listed(each_tab, 1) == ["MT Luzon Star", "MT Bohol", "MT Visayas"]
+    expect listed(each_tab, 2)[2] == "Second Engineer"
+    expect listed(each_tab, 3)[1..]
+      == ["Mar 22, 2027 to Dec 22, 2027", "Apr 5, 2027 to Jan 5, 2028"]
+  }
+}
+
+test "opening a berth shows its shortlist, and the request that it replaced can be brought back" {
+  set_time_limit(120s)
+  tab = open_office(four_engineers())
+  keep_berth(tab, "MT Visayas", "2027-04-05")
+  tab.type("Ship", "MT Maya")
+  open_berth(tab, "MT Visayas")
+  expect tab.is_focused(css("h1", text: "Second Engineer for MT Visayas"))
+  expect tab.value("Joining date") == "2027-04-05"
+  tab.click("Undo")
+  expect tab.value("Ship") == "MT Maya"
+}
+
+test "a request with no ship's name isn't kept, and the page says why" {
+  tab = open_office(four_engineers())
+  keep_berth(tab, " ")
+  expect tab.has_text(css(".toast"), "A berth has to name its ship.")
+  expect listed(tab, 1).is_empty()
+}
+
+test "a double click keeps one berth" {
+  set_time_limit(120s)
+  tab = open_office(four_engineers())
+  tab.double_click("Keep this berth")
+  expect listed(tab, 1) == ["MT Luzon Star"]
+}
+
+test "restoring the sample warns that the berths will go, and leaves none" {
+  set_time_limit(120s)
+  tab = open_office(four_engineers())
+  keep_berth(tab)
+  tab.click(role(:tab, "Directory"))
+  tab.click("Restore the sample")
+  expect tab.has_text(role(:dialog), "so will all the berths")
+  tab.click("Restore")
+  expect listed(tab, 1).is_empty()
+}
+
+test "a directory that was saved before there were berths opens, with none" {
+  tab = open_tab("/")
+  tab.store(
+    :local,
+    "directory",
+    `{"crew":[{"id":1,"name":"Ana","hometown":"Iloilo","rank":"bosun","services":[],"papers":[]}]}`,
+  )
+  expect listed(tab, 1).is_empty()
+  tab.click(role(:tab, "Directory"))
+  expect tab.texts(css("tbody button")) == ["Ana"]
+}
