@@ -85,6 +85,9 @@ pub fn keep_berth(tab: BrowserTab, ship: Str = "MT Luzon Star", joining: Str = "
   tab.click("Keep this berth")
 }
 
+// What the buttons call the tanker's berth.
+pub const luzon = "Second Engineer for MT Luzon Star, joining Mar 22, 2027"
+
 pub const berths_tab = ".masthead [role=tab]:nth-child(2)"
 
 // One column of the list of berths, counting from 1.

@@ -98,6 +98,16 @@ pub fn keep_berth(vacancy: Vacancy) -> Int fails Refusal {
   @saved.change(it => it.berths.keep(vacancy, id))
 }
 
+pub fn update_berth(seen: Berth, vacancy: Vacancy) fails Refusal {
+  @saved.change(it => it.berths.update(seen, vacancy))
+}
+
+pub fn remove_berth(seen: Berth) fails Refusal { @saved.change(it => it.berths.remove(seen)) }
+
+pub fn put_back_berth(berth: Berth) {
+  @saved.change(it => it.berths.put_back(berth.id, berth.vacancy))
+}
+
 fn Saved.file_rank(edit self, id: Int, rank: Rank, seen: Rank) fails Objection {
   claim succeeds == (old @seafarer(id).rank == seen)
   claim fails or @crew.any(it => it.id == id and it.rank == rank)

@@ -1,26 +1,52 @@
 // What the request has to do with a berth, under the shortlist's heading.
 import icons { Icon }
 import widgets/toasts
+import ../rules/berths { Berth }
 import ../rules/vacancy { Vacancy }
 import ../state/directory
-import ./berth_buttons { show_refusal }
+import ../state/opened
+import ./berth_buttons { BerthButtons, show_refusal }
+import ./wording
 
-// `vacancy` is none while the request isn't complete.
-pub view BerthBar(vacancy: Vacancy?, on.keep: Int) {
+// `vacancy` is none while the request isn't complete. `berth` is the one that was opened, and
+// `is_own` is whether the request is still just that berth's.
+pub view BerthBar(vacancy: Vacancy?, berth: Berth?, is_own: Bool, on.keep: Int, on.open: Berth) {
   fn keep(complete: Vacancy) {
     id = directory.keep_berth(complete) catch refusal { return show_refusal(refusal) }
     toasts.show("The berth is kept.", kind: :success)
     on.keep(id)
   }
 
+  fn update(seen: Berth, complete: Vacancy) {
+    directory.update_berth(seen, complete) catch refusal { return show_refusal(refusal) }
+    toasts.show("The berth is updated.", kind: :success)
+    Window.focus(opened.heading_id)
+  }
+
   <section class="berth-bar" aria-label="Berth">
     <div class="about">
-      <p>"Keep this request as a berth, to book someone for it."</p>
+      match berth {
+        none => <p>"Keep this request as a berth, to book someone for it."</p>
+        some(_) if is_own => <p>"This is a kept berth."</p>
+        some(left) => <p>
+          "This request differs from the berth that you opened: {wording.berth(left.vacancy)}."
+        </p>
+      }
     </div>
     <div class="row">
+      if berth is some(seen) {
+        if is_own {
+          <BerthButtons berth={seen}/>
+        } else {
+          if vacancy is some(complete) {
+            <button class="small" on.click={update(seen, complete)}>"Update the berth"</button>
+          }
+          <button class="small" on.click={on.open(seen)}>"Back to the berth"</button>
+        }
+      }
       if vacancy is some(complete) {
         // A double click mustn't keep two.
-        <button on.click={if event.click_count < 2 { keep(complete) }}>
+        <button class="small" on.click={if event.click_count < 2 { keep(complete) }}>
           <Icon name={icons.bookmark_plus}/>"Keep this berth"
         </button>
       }

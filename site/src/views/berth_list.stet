@@ -1,9 +1,10 @@
 // The berths that have been kept, soonest first.
 import fields { Fields }
-import extra/data_table { Table, column }
+import extra/data_table { Table, actions_column, column }
 import ../rules/berths { Berth }
 import ../state/directory
 import ../state/opened
+import ./berth_buttons { BerthButtons }
 import ./wording
 
 data BerthRow is Fields { id: Int, ship: Text, rank: Text, dates: Text }
@@ -23,6 +24,7 @@ fn columns() -> List<data_table.Column> {
     column("ship", "Ship", sortable: false),
     column("rank", "Rank", sortable: false),
     column("dates", "Contract", sortable: false),
+    actions_column("Actions", width: 180),
   ]
 }
 
@@ -45,6 +47,7 @@ pub view BerthList(on.open: Berth) {
         berth = directory.berths.with_id(row.id) else return
         match field {
           "ship" => <button class="link ship" on.click={on.open(berth)}>{row.ship}</button>
+          "actions" => <div class="row buttons"><BerthButtons berth={berth}/></div>
           else => "{@table.cell_text(row, field)}"
         }
       }

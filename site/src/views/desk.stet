@@ -85,13 +85,26 @@ pub view Desk() {
     </aside>
     match @reading {
       :complete(vacancy) => <Results vacancy={vacancy} on.move={@request.joining = date_of(value)}>
-        <BerthBar vacancy={vacancy} on.keep={@berth_id = value}/>
+        <OpenedBerth/>
       </Results>
-      :incomplete(problem) => <div class="empty" role="status">
-        <Icon name={icons.clipboard_pen}/>
-        <h1 id={opened.heading_id} tabindex="-1">"The request isn't complete"</h1>
-        <p>{problem.message}</p>
+      :incomplete(problem) => <div>
+        <div class="empty" role="status">
+          <Icon name={icons.clipboard_pen}/>
+          <h1 id={opened.heading_id} tabindex="-1">"The request isn't complete"</h1>
+          <p>{problem.message}</p>
+        </div>
+        if @opened_berth is not none { <OpenedBerth/> }
       </div>
     }
   </div>
+}
+
+view OpenedBerth() {
+  <BerthBar
+    vacancy={@vacancy}
+    berth={@opened_berth}
+    is_own={@own_berth is not none}
+    on.keep={@berth_id = value}
+    on.open={open_berth(value)}
+  />
 }

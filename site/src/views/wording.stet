@@ -43,6 +43,8 @@ pub fn title(vacancy: Vacancy) -> Text {
   }
 }
 
+pub fn berth(vacancy: Vacancy) -> Text { "{title(vacancy)}, joining {date(vacancy.joining)}" }
+
 pub fn contract(vacancy: Vacancy) -> Text {
   "{date(vacancy.joining)} to {date(vacancy.contract_end(vacancy.joining))}"
 }

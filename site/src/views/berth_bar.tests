@@ -1,0 +1,73 @@
+import test_tabs { BrowserTab, css, role, wait }
+import ../office { four_engineers, keep_berth, listed, luzon, open_berth, open_office }
+
+with test_tabs
+
+fn is_own(tab: BrowserTab) -> Bool { not tab.has_text(css(".berth-bar"), "This request differs") }
+
+test "a changed request alters its berth only on Update the berth" {
+  set_time_limit(120s)
+  tab = open_office(four_engineers())
+  keep_berth(tab, "MT Visayas", "2027-04-05")
+  keep_berth(tab)
+  tab.click("Keep this berth")
+  expect listed(tab, 1) == ["MT Luzon Star", "MT Luzon Star", "MT Visayas"]
+
+  open_berth(tab, "MT Visayas")
+  expect is_own(tab) and not tab.is_visible("Update the berth")
+  tab.type("Joining date", "2027-03-10")
+  expect not is_own(tab) and listed(tab, 3)[2] == "Apr 5, 2027 to Jan 5, 2028"
+  tab.click(role(:tab, "Shortlist"))
+  tab.click("Update the berth")
+  expect is_own(tab) and tab.is_focused(css("h1"))
+  expect listed(tab, 1) == ["MT Visayas", "MT Luzon Star", "MT Luzon Star"]
+  expect listed(tab, 3)[0] == "Mar 10, 2027 to Dec 10, 2027"
+}
+
+test "a request is the berth's whenever it asks the same, in any order and after a reload" {
+  tab = open_office(four_engineers())
+  keep_berth(tab)
+  tab.click("Remove: Passport")
+  expect not is_own(tab)
+  tab.type("Required", "pass")
+  tab.click(role(:option, "Passport"))
+  tab.reload()
+  expect is_own(tab) and tab.is_visible("Remove {luzon}")
+  tab.type("In rank", "")
+  expect not is_own(tab) and not tab.is_visible("Update the berth")
+  tab.click("Back to the berth")
+  expect is_own(tab) and tab.value("In rank") == "18"
+}
+
+test "an update can't blank the ship's name" {
+  set_time_limit(120s)
+  tab = open_office(four_engineers())
+  keep_berth(tab)
+  tab.type("Ship", "")
+  tab.click("Update the berth")
+  expect tab.has_text(css(".toast"), "A berth has to name its ship.")
+  expect listed(tab, 1) == ["MT Luzon Star"]
+}
+
+test "a berth whose joining date has passed can be given a new one" {
+  set_time_limit(120s)
+  tab = open_office(four_engineers())
+  keep_berth(tab, joining: "2027-03-01")
+  wait(24h)
+  expect tab.is_visible("The request isn't complete") and is_own(tab)
+  tab.type("Joining date", "2027-03-09")
+  tab.click("Update the berth")
+  expect listed(tab, 3) == ["Mar 9, 2027 to Dec 9, 2027"]
+}
+
+test "a berth can be removed, and put back" {
+  set_time_limit(120s)
+  tab = open_office(four_engineers())
+  keep_berth(tab)
+  keep_berth(tab, "MT Visayas")
+  expect listed(tab, 1).size == 2
+  tab.press_in("Remove {luzon}", "enter")
+  expect tab.is_focused(css("h1")) and listed(tab, 1) == ["MT Visayas"]
+  tab.click("Undo")
+  expect listed(tab, 1) == ["MT Luzon Star", "MT Visayas"]
+}
