@@ -1,21 +1,57 @@
 // The berths that the officer has kept, and who's booked to each.
 import json { Json }
+import ./booking { Booking }
+import ./calendar { RecordedDay }
+import ./readiness { is_qualified, standing }
+import ./renewals { could_join }
+import ./seafarer { Seafarer }
 import ./vacancy { Vacancy }
 
 // Ids go up in the order that berths are kept.
 pub data Berth { key id: Int, vacancy: Vacancy, seafarer_id: Int? = none }
 
+pub fn Berth.booking(self) -> Booking {
+  Booking {
+    berth_id: @id,
+    ship: @vacancy.ship.trim(),
+    joining: @vacancy.joining,
+    contract_end: @vacancy.contract_end(@vacancy.joining),
+  }
+}
+
+// One person can't have both, unless one's contract and leave are over before the other's begin.
+fn can_both_stand(a: Berth, b: Berth) -> Bool {
+  claim result
+    == (a.seafarer_id is none
+      or a.seafarer_id != b.seafarer_id
+      or every day: Int { not (a.booking().holds(day) and b.booking().holds(day)) })
+
+  a.seafarer_id is none
+    or a.seafarer_id != b.seafarer_id
+    or a.booking().last_day() < b.vacancy.joining
+    or b.booking().last_day() < a.vacancy.joining
+}
+
 pub type Berths { pub readonly all: List<Berth> = [] }
+  // No berth is there twice, so none has two people, and nobody's bookings share a day.
   // allow(slow-guard): an officer fills dozens of berths, and signing on removes each.
   claim every later in 0..@all.size {
-    every earlier in 0..later { @all[earlier].id != @all[later].id }
+    every earlier in 0..later {
+      @all[earlier].id != @all[later].id and can_both_stand(@all[earlier], @all[later])
+    }
   }
 
 pub Berths is Json
 
 // Why nothing was done. A method's `seen` is the berth as the officer last saw it, so most of these
 // mean that another tab has been there first.
-pub type Refusal = no_ship | gone | changed | taken(seafarer_id: Int) | not_booked
+pub type Refusal =
+  | no_ship
+  | gone
+  | changed
+  | taken(seafarer_id: Int)
+  | not_booked
+  | cannot_join(Seafarer)
 
 pub fn Berths.new() -> Berths { Berths {} }
 
@@ -29,6 +65,46 @@ pub fn Berths.by_joining_date(self) -> List<Berth> {
   }
 
   @all.sorted_by(it => (it.vacancy.joining, it.id))
+}
+
+// Someone's file, with a booking for each berth that they have.
+pub fn Berths.with_bookings(self, seafarer: Seafarer) -> Seafarer {
+  claim identical(result, Seafarer { ..seafarer, bookings: result.bookings })
+  claim every booking: Booking {
+    result.bookings.has(booking)
+      == @all.any(it => it.seafarer_id == seafarer.id and it.booking() == booking)
+  }
+
+  bookings = @all.filter(it => it.seafarer_id == seafarer.id).map(it => it.booking())
+  Seafarer { ..seafarer, bookings }
+}
+
+// Someone as the shortlist for `vacancy` judges them. Every booking counts, except that of the
+// berth that was `opened`, for as long as the request is still just that berth's.
+pub fn as_judged(seafarer: Seafarer, vacancy: Vacancy, opened: Berth?) -> Seafarer {
+  claim identical(result, Seafarer { ..seafarer, bookings: result.bookings })
+  claim every booking: Booking {
+    result.bookings.has(booking)
+      == (seafarer.bookings.has(booking)
+        and not (opened is some(berth)
+          and berth.id == booking.berth_id
+          and berth.vacancy.is_same_as(vacancy)))
+  }
+
+  berth = opened else return seafarer
+  if not berth.vacancy.is_same_as(vacancy) { return seafarer }
+  Seafarer { ..seafarer, bookings: seafarer.bookings.filter(it => it.berth_id != berth.id) }
+}
+
+// They're ready, or could join on the day after renewing.
+pub fn can_book(seafarer: Seafarer, vacancy: Vacancy, today: RecordedDay) -> Bool {
+  claim result == match standing(seafarer, vacancy, today) {
+    :ready => today <= vacancy.joining
+    :after_renewal => could_join(seafarer, vacancy, today, vacancy.joining)
+    :away | :unqualified => false
+  }
+
+  is_qualified(seafarer, vacancy, today) and could_join(seafarer, vacancy, today, vacancy.joining)
 }
 
 // Returns the new berth's id, which is `least_id` unless that wouldn't put it last.
@@ -73,6 +149,36 @@ pub fn Berths.put_back(edit self, id: Int, vacancy: Vacancy) {
     == if (old @all).any(it => it.id == id) { old @all } else { old @all + [Berth { id, vacancy }] }
 
   if not @all.any(it => it.id == id) { @all.push(Berth { id, vacancy }) }
+}
+
+pub fn Berths.book(edit self, seen: Berth, seafarer: Seafarer, today: RecordedDay) fails Refusal {
+  claim succeeds
+    == (old @all.has(seen)
+      and seen.seafarer_id is none
+      and can_book(old @with_bookings(seafarer), seen.vacancy, today))
+  claim if succeeds {
+    replaces(@all, old @all, Berth { ..seen, seafarer_id: seafarer.id })
+  } else {
+    identical(self, old self)
+  }
+
+  at = @find_unbooked(seen)
+  person = @with_bookings(seafarer)
+  if not can_book(person, seen.vacancy, today) { fail Refusal.cannot_join(person) }
+  @all[at].seafarer_id = seafarer.id
+}
+
+pub fn Berths.release(edit self, seen: Berth) fails Refusal {
+  claim succeeds == (old @all.has(seen) and seen.seafarer_id is not none)
+  claim if succeeds {
+    replaces(@all, old @all, Berth { ..seen, seafarer_id: none })
+  } else {
+    identical(self, old self)
+  }
+
+  at = @find(seen)
+  if seen.seafarer_id is none { fail Refusal.not_booked }
+  @all[at].seafarer_id = none
 }
 
 // `berth` has taken the place of the one with its id, and no other has changed.

@@ -1,4 +1,5 @@
-import ./examples { day, tanker_berth }
+import json
+import ./examples { day, engineer, tanker_berth, today }
 
 fn joining(date: Str, ship: Str = "MT Test") -> Vacancy {
   Vacancy { ..tanker_berth(), ship, joining: day(date) }
@@ -44,4 +45,56 @@ test "a berth that has changed or gone since it was seen is left alone" {
   expect berths.remove(seen) fails Refusal.changed
   berths.remove(copy berths.all[0])
   expect berths.remove(seen) fails Refusal.gone
+}
+
+fn kept(dates: [Str]) -> Berths {
+  var berths = Berths()
+  for date in dates { _ = berths.keep(joining(date), 1) }
+  berths
+}
+
+test "someone can have a second berth only once the first one's leave is over" {
+  var berths = kept(["2027-03-22", "2028-02-20", "2028-02-21"])
+  ana = engineer("Ana", id: 7)
+  berths.book(copy berths.all[0], ana, today)
+  expect berths.book(copy berths.all[1], ana, today) fails Refusal.cannot_join(_)
+  berths.book(copy berths.all[2], ana, today)
+  expect berths.all.map(it => it.seafarer_id) == [7, none, 7]
+}
+
+test "someone can be booked only if a renewal would be in time, and until the joining date" {
+  cy = engineer("Cy", expiring: [(:medical, "2027-06-01")])
+  expect can_book(cy, tanker_berth(), day("2027-03-19"))
+  expect not can_book(cy, tanker_berth(), day("2027-03-20"))
+  expect can_book(engineer("Ana"), tanker_berth(), day("2027-03-22"))
+  expect not can_book(engineer("Ana"), tanker_berth(), day("2027-03-23"))
+}
+
+test "a booked berth can only be released, and only by someone who has seen who has it" {
+  var berths = kept(["2027-03-22"])
+  open = copy berths.all[0]
+  berths.book(open, engineer("Ana", id: 1), today)
+  anas = copy berths.all[0]
+  for seen in [open, anas] {
+    expect berths.book(seen, engineer("Ben", id: 2), today) fails Refusal.taken(1)
+    expect berths.update(seen, joining("2027-04-05")) fails Refusal.taken(1)
+    expect berths.remove(seen) fails Refusal.taken(1)
+  }
+
+  berths.release(anas)
+  expect berths.all == [open]
+  expect berths.release(anas) fails Refusal.not_booked
+  berths.book(open, engineer("Ben", id: 2), today)
+  expect berths.release(anas) fails Refusal.taken(2)
+}
+
+test "saved berths that book someone twice for a day can't be read" {
+  var berths = kept(["2027-03-22", "2027-04-05"])
+  for at in 0..2 {
+    berths.book(copy berths.all[at], engineer("Ana", id: 7 + at), today)
+  }
+
+  text = json.encode(berths)
+  expect json.try_decode<Berths>(text) == berths
+  expect json.try_decode<Berths>(text.replace(`"seafarer_id":8`, `"seafarer_id":7`)) is none
 }

@@ -1,4 +1,5 @@
 // How many people there would be to choose from, if the joining date moved.
+import ./berths { Berth, as_judged }
 import ./calendar { RecordedDay, last_recorded_day }
 import ./readiness { availability, is_qualified, standing }
 import ./renewals { could_join }
@@ -11,10 +12,16 @@ const days_shown = 84
 pub data Prospect { key day: RecordedDay, ready: Int, after_renewal: Int }
 
 // Twelve weeks that include the joining date. They're counted in whole blocks from today, so that
-// they stay put while the date is dragged across them.
-pub fn outlook(crew: [Seafarer], vacancy: Vacancy, today: RecordedDay) -> List<Prospect> {
+// they stay put while the date is dragged across them. The booking of the berth that was `opened`
+// counts on every day but its own, since a request for any other day isn't that berth's.
+pub fn outlook(
+  crew: [Seafarer],
+  vacancy: Vacancy,
+  opened: Berth?,
+  today: RecordedDay,
+) -> List<Prospect> {
   claim every it in result {
-    counts_right(it, crew, Vacancy { ..vacancy, joining: it.day }, today)
+    counts_right(it, crew, Vacancy { ..vacancy, joining: it.day }, opened, today)
   }
 
   // The slider finds a day by its place, so they have no gaps and include the joining date.
@@ -28,7 +35,7 @@ pub fn outlook(crew: [Seafarer], vacancy: Vacancy, today: RecordedDay) -> List<P
     invariant prospects.size == day - first and every at, it in prospects { it.day == first + at }
 
     moved.joining = day
-    prospects.push(prospect(qualified, moved, today))
+    prospects.push(prospect(qualified, moved, opened, today))
   }
 
   prospects
@@ -39,20 +46,28 @@ pub spec fn counts_right(
   prospect: Prospect,
   crew: [Seafarer],
   vacancy: Vacancy,
+  opened: Berth?,
   today: RecordedDay,
 ) -> Bool {
-  prospect.ready == crew.count(it => standing(it, vacancy, today) == :ready)
+  prospect.ready
+      == crew.count(it => standing(as_judged(it, vacancy, opened), vacancy, today) == :ready)
     and prospect.after_renewal == crew.count(
-      it => standing(it, vacancy, today) == :after_renewal
-        and could_join(it, vacancy, today, vacancy.joining)
+      it => standing(as_judged(it, vacancy, opened), vacancy, today) == :after_renewal
+        and could_join(as_judged(it, vacancy, opened), vacancy, today, vacancy.joining)
     )
 }
 
-fn prospect(qualified: [Seafarer], vacancy: Vacancy, today: RecordedDay) -> Prospect {
+fn prospect(
+  qualified: [Seafarer],
+  vacancy: Vacancy,
+  opened: Berth?,
+  today: RecordedDay,
+) -> Prospect {
+  judged = qualified.map(it => as_judged(it, vacancy, opened))
   Prospect {
     day: vacancy.joining,
-    ready: qualified.count(it => availability(it, vacancy) == :ready),
-    after_renewal: qualified.count(
+    ready: judged.count(it => availability(it, vacancy) == :ready),
+    after_renewal: judged.count(
       it => availability(it, vacancy) == :after_renewal
         and could_join(it, vacancy, today, vacancy.joining)
     ),

@@ -29,6 +29,7 @@ pub fn show_refusal(refusal: Refusal) {
     :changed => "Another tab has updated that berth. Look at it again first."
     :taken(id) => "Another tab has booked {directory.newest(id).name} for that berth."
     :not_booked => "Another tab has released that booking."
+    :cannot_join(seafarer) => "{seafarer.name} can't be booked."
   }
 
   toasts.show(reason, kind: :error, duration: 15s)

@@ -6,7 +6,7 @@ import ../state/directory
 import ./wording
 
 pub view OutlookChart(vacancy: Vacancy, on.move: RecordedDay) {
-  live prospects = outlook(directory.crew, vacancy, directory.today)
+  live prospects = outlook(directory.crew, vacancy, none, directory.today)
   live first = @prospects[0].day
   live chosen = @prospects[vacancy.joining - @first]
   live tallest = max(4, @prospects.map(it => it.ready + it.after_renewal).max() else 0)
