@@ -62,6 +62,7 @@ view Page() {
       key={seafarer.id}
       seafarer={seafarer}
       vacancy={desk.vacancy}
+      opened_berth={desk.opened_berth}
       on.close={opened.close()}
     />
   }

@@ -1,6 +1,6 @@
 // The days for which a berth holds the person who's booked to it.
-import ./calendar { Day, RecordedDay }
-import ./vacancy { longest_contract }
+import ./calendar { Day, RecordedDay, StartDay }
+import ./vacancy { Vacancy, longest_contract }
 
 // The leave that's set aside after a booked contract.
 pub const booked_leave = 60
@@ -14,4 +14,9 @@ pub fn Booking.holds(self, day: Int) -> Bool {
   claim result == (@joining <= day <= @contract_end + 60)
 
   @joining <= day <= @last_day()
+}
+
+// It holds a day from `start` through that contract's end and its leave.
+pub fn Booking.clashes_with(self, vacancy: Vacancy, start: StartDay) -> Bool {
+  start <= @last_day() and @joining <= vacancy.contract_end(start) + booked_leave
 }

@@ -1,6 +1,6 @@
 // A person in the directory, and when their contracts, leave and bookings let them go.
 import json { Json }
-import ./booking { Booking, booked_leave }
+import ./booking { Booking }
 import ./calendar { Day, RecordedDay, StartDay }
 import ./logbook { Service }
 import ./trade { Paper, Rank }
@@ -66,9 +66,7 @@ pub fn Seafarer.is_unbooked_for(self, vacancy: Vacancy, start: StartDay) -> Bool
     every day in start..=vacancy.contract_end(start) + 60 { not booking.holds(day) }
   }
 
-  @bookings.all(
-    it => it.last_day() < start or vacancy.contract_end(start) + booked_leave < it.joining
-  )
+  not @bookings.any(it => it.clashes_with(vacancy, start))
 }
 
 // The first day on which they could begin a renewal for a contract from `start`. That's once

@@ -29,12 +29,12 @@ task remember_first_visit {
   if @first_visit.found is none { @first_visit.set(FirstVisit { day: @today }) }
 }
 
-pub live crew = @saved.value.crew
 pub live berths = @saved.value.berths
+pub live crew = @saved.value.crew.map(it => @berths.with_bookings(it))
 pub live is_unreadable = @saved.is_unreadable
 
 // A view's parameter is what was last drawn, so a handler that needs the newest file asks here.
-pub fn newest(id: Int) -> Seafarer { @saved.value.seafarer(id) }
+pub fn newest(id: Int) -> Seafarer { @berths.with_bookings(@saved.value.seafarer(id)) }
 
 pub fn restore_sample() { @saved.set(Saved { crew: sample_crew(@today) }) }
 
@@ -107,6 +107,13 @@ pub fn remove_berth(seen: Berth) fails Refusal { @saved.change(it => it.berths.r
 pub fn put_back_berth(berth: Berth) {
   @saved.change(it => it.berths.put_back(berth.id, berth.vacancy))
 }
+
+pub fn book(seen: Berth, id: Int) fails Refusal {
+  day = @today
+  @saved.change(it => it.berths.book(seen, copy it.seafarer(id), day))
+}
+
+pub fn release(seen: Berth) fails Refusal { @saved.change(it => it.berths.release(seen)) }
 
 fn Saved.file_rank(edit self, id: Int, rank: Rank, seen: Rank) fails Objection {
   claim succeeds == (old @seafarer(id).rank == seen)

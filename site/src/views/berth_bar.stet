@@ -12,13 +12,16 @@ import ./wording
 // `is_own` is whether the request is still just that berth's.
 pub view BerthBar(vacancy: Vacancy?, berth: Berth?, is_own: Bool, on.keep: Int, on.open: Berth) {
   fn keep(complete: Vacancy) {
-    id = directory.keep_berth(complete) catch refusal { return show_refusal(refusal) }
+    id = directory.keep_berth(complete) catch refusal { return show_refusal(refusal, complete) }
     toasts.show("The berth is kept.", kind: :success)
     on.keep(id)
   }
 
   fn update(seen: Berth, complete: Vacancy) {
-    directory.update_berth(seen, complete) catch refusal { return show_refusal(refusal) }
+    directory.update_berth(seen, complete) catch refusal {
+      return show_refusal(refusal, seen.vacancy)
+    }
+
     toasts.show("The berth is updated.", kind: :success)
     Window.focus(opened.heading_id)
   }
@@ -27,9 +30,16 @@ pub view BerthBar(vacancy: Vacancy?, berth: Berth?, is_own: Bool, on.keep: Int, 
     <div class="about">
       match berth {
         none => <p>"Keep this request as a berth, to book someone for it."</p>
-        some(_) if is_own => <p>"This is a kept berth."</p>
+        some(own) if is_own => <p>
+          if own.seafarer_id is some(id) {
+            "{directory.newest(id).name} has this berth."
+          } else {
+            "This berth is kept, and nobody has it yet."
+          }
+        </p>
         some(left) => <p>
           "This request differs from the berth that you opened: {wording.berth(left.vacancy)}."
+          if left.seafarer_id is not none { " That's booked, so it can't be updated." }
         </p>
       }
     </div>
@@ -38,7 +48,7 @@ pub view BerthBar(vacancy: Vacancy?, berth: Berth?, is_own: Bool, on.keep: Int, 
         if is_own {
           <BerthButtons berth={seen}/>
         } else {
-          if vacancy is some(complete) {
+          if seen.seafarer_id is none and vacancy is some(complete) {
             <button class="small" on.click={update(seen, complete)}>"Update the berth"</button>
           }
           <button class="small" on.click={on.open(seen)}>"Back to the berth"</button>

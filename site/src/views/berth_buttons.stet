@@ -1,36 +1,65 @@
-// What can be done to a berth, from its shortlist or from the list.
+// What can be done to a berth, from its shortlist or from the list. Each button goes once it has
+// done its job, so the focus then moves to the person's name or the screen's heading.
 import widgets/toasts
 import ../rules/berths { Berth, Refusal }
+import ../rules/seafarer { Seafarer }
+import ../rules/vacancy { Vacancy }
 import ../state/directory
 import ../state/opened
 import ./wording
 
-// Each button goes once it has done its job, so the focus then moves to the screen's heading.
-pub view BerthButtons(berth: Berth) {
-  live name = wording.berth(berth.vacancy)
+pub view BookButton(berth: Berth, seafarer: Seafarer) {
+  fn book() {
+    (id, name) = (seafarer.id, copy seafarer.name)
+    directory.book(berth, id) catch refusal { return show_refusal(refusal, berth.vacancy) }
+    toasts.show("{name} is booked.", kind: :success)
+    Window.focus(opened.name_id(id))
+  }
 
-  <button class="small" aria-label="Remove {@name}" on.click={remove(berth)}>"Remove"</button>
+  <button class="small primary" aria-label="Book {seafarer.name}" on.click={book()}>"Book"</button>
+}
+
+pub view BerthButtons(berth: Berth) {
+  if berth.seafarer_id is some(id) {
+    whom = "{directory.newest(id).name} from {berth.vacancy.ship.trim()}"
+    <button class="small" aria-label="Release {whom}" on.click={release(berth)}>"Release"</button>
+  } else {
+    name = wording.berth(berth.vacancy)
+    <button class="small" aria-label="Remove {name}" on.click={remove(berth)}>"Remove"</button>
+  }
+}
+
+fn release(berth: Berth) {
+  directory.release(berth) catch refusal { return show_refusal(refusal, berth.vacancy) }
+  toasts.show("The booking is released.", kind: :success)
+  Window.focus(opened.heading_id)
 }
 
 action remove(berth: Berth) {
   overlap if running
 
-  directory.remove_berth(berth) catch refusal { return show_refusal(refusal) }
+  directory.remove_berth(berth) catch refusal { return show_refusal(refusal, berth.vacancy) }
   Window.focus(opened.heading_id)
-  if await toasts.show_with_button("The berth on {berth.vacancy.ship.trim()} was removed.", "Undo") {
+  if await toasts.show_with_button("The berth was removed.", "Undo") {
     directory.put_back_berth(berth)
   }
 }
 
-pub fn show_refusal(refusal: Refusal) {
+// The tab has caught up with the others by now, so the button that was pressed may be gone.
+pub fn show_refusal(refusal: Refusal, vacancy: Vacancy) {
+  ship = vacancy.ship.trim()
   reason: Text = match refusal {
     :no_ship => "A berth has to name its ship. Enter the ship's name in the request."
-    :gone => "Another tab has removed that berth, or signed someone on for it."
-    :changed => "Another tab has updated that berth. Look at it again first."
-    :taken(id) => "Another tab has booked {directory.newest(id).name} for that berth."
-    :not_booked => "Another tab has released that booking."
-    :cannot_join(seafarer) => "{seafarer.name} can't be booked."
+    :gone => "Another tab has removed the berth on {ship}, or signed someone on for it."
+    :changed => "Another tab has updated the berth on {ship}. Look at it again first."
+    :taken(id) => "Another tab has booked {directory.newest(id).name} for {ship}."
+    :not_booked => "Another tab has released the booking for {ship}."
+    :cannot_join(seafarer) => {
+      obstacles = wording.obstacles(seafarer, vacancy, directory.today)
+      "{seafarer.name} can't be booked for {ship}. {obstacles.join(" ")}"
+    }
   }
 
   toasts.show(reason, kind: :error, duration: 15s)
+  if refusal is not :no_ship { Window.focus(opened.heading_id) }
 }

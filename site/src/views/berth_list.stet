@@ -7,7 +7,7 @@ import ../state/opened
 import ./berth_buttons { BerthButtons }
 import ./wording
 
-data BerthRow is Fields { id: Int, ship: Text, rank: Text, dates: Text }
+data BerthRow is Fields { id: Int, ship: Text, rank: Text, dates: Text, person: Text }
 
 fn row_for(berth: Berth) -> BerthRow {
   BerthRow {
@@ -15,6 +15,7 @@ fn row_for(berth: Berth) -> BerthRow {
     ship: berth.vacancy.ship.trim(),
     rank: berth.vacancy.rank.label,
     dates: wording.contract(berth.vacancy),
+    person: berth.seafarer_id.map(id => directory.newest(id).name) else "Nobody",
   }
 }
 
@@ -24,6 +25,7 @@ fn columns() -> List<data_table.Column> {
     column("ship", "Ship", sortable: false),
     column("rank", "Rank", sortable: false),
     column("dates", "Contract", sortable: false),
+    column("person", "Person", sortable: false),
     actions_column("Actions", width: 180),
   ]
 }

@@ -1,12 +1,13 @@
 // A column for each possible joining date, under a slider that moves the date.
+import ../rules/berths { Berth }
 import ../rules/calendar { RecordedDay, date_of }
 import ../rules/outlook { Prospect, outlook }
 import ../rules/vacancy { Vacancy }
 import ../state/directory
 import ./wording
 
-pub view OutlookChart(vacancy: Vacancy, on.move: RecordedDay) {
-  live prospects = outlook(directory.crew, vacancy, none, directory.today)
+pub view OutlookChart(vacancy: Vacancy, berth: Berth?, on.move: RecordedDay) {
+  live prospects = outlook(directory.crew, vacancy, berth, directory.today)
   live first = @prospects[0].day
   live chosen = @prospects[vacancy.joining - @first]
   live tallest = max(4, @prospects.map(it => it.ready + it.after_renewal).max() else 0)

@@ -37,6 +37,8 @@ h3 { margin: 0 0 .15rem; font: 600 1rem/1.3 var(--font-sans); }
 .earliest { display: grid; gap: .1rem; align-content: start; justify-items: end; }
 .earliest small { color: var(--muted-foreground); }
 .earliest strong { font-size: 1.15rem; line-height: 1.3; white-space: nowrap; }
+.pick { display: flex; align-items: center; gap: .3rem; margin-top: .3rem; }
+.booked { font-size: .875rem; color: var(--booked); }
 
 #ruled-out { padding: 0; }
 #ruled-out summary { margin: 0; padding: .9rem 1.25rem; font-weight: 600; }
@@ -63,4 +65,5 @@ h3 { margin: 0 0 .15rem; font: 600 1rem/1.3 var(--font-sans); }
   .candidate { grid-template-columns: minmax(0, 1fr); }
   .story { grid-area: auto; }
   .earliest { display: flex; flex-wrap: wrap; align-items: center; gap: .4rem .5rem; }
+  .earliest .pick { margin: 0 0 0 auto; }
 }

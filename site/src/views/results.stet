@@ -1,19 +1,25 @@
 // The shortlist for one vacancy.
 import avatar { Avatar }
+import icons { Icon }
+import ../rules/berths { Berth, as_judged, can_book }
 import ../rules/calendar { RecordedDay }
 import ../rules/seafarer { Seafarer }
 import ../rules/shortlist { Candidate, shortlist }
 import ../rules/vacancy { Vacancy }
 import ../state/directory
 import ../state/opened
+import ./berth_buttons { BookButton }
 import ./copy_button { CopyButton }
 import ./file_link { FileLink }
 import ./outlook_chart { OutlookChart }
 import ./voyage_chart { VoyageChart, VoyageLegend }
 import ./wording
 
-pub view Results(vacancy: Vacancy, children: view(), on.move: RecordedDay) {
-  live found = shortlist(directory.crew, vacancy, directory.today)
+// `berth` is the one that was opened, which the request may since have left.
+pub view Results(vacancy: Vacancy, berth: Berth?, children: view(), on.move: RecordedDay) {
+  live own: Berth? = if berth is some(it) and it.vacancy.is_same_as(vacancy) { it } else { none }
+  live found =
+    shortlist(directory.crew.map(it => as_judged(it, vacancy, berth)), vacancy, directory.today)
 
   <div class="results">
     <header>
@@ -22,7 +28,7 @@ pub view Results(vacancy: Vacancy, children: view(), on.move: RecordedDay) {
     </header>
     <KeyDates vacancy={vacancy}/>
     children()
-    <OutlookChart vacancy={vacancy} on.move={on.move(value)}/>
+    <OutlookChart vacancy={vacancy} berth={berth} on.move={on.move(value)}/>
     <VoyageLegend/>
     <Group
       id="ready"
@@ -31,6 +37,7 @@ pub view Results(vacancy: Vacancy, children: view(), on.move: RecordedDay) {
       empty="Nobody is ready as things stand."
       candidates={@found.ready}
       vacancy={vacancy}
+      berth={@own}
     />
     <Group
       id="after-renewal"
@@ -39,6 +46,7 @@ pub view Results(vacancy: Vacancy, children: view(), on.move: RecordedDay) {
       empty="Nobody is waiting on just a renewal."
       candidates={@found.after_renewal}
       vacancy={vacancy}
+      berth={@own}
     />
     <Group
       id="away"
@@ -47,9 +55,10 @@ pub view Results(vacancy: Vacancy, children: view(), on.move: RecordedDay) {
       empty="Nobody who qualifies is away."
       candidates={@found.away}
       vacancy={vacancy}
+      berth={@own}
     />
     if not @found.unqualified.is_empty() {
-      <RuledOut seafarers={@found.unqualified} vacancy={vacancy}/>
+      <RuledOut seafarers={@found.unqualified} vacancy={vacancy} berth={@own}/>
     }
   </div>
 }
@@ -74,6 +83,7 @@ view Group(
   empty: Str,
   candidates: [Candidate],
   vacancy: Vacancy,
+  berth: Berth?,
 ) {
   <section id={id} class="group">
     <header>
@@ -85,14 +95,14 @@ view Group(
     } else {
       <ol>
         for candidate in candidates key candidate.seafarer.id {
-          <CandidateRow candidate={candidate} vacancy={vacancy}/>
+          <CandidateRow candidate={candidate} vacancy={vacancy} berth={berth}/>
         }
       </ol>
     }
   </section>
 }
 
-view CandidateRow(candidate: Candidate, vacancy: Vacancy) {
+view CandidateRow(candidate: Candidate, vacancy: Vacancy, berth: Berth?) {
   live is_late = candidate.earliest > vacancy.joining
 
   <li class="candidate">
@@ -123,11 +133,21 @@ view CandidateRow(candidate: Candidate, vacancy: Vacancy) {
       <span class="badge" class.danger={@is_late} class.success={not @is_late}>
         {wording.slack(candidate.earliest, vacancy.joining)}
       </span>
+      if berth is some(own) { <Pick seafarer={candidate.seafarer} berth={own}/> }
     </div>
   </li>
 }
 
-view RuledOut(seafarers: [Seafarer], vacancy: Vacancy) {
+// On a berth's own shortlist, marks the person who has it, or offers it to one who could.
+view Pick(seafarer: Seafarer, berth: Berth) {
+  if berth.seafarer_id == seafarer.id {
+    <b class="pick booked"><Icon name={icons.bookmark_check}/>"Booked"</b>
+  } else if berth.seafarer_id is none and can_book(seafarer, berth.vacancy, directory.today) {
+    <div class="pick"><BookButton berth={berth} seafarer={seafarer}/></div>
+  }
+}
+
+view RuledOut(seafarers: [Seafarer], vacancy: Vacancy, berth: Berth?) {
   <details id="ruled-out">
     <summary>
       "Ruled out on experience or documents " <span class="count">"{seafarers.size}"</span>
@@ -137,6 +157,7 @@ view RuledOut(seafarers: [Seafarer], vacancy: Vacancy) {
         <li>
           <FileLink id={seafarer.id} name={seafarer.name}/>
           <span>{wording.shortfalls(seafarer, vacancy, directory.today).join(" · ")}</span>
+          if berth is some(own) { <Pick seafarer={seafarer} berth={own}/> }
         </li>
       }
     </ul>

@@ -3,6 +3,7 @@ import avatar { Avatar }
 import icons { Icon }
 import widgets/dialog { Sheet }
 import widgets/tabs { Tabs }
+import ../rules/berths { Berth, as_judged }
 import ../rules/readiness { standing }
 import ../rules/seafarer { Seafarer }
 import ../rules/vacancy { Vacancy }
@@ -20,14 +21,15 @@ table Part  | label: Str {
   documents | "Documents"
 }
 
-pub view SeafarerFile(seafarer: Seafarer, vacancy: Vacancy?, on.close) {
+pub view SeafarerFile(seafarer: Seafarer, vacancy: Vacancy?, opened_berth: Berth?, on.close) {
   // A berth in another rank has no bearing on them.
   live berth = if vacancy?.rank == seafarer.rank { vacancy } else { none }
 
+  live judged = if @berth is some(it) { as_judged(seafarer, it, opened_berth) } else { seafarer }
   live commitments = wording.commitments(seafarer, directory.today)
 
   // The file opens at what the officer most likely came for.
-  var part = if @berth is some(it) and standing(seafarer, it, directory.today) == :after_renewal {
+  var part = if @berth is some(it) and standing(@judged, it, directory.today) == :after_renewal {
     Part.documents
   } else {
     Part.sea_time
@@ -52,7 +54,7 @@ pub view SeafarerFile(seafarer: Seafarer, vacancy: Vacancy?, on.close) {
         <Icon name={icons.pencil}/>"Change rank"
       </button>
     </header>
-    if @berth is some(berth) { <Verdict seafarer={seafarer} vacancy={berth}/> }
+    if @berth is some(berth) { <Verdict seafarer={@judged} vacancy={berth}/> }
     <Tabs
       id="file"
       aria-label="Parts of the file"
@@ -66,7 +68,7 @@ pub view SeafarerFile(seafarer: Seafarer, vacancy: Vacancy?, on.close) {
       match @part {
         :sea_time => <SeaTime seafarer={seafarer}/>
         :records => <Records seafarer={seafarer}/>
-        :documents => <Documents seafarer={seafarer} vacancy={@berth}/>
+        :documents => <Documents key={seafarer.id} seafarer={@judged} vacancy={@berth}/>
       }
     </tabs.Panel>
   </Sheet>

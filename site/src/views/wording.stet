@@ -6,7 +6,7 @@ import ../rules/experience { Measure, days_in_sea_month, tallies }
 import ../rules/logbook { Service }
 import ../rules/passage { Leg, first_expiry }
 import ../rules/readiness { missing_papers }
-import ../rules/renewals { Renewal, earliest_issue }
+import ../rules/renewals { Renewal, earliest_issue, renewals }
 import ../rules/seafarer { Seafarer }
 import ../rules/shortlist { Candidate }
 import ../rules/vacancy { Vacancy }
@@ -111,9 +111,13 @@ fn ship_and_leave(seafarer: Seafarer, today: RecordedDay) -> Text? {
   }
 }
 
-fn renewal_needed(renewal: Renewal, needed: Day, today: Day) -> Text {
+fn expiry(renewal: Renewal, today: Day) -> Text {
   verb = if renewal.expires < today { "expired" } else { "expires" }
-  start = "{renewal.paper.label} {verb} {date(renewal.expires)}, and can be renewed"
+  "{renewal.paper.label} {verb} {date(renewal.expires)}"
+}
+
+fn renewal_needed(renewal: Renewal, needed: Day, today: Day) -> Text {
+  start = "{expiry(renewal, today)}, and can be renewed"
   first = earliest_issue(renewal.paper, needed)
   if first <= today { return "{start} by {near_date(renewal.in_hand, today)}." }
   "{start} from {date(renewal.in_hand)}. One issued before {date(first)} wouldn't last."
@@ -130,4 +134,18 @@ pub fn shortfalls(seafarer: Seafarer, vacancy: Vacancy, today: RecordedDay) -> L
   short = tallies(seafarer, vacancy, today).filter(tally => not tally.is_met())
   short.map(tally => "{sea_time(tally.wanted - tally.served)} short {where_served(tally.measure)}")
     + missing_papers(seafarer, vacancy).map(paper => "{paper.label} not held")
+}
+
+// All that keeps someone from joining on the day, a sentence for each thing.
+pub fn obstacles(seafarer: Seafarer, vacancy: Vacancy, today: RecordedDay) -> List<Text> {
+  var sentences = List<Text>()
+  if seafarer.rank != vacancy.rank { sentences.push("The rank on file is {seafarer.rank.label}.") }
+  for shortfall in shortfalls(seafarer, vacancy, today) { sentences.push("{shortfall}.") }
+  if seafarer.free_from(today) > vacancy.joining and ship_and_leave(seafarer, today) is some(away) {
+    sentences.push(away)
+  }
+
+  clashes = seafarer.bookings.filter(it => it.clashes_with(vacancy, vacancy.joining))
+  late = renewals(seafarer, vacancy, today, vacancy.joining).filter(it => it.in_hand > vacancy.joining)
+  sentences + clashes.map(booked_for) + late.map(it => "{expiry(it, today)}, and can't be renewed in time.")
 }

@@ -1,0 +1,128 @@
+import test_tabs { BrowserTab, css, open_tab, role }
+import ../office {
+  enter_request, four_engineers, keep_berth, listed, luzon, open_berth, open_office,
+}
+import ../rules/examples { day }
+
+with test_tabs
+
+fn offered(tab: BrowserTab) -> List<Text> { tab.texts(css(".candidate:has(.pick button) h3")) }
+
+// The earliest date of the last person in a group, and how that compares with the joining date.
+fn last_earliest(tab: BrowserTab, group: Str) -> List<Text> {
+  tab.texts(css("{group} li:last-child .earliest :is(strong, .badge)"))
+}
+
+fn ana_only(tab: BrowserTab, group: Str) -> Bool { tab.texts(css("{group} h3")) == ["Ana"] }
+
+test "only a kept berth offers Book, and to just those who could join on the day" {
+  tab = open_office(four_engineers())
+  expect offered(tab).is_empty()
+  keep_berth(tab)
+  expect offered(tab) == ["Ana", "Ben", "Cy"]
+  expect last_earliest(tab, "#after-renewal") == ["Apr 15", "24 days late"]
+  tab.type("Joining date", "2027-03-23")
+  expect offered(tab).is_empty()
+}
+
+test "a booked berth's shortlist keeps its person as ready, marks them, and offers no Book" {
+  set_time_limit(120s)
+  tab = open_office(four_engineers())
+  keep_berth(tab)
+  tab.press_in("Book Ana", "enter")
+  expect tab.is_focused("Ana")
+  tab.reload()
+  for each_tab in [tab, open_tab("/")] {
+    expect each_tab.texts(css("#ready h3")) == ["Ana", "Ben"]
+    expect each_tab.texts(css(".candidate:has(.booked) h3")) == ["Ana"]
+    expect offered(each_tab).is_empty() and not each_tab.is_visible("Remove {luzon}")
+    expect each_tab.has_text(css(".outlook p"), "2027: 2 ready")
+    expect listed(each_tab, 4) == ["Ana"]
+  }
+}
+
+test "a booking counts on another shortlist until it's released" {
+  set_time_limit(120s)
+  tab = open_office(four_engineers())
+  keep_berth(tab)
+  tab.click("Book Ana")
+  enter_request(tab, "MT Visayas", "2027-04-05")
+  expect not tab.is_visible("Update the berth") and tab.count(css(".candidate .booked")) == 0
+  expect tab.texts(css("#away h2")) == ["Aboard, on leave or booked 1"] and ana_only(tab, "#away")
+  expect tab.texts(css("#away .story p"))[0]
+    == "Booked for MT Luzon Star, Mar 22, 2027 to Dec 22, 2027, with leave through Feb 20, 2028."
+  expect tab.attribute(css("#away .phase-booked"), "data-tip")
+    == "Booked from Mar 22, 2027 through Feb 20, 2028"
+  expect last_earliest(tab, "#away") == ["Feb 21, 2028", "322 days late"]
+  tab.click("Copy the shortlist")
+  expect tab.copied() is some(letter) and letter.contains("1. Ben") and not letter.contains("Ana")
+
+  expect listed(tab, 1) == ["MT Luzon Star"] and listed(tab, 3) == ["Mar 22, 2027 to Dec 22, 2027"]
+  tab.press_in("Release Ana from MT Luzon Star", "enter")
+  expect tab.is_focused(css("h1")) and listed(tab, 4) == ["Nobody"]
+  tab.click(role(:tab, "Shortlist"))
+  expect tab.texts(css("#ready li:first-child :is(h3, strong)")) == ["Ana", "Today"]
+}
+
+test "someone can be booked again from the day after their booking's leave" {
+  set_time_limit(120s)
+  tab = open_office(four_engineers()[..1])
+  keep_berth(tab)
+  tab.click("Book Ana")
+  keep_berth(tab, "MT Visayas", "2028-02-20")
+  expect last_earliest(tab, "#away") == ["Feb 21, 2028", "1 day late"] and offered(tab).is_empty()
+  keep_berth(tab, "MT Visayas", "2028-02-21")
+  expect last_earliest(tab, "#ready") == ["Feb 21, 2028", "Just in time"]
+  tab.click("Book Ana")
+  expect listed(tab, 4) == ["Ana", "Nobody", "Ana"]
+}
+
+test "a renewal for a later berth waits for the booked contract's end" {
+  var ana = four_engineers()[0]
+  ana.papers[:medical] = day("2028-06-01")
+  tab = open_office([ana])
+  keep_berth(tab)
+  tab.click("Book Ana")
+  enter_request(tab, "MT Visayas", "2028-03-01")
+  expect last_earliest(tab, "#after-renewal") == ["Feb 21, 2028", "9 days to spare"]
+  expect tab.has_text(css("#after-renewal .story"), "can be renewed from Dec 26, 2027.")
+}
+
+test "a short contract fits before a booking, and the columns show until when" {
+  set_time_limit(120s)
+  tab = open_office(four_engineers()[..1])
+  keep_berth(tab, "MT Visayas", "2027-08-22")
+  tab.click("Book Ana")
+  enter_request(tab, "MT Luzon Star", "2027-03-23")
+  tab.type("Contract", "3 months")
+  expect ana_only(tab, "#away") and last_earliest(tab, "#away")[0] == "Jul 22, 2028"
+  expect tab.texts(css(".outlook p")) == ["Mar 23, 2027: 0 ready"]
+  tab.type("Move the joining date", "21")
+  expect tab.texts(css(".outlook p")) == ["Mar 22, 2027: 1 ready"]
+  expect last_earliest(tab, "#ready")[0] == "Today" and tab.count(css(".chart .beyond")) == 0
+
+  // With no margin, the chart ends before the booking begins.
+  tab.type("Margin after the contract", "None")
+  expect tab.attribute(css(".chart .beyond"), "data-tip") == "Booked from Aug 22, 2027"
+  tab.click("Keep this berth")
+  tab.click("Book Ana")
+  expect listed(tab, 4) == ["Ana", "Ana"]
+}
+
+test "a file names every booking, and its verdict counts all but the berth's own" {
+  set_time_limit(120s)
+  tab = open_office(four_engineers())
+  keep_berth(tab, "MT Visayas", "2027-04-05")
+  keep_berth(tab)
+  tab.click("Book Ana")
+  for (ship, verdict) in [
+    ("MT Luzon Star", "Ready to join. Earliest date: Mar 1, 2027. 21 days to spare."),
+    ("MT Visayas", "Not free in time. Earliest date: Feb 21, 2028. 322 days late."),
+  ] {
+    open_berth(tab, ship)
+    tab.click("Ana")
+    expect tab.has_text(css("dialog hgroup p"), "from Iloilo. Booked for MT Luzon Star, Mar 22")
+    expect tab.texts(css(".verdict > p")) == [verdict]
+    tab.press("escape")
+  }
+}
