@@ -33,6 +33,10 @@ body { background: var(--desk); }
 .masthead [role=tab] { height: auto; font-size: .95rem; color: #b9cbd8; outline-color: #fff; }
 .masthead [role=tab]:is(:hover, [aria-selected=true]) { color: #fff; }
 .masthead [role=tab][aria-selected=true] { box-shadow: inset 0 -3px #f0b04c; }
+.masthead .troubled {
+  min-width: 1.25rem; padding: 0 .35rem; border-radius: 1rem; background: #f0b04c; color: var(--navy);
+  font-size: .75rem; font-weight: 700; line-height: 1.25rem; text-align: center;
+}
 
 main { max-width: 90rem; margin: 0 auto; padding: 1.5rem; }
 main > .alert { margin-bottom: 1rem; }

@@ -6,6 +6,7 @@ import widgets/dialog { ConfirmDialog }
 import widgets/tabs { Tabs }
 import widgets/toasts { ToastList }
 import widgets/tooltips { Tooltips }
+import ./rules/berth_status { status }
 import ./state/directory
 import ./state/opened
 import ./views/berth_list { BerthList }
@@ -25,6 +26,10 @@ table Screen | label: Str {
 view Page() {
   var screen = Screen.shortlist
 
+  live troubled = directory.berths.all.count(
+    berth => status(berth, directory.crew, directory.today).needs_attention
+  )
+
   <header class="masthead">
     <span class="name"><Icon name={icons.anchor}/>"Crew Ready to Join"</span>
     <Tabs
@@ -34,7 +39,12 @@ view Page() {
       selected={@screen}
       on.select={@screen = value}
     >
-      view label(item) { {item.label} }
+      view label(item) {
+        {item.label}
+        if item == :berths and @troubled > 0 {
+          " " <span class="troubled">"{@troubled}"</span> <span class="sr-only">" to look at"</span>
+        }
+      }
     </Tabs>
     <p class="today">"Today is {wording.date(directory.today)}"</p>
   </header>

@@ -1,5 +1,5 @@
 import test_tabs { css, open_blank_tab, open_tab, role, wait }
-import ./office { open_office }
+import ./office { four_engineers, keep_berth, open_office }
 
 with test_tabs
 
@@ -8,6 +8,16 @@ test "a saved directory that can't be read gives way to the sample, and the page
   expect not tab.is_visible(css("main > .alert"))
   tab.store(:local, "directory", `{"crew":[{"name":"Ana"}]}`)
   expect tab.is_visible(css("main > .alert")) and tab.count(css(".candidate")) > 0
+}
+
+test "nor can a directory be read that has a booking for somebody who isn't in it" {
+  tab = open_office(four_engineers())
+  keep_berth(tab)
+  tab.click("Book Ana")
+  expect not tab.is_visible(css("main > .alert"))
+  text = tab.stored(:local, "directory") else panic("nothing is saved")
+  tab.store(:local, "directory", text.replace(`"seafarer_id":1`, `"seafarer_id":9`))
+  expect tab.is_visible(css("main > .alert"))
 }
 
 test "the request is still there after a look at the directory" {

@@ -81,7 +81,7 @@ pub fn Berths.with_bookings(self, seafarer: Seafarer) -> Seafarer {
 
 // Someone as the shortlist for `vacancy` judges them. Every booking counts, except that of the
 // berth that was `opened`, for as long as the request is still just that berth's.
-pub fn as_judged(seafarer: Seafarer, vacancy: Vacancy, opened: Berth?) -> Seafarer {
+pub fn as_judged(seafarer: Seafarer, vacancy: Vacancy, opened: read Berth?) -> Seafarer {
   claim identical(result, Seafarer { ..seafarer, bookings: result.bookings })
   claim every booking: Booking {
     result.bookings.has(booking)

@@ -23,7 +23,7 @@ pub var today = current_day()
 // The directory isn't saved before its first change. Until then it's the sample, which is always
 // laid out around the same day, so that nobody's dates move overnight.
 live first_visit = storage.slot("first-visit", FirstVisit { day: @today }, shows_notice: false)
-live saved = storage.slot("directory", Saved { crew: sample_crew(@first_visit.value.day) })
+live saved = storage.slot("directory", Saved { crew: sample_crew(@first_visit.value.day) }, from_text: read_saved)
 
 task remember_first_visit {
   if @first_visit.found is none { @first_visit.set(FirstVisit { day: @today }) }
@@ -114,6 +114,13 @@ pub fn book(seen: Berth, id: Int) fails Refusal {
 }
 
 pub fn release(seen: Berth) fails Refusal { @saved.change(it => it.berths.release(seen)) }
+
+// Nobody ever leaves the directory, so a booking for a stranger means that the text is damaged.
+fn read_saved(text: Str) -> Saved? {
+  found = try json.try_decode<Saved>(text)
+  booked = found.berths.all.filter_map(berth => berth.seafarer_id)
+  if booked.all(id => found.crew.any(it => it.id == id)) { found } else { none }
+}
 
 fn Saved.file_rank(edit self, id: Int, rank: Rank, seen: Rank) fails Objection {
   claim succeeds == (old @seafarer(id).rank == seen)

@@ -6,6 +6,7 @@ import ../rules/vacancy { Vacancy }
 import ../state/directory
 import ../state/opened
 import ./berth_buttons { BerthButtons, show_refusal }
+import ./status_note { StatusNote }
 import ./wording
 
 // `vacancy` is none while the request isn't complete. `berth` is the one that was opened, and
@@ -30,13 +31,16 @@ pub view BerthBar(vacancy: Vacancy?, berth: Berth?, is_own: Bool, on.keep: Int, 
     <div class="about">
       match berth {
         none => <p>"Keep this request as a berth, to book someone for it."</p>
-        some(own) if is_own => <p>
-          if own.seafarer_id is some(id) {
-            "{directory.newest(id).name} has this berth."
-          } else {
-            "This berth is kept, and nobody has it yet."
-          }
-        </p>
+        some(own) if is_own => {
+          <p>
+            if own.seafarer_id is some(id) {
+              <b>{directory.newest(id).name}</b> " has this berth."
+            } else {
+              "This berth is kept, and nobody has it yet."
+            }
+          </p>
+          <StatusNote berth={own}/>
+        }
         some(left) => <p>
           "This request differs from the berth that you opened: {wording.berth(left.vacancy)}."
           if left.seafarer_id is not none { " That's booked, so it can't be updated." }

@@ -5,6 +5,7 @@ import ../rules/berths { Berth }
 import ../state/directory
 import ../state/opened
 import ./berth_buttons { BerthButtons }
+import ./status_note { StatusNote }
 import ./wording
 
 data BerthRow is Fields { id: Int, ship: Text, rank: Text, dates: Text, person: Text }
@@ -26,6 +27,7 @@ fn columns() -> List<data_table.Column> {
     column("rank", "Rank", sortable: false),
     column("dates", "Contract", sortable: false),
     column("person", "Person", sortable: false),
+    column("status", "Status", sortable: false, has_data: false),
     actions_column("Actions", width: 180),
   ]
 }
@@ -49,6 +51,7 @@ pub view BerthList(on.open: Berth) {
         berth = directory.berths.with_id(row.id) else return
         match field {
           "ship" => <button class="link ship" on.click={on.open(berth)}>{row.ship}</button>
+          "status" => <StatusNote berth={berth}/>
           "actions" => <div class="row buttons"><BerthButtons berth={berth}/></div>
           else => "{@table.cell_text(row, field)}"
         }
