@@ -2,7 +2,7 @@
 // 2027, and the page opens on a tanker that's joined on March 22 and needs papers through March 22,
 // 2028.
 import json
-import test_tabs { BrowserTab, css, open_blank_tab, role }
+import test_tabs { BrowserTab, css, open_blank_tab, open_tab, role, wait }
 import ./rules/examples { engineer, service }
 import ./rules/seafarer { Seafarer }
 import ./state/directory { Saved }
@@ -99,4 +99,11 @@ pub fn listed(tab: BrowserTab, column: Int) -> List<Text> {
 pub fn open_berth(tab: BrowserTab, ship: Str) {
   tab.click(css(berths_tab))
   tab.click(css("#berths .ship", text: ship))
+}
+
+// Moves on by whole days with the page shut, since an open one wakes each minute.
+pub fn days_later(tab: BrowserTab, count: Int) -> BrowserTab {
+  tab.close()
+  wait(24h * count)
+  open_tab("/")
 }

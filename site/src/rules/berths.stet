@@ -1,7 +1,8 @@
 // The berths that the officer has kept, and who's booked to each.
 import json { Json }
-import ./booking { Booking }
-import ./calendar { RecordedDay }
+import ./booking { Booking, booked_leave }
+import ./calendar { RecordedDay, last_recorded_day }
+import ./logbook { Service }
 import ./readiness { is_qualified, standing }
 import ./renewals { could_join }
 import ./seafarer { Seafarer }
@@ -52,6 +53,8 @@ pub type Refusal =
   | taken(seafarer_id: Int)
   | not_booked
   | cannot_join(Seafarer)
+  | not_begun
+  | ends_past_2099
 
 pub fn Berths.new() -> Berths { Berths {} }
 
@@ -179,6 +182,50 @@ pub fn Berths.release(edit self, seen: Berth) fails Refusal {
   at = @find(seen)
   if seen.seafarer_id is none { fail Refusal.not_booked }
   @all[at].seafarer_id = none
+}
+
+pub fn Berth.can_sign_on(self, today: RecordedDay) -> Bool {
+  @seafarer_id is not none and @vacancy.joining <= today
+}
+
+// Removes the berth, and returns the record to file in its place.
+pub fn Berths.sign_on(edit self, seen: Berth, record_id: Int, today: RecordedDay) -> Service
+    fails Refusal {
+  claim succeeds
+    == (old @all.has(seen)
+      and seen.seafarer_id is not none
+      and seen.vacancy.joining <= today
+      and seen.vacancy.contract_end(seen.vacancy.joining) <= last_recorded_day)
+  claim if succeeds {
+    removes(@all, old @all, seen) and is_record_of(result, seen.vacancy)
+  } else {
+    identical(self, old self)
+  }
+
+  (at, vacancy) = (@find(seen), seen.vacancy)
+  if seen.seafarer_id is none { fail Refusal.not_booked }
+  if not seen.can_sign_on(today) { fail Refusal.not_begun }
+  signed_off =
+    RecordedDay.of(vacancy.contract_end(vacancy.joining)) else fail Refusal.ends_past_2099
+  _ = @all.remove(at)
+
+  Service {
+    id: record_id,
+    vessel: vacancy.ship.trim(),
+    vessel_type: vacancy.vessel_type,
+    rank: vacancy.rank,
+    signed_on: vacancy.joining,
+    signed_off,
+    leave_days: booked_leave,
+  }
+}
+
+pub spec fn is_record_of(service: Service, vacancy: Vacancy) -> Bool {
+  service.vessel == vacancy.ship.trim()
+    and (service.vessel_type, service.rank) == (vacancy.vessel_type, vacancy.rank)
+    and service.signed_on == vacancy.joining
+    and service.signed_off == vacancy.contract_end(vacancy.joining)
+    and service.leave_days == 60
 }
 
 // `berth` has taken the place of the one with its id, and no other has changed.

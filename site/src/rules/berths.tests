@@ -98,3 +98,13 @@ test "saved berths that book someone twice for a day can't be read" {
   expect json.try_decode<Berths>(text) == berths
   expect json.try_decode<Berths>(text.replace(`"seafarer_id":8`, `"seafarer_id":7`)) is none
 }
+
+test "nobody signs on before the joining date, twice, or for a contract that no record can hold" {
+  var berths = kept(["2027-03-22", "2099-12-31"])
+  for at in 0..2 { berths.book(copy berths.all[at], engineer("Ana"), today) }
+  (soon, last) = (copy berths.all[0], copy berths.all[1])
+  expect berths.sign_on(soon, 1, day("2027-03-21")) fails Refusal.not_begun
+  expect berths.sign_on(soon, 1, day("2027-03-22")).signed_off == day("2027-12-22")
+  expect berths.sign_on(soon, 2, day("2027-03-22")) fails Refusal.gone
+  expect berths.sign_on(last, 3, day("2099-12-31")) fails Refusal.ends_past_2099
+}

@@ -3,7 +3,7 @@ import json { Json }
 import locale
 import storage
 import widgets/toasts
-import ../rules/berths { Berth, Berths, Refusal }
+import ../rules/berths { Berth, Berths, Refusal, is_record_of, removes }
 import ../rules/calendar { RecordedDay, recorded_day }
 import ../rules/logbook { Service }
 import ../rules/seafarer { Objection, Seafarer }
@@ -114,6 +114,36 @@ pub fn book(seen: Berth, id: Int) fails Refusal {
 }
 
 pub fn release(seen: Berth) fails Refusal { @saved.change(it => it.berths.release(seen)) }
+
+pub fn sign_on(seen: Berth) fails Refusal {
+  (record_id, day) = (new_id(), @today)
+  @saved.change(it => it.sign_on(seen, record_id, day))
+}
+
+fn Saved.sign_on(edit self, seen: Berth, record_id: Int, day: RecordedDay) fails Refusal {
+  claim if fails { identical(self, old self) } else { removes(@berths.all, old @berths.all, seen) }
+
+  // The person who was booked gains the berth's record, and nothing else changes about anyone.
+  claim @crew.size == old @crew.size
+  claim every at, was in old @crew {
+    identical(@crew[at], was) or (was.id == seen.seafarer_id and gains_record(@crew[at], was, seen))
+  }
+  claim fails or any at, was in old @crew {
+    was.id == seen.seafarer_id and gains_record(@crew[at], was, seen)
+  }
+
+  id = seen.seafarer_id else fail Refusal.not_booked
+  record = @berths.sign_on(seen, record_id, day)
+  @seafarer(id).file_service(record, none, is_confirmed: false) catch _ {
+    panic("the record's id is new, and no contract is over 12 months")
+  }
+}
+
+spec fn gains_record(now: Seafarer, was: Seafarer, berth: Berth) -> Bool {
+  identical(now, Seafarer { ..was, services: now.services }) and any record in now.services {
+    is_record_of(record, berth.vacancy) and is_permutation(now.services, was.services + [record])
+  }
+}
 
 // Nobody ever leaves the directory, so a booking for a stranger means that the text is damaged.
 fn read_saved(text: Str) -> Saved? {

@@ -21,12 +21,29 @@ pub view BookButton(berth: Berth, seafarer: Seafarer) {
 
 pub view BerthButtons(berth: Berth) {
   if berth.seafarer_id is some(id) {
-    whom = "{directory.newest(id).name} from {berth.vacancy.ship.trim()}"
-    <button class="small" aria-label="Release {whom}" on.click={release(berth)}>"Release"</button>
+    (name, ship) = (directory.newest(id).name, berth.vacancy.ship.trim())
+    if berth.can_sign_on(directory.today) {
+      <button
+        class="small primary"
+        aria-label="Sign on {name} for {ship}"
+        on.click={sign_on(berth)}
+      >
+        "Sign on"
+      </button>
+    }
+    <button class="small" aria-label="Release {name} from {ship}" on.click={release(berth)}>
+      "Release"
+    </button>
   } else {
     name = wording.berth(berth.vacancy)
     <button class="small" aria-label="Remove {name}" on.click={remove(berth)}>"Remove"</button>
   }
+}
+
+fn sign_on(berth: Berth) {
+  directory.sign_on(berth) catch refusal { return show_refusal(refusal, berth.vacancy) }
+  toasts.show("Signed on. The contract is now a service record.", kind: :success)
+  Window.focus(opened.heading_id)
 }
 
 fn release(berth: Berth) {
@@ -54,6 +71,8 @@ pub fn show_refusal(refusal: Refusal, vacancy: Vacancy) {
     :changed => "Another tab has updated the berth on {ship}. Look at it again first."
     :taken(id) => "Another tab has booked {directory.newest(id).name} for {ship}."
     :not_booked => "Another tab has released the booking for {ship}."
+    :not_begun => "Nobody can sign on before the joining date."
+    :ends_past_2099 => "A service record can't end after 2099."
     :cannot_join(seafarer) => {
       obstacles = wording.obstacles(seafarer, vacancy, directory.today)
       "{seafarer.name} can't be booked for {ship}. {obstacles.join(" ")}"

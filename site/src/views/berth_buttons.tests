@@ -1,8 +1,9 @@
-import test_tabs { BrowserTab, css, open_tab, role }
+import test_tabs { BrowserTab, css, open_tab, role, wait }
 import ../office {
-  enter_request, four_engineers, keep_berth, listed, luzon, open_berth, open_office,
+  days_later, enter_request, saved_crew, four_engineers, keep_berth, listed, luzon, open_berth,
+  open_office,
 }
-import ../rules/examples { day }
+import ../rules/examples { day, service }
 
 with test_tabs
 
@@ -125,4 +126,54 @@ test "a file names every booking, and its verdict counts all but the berth's own
     expect tab.texts(css(".verdict > p")) == [verdict]
     tab.press("escape")
   }
+}
+
+test "Sign on is offered from the joining date, and only for a booked berth" {
+  var tab = open_office(four_engineers())
+  keep_berth(tab)
+  tab.click("Book Ana")
+  tab = days_later(tab, 20)
+  expect not tab.is_visible("Sign on Ana for MT Luzon Star")
+  wait(24h)
+  expect tab.is_visible("Sign on Ana for MT Luzon Star")
+  tab.click("Release Ana from MT Luzon Star")
+  expect tab.count(css("button", text: "Sign on")) == 0
+}
+
+test "an overdue booking adds no sea time and holds its days, until Sign on makes it a record" {
+  set_time_limit(120s)
+  var tab = open_office(four_engineers())
+  keep_berth(tab)
+  tab.click("Book Ana")
+  tab = days_later(tab, 24)
+  enter_request(tab, "MT Visayas", "2027-04-05")
+  expect ana_only(tab, "#away") and tab.texts(css("#away dd"))[0] == "24 mo 11 d"
+  expect listed(tab, 5) == ["Overdue The joining date was 3 days ago."]
+  tab.press_in("Sign on Ana for MT Luzon Star", "enter")
+  expect tab.is_focused(css("h1")) and listed(tab, 1).is_empty()
+
+  tab.click(role(:tab, "Shortlist"))
+  expect tab.texts(css("#away dd"))[0] == "24 mo 15 d"
+  expect tab.texts(css("#away .story p"))[0]
+    == "Aboard through Dec 22, then on leave through Feb 20, 2028."
+  var expected = four_engineers()
+  found = saved_crew(tab)
+  expected[0].services.push(
+    service(
+      "2027-03-22",
+      "2027-12-22",
+      leave_days: 60,
+      vessel: "MT Luzon Star",
+      id: found[0].services[1].id,
+    )
+  )
+  expect found == expected
+}
+
+test "the longest contract is signed on with no question" {
+  tab = open_office(four_engineers())
+  tab.type("Contract", "12 months")
+  keep_berth(tab, joining: "2027-03-01")
+  for control in ["Book Ana", "Sign on Ana for MT Luzon Star"] { tab.click(control) }
+  expect saved_crew(tab)[0].services[1].signed_off == day("2028-03-01")
 }

@@ -1,5 +1,7 @@
 import test_tabs { BrowserTab, css, open_tab, role, wait }
-import ../office { enter_request, four_engineers, keep_berth, listed, open_berth, open_office }
+import ../office {
+  days_later, enter_request, four_engineers, keep_berth, listed, open_berth, open_office,
+}
 import ../rules/examples { day }
 import ../rules/seafarer { Seafarer }
 
@@ -14,13 +16,6 @@ fn luzon_with(name: Str, crew: List<Seafarer> = four_engineers()) -> BrowserTab 
   keep_berth(tab)
   tab.click("Book {name}")
   tab
-}
-
-// Moves on by whole days with the page shut, since an open one wakes each minute.
-fn days_later(tab: BrowserTab, count: Int) -> BrowserTab {
-  tab.close()
-  wait(24h * count)
-  open_tab("/")
 }
 
 test "an open berth says how many are ready, without those who are booked for its twin" {
