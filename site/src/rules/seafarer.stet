@@ -80,18 +80,23 @@ pub table Whereabouts | label: Str {
   at_home             | "Available"
   on_leave            | "On leave"
   aboard              | "Aboard"
+  // At home for now, but promised to a ship.
+  booked              | "Booked"
 }
 
 pub fn Seafarer.whereabouts(self, today: RecordedDay) -> Whereabouts {
-  claim (result == :at_home) == is_free(self, today)
+  claim (result == :at_home) == (is_free(self, today) and @bookings.is_empty())
+  claim (result == :booked) == (is_free(self, today) and not @bookings.is_empty())
   claim (result == :aboard) == any service in @services { service.signed_off >= today }
 
   if @ashore_from(today) > today {
     :aboard
   } else if @free_from(today) > today {
     :on_leave
-  } else {
+  } else if @bookings.is_empty() {
     :at_home
+  } else {
+    :booked
   }
 }
 

@@ -5,3 +5,5 @@ h1 { margin: 0; font-size: 1.9rem; }
 .where::before { content: ""; display: inline-block; width: .55rem; height: .55rem; margin-inline-end: .45rem; border-radius: 50%; background: var(--ready); }
 .on_leave::before { background: var(--leave); }
 .aboard::before { background: var(--aboard); }
+.booked::before { background: var(--booked); }
+.bookings { max-width: 15rem; white-space: normal; overflow-wrap: anywhere; }

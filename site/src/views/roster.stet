@@ -19,6 +19,7 @@ data PersonRow is Fields {
   rank: Rank,
   rank_label: Text,
   whereabouts: Whereabouts,
+  bookings: Text,
   free_from: Day,
   usual_type: Text,
   days_in_rank: Int,
@@ -38,13 +39,19 @@ fn row_for(seafarer: Seafarer, today: RecordedDay) -> PersonRow {
     rank: seafarer.rank,
     rank_label: seafarer.rank.label,
     whereabouts: seafarer.whereabouts(today),
-    free_from: seafarer.free_from(today),
+    bookings: booked_ships(seafarer),
+    free_from: seafarer.free_for_good(today),
     usual_type: if book.days() > 0 and usual_type is some(kind) { kind.label } else { "" },
     days_in_rank: book.days_where(it => it.rank == seafarer.rank),
     days: book.days(),
     next_expiry: next?.0,
     next_paper: next?.1 else "",
   }
+}
+
+fn booked_ships(seafarer: Seafarer) -> Text {
+  soonest_first = seafarer.bookings.sorted_by(it => it.joining)
+  soonest_first.map(it => "Booked for {it.ship}, {wording.date(it.joining)}.").join(" ")
 }
 
 // Days are numbers here, which nobody would search for.
@@ -58,10 +65,12 @@ fn columns() -> List<data_table.Column> {
       also_shows: ["rank_label"],
     ),
     column("usual_type", "Mostly on", filter: true),
-    column("whereabouts", "Status", options: Whereabouts.all.map(it => FilterOption {
-      value: it.name,
-      label: it.label,
-    })),
+    column(
+      "whereabouts",
+      "Status",
+      options: Whereabouts.all.map(it => FilterOption { value: it.name, label: it.label }),
+      also_shows: ["bookings"],
+    ),
     column("free_from", "Free from", searchable: false),
     column("days_in_rank", "In rank", searchable: false),
     column("days", "All sea time", searchable: false),
@@ -106,7 +115,10 @@ view Cell(row: PersonRow, field: Text) {
     </div>
     "rank" => "{row.rank_label}"
     "usual_type" => "{row.usual_type}"
-    "whereabouts" => <span class="where {row.whereabouts.name}">{row.whereabouts.label}</span>
+    "whereabouts" => <div>
+      <span class="where {row.whereabouts.name}">{row.whereabouts.label}</span>
+      if not row.bookings.is_empty() { <small class="note bookings">{row.bookings}</small> }
+    </div>
     "free_from" => if row.free_from == directory.today {
       "Today"
     } else {

@@ -1,5 +1,5 @@
 import test_tabs { BrowserTab, css, role }
-import ../office { open_office }
+import ../office { four_engineers, keep_berth, open_office }
 import ../rules/examples { engineer, service }
 
 with test_tabs
@@ -53,4 +53,28 @@ test "a row counts the whole career, and a document is good on its last day" {
   expect tab.texts(css("tbody td:nth-child(7)")) == ["10 d", "0 d"]
   expect tab.texts(css("tbody td:nth-child(8)")) == ["Mar 1, 2027 Medical", ""]
   expect tab.texts(css("tbody td:nth-child(3)")) == ["Oil tanker", ""]
+}
+
+test "a row names someone's bookings, and they're free from the day after the last" {
+  set_time_limit(120s)
+  tab = open_office(four_engineers())
+  for (ship, joining, name) in [
+    ("MT Visayas", "2028-02-21", "Ana"),
+    ("MT Luzon Star", "2027-03-22", "Ana"),
+    ("MT Bohol", "2027-03-22", "Ben"),
+  ] {
+    keep_berth(tab, ship, joining)
+    tab.click("Book {name}")
+  }
+
+  tab.click(role(:tab, "Directory"))
+  expect tab.texts(css("tbody td:nth-child(4)"))[..3] == [
+    "Booked Booked for MT Luzon Star, Mar 22, 2027. Booked for MT Visayas, Feb 21, 2028.",
+    "On leave Booked for MT Bohol, Mar 22, 2027.",
+    "Available",
+  ]
+  expect tab.texts(css("tbody td:nth-child(5)"))[..3] == ["Jan 21, 2029", "Feb 21, 2028", "Today"]
+  expect tab.texts(css("tbody td:nth-child(7)"))[0] == "24 mo 11 d"
+  tab.type("Search", "booked")
+  expect names(tab) == ["Ana", "Ben"]
 }

@@ -105,7 +105,7 @@ fn ship_and_leave(seafarer: Seafarer, today: RecordedDay) -> Text? {
   (ashore, free) = (seafarer.ashore_from(today), seafarer.free_from(today))
   (off, back) = (near_date(ashore - 1, today), near_date(free - 1, today))
   match seafarer.whereabouts(today) {
-    :at_home => none
+    :at_home | :booked => none
     :on_leave => "On leave through {back}."
     :aboard if free == ashore => "Aboard through {off}."
     :aboard => "Aboard through {off}, then on leave through {back}."
