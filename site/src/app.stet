@@ -7,6 +7,9 @@ import widgets/tabs { Tabs }
 import widgets/toasts { ToastList }
 import widgets/tooltips { Tooltips }
 import ./rules/berth_status { status }
+import ./rules/berths { Berth }
+import ./rules/calendar { RecordedDay }
+import ./rules/vacancy { Vacancy }
 import ./state/directory
 import ./state/opened
 import ./views/berth_list { BerthList }
@@ -71,12 +74,18 @@ view Page() {
     <SeafarerFile
       key={seafarer.id}
       seafarer={seafarer}
-      vacancy={desk.vacancy}
-      opened_berth={desk.opened_berth}
+      vacancy={file_vacancy(opened.from_berth, desk.vacancy, directory.today)}
+      opened_berth={if opened.from_berth is none { desk.opened_berth } else { opened.from_berth }}
       on.close={opened.close()}
     />
   }
   <ConfirmDialog/>
   <ToastList/>
   <Tooltips/>
+}
+
+// A file that's opened from a berth's row is measured against that berth, until its day has passed.
+fn file_vacancy(from_berth: Berth?, requested: Vacancy?, today: RecordedDay) -> Vacancy? {
+  berth = from_berth else return requested
+  if berth.vacancy.joining < today { none } else { berth.vacancy }
 }

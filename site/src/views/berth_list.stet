@@ -5,6 +5,7 @@ import ../rules/berths { Berth }
 import ../state/directory
 import ../state/opened
 import ./berth_buttons { BerthButtons }
+import ./file_link { FileLink }
 import ./status_note { StatusNote }
 import ./wording
 
@@ -51,6 +52,11 @@ pub view BerthList(on.open: Berth) {
         berth = directory.berths.with_id(row.id) else return
         match field {
           "ship" => <button class="link ship" on.click={on.open(berth)}>{row.ship}</button>
+          "person" => if berth.seafarer_id is some(id) {
+            <FileLink id={id} name={row.person} berth_id={berth.id}/>
+          } else {
+            <span class="muted">{row.person}</span>
+          }
           "status" => <StatusNote berth={berth}/>
           "actions" => <div class="row buttons"><BerthButtons berth={berth}/></div>
           else => "{@table.cell_text(row, field)}"

@@ -1,5 +1,5 @@
 import test_tabs { css, open_tab, role }
-import ../office { four_engineers, keep_berth, listed, open_berth, open_office }
+import ../office { enter_request, four_engineers, keep_berth, listed, open_berth, open_office }
 
 with test_tabs
 
@@ -66,4 +66,24 @@ test "a directory that was saved before there were berths opens, with none" {
   expect listed(tab, 1).is_empty()
   tab.click(role(:tab, "Directory"))
   expect tab.texts(css("tbody button")) == ["Ana"]
+}
+
+test "a name in the list opens that person's file against that row's berth, and gets the focus back" {
+  set_time_limit(120s)
+  tab = open_office(four_engineers())
+  for (ship, joining) in [("MT Luzon Star", "2027-03-22"), ("MT Visayas", "2028-02-21")] {
+    keep_berth(tab, ship, joining)
+    tab.click("Book Ana")
+  }
+
+  enter_request(tab, "MT Maya", "2027-04-05")
+  expect listed(tab, 4) == ["Ana", "Ana"]
+  name = css("#berths tr:nth-of-type(2) td:nth-child(4) button")
+  tab.press_in(name, "enter")
+  expect tab.texts(css(".verdict > :is(h3, p)")) == [
+    "Second Engineer for MT Visayas",
+    "Ready to join. Earliest date: Feb 21, 2028. Just in time.",
+  ]
+  tab.press("escape")
+  expect tab.is_focused(name)
 }
