@@ -23,7 +23,12 @@ pub var today = current_day()
 // The directory isn't saved before its first change. Until then it's the sample, which is always
 // laid out around the same day, so that nobody's dates move overnight.
 live first_visit = storage.slot("first-visit", FirstVisit { day: @today }, shows_notice: false)
-live saved = storage.slot("directory", Saved { crew: sample_crew(@first_visit.value.day) }, from_text: read_saved)
+
+live saved = storage.slot(
+  "directory",
+  Saved { crew: sample_crew(@first_visit.value.day) },
+  from_text: read_saved,
+)
 
 task remember_first_visit {
   if @first_visit.found is none { @first_visit.set(FirstVisit { day: @today }) }
@@ -128,6 +133,7 @@ fn Saved.sign_on(edit self, seen: Berth, record_id: Int, day: RecordedDay) fails
   claim every at, was in old @crew {
     identical(@crew[at], was) or (was.id == seen.seafarer_id and gains_record(@crew[at], was, seen))
   }
+
   claim fails or any at, was in old @crew {
     was.id == seen.seafarer_id and gains_record(@crew[at], was, seen)
   }

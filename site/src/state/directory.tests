@@ -1,5 +1,8 @@
+import json
 import test_tabs { BrowserTab, css, open_tab, role, wait }
-import ../office { open_office, saved_crew, small_crew }
+import ../office {
+  days_later, four_engineers, listed, luzon, open_berth, open_office, saved_crew, small_crew,
+}
 import ../rules/examples { day }
 
 with test_tabs
@@ -79,4 +82,107 @@ test "no date on file changes unless the officer changes it" {
   }
 
   expect at_first.size == 25 and expiry_dates(tab) == at_first
+}
+
+fn saved_text(tab: BrowserTab) -> Text {
+  tab.stored(:local, "directory") else panic("nothing is saved")
+}
+
+// Takes `steps` in another tab, and leaves `tab` showing what was there before them.
+fn unheard_by(tab: BrowserTab, steps: fn()) {
+  before = saved_text(tab)
+  steps()
+  after = saved_text(tab)
+  tab.store(:local, "directory", before)
+  tab.store(:local, "directory", after, is_heard: false)
+}
+
+fn expect_refusal(tab: BrowserTab, control: Str, reason: Str) {
+  before = saved_text(tab)
+  tab.press_in(control, "enter")
+  expect tab.texts(css(".toast[data-kind=error]")) == ["{reason} ×"]  // That is its Dismiss button.
+  expect saved_text(tab) == before and tab.is_focused(css("h1"))
+}
+
+// Both tabs are on Luzon's shortlist, and Visayas is kept too.
+fn two_tabs() -> (BrowserTab, BrowserTab) {
+  first = open_office(four_engineers())
+  office.keep_berth(first, "MT Visayas", "2027-04-05")
+  office.keep_berth(first)
+  (first, open_tab("/"))
+}
+
+test "a tab that hasn't heard can't book someone for a second ship" {
+  set_time_limit(120s)
+  (first, second) = two_tabs()
+  open_berth(second, "MT Visayas")
+  unheard_by(second, () => first.click("Book Ana"))
+  expect_refusal(
+    second,
+    "Book Ana",
+    "Ana can't be booked for MT Visayas. Booked for MT Luzon Star, Mar 22, 2027 to Dec 22, 2027, with leave through Feb 20, 2028.",
+  )
+  expect listed(second, 4) == ["Ana", "Nobody"] and listed(second, 5) == ["Booked", "Open 1 ready"]
+}
+
+test "a tab that hasn't heard can't book, update or remove a berth that has been booked" {
+  (first, second) = two_tabs()
+  control = each(Text("Book Ben"), "Update the berth", "Remove {luzon}")
+  if control == "Update the berth" { second.type("Joining date", "2027-03-23") }
+  unheard_by(second, () => first.click("Book Ana"))
+  expect_refusal(second, control, "Another tab has booked Ana for MT Luzon Star.")
+}
+
+test "a tab that hasn't heard can't book for a berth that has been updated or removed" {
+  (first, second) = two_tabs()
+  (control, reason) = each(
+    (
+      Text("Update the berth"),
+      "Another tab has updated the berth on MT Luzon Star. Look at it again first.",
+    ),
+    (
+      "Remove {luzon}",
+      "Another tab has removed the berth on MT Luzon Star, or signed someone on for it.",
+    ),
+  )
+  if control == "Update the berth" { first.type("Contract", "3 months") }
+  unheard_by(second, () => first.click(control))
+  expect_refusal(second, "Book Ana", reason)
+}
+
+test "a tab that hasn't heard can't book someone whose file has changed" {
+  (first, second) = two_tabs()
+  var changed = json.decode<Saved>(saved_text(first))
+  changed.crew[1].services[1].leave_days = 31
+  second.store(:local, "directory", json.encode(changed), is_heard: false)
+  expect_refusal(
+    second,
+    "Book Ben",
+    "Ben can't be booked for MT Luzon Star. On leave through Mar 22.",
+  )
+}
+
+test "a tab that hasn't heard can't sign someone on twice, or act on a booking that has ended" {
+  var first = open_office(four_engineers())
+  office.keep_berth(first)
+  first.click("Book Ana")
+  first = days_later(first, 21)
+  second = open_tab("/")
+  (sign, free) = ("Sign on Ana for MT Luzon Star", "Release Ana from MT Luzon Star")
+  cases: List<(List<Text>, Text)> = [
+    ([sign], "Another tab has removed the berth on MT Luzon Star, or signed someone on for it."),
+    ([free], "Another tab has released the booking for MT Luzon Star."),
+    ([free, "Book Ben"], "Another tab has booked Ben for MT Luzon Star."),
+  ]
+  (controls, reason) = each(cases)
+  unheard_by(second, () => for control in controls { first.click(control) })
+  expect_refusal(second, each(sign, free), reason)
+}
+
+test "a tab that hasn't heard of a booking keeps it when it saves something else" {
+  set_time_limit(120s)
+  (first, second) = two_tabs()
+  unheard_by(second, () => first.click("Book Ana"))
+  second.click("Keep this berth")
+  expect listed(second, 4) == ["Ana", "Nobody", "Nobody"]
 }
