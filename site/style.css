@@ -20,7 +20,7 @@
 }
 
 :root:has(:modal) { overflow: hidden; }
-body { background: var(--desk); }
+body { min-height: 100dvh; background: var(--desk); }
 
 .masthead {
   display: flex; flex-wrap: wrap; align-items: center; gap: 0 2.5rem;

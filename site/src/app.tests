@@ -1,5 +1,5 @@
 import test_tabs { css, open_blank_tab, open_tab, role, wait }
-import ./office { four_engineers, keep_berth, open_office }
+import ./office { berths_tab, four_engineers, keep_berth, open_office }
 
 with test_tabs
 
@@ -50,6 +50,50 @@ test "every screen fits a phone, where the request unfolds" {
     tab.click(role(:tab, part))
     expect not tab.overflows_horizontally(css("dialog"))
   }
+}
+
+test "berths fit a phone, even with the longest ship's name" {
+  set_time_limit(120s)
+  tab = open_office(four_engineers())
+  keep_berth(tab, "W".repeat(60), "2027-03-04")
+  tab.click("Book Cy")
+  keep_berth(tab)
+  tab.resize(360, 800)
+  for control in [Text("Book Ana"), css(berths_tab), role(:tab, "Directory"), "Cy"] {
+    expect not tab.overflows_horizontally(css("html"))
+    tab.click(control)
+  }
+
+  expect not tab.overflows_horizontally(css("dialog"))
+}
+
+test "a berth can be kept, opened, booked and signed on with just the keyboard" {
+  set_time_limit(120s)
+  tab = open_office(four_engineers())
+  tab.type("Joining date", "2027-03-01")
+  tab.press_in("Keep this berth", "enter")
+  expect tab.is_focused("Keep this berth")
+  tab.press_in(role(:tab, "Shortlist"), "right")
+  for control in ["MT Luzon Star", "Book Ana", "Sign on Ana for MT Luzon Star"] {
+    for _ in 0..60 {
+      if tab.is_focused(control) { break }
+      tab.press(if control.starts_with("Sign") { "shift+tab" } else { "tab" })
+    }
+
+    expect tab.is_focused(control)
+    tab.press("enter")
+  }
+
+  expect tab.is_focused(css("h1")) and tab.texts(css("#away h3")) == ["Ben", "Ana"]
+}
+
+test "clicking and typing at random never breaks a page that has bookings" {
+  set_time_limit(120s)
+  tab = open_office(four_engineers())
+  keep_berth(tab, "MT Visayas", "2027-03-01")
+  tab.click("Book Ana")
+  keep_berth(tab)
+  tab.run_random_steps(80)
 }
 
 test "clicking and typing at random never breaks the page" {

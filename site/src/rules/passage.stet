@@ -10,7 +10,8 @@ pub table Phase | label: Str {
   aboard        | "Aboard"
   on_leave      | "On leave"
   booked        | "Booked"
-  gap           | "Too short a gap"
+  // Ashore before a booking, with no room for this contract.
+  gap           | "Short gap"
   waiting       | "Waiting to renew"
   renewing      | "Renewing"
   valid         | "Papers valid"

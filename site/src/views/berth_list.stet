@@ -9,14 +9,15 @@ import ./file_link { FileLink }
 import ./status_note { StatusNote }
 import ./wording
 
-data BerthRow is Fields { id: Int, ship: Text, rank: Text, dates: Text, person: Text }
+data BerthRow is Fields { id: Int, ship: Text, rank: Text, joins: Text, ends: Text, person: Text }
 
 fn row_for(berth: Berth) -> BerthRow {
   BerthRow {
     id: berth.id,
     ship: berth.vacancy.ship.trim(),
     rank: berth.vacancy.rank.label,
-    dates: wording.contract(berth.vacancy),
+    joins: wording.date(berth.vacancy.joining),
+    ends: wording.date(berth.booking().contract_end),
     person: berth.seafarer_id.map(id => directory.newest(id).name) else "Nobody",
   }
 }
@@ -26,7 +27,7 @@ fn columns() -> List<data_table.Column> {
   [
     column("ship", "Ship", sortable: false),
     column("rank", "Rank", sortable: false),
-    column("dates", "Contract", sortable: false),
+    column("joins", "Contract", sortable: false),
     column("person", "Person", sortable: false),
     column("status", "Status", sortable: false, has_data: false),
     actions_column("Actions", width: 180),
@@ -35,7 +36,7 @@ fn columns() -> List<data_table.Column> {
 
 pub view BerthList(on.open: Berth) {
   live rows = directory.berths.by_joining_date().map(row_for)
-  live table = data_table.table(@rows, row => "{row.id}", columns(), is_paged: false)
+  live table = data_table.table(@rows, row => "{row.id}", columns())
 
   <section id="berths" class="berths">
     <hgroup>
@@ -52,6 +53,7 @@ pub view BerthList(on.open: Berth) {
         berth = directory.berths.with_id(row.id) else return
         match field {
           "ship" => <button class="link ship" on.click={on.open(berth)}>{row.ship}</button>
+          "joins" => <div>{row.joins} <small class="note">"to {row.ends}"</small></div>
           "person" => if berth.seafarer_id is some(id) {
             <FileLink id={id} name={row.person} berth_id={berth.id}/>
           } else {
@@ -63,5 +65,6 @@ pub view BerthList(on.open: Berth) {
         }
       }
     </Table>
+    if not @rows.is_empty() { <data_table.Footer table={@table}/> }
   </section>
 }

@@ -33,7 +33,7 @@ h3 { margin: 0 0 .15rem; font: 600 1rem/1.3 var(--font-sans); }
 .tallies div { display: flex; white-space: nowrap; justify-content: space-between; gap: .5rem; }
 .tallies dt { color: var(--muted-foreground); font-weight: 400; }
 .tallies dd { margin: 0; font-variant-numeric: tabular-nums; }
-.story p { margin: .15rem 0 0; font-size: .85rem; }
+.story p { margin: .15rem 0 0; font-size: .85rem; overflow-wrap: anywhere; }
 .earliest { display: grid; gap: .1rem; align-content: start; justify-items: end; }
 .earliest small { color: var(--muted-foreground); }
 .earliest strong { font-size: 1.15rem; line-height: 1.3; white-space: nowrap; }

@@ -1,2 +1,2 @@
-.status-note { white-space: normal; line-height: 1.5; }
-.badge { margin-inline-end: .2rem; }
+.status-note { display: flex; flex-wrap: wrap; align-items: baseline; gap: .1rem .5rem; padding-block: .15rem; white-space: normal; }
+p { margin: 0; }

@@ -11,8 +11,11 @@ pub view StatusNote(berth: Berth) {
 
   <div class="status-note">
     <span class="badge {tone(@found)}">{@found.label}</span>
-    " "
-    <span class="reasons">{reasons(@found, berth, directory.crew, directory.today).join(" ")}</span>
+    <div>
+      for at, reason in reasons(@found, berth, directory.crew, directory.today) key at {
+        <p>{reason}</p>
+      }
+    </div>
   </div>
 }
 

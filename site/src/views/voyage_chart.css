@@ -34,6 +34,6 @@
 .chart .expiry { top: 1.3rem; height: .75rem; }
 .chart .expiry::after { width: 1rem; height: 1rem; }
 
-.legend { display: flex; flex-wrap: wrap; justify-content: end; gap: .2rem 1rem; margin: 0 0 -.6rem; padding: 0; font-size: .8rem; color: var(--muted-foreground); }
+.legend { display: flex; flex-wrap: wrap; justify-content: end; gap: .2rem .7rem; margin: 0 0 -.6rem; padding: 0; font-size: .8rem; color: var(--muted-foreground); }
 .legend li { display: flex; align-items: center; gap: .35rem; margin: 0; }
 .legend i { position: relative; width: 1rem; height: .6rem; }

@@ -46,10 +46,6 @@ pub fn title(vacancy: Vacancy) -> Text {
 
 pub fn berth(vacancy: Vacancy) -> Text { "{title(vacancy)}, joining {date(vacancy.joining)}" }
 
-pub fn contract(vacancy: Vacancy) -> Text {
-  "{date(vacancy.joining)} to {date(vacancy.contract_end(vacancy.joining))}"
-}
-
 pub fn record(service: Service) -> Text {
   dates = "{date(service.signed_on)} to {date(service.signed_off)}"
   "{service.rank.label} on {service.vessel} ({service.vessel_type.label}), {dates}, with {days(service.leave_days)} of leave"
