@@ -22,7 +22,11 @@ pub fn holder(berth: Berth, crew: [Seafarer]) -> Seafarer? {
   }
 
   id = try berth.seafarer_id
-  as_judged(crew.first_where(it => it.id == id) else panic("nobody has this id"), berth.vacancy, berth)
+  as_judged(
+    crew.first_where(it => it.id == id) else panic("nobody has this id"),
+    berth.vacancy,
+    berth,
+  )
 }
 
 pub fn status(berth: Berth, crew: [Seafarer], today: RecordedDay) -> Status {
@@ -36,11 +40,13 @@ pub fn status(berth: Berth, crew: [Seafarer], today: RecordedDay) -> Status {
   }
 
   // The officer is never left to think that a berth is filled when its person couldn't go.
-  claim result.needs_attention or berth.seafarer_id is none or (holder(berth, crew) is some(person)
-    and today <= berth.vacancy.joining
-    and meets_request(person, berth.vacancy, today)
-    and is_free_to_join(person, berth.vacancy)
-    and papers_last(person, berth.vacancy))
+  claim result.needs_attention
+    or berth.seafarer_id is none
+    or (holder(berth, crew) is some(person)
+      and today <= berth.vacancy.joining
+      and meets_request(person, berth.vacancy, today)
+      and is_free_to_join(person, berth.vacancy)
+      and papers_last(person, berth.vacancy))
 
   vacancy = berth.vacancy
   if vacancy.joining < today { return :overdue }

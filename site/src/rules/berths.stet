@@ -2,9 +2,10 @@
 import json { Json }
 import ./booking { Booking, booked_leave }
 import ./calendar { RecordedDay, last_recorded_day }
+import ./experience { Measure, sea_days }
 import ./logbook { Service }
 import ./readiness { is_qualified, standing }
-import ./renewals { could_join }
+import ./renewals { could_join, earliest_day }
 import ./seafarer { Seafarer }
 import ./vacancy { Vacancy }
 
@@ -27,6 +28,10 @@ fn can_both_stand(a: Berth, b: Berth) -> Bool {
       or a.seafarer_id != b.seafarer_id
       or every day: Int { not (a.booking().holds(day) and b.booking().holds(day)) })
 
+  // If they share any day, they share the later joining date.
+  spec later = max(a.vacancy.joining, b.vacancy.joining)
+  prove a.booking().holds(later) == (later <= a.booking().last_day())
+  prove b.booking().holds(later) == (later <= b.booking().last_day())
   a.seafarer_id is none
     or a.seafarer_id != b.seafarer_id
     or a.booking().last_day() < b.vacancy.joining
@@ -97,6 +102,36 @@ pub fn as_judged(seafarer: Seafarer, vacancy: Vacancy, opened: read Berth?) -> S
   berth = opened else return seafarer
   if not berth.vacancy.is_same_as(vacancy) { return seafarer }
   Seafarer { ..seafarer, bookings: seafarer.bookings.filter(it => it.berth_id != berth.id) }
+}
+
+pub proof fn bookings_add_no_sea_time(
+  berths: Berths,
+  seafarer: Seafarer,
+  vacancy: Vacancy,
+  opened: Berth?,
+  today: RecordedDay,
+  measure: Measure,
+) {
+  spec judged = as_judged(berths.with_bookings(seafarer), vacancy, opened)
+  claim sea_days(judged, vacancy, today, measure) == sea_days(seafarer, vacancy, today, measure)
+}
+
+// From the saved berths to a row: neither "ready" nor an earliest date takes a day that's held for
+// any berth but the one that was opened.
+pub proof fn other_berths_are_respected(
+  berths: Berths,
+  other: Berth,
+  seafarer: Seafarer,
+  vacancy: Vacancy,
+  opened: Berth?,
+  today: RecordedDay,
+) {
+  require berths.all.has(other) and other.seafarer_id == seafarer.id and opened?.id != other.id
+
+  spec judged = as_judged(berths.with_bookings(seafarer), vacancy, opened)
+  claim standing(judged, vacancy, today) != :ready
+    or not other.booking().clashes_with(vacancy, vacancy.joining)
+  claim not other.booking().clashes_with(vacancy, earliest_day(judged, vacancy, today))
 }
 
 // They're ready, or could join on the day after renewing.

@@ -18,5 +18,9 @@ pub fn Booking.holds(self, day: Int) -> Bool {
 
 // It holds a day from `start` through that contract's end and its leave.
 pub fn Booking.clashes_with(self, vacancy: Vacancy, start: StartDay) -> Bool {
+  claim result == any day in start..=vacancy.contract_end(start) + 60 { @holds(day) }
+
+  // If they share any day, they share the later of their first days.
+  prove start > @last_day() or @holds(max(start, @joining))
   start <= @last_day() and @joining <= vacancy.contract_end(start) + booked_leave
 }

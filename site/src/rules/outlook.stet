@@ -32,9 +32,23 @@ pub fn outlook(
   first = vacancy.joining - (vacancy.joining - today).floor_mod(days_shown)
   var prospects = List<Prospect>(), moved = copy vacancy
   for day in first..min(first + days_shown, last_recorded_day + 1) {
+    invariant moved == Vacancy { ..vacancy, joining: moved.joining }
+    invariant every it in prospects {
+      counts_right(it, crew, Vacancy { ..vacancy, joining: it.day }, opened, today)
+    }
+
     invariant prospects.size == day - first and every at, it in prospects { it.day == first + at }
 
     moved.joining = day
+
+    // The joining date has no bearing on who qualifies.
+    prove every it in crew {
+      is_qualified(it, moved, today) == is_qualified(it, vacancy, today)
+    }
+
+    prove qualified == crew.filter(it => is_qualified(it, moved, today))
+    proof counts_only_the_qualified(crew, moved, opened, today)
+    prove counts_right(prospect(qualified, moved, opened, today), crew, moved, opened, today)
     prospects.push(prospect(qualified, moved, opened, today))
   }
 
@@ -63,13 +77,27 @@ fn prospect(
   opened: Berth?,
   today: RecordedDay,
 ) -> Prospect {
-  judged = qualified.map(it => as_judged(it, vacancy, opened))
   Prospect {
     day: vacancy.joining,
-    ready: judged.count(it => availability(it, vacancy) == :ready),
-    after_renewal: judged.count(
-      it => availability(it, vacancy) == :after_renewal
-        and could_join(it, vacancy, today, vacancy.joining)
+    ready: qualified.count(it => availability(as_judged(it, vacancy, opened), vacancy) == :ready),
+    after_renewal: qualified.count(
+      it => availability(as_judged(it, vacancy, opened), vacancy) == :after_renewal
+        and could_join(as_judged(it, vacancy, opened), vacancy, today, vacancy.joining)
     ),
+  }
+}
+
+// A booking has no bearing on who qualifies, so those who don't can be left out beforehand.
+proof fn counts_only_the_qualified(
+  crew: [Seafarer],
+  vacancy: Vacancy,
+  opened: Berth?,
+  today: RecordedDay,
+) {
+  spec qualified = crew.filter(it => is_qualified(it, vacancy, today))
+  claim counts_right(prospect(qualified, vacancy, opened, today), crew, vacancy, opened, today)
+
+  prove every it in crew {
+    is_qualified(as_judged(it, vacancy, opened), vacancy, today) == is_qualified(it, vacancy, today)
   }
 }

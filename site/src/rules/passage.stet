@@ -62,11 +62,7 @@ pub fn legs(candidate: Candidate, vacancy: Vacancy, today: RecordedDay, span: Pe
   }
 
   // "Booked" is drawn over just the days that a booking holds.
-  claim every leg in result {
-    every day in leg.period.first..=leg.period.last {
-      (leg.phase == :booked) == candidate.seafarer.bookings.any(it => it.holds(day))
-    }
-  }
+  claim every leg in result { shows_bookings(leg, candidate.seafarer.bookings) }
 
   // "Renewing" is never drawn sooner than a renewal has to begin, since that one may not last.
   claim every leg in result {
@@ -89,8 +85,12 @@ pub fn legs(candidate: Candidate, vacancy: Vacancy, today: RecordedDay, span: Pe
   ]
 
   var found = List<Leg>(), first: Int = span.first
-  for (phase, last_day) in last_days {
+  for at, (phase, last_day) in last_days {
+    invariant are_legs_so_far(found, first, last_days, at, bookings, span)
+
     while first <= min(last_day, span.last) {
+      invariant are_legs_so_far(found, first, last_days, at, bookings, span)
+
       leg = next_leg(phase, Period { first, last: min(last_day, span.last) }, bookings, span)
       found.push(leg)
       first = leg.period.last + 1
@@ -100,8 +100,44 @@ pub fn legs(candidate: Candidate, vacancy: Vacancy, today: RecordedDay, span: Pe
   found
 }
 
+pub spec fn shows_bookings(leg: Leg, bookings: [Booking]) -> Bool {
+  every day in leg.period.first..=leg.period.last {
+    (leg.phase == :booked) == bookings.any(it => it.holds(day))
+  }
+}
+
+// The legs fill `span` up to `next`, which is past the phases before `done`. Each leg is a
+// booking's, or lies between its own phase's last day and those of the phases before it.
+spec fn are_legs_so_far(
+  found: [Leg],
+  next: Int,
+  last_days: [(Phase, Int)],
+  done: Int,
+  bookings: [Booking],
+  span: Period,
+) -> Bool {
+  span.first <= next <= span.last + 1
+    and next == (if found.is_empty() { span.first } else { found[found.size - 1].period.last + 1 })
+    and (found.is_empty() or found[0].period.first == span.first)
+    and (every at in 1..found.size { found[at].period.first == found[at - 1].period.last + 1 })
+    and (every at, it in last_days { at >= done or next > min(it.1, span.last) })
+    and (every leg in found { shows_bookings(leg, bookings) })
+    and every leg in found {
+      every at, it in last_days {
+        it.0 != leg.phase
+          or (leg.period.last <= it.1
+            and every sooner in 0..at { last_days[sooner].1 < leg.period.first })
+      }
+    }
+}
+
 // The booking that holds the first of these `days`, or else `phase` until a booking begins.
 fn next_leg(phase: Phase, days: Period, bookings: [Booking], span: Period) -> Leg {
+  require phase != :booked and days.last <= span.last
+  claim result.period.first == days.first and result.period.last <= span.last
+  claim result.phase == :booked or (result.phase == phase and result.period.last <= days.last)
+  claim shows_bookings(result, bookings)
+
   first = days.first
   if bookings.first_where(it => it.holds(first)) is some(booking) {
     return Leg {

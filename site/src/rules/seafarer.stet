@@ -72,6 +72,11 @@ pub fn Seafarer.is_unbooked_for(self, vacancy: Vacancy, start: StartDay) -> Bool
 // The first day on which they could begin a renewal for a contract from `start`. That's once
 // they're ashore, and any booked contract that comes before it has ended.
 pub fn Seafarer.renews_from(self, today: RecordedDay, start: StartDay) -> Day {
+  claim result >= @ashore_from(today)
+    and every it in @bookings { it.last_day() >= start or result > it.contract_end }
+  claim result == @ashore_from(today)
+    or any it in @bookings { it.last_day() < start and result == it.contract_end + 1 }
+
   ended = @bookings.filter(it => it.last_day() < start).map(it => it.contract_end + 1)
   max(@ashore_from(today), ended.max() else today)
 }

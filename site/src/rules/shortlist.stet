@@ -46,6 +46,12 @@ pub fn shortlist(crew: [Seafarer], vacancy: Vacancy, today: RecordedDay) -> Shor
     papers_last(it.seafarer, vacancy) and not is_aboard_or_on_leave(it.seafarer, vacancy.joining)
   }
 
+  // Nobody is listed as ready, or given a date, for a start that clashes with a booking.
+  claim every it in result.ready { it.seafarer.is_unbooked_for(vacancy, vacancy.joining) }
+  claim every it in result.ready + result.after_renewal + result.away {
+    it.seafarer.is_unbooked_for(vacancy, it.earliest)
+  }
+
   Shortlist {
     ready: group(crew, vacancy, today, :ready),
     after_renewal: group(crew, vacancy, today, :after_renewal),

@@ -37,6 +37,10 @@ pub data Vacancy {
 
 // The order in which documents and types were picked makes no difference.
 pub fn Vacancy.is_same_as(self, other: Vacancy) -> Bool {
+  claim self != other or result
+  claim not result
+    or (@ship, @rank, @joining, @months) == (other.ship, other.rank, other.joining, other.months)
+
   @joining == other.joining
     and Vacancy { ..self, papers: other.papers, similar_types: other.similar_types } == other
     and Paper.all.all(it => @papers.has(it) == other.papers.has(it))

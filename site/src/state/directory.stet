@@ -4,7 +4,7 @@ import locale
 import storage
 import widgets/toasts
 import ../rules/berths { Berth, Berths, Refusal, is_record_of, removes }
-import ../rules/calendar { RecordedDay, recorded_day }
+import ../rules/calendar { RecordedDay, last_recorded_day, recorded_day }
 import ../rules/logbook { Service }
 import ../rules/seafarer { Objection, Seafarer }
 import ../rules/trade { Paper, Rank }
@@ -126,6 +126,11 @@ pub fn sign_on(seen: Berth) fails Refusal {
 }
 
 fn Saved.sign_on(edit self, seen: Berth, record_id: Int, day: RecordedDay) fails Refusal {
+  claim succeeds
+    == (old @berths.all.has(seen)
+      and seen.seafarer_id is not none
+      and seen.vacancy.joining <= day
+      and seen.vacancy.contract_end(seen.vacancy.joining) <= last_recorded_day)
   claim if fails { identical(self, old self) } else { removes(@berths.all, old @berths.all, seen) }
 
   // The person who was booked gains the berth's record, and nothing else changes about anyone.

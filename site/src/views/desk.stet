@@ -84,7 +84,11 @@ pub view Desk() {
       </div>
     </aside>
     match @reading {
-      :complete(vacancy) => <Results vacancy={vacancy} berth={@opened_berth} on.move={@request.joining = date_of(value)}>
+      :complete(vacancy) => <Results
+        vacancy={vacancy}
+        berth={@opened_berth}
+        on.move={@request.joining = date_of(value)}
+      >
         <OpenedBerth/>
       </Results>
       :incomplete(problem) => <div>

@@ -143,8 +143,11 @@ pub fn obstacles(seafarer: Seafarer, vacancy: Vacancy, today: RecordedDay) -> Li
   }
 
   clashes = seafarer.bookings.filter(it => it.clashes_with(vacancy, vacancy.joining))
-  late = renewals(seafarer, vacancy, today, vacancy.joining).filter(it => it.in_hand > vacancy.joining)
-  sentences + clashes.map(booked_for) + late.map(it => "{expiry(it, today)}, and can't be renewed in time.")
+  late =
+    renewals(seafarer, vacancy, today, vacancy.joining).filter(it => it.in_hand > vacancy.joining)
+  sentences
+    + clashes.map(booked_for)
+    + late.map(it => "{expiry(it, today)}, and can't be renewed in time.")
 }
 
 // Each document that has to be renewed for the joining date, and the last day to begin.
@@ -153,6 +156,10 @@ pub fn deadlines(seafarer: Seafarer, vacancy: Vacancy, today: RecordedDay) -> Li
     last = date(last_start(renewal.paper, vacancy.joining))
     sentence = "{renewal.paper.label}: start renewing by {last}."
     first = earliest_issue(renewal.paper, vacancy.margin_end(vacancy.joining))
-    if first <= today { sentence } else { "{sentence} One issued before {date(first)} wouldn't last." }
+    if first <= today {
+      sentence
+    } else {
+      "{sentence} One issued before {date(first)} wouldn't last."
+    }
   })
 }
