@@ -96,8 +96,4 @@ proof fn counts_only_the_qualified(
 ) {
   spec qualified = crew.filter(it => is_qualified(it, vacancy, today))
   claim counts_right(prospect(qualified, vacancy, opened, today), crew, vacancy, opened, today)
-
-  prove every it in crew {
-    is_qualified(as_judged(it, vacancy, opened), vacancy, today) == is_qualified(it, vacancy, today)
-  }
 }
