@@ -54,7 +54,8 @@ test "a berth whose joining date has passed can be given a new one" {
   tab = open_office(four_engineers())
   keep_berth(tab, joining: "2027-03-01")
   wait(24h)
-  expect tab.is_visible("The request isn't complete") and is_own(tab)
+  expect tab.texts(css("h1")) == ["Second Engineer for MT Luzon Star, joining Mar 1, 2027"]
+  expect tab.is_visible("The joining date has passed, so there's no shortlist.") and is_own(tab)
   tab.type("Joining date", "2027-03-09")
   tab.click("Update the berth")
   expect listed(tab, 3) == ["Mar 9, 2027 to Dec 9, 2027"]

@@ -13,6 +13,7 @@ import ../state/opened
 import ./berth_bar { BerthBar }
 import ./request_form { RequestForm }
 import ./results { Results }
+import ./wording
 
 // `berth_id` is the berth that was last opened or kept, which the request may since have left.
 data SavedRequest { request: Request, berth_id: Int? = none }
@@ -94,8 +95,14 @@ pub view Desk() {
       :incomplete(problem) => <div>
         <div class="empty" role="status">
           <Icon name={icons.clipboard_pen}/>
-          <h1 id={opened.heading_id} tabindex="-1">"The request isn't complete"</h1>
-          <p>{problem.message}</p>
+          // A berth's own request was complete when it was kept, so its date must have passed.
+          if @own_berth is some(overdue) {
+            <h1 id={opened.heading_id} tabindex="-1">{wording.berth(overdue.vacancy)}</h1>
+            <p>"The joining date has passed, so there's no shortlist."</p>
+          } else {
+            <h1 id={opened.heading_id} tabindex="-1">"The request isn't complete"</h1>
+            <p>{problem.message}</p>
+          }
         </div>
         if @opened_berth is not none { <OpenedBerth/> }
       </div>
