@@ -2,7 +2,8 @@
 
 A seafarer directory for a crewing agency. Enter a shipowner's request, and it works through 280
 made-up service histories to shortlist those who are ready now, and then those who could be after a
-renewal, with the earliest date for each. It runs in the browser, with no server.
+renewal, with the earliest date for each. Keep a request as a berth, book someone for it, and sign
+them on. It runs in the browser, with no server.
 
 It's written in Stet, whose pages are experimental. It has been tried only in Chromium.
 
@@ -34,11 +35,11 @@ It's written in Stet, whose pages are experimental. It has been tried only in Ch
 ## Using it
 
 - **Fill in the request,** or start from a sample. The shortlist follows each change. Each row draws
-  that person's leave and papers against the contract and its margin.
+  that person's leave, bookings and papers against the contract and its margin.
 - **Drag across the columns** to see who would be ready if the joining date moved.
 - **Click a name** for their sea time, service records and documents. There you can record a
   renewal, correct a contract or change their rank, and see their standing change. Closing the file
-  puts the focus on their name, or on the shortlist's or directory's heading if that isn't showing.
+  puts the focus on their name, or on the screen's heading if that isn't showing.
 - **Copy the shortlist** to paste into a message, or look through everyone under **Directory**.
 
 Changes are kept in this browser. The sample's dates are laid out around the day of the first visit,
@@ -95,13 +96,14 @@ These are proved for every input, in site/src/rules and site/src/state/directory
    order of date.
 6. **There's always an earliest date, and it really is the earliest** on which that person could be
    free with every required document either lasting or renewed. It's never in the past, or in a
-   contract or leave. For someone who's ready, it's never after the joining date.
+   contract, leave or booking. For someone who's ready, it's never after the joining date.
 7. **A row has just the renewals that are needed,** each with the first day on which that person
    could have a new document that lasts the voyage.
 8. **The other answers agree.** The counts for other joining dates are those that the shortlist would
    have. A document lasts the voyage only if it reaches the day that's needed, which is never before
    the margin's end. "Papers valid" never covers leave, a contract, or a day past a required
-   document's expiry, and "Renewing" never starts sooner than the slowest renewal has to.
+   document's expiry, and "Renewing" never starts sooner than the slowest renewal has to. "Booked"
+   covers just the chart's days that a booking for another berth holds.
 9. **What's entered reaches the file as it is.** A request or a service record is accepted exactly
    when it's complete and its dates are allowed, and keeps its dates, figures and choices. A record
    or a document is filed exactly when what's on file is still what the officer saw and rule 10
@@ -112,6 +114,20 @@ These are proved for every input, in site/src/rules and site/src/state/directory
     forms confirm one only after "Save anyway" is only tested.
 11. **Changing a rank changes nothing else,** about that person or anyone else. It's filed exactly
     when the rank on file is still the one that the officer saw.
+12. **No two of a person's bookings hold the same day, and no berth has two people.** That's true of
+    every list of berths that the page can make or read, and so of whatever any tab saves.
+13. **Nobody is listed as ready, or given an earliest date, for a start that clashes with their
+    booking for another berth.** In rules 5 to 8, being free takes in bookings, and a renewal waits
+    for the end of a booked contract that comes first. No booking adds a day of sea time.
+14. **A berth is booked, released, updated or removed exactly when** it's still just as the officer
+    saw it, and that's allowed. No other berth changes, and a refusal changes nothing. Booking is
+    allowed for exactly those who are ready or could renew in time. The list is in order of joining
+    date, and then as kept.
+15. **A berth's status is the first that fits.** It's "Booked" only while its person is ready, and a
+    berth whose person couldn't go as they are always has a status that the tab counts.
+16. **Signing on removes that berth and gives its person one record,** with its ship, type, rank and
+    dates and 60 days of leave. Nothing else changes about anyone, and it's refused before the
+    joining date, or once the berth has gone.
 
 Where the proofs stop:
 
@@ -128,12 +144,17 @@ These are only tested:
 
 - The figures in the table below, and that the forms offer every rank, ship type, document, contract,
   margin and look back.
+- That an action works on what's saved at that moment, even in a tab that hasn't heard of it, and the
+  reason that a refusal gives.
+- Whether a request is still its berth's. It's proved only that the very same vacancy is, and that
+  one with another ship, rank, joining date or contract isn't.
+- What a status says after its name: the number ready, the documents and their days, and the risks.
 - The order of those who share a date, and of those who are ruled out.
 - The count of a record's repeated days, the drawings apart from what rule 8 says, and the
   directory's other columns.
 - That the sample's dates stay put, that each tab keeps its request, and that a row's words never
   advise a renewal that wouldn't last.
-- Where the focus goes when a file closes.
+- Where the focus goes when a file closes, or a berth's button has done its job.
 - The forms, saving, removing, two tabs at once, and all that the page draws or copies. Page tests
   read those figures back from a small directory, and compare them with answers that were worked out
   by hand. One finds everyone of the berth's rank on the page, in a directory of 280.
@@ -152,7 +173,7 @@ The limits on dates, months and leave are checked as the page runs, when a form 
 - Renewals can start today, or once someone is ashore, and go on side by side, even during leave.
   For a joining that's far off, one waits until the new document would last, and the row says so.
 - Someone who would join late still serves a whole contract, so their papers have to last longer.
-- Those who qualify but are aboard or on leave get a third group, also with their earliest dates.
+- Those who qualify but aren't free get a third group, also with their earliest dates.
 - Each tab keeps a request of its own, and a new tab starts from the one that was last changed. A
   sample that replaces an entered request has an Undo.
 - If another tab has changed or removed what a form was opened on, Save shows that and asks first.
@@ -162,6 +183,28 @@ The limits on dates, months and leave are checked as the page runs, when a form 
 - Undo puts back a removed document or record, unless a newer one has been saved since. Its dates
   aren't questioned.
 - A name under "Ruled out" counts as showing only while that group is unfolded.
+
+For berths:
+
+- A request is a berth's if that berth was the last to be kept or opened in this tab, and they ask
+  the same. Changing it back makes it the berth's again. A reload keeps that, and so does a new tab.
+- On a booked berth's shortlist, the columns count its person as booked on every day but the berth's
+  own, since a request for any other day isn't that berth's.
+- Opening a berth has an Undo if it replaces an entered request, and removing one always does.
+  Release and Sign on don't ask, and have no Undo.
+- An overdue berth has no shortlist, like any request whose date has passed. It can still be signed
+  on or released, or if it's unbooked, given a new date or removed.
+- Sign on is offered whatever the status. It's refused for a contract that would end after 2099,
+  which no record can hold.
+- Any action is refused on a berth that another tab has changed since this one drew it. The page
+  then shows it as it is now.
+- In the directory, someone at home who has a booking is "Booked", and "Free from" is after their
+  last booking, though a short contract may fit before it.
+- A row draws a booking over any leave that it overlaps, and as an arrow if it's past the chart's
+  edge. The copied shortlist has the row's words, so it names a person's other ships.
+- A file that's opened from the list of berths is measured against that row's berth.
+- If two tabs save within a few milliseconds, one's change can be lost, since the browser has no
+  lock. What's left still keeps rule 12.
 
 How long a renewal takes and lasts is made up. A new document's term begins on the day of issue.
 
@@ -178,8 +221,8 @@ How long a renewal takes and lasts is made up. A new document's term begins on t
 ## The code
 
 In site/src, rules/ has the plain functions and their claims, with the longer lemmas in
-rules/proofs. sample/ makes up the people, state/ keeps them, and views/ draws them. Each file's
-tests are beside it.
+rules/proofs. sample/ makes up the people, state/ keeps them and the berths, and views/ draws them.
+Each file's tests are beside it.
 
 It uses Stet's look, data table, dialogs, tabs, toasts, tooltips, MultiSelect, avatars and icons.
 The shortlist is a plain list and not a data table, since its order is part of the answer and

@@ -13,6 +13,10 @@ import ./vacancy { Vacancy }
 pub data Berth { key id: Int, vacancy: Vacancy, seafarer_id: Int? = none }
 
 pub fn Berth.booking(self) -> Booking {
+  claim every day: Int {
+    result.holds(day) == (@vacancy.joining <= day <= @vacancy.contract_end(@vacancy.joining) + 60)
+  }
+
   Booking {
     berth_id: @id,
     ship: @vacancy.ship.trim(),
