@@ -40,7 +40,8 @@ It's written in Stet, whose pages are experimental. It has been tried only in Ch
 - **Click a name** for their sea time, service records and documents. There you can record a
   renewal, correct a contract or change their rank, and see their standing change. Closing the file
   puts the focus on their name, or on the screen's heading if that isn't showing.
-- **Copy the shortlist** to paste into a message, or look through everyone under **Directory**.
+- **Copy the shortlist** to paste into a message, or look through everyone under **Directory**. In
+  the copy, a booking for another berth reads "Booked elsewhere", with its dates and no ship.
 
 Changes are kept in this browser. The sample's dates are laid out around the day of the first visit,
 and stay there. **Restore the sample** lays them out afresh around today.
@@ -50,13 +51,17 @@ and stay there. **Restore the sample** lays them out afresh around today.
 - **Keep this berth** saves a complete request that names its ship. **Berths** lists them by joining
   date, and then in the order kept. Opening one shows its shortlist. A request that then differs
   isn't that berth's, and alters it only on **Update the berth**. Only an unbooked berth can be
-  updated or removed.
+  updated or removed. On a berth's own shortlist, the button reads **Keep another like it**.
 - **Book** is offered for exactly those who are ready, or could renew in time for the joining date.
   A booking holds them from then through the contract's end and 60 days of leave, whatever its
   status, until **Release** or **Sign on**. It never blocks a correction to their file.
 - **A booking counts on every shortlist except its own berth's.** Someone is free for a start only if
   no booking holds a day from then through that contract's end and 60 days of leave. For a start
   after a booking, renewals begin once that booking's contract has ended.
+- **Move the date** gives a booked berth a new joining date, from today through 2099, even when it's
+  overdue. It keeps its person and the rest of its request, and its shortlist follows if that's open
+  in this tab. Papers or leave that no longer fit don't stop a move, and the status shows them. A
+  move is refused if the booking would then share a day with another of that person's.
 - **Sign on,** from the joining date onward, replaces a booked berth with one service record.
 - An action that another tab has made impossible is refused, with the reason. **Restore the sample**
   clears the berths.
@@ -77,6 +82,8 @@ These must always hold:
 - Nobody is listed as ready, or given an earliest date, for a start that clashes with their booking
   for another berth.
 - A booking never adds a day of sea time, and a berth says "Booked" only while its person is ready.
+- A move changes that berth's joining date, and nothing else that's saved about any berth or person.
+- After a move, a berth says "Booked" only if its person is ready for the new date.
 
 ## The rules that it keeps
 
@@ -201,7 +208,7 @@ For berths:
 - In the directory, someone at home who has a booking is "Booked", and "Free from" is after their
   last booking, though a short contract may fit before it.
 - A row draws a booking over any leave that it overlaps, and as an arrow if it's past the chart's
-  edge. The copied shortlist has the row's words, so it names a person's other ships.
+  edge.
 - A file that's opened from the list of berths is measured against that row's berth.
 - If two tabs save within a few milliseconds, one's change can be lost, since the browser has no
   lock. What's left still keeps rule 12.
