@@ -62,6 +62,7 @@ pub type Refusal =
   | taken(seafarer_id: Int)
   | not_booked
   | cannot_join(Seafarer)
+  | clashes(Booking)
   | not_begun
   | ends_past_2099
 
@@ -221,6 +222,37 @@ pub fn Berths.release(edit self, seen: Berth) fails Refusal {
   at = @find(seen)
   if seen.seafarer_id is none { fail Refusal.not_booked }
   @all[at].seafarer_id = none
+}
+
+pub fn Berth.moved_to(self, joining: RecordedDay) -> Berth {
+  claim result.vacancy.joining == joining
+  claim (result.id, result.seafarer_id) == (@id, @seafarer_id)
+  claim identical(Vacancy { ..result.vacancy, joining: @vacancy.joining }, @vacancy)
+
+  Berth { ..self, vacancy: Vacancy { ..@vacancy, joining } }
+}
+
+// The ship comes when it comes, so its person's file has no say, and the status shows any trouble.
+// But nobody can be promised to two ships for one day.
+pub fn Berths.move(edit self, seen: Berth, joining: RecordedDay) fails Refusal {
+  claim succeeds
+    == (old @all.has(seen) and seen.seafarer_id is not none and every other in old @all {
+      other.id == seen.id or can_both_stand(other, seen.moved_to(joining))
+    })
+
+  claim if succeeds {
+    replaces(@all, old @all, seen.moved_to(joining))
+  } else {
+    identical(self, old self)
+  }
+
+  (at, moved) = (@find(seen), seen.moved_to(joining))
+  if seen.seafarer_id is none { fail Refusal.not_booked }
+  if @all.first_where(it => it.id != seen.id and not can_both_stand(it, moved)) is some(other) {
+    fail Refusal.clashes(other.booking())
+  }
+
+  @all[at] = moved
 }
 
 pub fn Berth.can_sign_on(self, today: RecordedDay) -> Bool {

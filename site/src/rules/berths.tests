@@ -108,3 +108,40 @@ test "nobody signs on before the joining date, twice, or for a contract that no 
   expect berths.sign_on(soon, 2, day("2027-03-22")) fails Refusal.gone
   expect berths.sign_on(last, 3, day("2099-12-31")) fails Refusal.ends_past_2099
 }
+
+// Ana has a berth on each of these dates.
+fn booked_on(dates: [Str]) -> Berths {
+  var berths = kept(dates)
+  for at in 0..dates.size {
+    berths.book(copy berths.all[at], engineer("Ana", id: 7), today)
+  }
+
+  berths
+}
+
+test "a move changes just that berth's date, and may overlap its old days or someone else's" {
+  var berths = kept(["2027-03-22", "2027-03-29", "2027-04-05"])
+  for at in 0..2 {
+    berths.book(copy berths.all[at], engineer("Ana", id: 7 + at), today)
+  }
+
+  var expected = copy berths.all
+  expected[0].vacancy.joining = day("2027-03-29")
+  berths.move(copy berths.all[0], day("2027-03-29"))
+  expect berths.all == expected
+  expect berths.move(copy berths.all[2], day("2027-03-29")) fails Refusal.not_booked
+}
+
+test "a move can come up to the person's other booking from either side, but can't share a day" {
+  // The berth that stays holds March 1, 2028 through January 30, 2029.
+  var berths = booked_on(["2027-03-22", "2028-03-01"])
+  other = berths.all[1].booking()
+  for date in ["2027-04-01", "2028-03-01", "2029-01-30"] {
+    expect berths.move(copy berths.all[0], day(date)) fails Refusal.clashes(_)
+  }
+
+  for date in ["2027-03-31", "2029-01-31"] {
+    berths.move(copy berths.all[0], day(date))
+    expect berths.all[0].vacancy.joining == day(date) and berths.all[1].booking() == other
+  }
+}

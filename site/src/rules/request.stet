@@ -26,6 +26,17 @@ pub table Problem | message: Str {
   no_minimum      | "Enter each sea time minimum as 0 to 600 whole months, where 0 asks for none."
 }
 
+pub fn joining_day(entered: time.Date?, today: RecordedDay) -> RecordedDay fails Problem {
+  claim succeeds == (entered is some(date) and today <= time.epoch_day(date) and date.year < 2100)
+  claim if succeeds {
+    today <= result and entered == time.date_of_epoch_day(result)
+  }
+
+  date = entered else fail Problem.no_joining
+  if date.day_number() < today { fail Problem.joining_passed }
+  recorded_day(date) else fail Problem.no_joining
+}
+
 pub fn Request.of(vacancy: Vacancy) -> Request {
   Request {
     ship: vacancy.ship,
@@ -70,14 +81,11 @@ pub fn Request.vacancy(self, today: RecordedDay) -> Vacancy fails Problem {
       and every paper: Paper { result.papers.has(paper) == @papers.has(paper) }
   }
 
-  date = @joining else fail Problem.no_joining
-  if date.day_number() < today { fail Problem.joining_passed }
-
   Vacancy {
     ship: @ship,
     rank: @rank,
     vessel_type: @vessel_type,
-    joining: recorded_day(date) else fail Problem.no_joining,
+    joining: joining_day(@joining, today),
     months: @months,
     margin: @margin,
     papers: Paper.all.filter(paper => @papers.has(paper)),

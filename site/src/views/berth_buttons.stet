@@ -64,13 +64,20 @@ action remove(berth: Berth) {
 
 // The tab has caught up with the others by now, so the button that was pressed may be gone.
 pub fn show_refusal(refusal: Refusal, vacancy: Vacancy) {
+  toasts.show(reason(refusal, vacancy), kind: :error, duration: 15s)
+  if refusal is not :no_ship { Window.focus(opened.heading_id) }
+}
+
+pub fn reason(refusal: Refusal, vacancy: Vacancy) -> Text {
   ship = vacancy.ship.trim()
-  reason: Text = match refusal {
+  match refusal {
     :no_ship => "A berth has to name its ship. Enter the ship's name in the request."
     :gone => "Another tab has removed the berth on {ship}, or signed someone on for it."
     :changed => "Another tab has updated the berth on {ship}. Look at it again first."
     :taken(id) => "Another tab has booked {directory.newest(id).name} for {ship}."
     :not_booked => "Another tab has released the booking for {ship}."
+    :clashes(other) =>
+      "The contract or its leave would overlap another booking. {wording.booked_for(other)}"
     :not_begun => "Nobody can sign on before the joining date."
     :ends_past_2099 => "A service record can't end after 2099."
     :cannot_join(seafarer) => {
@@ -78,7 +85,4 @@ pub fn show_refusal(refusal: Refusal, vacancy: Vacancy) {
       "{seafarer.name} can't be booked for {ship}. {obstacles.join(" ")}"
     }
   }
-
-  toasts.show(reason, kind: :error, duration: 15s)
-  if refusal is not :no_ship { Window.focus(opened.heading_id) }
 }

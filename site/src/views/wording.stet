@@ -92,7 +92,7 @@ pub fn commitments(seafarer: Seafarer, today: RecordedDay) -> List<Text> {
   sentences + seafarer.bookings.sorted_by(it => it.joining).map(booked_for)
 }
 
-fn booked_for(booking: Booking) -> Text {
+pub fn booked_for(booking: Booking) -> Text {
   dates = "{date(booking.joining)} to {date(booking.contract_end)}"
   "Booked for {booking.ship}, {dates}, with leave through {date(booking.last_day())}."
 }
