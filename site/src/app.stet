@@ -11,9 +11,11 @@ import ./rules/berths { Berth }
 import ./rules/calendar { RecordedDay }
 import ./rules/vacancy { Vacancy }
 import ./state/directory
+import ./state/moving
 import ./state/opened
 import ./views/berth_list { BerthList }
 import ./views/desk { Desk }
+import ./views/move_form { MoveForm }
 import ./views/roster { Roster }
 import ./views/seafarer_file { SeafarerFile }
 import ./views/wording
@@ -77,6 +79,14 @@ view Page() {
       vacancy={file_vacancy(opened.from_berth, desk.vacancy, directory.today)}
       opened_berth={if opened.from_berth is none { desk.opened_berth } else { opened.from_berth }}
       on.close={opened.close()}
+    />
+  }
+  if moving.berth is some(seen) {
+    <MoveForm
+      key={seen.id}
+      seen={seen}
+      on.move={desk.follow_move(seen, value)}
+      on.close={moving.end()}
     />
   }
   <ConfirmDialog/>

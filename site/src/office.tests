@@ -70,8 +70,10 @@ pub fn open_office(crew: List<Seafarer> = small_crew()) -> BrowserTab {
   tab
 }
 
-pub fn saved_crew(tab: BrowserTab) -> List<Seafarer> {
-  json.decode<Saved>(tab.stored(:local, "directory") else panic("nothing is saved")).crew
+pub fn saved_crew(tab: BrowserTab) -> List<Seafarer> { json.decode<Saved>(saved_text(tab)).crew }
+
+pub fn saved_text(tab: BrowserTab) -> Text {
+  tab.stored(:local, "directory") else panic("nothing is saved")
 }
 
 pub fn enter_request(tab: BrowserTab, ship: Str, joining: Str) {
@@ -83,6 +85,13 @@ pub fn enter_request(tab: BrowserTab, ship: Str, joining: Str) {
 pub fn keep_berth(tab: BrowserTab, ship: Str = "MT Luzon Star", joining: Str = "2027-03-22") {
   enter_request(tab, ship, joining)
   tab.click("Keep this berth")
+}
+
+pub fn luzon_with(name: Str, crew: List<Seafarer> = four_engineers()) -> BrowserTab {
+  tab = open_office(crew)
+  keep_berth(tab)
+  tab.click("Book {name}")
+  tab
 }
 
 // What the buttons call the tanker's berth.
@@ -99,6 +108,15 @@ pub fn listed(tab: BrowserTab, column: Int) -> List<Text> {
 pub fn open_berth(tab: BrowserTab, ship: Str) {
   tab.click(css(berths_tab))
   tab.click(css("#berths .ship", text: ship))
+}
+
+// What its button is called, while Ana has the tanker's berth.
+pub const move_luzon = "Move the date for Ana on MT Luzon Star"
+
+pub fn move_date(tab: BrowserTab, joining: Str, button: Str = move_luzon) {
+  tab.press_in(button, "enter")
+  tab.type("New joining date", joining)
+  tab.press_in("Move", "enter")
 }
 
 // Moves on by whole days with the page shut, since an open one wakes each minute.

@@ -3,7 +3,7 @@ import json { Json }
 import locale
 import storage
 import widgets/toasts
-import ../rules/berths { Berth, Berths, Refusal, is_record_of, removes }
+import ../rules/berths { Berth, Berths, Refusal, is_record_of, removes, replaces }
 import ../rules/calendar { RecordedDay, last_recorded_day, recorded_day }
 import ../rules/logbook { Service }
 import ../rules/seafarer { Objection, Seafarer }
@@ -119,6 +119,22 @@ pub fn book(seen: Berth, id: Int) fails Refusal {
 }
 
 pub fn release(seen: Berth) fails Refusal { @saved.change(it => it.berths.release(seen)) }
+
+pub fn move_berth(seen: Berth, joining: RecordedDay) fails Refusal {
+  @saved.change(it => it.move_berth(seen, joining))
+}
+
+fn Saved.move_berth(edit self, seen: Berth, joining: RecordedDay) fails Refusal {
+  // Nothing that's saved changes, except that berth's joining date.
+  claim identical(self, Saved { ..old self, berths: @berths })
+  claim if succeeds {
+    old @berths.all.has(seen) and replaces(@berths.all, old @berths.all, seen.moved_to(joining))
+  } else {
+    identical(self, old self)
+  }
+
+  @berths.move(seen, joining)
+}
 
 pub fn sign_on(seen: Berth) fails Refusal {
   (record_id, day) = (new_id(), @today)

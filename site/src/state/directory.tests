@@ -1,7 +1,8 @@
 import json
 import test_tabs { BrowserTab, css, open_tab, role, wait }
 import ../office {
-  days_later, four_engineers, listed, luzon, open_berth, open_office, saved_crew, small_crew,
+  days_later, four_engineers, listed, luzon, open_berth, open_office, saved_crew, saved_text,
+  small_crew,
 }
 import ../rules/examples { day }
 
@@ -82,10 +83,6 @@ test "no date on file changes unless the officer changes it" {
   }
 
   expect at_first.size == 25 and expiry_dates(tab) == at_first
-}
-
-fn saved_text(tab: BrowserTab) -> Text {
-  tab.stored(:local, "directory") else panic("nothing is saved")
 }
 
 // Takes `steps` in another tab, and leaves `tab` showing what was there before them.

@@ -1,10 +1,11 @@
-// What can be done to a berth, from its shortlist or from the list. Each button goes once it has
-// done its job, so the focus then moves to the person's name or the screen's heading.
+// What can be done to a berth, from its shortlist or from the list. Most buttons go once they have
+// done their job, so the focus then moves to the person's name or the screen's heading.
 import widgets/toasts
 import ../rules/berths { Berth, Refusal }
 import ../rules/seafarer { Seafarer }
 import ../rules/vacancy { Vacancy }
 import ../state/directory
+import ../state/moving
 import ../state/opened
 import ./wording
 
@@ -31,6 +32,14 @@ pub view BerthButtons(berth: Berth) {
         "Sign on"
       </button>
     }
+    <button
+      class="small"
+      aria-label="Move the date for {name} on {ship}"
+      aria-haspopup="dialog"
+      on.click={moving.begin(berth)}
+    >
+      "Move the date"
+    </button>
     <button class="small" aria-label="Release {name} from {ship}" on.click={release(berth)}>
       "Release"
     </button>

@@ -4,7 +4,7 @@ import json { Json }
 import storage
 import widgets/toasts
 import ../rules/berths { Berth }
-import ../rules/calendar { date_of }
+import ../rules/calendar { RecordedDay, date_of }
 import ../rules/request { Problem, Request }
 import ../rules/vacancy { Vacancy }
 import ../sample/requests { sample_requests }
@@ -68,6 +68,11 @@ action replace_request(take next: Request, next_berth_id: Int?) {
 pub fn open_berth(berth: Berth) {
   replace_request(Request.of(berth.vacancy), berth.id)
   Window.focus(opened.heading_id)
+}
+
+// A berth's own shortlist stays its own when the berth moves. Any other request is left alone.
+pub fn follow_move(was: Berth, joining: RecordedDay) {
+  if @berth_id == was.id and @request.asks_for(was.vacancy) { @request.joining = date_of(joining) }
 }
 
 pub view Desk() {

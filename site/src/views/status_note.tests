@@ -1,22 +1,15 @@
 import test_tabs { BrowserTab, css, open_tab, role, wait }
 import ../office {
-  days_later, enter_request, four_engineers, keep_berth, listed, open_berth, open_office,
+  days_later, enter_request, four_engineers, keep_berth, listed, luzon_with, open_berth,
+  open_office,
 }
 import ../rules/examples { day }
-import ../rules/seafarer { Seafarer }
 
 with test_tabs
 
 fn shown(tab: BrowserTab) -> List<Text> { tab.texts(css(".status-note")) }
 
 fn counted(tab: BrowserTab) -> List<Text> { tab.texts(css(".masthead .troubled")) }
-
-fn luzon_with(name: Str, crew: List<Seafarer> = four_engineers()) -> BrowserTab {
-  tab = open_office(crew)
-  keep_berth(tab)
-  tab.click("Book {name}")
-  tab
-}
 
 test "an open berth says how many are ready, without those who are booked for its twin" {
   set_time_limit(120s)

@@ -1,0 +1,160 @@
+import test_tabs { BrowserTab, css, open_tab, role }
+import ../office {
+  berths_tab, days_later, enter_request, four_engineers, keep_berth, listed, luzon_with, move_date,
+  move_luzon, open_berth, saved_crew, saved_text,
+}
+import ../rules/examples { day }
+
+with test_tabs
+
+fn status(tab: BrowserTab) -> List<Text> { tab.texts(css(".status-note")) }
+
+fn key_dates(tab: BrowserTab) -> List<Text> { tab.texts(css(".key-dates dd")) }
+
+fn counted(tab: BrowserTab) -> List<Text> { tab.texts(css(".masthead .troubled")) }
+
+fn marked(tab: BrowserTab) -> List<Text> { tab.texts(css(".candidate:has(.booked) h3")) }
+
+fn complaint(tab: BrowserTab) -> List<Text> { tab.texts(css("dialog form [role=alert]")) }
+
+test "a moved berth keeps its shortlist and its person, and everything follows the new date" {
+  set_time_limit(120s)
+  tab = luzon_with("Ana")
+  before = saved_text(tab)
+  move_date(tab, "2027-03-29")
+  expect saved_text(tab)
+    == before.replace("\"joining\":{day("2027-03-22")}", "\"joining\":{day("2027-03-29")}")
+  expect marked(tab) == ["Ana"] and status(tab) == ["Booked"]
+  expect not tab.is_visible("New joining date")
+  tab.reload()
+  for each_tab in [tab, open_tab("/")] {
+    expect marked(each_tab) == ["Ana"] and status(each_tab) == ["Booked"]
+    expect key_dates(each_tab) == ["Mar 29, 2027", "Dec 29, 2027", "Mar 29, 2028"]
+  }
+
+  tab.click("Ana")
+  expect tab.has_text(css("dialog hgroup p"), "Dec 29, 2027, with leave through Feb 27, 2028.")
+  tab.press("escape")
+  enter_request(tab, "MT Visayas", "2027-04-05")
+  expect tab.texts(css("#away :is(h3, .earliest strong, .badge)"))
+    == ["Ana", "Feb 28, 2028", "329 days late"]
+  tab.click(role(:tab, "Directory"))
+  expect tab.texts(css("tbody tr:first-of-type td:is(:nth-child(4), :nth-child(5))"))
+    == ["Booked Booked for MT Luzon Star, Mar 29, 2027.", "Feb 28, 2028"]
+}
+
+test "an overdue berth moves to a day from today through 2099, and is signed on from then" {
+  set_time_limit(120s)
+  var tab = days_later(luzon_with("Ana"), 24)
+  if each(false, true) { tab.click(css(berths_tab)) }
+  expect status(tab) == ["Overdue The joining date was 3 days ago."] and counted(tab) == ["1"]
+  before = saved_text(tab)
+  for (date, why) in [
+    ("2027-03-24", "The joining date has passed. Enter today or a later day."),
+    ("2100-01-01", "Enter a joining date, before the year 2100."),
+    ("", "Enter a joining date, before the year 2100."),
+  ] {
+    move_date(tab, date)
+    expect complaint(tab) == [why] and saved_text(tab) == before
+    tab.press("escape")
+  }
+
+  sign_on = "Sign on Ana for MT Luzon Star"
+  move_date(tab, "2027-03-29")
+  expect status(tab) == ["Booked"] and counted(tab).is_empty() and not tab.is_visible(sign_on)
+  tab = days_later(tab, 4)
+  tab.click(sign_on)
+  expect saved_crew(tab)[0].services[1..].map(it => (it.signed_on, it.signed_off))
+    == [(day("2027-03-29"), day("2027-12-29"))]
+}
+
+test "cancelling changes nothing, and the next move starts from the berth's own date" {
+  tab = luzon_with("Ana")
+  before = saved_text(tab)
+  for (control, key) in [("Cancel", "enter"), ("New joining date", "escape")] {
+    tab.press_in(move_luzon, "enter")
+    expect tab.value("New joining date") == "2027-03-22"
+    tab.type("New joining date", "2027-03-29")
+    tab.press_in(control, key)
+    expect not tab.is_visible("New joining date") and saved_text(tab) == before
+    expect marked(tab) == ["Ana"] and key_dates(tab)[0] == "Mar 22, 2027"
+  }
+}
+
+test "a document that no longer lasts doesn't stop a move, and the status shows it" {
+  var ana = four_engineers()[0]
+  ana.papers[:medical] = day("2028-03-22")
+  tab = luzon_with("Ana", [ana])
+  expect status(tab) == ["Booked"]
+  move_date(tab, "2027-03-23")
+  expect status(tab) == ["Renewal due Medical certificate: start renewing by Mar 20, 2027."]
+  move_date(tab, "2027-03-22")
+  expect status(tab) == ["Booked"]
+}
+
+test "nor does leave that isn't over" {
+  tab = luzon_with("Ben")
+  move_date(tab, "2027-03-21", "Move the date for Ben on MT Luzon Star")
+  expect marked(tab) == ["Ben"] and status(tab) == ["At risk On leave through Mar 21."]
+}
+
+test "a later date can leave time for a renewal again" {
+  tab = days_later(luzon_with("Cy"), 19)
+  expect status(tab)
+    == ["At risk Medical certificate expires Jun 1, 2027, and can't be renewed in time."]
+  move_date(tab, "2027-03-23", "Move the date for Cy on MT Luzon Star")
+  expect status(tab) == ["Renewal due Medical certificate: start renewing by Mar 20, 2027."]
+}
+
+test "a move from the list puts the berth in its new place, and leaves the others as they were" {
+  set_time_limit(120s)
+  tab = luzon_with("Ana")
+  keep_berth(tab, "MT Visayas", "2027-04-05")
+  tab.click("Book Ben")
+  visayas = "Apr 5, 2027 to Jan 5, 2028"
+  tab.click(css(berths_tab))
+  move_date(tab, "2027-05-31")
+  expect listed(tab, 1) == ["MT Visayas", "MT Luzon Star"] and listed(tab, 4) == ["Ben", "Ana"]
+  expect listed(tab, 3) == [visayas, "May 31, 2027 to Feb 29, 2028"]
+  tab.click(role(:tab, "Shortlist"))
+  expect marked(tab) == ["Ben"] and key_dates(tab)[0] == "Apr 5, 2027"
+  open_berth(tab, "MT Luzon Star")
+  expect key_dates(tab) == ["May 31, 2027", "Feb 29, 2028", "May 29, 2028"]
+
+  tab.click(css(berths_tab))
+  move_date(tab, "2027-04-05")
+  expect listed(tab, 1) == ["MT Luzon Star", "MT Visayas"] and listed(tab, 4) == ["Ana", "Ben"]
+  expect listed(tab, 3) == [visayas, visayas] and status(tab) == ["Booked", "Booked"]
+  tab.click(role(:tab, "Shortlist"))
+  expect marked(tab) == ["Ana"] and key_dates(tab)[0] == "Apr 5, 2027"
+}
+
+test "a request that has left the berth, or is its twin's, stays as it is" {
+  set_time_limit(120s)
+  tab = luzon_with("Ana")
+  if each(false, true) { tab.type("Contract", "3 months") } else { tab.click("Keep this berth") }
+  tab.click(css(berths_tab))
+  expect tab.count(css("button", text: "Move the date")) == 1
+  move_date(tab, "2027-03-29")
+  expect listed(tab, 3).last() == "Mar 29, 2027 to Dec 29, 2027"
+  tab.click(role(:tab, "Shortlist"))
+  expect key_dates(tab)[0] == "Mar 22, 2027" and marked(tab).is_empty()
+}
+
+test "a move onto the person's other booking is refused, and another date can be tried" {
+  set_time_limit(120s)
+  tab = luzon_with("Ana")
+  keep_berth(tab, "MT Visayas", "2028-02-28")
+  tab.click("Book Ana")
+  tab.click(css(berths_tab))
+  before = saved_text(tab)
+  move_date(tab, "2027-03-30")
+  expect saved_text(tab) == before
+    and complaint(tab) == [
+      "The contract or its leave would overlap another booking. Booked for MT Visayas, Feb 28, 2028 to Nov 28, 2028, with leave through Jan 27, 2029.",
+    ]
+  tab.type("New joining date", "2027-03-29")
+  tab.press_in("Move", "enter")
+  expect listed(tab, 3) == ["Mar 29, 2027 to Dec 29, 2027", "Feb 28, 2028 to Nov 28, 2028"]
+  expect status(tab) == ["Booked", "Booked"]
+}
