@@ -59,6 +59,7 @@ pub type Refusal =
   | no_ship
   | gone
   | changed
+  | moved(joining: RecordedDay)
   | taken(seafarer_id: Int)
   | not_booked
   | cannot_join(Seafarer)
@@ -315,6 +316,11 @@ fn Berths.find(self, seen: Berth) -> Int fails Refusal {
   at = @all.find_where(it => it.id == seen.id) else fail Refusal.gone
   if @all[at].seafarer_id != seen.seafarer_id {
     fail Refusal.taken(@all[at].seafarer_id else fail Refusal.not_booked)
+  }
+
+  joining = @all[at].vacancy.joining
+  if seen.seafarer_id is not none and joining != seen.vacancy.joining {
+    fail Refusal.moved(joining)
   }
 
   if @all[at].vacancy != seen.vacancy { fail Refusal.changed }

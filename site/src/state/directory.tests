@@ -1,8 +1,8 @@
 import json
 import test_tabs { BrowserTab, css, open_tab, role, wait }
 import ../office {
-  days_later, four_engineers, listed, luzon, open_berth, open_office, saved_crew, saved_text,
-  small_crew,
+  days_later, four_engineers, listed, luzon, luzon_with, move_date, move_luzon, open_berth,
+  open_office, saved_crew, saved_text, small_crew,
 }
 import ../rules/examples { day }
 
@@ -182,4 +182,68 @@ test "a tab that hasn't heard of a booking keeps it when it saves something else
   unheard_by(second, () => first.click("Book Ana"))
   second.click("Keep this berth")
   expect listed(second, 4) == ["Ana", "Nobody", "Nobody"]
+}
+
+test "a tab that hasn't heard of a move can't sign on or release for the old date" {
+  first = days_later(luzon_with("Ana"), 21)
+  second = open_tab("/")
+  unheard_by(second, () => move_date(first, "2027-03-29"))
+  expect_refusal(
+    second,
+    each("Sign on Ana for MT Luzon Star", "Release Ana from MT Luzon Star"),
+    "Another tab has moved the berth on MT Luzon Star to Mar 29, 2027.",
+  )
+  expect saved_crew(second) == four_engineers()
+}
+
+type Timing = begun_after | begun_before | begun_before_and_heard
+
+test "a tab can't move a berth that another has moved, released or signed on, whenever it began" {
+  set_time_limit(120s)
+  first = days_later(luzon_with("Ana"), 21)
+  second = open_tab("/")
+  if each(false, true) { second.click(css(office.berths_tab)) }
+  (control, reason) = each(
+    (move_luzon, "Another tab has moved the berth on MT Luzon Star to Mar 29, 2027."),
+    ("Release Ana from MT Luzon Star", "Another tab has released the booking for MT Luzon Star."),
+    (
+      "Sign on Ana for MT Luzon Star",
+      "Another tab has removed the berth on MT Luzon Star, or signed someone on for it.",
+    ),
+  )
+
+  timing = each(Timing.all)
+  if timing != :begun_after { second.click(move_luzon) }
+  if timing == :begun_before_and_heard {
+    act(first, control)
+  } else {
+    unheard_by(second, () => act(first, control))
+  }
+
+  if timing == :begun_after { second.click(move_luzon) }
+  second.type("New joining date", "2027-04-05")
+  expect_refusal(second, "Move", reason)
+  expect not second.is_visible("New joining date")
+}
+
+fn act(tab: BrowserTab, control: Str) {
+  if control == move_luzon { move_date(tab, "2027-03-29") } else { tab.click(control) }
+}
+
+test "a tab that hasn't heard of someone's second booking can't move their first onto it" {
+  set_time_limit(120s)
+  first = luzon_with("Ana")
+  second = open_tab("/")
+  office.keep_berth(first, "MT Visayas", "2028-02-21")
+  unheard_by(second, () => first.click("Book Ana"))
+  before = saved_text(second)
+  move_date(second, "2027-03-23")
+  expect second.has_text(css("dialog form"), "Booked for MT Visayas, Feb 21, 2028")
+  expect saved_text(second) == before
+
+  // A date that fits is taken, and the other tab's booking is kept.
+  second.type("New joining date", "2027-03-21")
+  second.press_in("Move", "enter")
+  expect listed(second, 3) == ["Mar 21, 2027 to Dec 21, 2027", "Feb 21, 2028 to Nov 21, 2028"]
+  expect listed(second, 4) == ["Ana", "Ana"]
 }
