@@ -94,11 +94,11 @@ fn unheard_by(tab: BrowserTab, steps: fn()) {
   tab.store(:local, "directory", after, is_heard: false)
 }
 
-fn expect_refusal(tab: BrowserTab, control: Str, reason: Str) {
+fn expect_refusal(tab: BrowserTab, control: Str, reason: Str, focus: Text = css("h1")) {
   before = saved_text(tab)
   tab.press_in(control, "enter")
   expect tab.texts(css(".toast[data-kind=error]")) == ["{reason} ×"]  // That is its Dismiss button.
-  expect saved_text(tab) == before and tab.is_focused(css("h1"))
+  expect saved_text(tab) == before and tab.is_focused(focus)
 }
 
 // Both tabs are on Luzon's shortlist, and Visayas is kept too.
@@ -202,7 +202,8 @@ test "a tab can't move a berth that another has moved, released or signed on, wh
   set_time_limit(120s)
   first = days_later(luzon_with("Ana"), 21)
   second = open_tab("/")
-  if each(false, true) { second.click(css(office.berths_tab)) }
+  is_in_list = each(false, true)
+  if is_in_list { second.click(css(office.berths_tab)) }
   (control, reason) = each(
     (move_luzon, "Another tab has moved the berth on MT Luzon Star to Mar 29, 2027."),
     ("Release Ana from MT Luzon Star", "Another tab has released the booking for MT Luzon Star."),
@@ -222,7 +223,8 @@ test "a tab can't move a berth that another has moved, released or signed on, wh
 
   if timing == :begun_after { second.click(move_luzon) }
   second.type("New joining date", "2027-04-05")
-  expect_refusal(second, "Move", reason)
+  has_button = is_in_list and control == move_luzon
+  expect_refusal(second, "Move", reason, focus: if has_button { move_luzon } else { css("h1") })
   expect not second.is_visible("New joining date")
 }
 

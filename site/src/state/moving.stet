@@ -1,9 +1,21 @@
-// Which berth's date is being moved.
+// Which berth's date is being moved, and where the focus goes afterward.
 import ../rules/berths { Berth }
+import ./opened
 
 // It's kept as it was when the move began, so that whatever another tab does meanwhile is noticed.
 pub var berth: Berth? = none
 
+pub fn button_id(berth_id: Int) -> HtmlName { "move-{berth_id}" }
+
 pub fn begin(seen: Berth) { @berth = seen }
 
-pub fn end() { @berth = none }
+// The browser can't give the focus back to a button that has been drawn afresh, as an overdue
+// berth's is. Or it may have gone altogether, such as to another page of the list.
+pub action end() {
+  restart if running
+
+  seen = @berth.take() else return
+  button = button_id(seen.id)
+  await next_draw()
+  Window.focus(if Window.find("#{button}", "id").is_empty() { opened.heading_id } else { button })
+}

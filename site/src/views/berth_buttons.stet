@@ -33,6 +33,7 @@ pub view BerthButtons(berth: Berth) {
       </button>
     }
     <button
+      id={moving.button_id(berth.id)}
       class="small"
       aria-label="Move the date for {name} on {ship}"
       aria-haspopup="dialog"

@@ -30,7 +30,7 @@ fn columns() -> List<data_table.Column> {
     column("joins", "Contract", sortable: false),
     column("person", "Person", sortable: false),
     column("status", "Status", sortable: false, has_data: false),
-    actions_column("Actions", width: 180),
+    actions_column("Actions", width: 290),
   ]
 }
 

@@ -1,7 +1,7 @@
 import test_tabs { BrowserTab, css, open_tab, role }
 import ../office {
   berths_tab, days_later, enter_request, four_engineers, keep_berth, listed, luzon_with, move_date,
-  move_luzon, open_berth, saved_crew, saved_text,
+  move_luzon, open_berth, open_office, saved_crew, saved_text,
 }
 import ../rules/examples { day }
 
@@ -157,4 +157,44 @@ test "a move onto the person's other booking is refused, and another date can be
   tab.press_in("Move", "enter")
   expect listed(tab, 3) == ["Mar 29, 2027 to Dec 29, 2027", "Feb 28, 2028 to Nov 28, 2028"]
   expect status(tab) == ["Booked", "Booked"]
+}
+
+test "the keyboard moves an overdue berth, and comes back to its button" {
+  set_time_limit(120s)
+  var tab = luzon_with("Ana")
+  keep_berth(tab, "MT Visayas", "2027-03-28")
+  open_berth(tab, "MT Luzon Star")
+  tab = days_later(tab, 24)
+  if each(false, true) { tab.click(css(berths_tab)) }
+  tab.focus("Sign on Ana for MT Luzon Star")
+  for key in ["tab", "enter", "escape"] { tab.press(key) }
+  expect tab.is_focused(move_luzon)
+  tab.press("enter")
+  expect tab.is_focused("New joining date")
+  tab.type("New joining date", "2027-03-29")
+  tab.press("enter")
+  expect tab.is_focused(move_luzon) and listed(tab, 3)[1] == "Mar 29, 2027 to Dec 29, 2027"
+}
+
+test "a berth is moved on a phone, even with the longest ship's name" {
+  set_time_limit(120s)
+  ship = "W".repeat(60)
+  tab = open_office(four_engineers())
+  for joining in ["2027-03-01", "2028-03-01"] {
+    keep_berth(tab, if joining == "2027-03-01" { "MT Luzon Star" } else { ship }, joining)
+    tab.click("Book Ana")
+  }
+
+  tab.resize(360, 800)
+  (button, joining, expected) = each(
+    (Text(move_luzon), "2027-03-02", "Mar 2, 2027 to Dec 2, 2027"),
+    ("Move the date for Ana on {ship}", "2028-03-02", "Mar 2, 2028 to Dec 2, 2028"),
+  )
+  if button == move_luzon { tab.click(css(berths_tab)) }
+  expect not tab.overflows_horizontally(css("html"))
+  move_date(tab, "2027-09-01", button)
+  expect complaint(tab).size == 1 and not tab.overflows_horizontally(css("dialog"))
+  tab.type("New joining date", joining)
+  tab.click("Move")
+  expect listed(tab, 3).has(expected)
 }
