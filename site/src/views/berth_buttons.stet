@@ -87,8 +87,7 @@ pub fn reason(refusal: Refusal, vacancy: Vacancy) -> Text {
     :moved(joining) => "Another tab has moved the berth on {ship} to {wording.date(joining)}."
     :taken(id) => "Another tab has booked {directory.newest(id).name} for {ship}."
     :not_booked => "Another tab has released the booking for {ship}."
-    :clashes(other) =>
-      "The contract or its leave would overlap another booking. {wording.booked_for(other)}"
+    :clashes(other) => "The contract or its leave would overlap another booking. {wording.booked_for(other, :officer)}"
     :not_begun => "Nobody can sign on before the joining date."
     :ends_past_2099 => "A service record can't end after 2099."
     :cannot_join(seafarer) => {

@@ -52,5 +52,5 @@ fn entry(candidate: Candidate, vacancy: Vacancy, today: RecordedDay) -> Text {
     "{candidate.seafarer.name}, from {wording.date(candidate.earliest)} ({slack})",
     tallies.join(" "),
   ]
-  (lines + wording.story(candidate, vacancy, today)).join("\n   ")
+  (lines + wording.story(candidate, vacancy, today, :shipowner)).join("\n   ")
 }

@@ -1,5 +1,5 @@
-import test_tabs
-import ../office { open_office, small_crew }
+import test_tabs { css }
+import ../office { enter_request, four_engineers, keep_berth, open_office, small_crew }
 
 with test_tabs
 
@@ -50,4 +50,23 @@ test "a shortlist with just one group is copied too, with its people numbered" {
   tab.click("Copy the shortlist")
   letter = tab.copied() else panic("nothing was copied")
   expect letter.lines()[3..].filter(line => not line.starts_with(" ")) == expected
+}
+
+test "the copy gives the dates of a booking for another berth, and only the page names its ship" {
+  (name, group) = each(("Ana", "#ready"), ("Cy", "#after-renewal"))
+  tab = open_office(four_engineers())
+  keep_berth(tab, "MT Visayas", "2027-08-22")
+  tab.click("Book {name}")
+  enter_request(tab, "MT Luzon Star", "2027-03-22")
+  tab.type("Contract", "3 months")
+  dates = "Aug 22, 2027 to May 22, 2028, with leave through Jul 21, 2028."
+  for is_kept in [false, true] {
+    if is_kept { tab.click("Keep this berth") }
+    expect tab.texts(css("{group} .story p"))[0] == "Booked for MT Visayas, {dates}"
+    tab.click("Copy the shortlist")
+    letter = tab.copied() else panic("nothing was copied")
+    expect letter.lines().filter(line => line.contains("Booked"))
+      == ["   Booked elsewhere, {dates}"]
+    expect not letter.contains("Visayas")
+  }
 }

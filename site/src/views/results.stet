@@ -119,7 +119,9 @@ view CandidateRow(candidate: Candidate, vacancy: Vacancy, berth: Berth?) {
     </div>
     <div class="story">
       <VoyageChart candidate={candidate} vacancy={vacancy}/>
-      for sentence in wording.story(candidate, vacancy, directory.today) { <p>{sentence}</p> }
+      for sentence in wording.story(candidate, vacancy, directory.today, :officer) {
+        <p>{sentence}</p>
+      }
     </div>
     <div class="earliest">
       <small>"Earliest"</small>

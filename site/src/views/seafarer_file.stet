@@ -26,7 +26,7 @@ pub view SeafarerFile(seafarer: Seafarer, vacancy: Vacancy?, opened_berth: Berth
   live berth = if vacancy?.rank == seafarer.rank { vacancy } else { none }
 
   live judged = if @berth is some(it) { as_judged(seafarer, it, opened_berth) } else { seafarer }
-  live commitments = wording.commitments(seafarer, directory.today)
+  live commitments = wording.commitments(seafarer, directory.today, :officer)
 
   // The file opens at what the officer most likely came for.
   var part = if @berth is some(it) and standing(@judged, it, directory.today) == :after_renewal {

@@ -62,9 +62,17 @@ pub fn slack(earliest: Day, joining: Day) -> Text {
   }
 }
 
+// A shipowner mustn't learn which other ships someone is promised to.
+pub type Reader = officer | shipowner
+
 // When a candidate is free and how their papers stand, a sentence for each thing.
-pub fn story(candidate: Candidate, vacancy: Vacancy, today: RecordedDay) -> List<Text> {
-  var sentences = commitments(candidate.seafarer, today)
+pub fn story(
+  candidate: Candidate,
+  vacancy: Vacancy,
+  today: RecordedDay,
+  reader: Reader,
+) -> List<Text> {
+  var sentences = commitments(candidate.seafarer, today, reader)
   if candidate.renewals.is_empty() and first_expiry(candidate, vacancy) is some((paper, expires)) {
     sentences.push("First to expire: {paper.label}, on {date(expires)}.")
   }
@@ -86,15 +94,20 @@ pub fn leg(drawn: Leg, span: Period) -> Text {
 }
 
 // A sentence for the ship or the leave that they're on, and one for each booking.
-pub fn commitments(seafarer: Seafarer, today: RecordedDay) -> List<Text> {
+pub fn commitments(seafarer: Seafarer, today: RecordedDay, reader: Reader) -> List<Text> {
   var sentences = List<Text>()
   if ship_and_leave(seafarer, today) is some(sentence) { sentences.push(sentence) }
-  sentences + seafarer.bookings.sorted_by(it => it.joining).map(booked_for)
+  sentences + seafarer.bookings.sorted_by(it => it.joining).map(it => booked_for(it, reader))
 }
 
-pub fn booked_for(booking: Booking) -> Text {
+pub fn booked_for(booking: Booking, reader: Reader) -> Text {
+  place: Text = match reader {
+    :officer => "for {booking.ship}"
+    :shipowner => "elsewhere"
+  }
+
   dates = "{date(booking.joining)} to {date(booking.contract_end)}"
-  "Booked for {booking.ship}, {dates}, with leave through {date(booking.last_day())}."
+  "Booked {place}, {dates}, with leave through {date(booking.last_day())}."
 }
 
 fn ship_and_leave(seafarer: Seafarer, today: RecordedDay) -> Text? {
@@ -146,7 +159,7 @@ pub fn obstacles(seafarer: Seafarer, vacancy: Vacancy, today: RecordedDay) -> Li
   late =
     renewals(seafarer, vacancy, today, vacancy.joining).filter(it => it.in_hand > vacancy.joining)
   sentences
-    + clashes.map(booked_for)
+    + clashes.map(it => booked_for(it, :officer))
     + late.map(it => "{expiry(it, today)}, and can't be renewed in time.")
 }
 
