@@ -72,7 +72,7 @@ test "a berth can be kept, opened, booked and signed on with just the keyboard" 
   tab = open_office(four_engineers())
   tab.type("Joining date", "2027-03-01")
   tab.press_in("Keep this berth", "enter")
-  expect tab.is_focused("Keep this berth")
+  expect tab.is_focused("Keep another like it")
   tab.press_in(role(:tab, "Shortlist"), "right")
   for control in ["MT Luzon Star", "Book Ana", "Sign on Ana for MT Luzon Star"] {
     for _ in 0..60 {

@@ -180,7 +180,7 @@ test "a tab that hasn't heard of a booking keeps it when it saves something else
   set_time_limit(120s)
   (first, second) = two_tabs()
   unheard_by(second, () => first.click("Book Ana"))
-  second.click("Keep this berth")
+  second.click("Keep another like it")
   expect listed(second, 4) == ["Ana", "Nobody", "Nobody"]
 }
 

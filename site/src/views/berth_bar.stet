@@ -61,7 +61,8 @@ pub view BerthBar(vacancy: Vacancy?, berth: Berth?, is_own: Bool, on.keep: Int, 
       if vacancy is some(complete) {
         // A double click mustn't keep two.
         <button class="small" on.click={if event.click_count < 2 { keep(complete) }}>
-          <Icon name={icons.bookmark_plus}/>"Keep this berth"
+          <Icon name={icons.bookmark_plus}/>
+          if is_own { "Keep another like it" } else { "Keep this berth" }
         </button>
       }
     </div>

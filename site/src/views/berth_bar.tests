@@ -1,5 +1,7 @@
 import test_tabs { BrowserTab, css, role, wait }
-import ../office { four_engineers, keep_berth, listed, luzon, open_berth, open_office }
+import ../office {
+  enter_request, four_engineers, keep_berth, listed, luzon, open_berth, open_office,
+}
 
 with test_tabs
 
@@ -10,7 +12,7 @@ test "a changed request alters its berth only on Update the berth" {
   tab = open_office(four_engineers())
   keep_berth(tab, "MT Visayas", "2027-04-05")
   keep_berth(tab)
-  tab.click("Keep this berth")
+  tab.click("Keep another like it")
   expect listed(tab, 1) == ["MT Luzon Star", "MT Luzon Star", "MT Visayas"]
 
   open_berth(tab, "MT Visayas")
@@ -72,3 +74,22 @@ test "a berth can be removed, and put back" {
   tab.click("Undo")
   expect listed(tab, 1) == ["MT Luzon Star", "MT Visayas"]
 }
+
+test "only a berth's own shortlist offers to keep another like it, and the twin is open" {
+  set_time_limit(120s)
+  tab = open_office(four_engineers())
+  keep_berth(tab, "MT Visayas", "2027-08-22")
+  tab.click("Book Ana")
+  expect keep_button(tab) == "Keep another like it"
+  enter_request(tab, "MT Luzon Star", "2027-03-22")
+  tab.type("Contract", "3 months")
+  expect keep_button(tab) == "Keep this berth"
+  tab.click("Keep this berth")
+  expect keep_button(tab) == "Keep another like it"
+  if each(false, true) { tab.click("Book Ben") }
+  tab.press_in("Keep another like it", "enter")
+  expect listed(tab, 1) == ["MT Luzon Star", "MT Luzon Star", "MT Visayas"]
+  expect listed(tab, 4)[1] == "Nobody" and listed(tab, 5)[1].starts_with("Open")
+}
+
+fn keep_button(tab: BrowserTab) -> Text { tab.texts(css(".berth-bar button:last-child"))[0] }

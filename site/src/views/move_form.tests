@@ -132,7 +132,12 @@ test "a move from the list puts the berth in its new place, and leaves the other
 test "a request that has left the berth, or is its twin's, stays as it is" {
   set_time_limit(120s)
   tab = luzon_with("Ana")
-  if each(false, true) { tab.type("Contract", "3 months") } else { tab.click("Keep this berth") }
+  if each(false, true) {
+    tab.type("Contract", "3 months")
+  } else {
+    tab.click("Keep another like it")
+  }
+
   tab.click(css(berths_tab))
   expect tab.count(css("button", text: "Move the date")) == 1
   move_date(tab, "2027-03-29")

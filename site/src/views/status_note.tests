@@ -16,7 +16,7 @@ test "an open berth says how many are ready, without those who are booked for it
   tab = open_office(four_engineers())
   keep_berth(tab)
   expect shown(tab) == ["Open 2 ready"]
-  tab.click("Keep this berth")
+  tab.click("Keep another like it")
   expect listed(tab, 5) == ["Open 2 ready", "Open 2 ready"]
   tab.click(css("#berths tr:first-of-type .ship"))
   tab.click("Book Ana")
