@@ -135,6 +135,13 @@ These are proved for every input, in site/src/rules and site/src/state/directory
 16. **Signing on removes that berth and gives its person one record,** with its ship, type, rank and
     dates and 60 days of leave. Nothing else changes about anyone, and it's refused before the
     joining date, or once the berth has gone.
+17. **A move changes that berth's joining date, and nothing else that's saved** about any berth or
+    person. It's made exactly when the berth is booked, is still just as the officer saw it, and
+    wouldn't share a day with another of that person's bookings. A refusal changes nothing. An entry
+    reads as a joining date exactly when it's from today through 2099. That the form moves a berth
+    only to such a date is only tested.
+18. **After a move, a berth says "Booked" only if its person is ready for the new date:** they
+    qualify, are free then, and have papers that last through the new margin's end.
 
 Where the proofs stop:
 
@@ -155,13 +162,16 @@ These are only tested:
   reason that a refusal gives.
 - Whether a request is still its berth's. It's proved only that the very same vacancy is, and that
   one with another ship, rank, joining date or contract isn't.
+- That an open shortlist follows its berth's move, and that the copied shortlist names no other
+  ship.
 - What a status says after its name: the number ready, the documents and their days, and the risks.
 - The order of those who share a date, and of those who are ruled out.
 - The count of a record's repeated days, the drawings apart from what rule 8 says, and the
   directory's other columns.
 - That the sample's dates stay put, that each tab keeps its request, and that a row's words never
   advise a renewal that wouldn't last.
-- Where the focus goes when a file closes, or a berth's button has done its job.
+- Where the focus goes when a file or a move's form closes, or a berth's button has done its
+  job.
 - The forms, saving, removing, two tabs at once, and all that the page draws or copies. Page tests
   read those figures back from a small directory, and compare them with answers that were worked out
   by hand. One finds everyone of the berth's rank on the page, in a directory of 280.
@@ -200,11 +210,17 @@ For berths:
 - Opening a berth has an Undo if it replaces an entered request, and removing one always does.
   Release and Sign on don't ask, and have no Undo.
 - An overdue berth has no shortlist, like any request whose date has passed. It can still be signed
-  on or released, or if it's unbooked, given a new date or removed.
+  on, moved or released, or if it's unbooked, given a new date or removed.
 - Sign on is offered whatever the status. It's refused for a contract that would end after 2099,
   which no record can hold.
 - Any action is refused on a berth that another tab has changed since this one drew it. The page
-  then shows it as it is now.
+  then shows it as it is now. For a move, that's since its form was opened. A berth that has been
+  changed and changed back counts as unchanged.
+- A move onto the person's other booking is refused, though the ticket for moving doesn't say so,
+  since no day may be booked twice. The form names that booking, and stays open for another date.
+  Nothing else about the person stops a move, even being aboard. A move has no Undo.
+- A request that has left its berth doesn't offer Move the date, and doesn't follow a move. Nor does
+  another tab's request, which then differs from the berth, and offers "Back to the berth".
 - In the directory, someone at home who has a booking is "Booked", and "Free from" is after their
   last booking, though a short contract may fit before it.
 - A row draws a booking over any leave that it overlaps, and as an arrow if it's past the chart's

@@ -3,8 +3,9 @@ import ./berths { Berth, as_judged }
 import ./calendar { Day, RecordedDay }
 import ./readiness { is_free_to_join, meets_request, papers_last, standing }
 import ./renewals { could_join }
-import ./seafarer { Seafarer }
+import ./seafarer { Seafarer, is_free }
 import ./trade { Paper }
+import ./vacancy { Vacancy }
 
 pub table Status | label: Str    | needs_attention: Bool {
   overdue        | "Overdue"     | true
@@ -55,6 +56,26 @@ pub fn status(berth: Berth, crew: [Seafarer], today: RecordedDay) -> Status {
     :ready => :booked
     :after_renewal if could_join(person, vacancy, today, vacancy.joining) => :renewal_due
     :after_renewal | :away | :unqualified => :at_risk
+  }
+}
+
+// A "Booked" that was true of the old date is never carried over to the new one.
+pub proof fn a_move_is_judged_afresh(
+  seen: Berth,
+  joining: RecordedDay,
+  crew: [Seafarer],
+  today: RecordedDay,
+) {
+  spec asked = Vacancy { ..seen.vacancy, joining }
+  claim status(seen.moved_to(joining), crew, today) != :booked or any person in crew {
+    person.id == seen.seafarer_id
+      and today <= joining
+      and meets_request(person, asked, today)
+      and is_free(person, joining)
+      and papers_last(person, asked)
+      and every other in person.bookings {
+        other.berth_id == seen.id or not other.clashes_with(asked, joining)
+      }
   }
 }
 
