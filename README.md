@@ -90,56 +90,59 @@ These must always hold:
 These are proved for every input, in site/src/rules and site/src/state/directory.stet.
 
 1. **Overlapping records never count a day twice.** Someone's total sea time is exactly the number of
-   calendar days, in the years looked at, that are on at least one of their records. Each figure by
-   rank or vessel type is exactly the number of those days whose record is of that kind, where a
-   shared day goes to the record that began first.
+   days, in the years looked at and up to today, that are on at least one of their records. In the
+   figures by rank or vessel type, each of those days counts for the record that began first.
 2. **Someone is ready only if every required document stays valid through the contract's end and
    the owner's margin.** Those two dates are the right number of calendar months on.
-3. **Nobody who's aboard or inside their promised leave on the joining date is listed as ready.**
+3. **Nobody is listed as ready if their records put them aboard or on leave on the joining date.**
 4. **Someone qualifies exactly when** they have the owner's rank and each minimum of sea time, and
    hold every required document, even an expired one. Nobody else is offered.
 5. **Nobody of the berth's rank is left out.** Each is in just one of the four groups. Everyone who
-   qualifies, is free and has papers that last is listed as ready. The first three groups are each in
-   order of date.
+   qualifies, is free and has papers that last is listed as ready. Those who qualify are in order of
+   earliest date within their group.
 6. **There's always an earliest date, and it really is the earliest** on which that person could be
    free with every required document either lasting or renewed. It's never in the past, or in a
    contract, leave or booking. For someone who's ready, it's never after the joining date.
-7. **A row has just the renewals that are needed,** each with the first day on which that person
-   could have a new document that lasts the voyage.
-8. **The other answers agree.** The counts for other joining dates are those that the shortlist would
-   have. A document lasts the voyage only if it reaches the day that's needed, which is never before
-   the margin's end. "Papers valid" never covers leave, a contract, or a day past a required
-   document's expiry, and "Renewing" never starts sooner than the slowest renewal has to. "Booked"
-   covers just the chart's days that a booking for another berth holds.
+7. **A row has just the renewals that its earliest date needs,** each with the first day on which
+   that person could have a new document that lasts the voyage.
+8. **The columns, the file and a row's drawing agree with the shortlist.**
+   - Each column counts those who'd be ready for a request on that date, and those who could renew in
+     time for it. On a booked berth, every other date counts its person as booked elsewhere, so the
+     columns don't show what **Move the date** would give.
+   - A file says "Lasts the voyage" only of a document that's valid through the margin's end.
+   - In a drawing, "Papers valid" never covers leave, a contract, or a day past a required document's
+     expiry. "Renewing" never starts sooner than the slowest renewal has to. "Booked" covers just the
+     days that a booking for another berth holds.
 9. **What's entered reaches the file as it is.** A request or a service record is accepted exactly
    when it's complete and its dates are allowed, and keeps its dates, figures and choices. A record
    or a document is filed exactly when what's on file is still what the officer saw and rule 10
    allows it, and that keeps all of the person's others. Putting a record back never replaces a
    newer one.
 10. **A new, unlikely date is filed only if it's confirmed,** and then just as it's given. Exactly
-    those beyond the owner's two limits are held back, unless they're on file already. That the
-    forms confirm one only after "Save anyway" is only tested.
+    the dates that the owner's third decision calls unlikely are held back, unless they're on file
+    already. That confirming one takes a press of "Save anyway" is only tested.
 11. **Changing a rank changes nothing else,** about that person or anyone else. It's filed exactly
     when the rank on file is still the one that the officer saw.
-12. **No two of a person's bookings hold the same day, and no berth has two people.** That's true of
-    every list of berths that the page can make or read, and so of whatever any tab saves.
+12. **No two of a person's bookings hold the same day, and no berth has two people.** That's proved of
+    every change that the page makes. What's saved is checked each time it's read, and if it breaks
+    this rule, the page says that it couldn't be read and shows the sample.
 13. **Nobody is listed as ready, or given an earliest date, for a start that clashes with their
-    booking for another berth.** In rules 5 to 8, being free takes in bookings, and a renewal waits
-    for the end of a booked contract that comes first. No booking adds a day of sea time.
-14. **A berth is booked, released, updated or removed exactly when** it's still just as the officer
-    saw it, and that's allowed. No other berth changes, and a refusal changes nothing. Booking is
-    allowed for exactly those who are ready or could renew in time. The list is in order of joining
-    date, and then as kept.
-15. **A berth's status is the first that fits.** It's "Booked" only while its person is ready, and a
-    berth whose person couldn't go as they are always has a status that the tab counts.
+    booking for another berth.** In rules 5 to 8, someone with such a clash isn't free, and a
+    renewal waits until any earlier booked contract has ended. No booking adds a day of sea time.
+14. **Booking, releasing, updating or removing a berth changes no other,** and a refusal changes
+    nothing. Each is done exactly when it's allowed and the saved berth is still the one that this
+    tab has. Booking is allowed for exactly those who are ready or could renew in time. The list is
+    in order of joining date, and then as kept.
+15. **A berth's status is the first in the table that fits.** It's "Booked" only while its person is
+    ready. If they aren't, it always has a status that the Berths tab counts.
 16. **Signing on removes that berth and gives its person one record,** with its ship, type, rank and
     dates and 60 days of leave. Nothing else changes about anyone, and it's refused before the
     joining date, or once the berth has gone.
 17. **A move changes that berth's joining date, and nothing else that's saved** about any berth or
     person. It's made exactly when the berth is booked, is still just as the officer saw it, and
-    wouldn't share a day with another of that person's bookings. A refusal changes nothing. An entry
-    reads as a joining date exactly when it's from today through 2099. That the form moves a berth
-    only to such a date is only tested.
+    wouldn't share a day with another of that person's bookings. A refusal changes nothing. The check
+    on the new date passes exactly those from today through 2099. That the form makes this check is
+    only tested.
 18. **After a move, a berth says "Booked" only if its person is ready for the new date:** they
     qualify, are free then, and have papers that last through the new margin's end.
 
@@ -147,6 +150,9 @@ Where the proofs stop:
 
 - They're about the values that the rules return. That the page gives them the right values, and
   draws what they answer, is only tested.
+- They take one change at a time. If two tabs save at once, one's change can still be lost.
+- A tab hears of another's changes by itself, even while a request is being edited. So rule 14 doesn't
+  stop **Update the berth** from replacing another tab's update, unasked (see REVIEWS.md).
 - They say nothing of a call that panics. Finding the contract's end, the margin's end, the years
   looked at and an earliest date are proved never to.
 - They take each document's days to renew and its term from the table below, and calendar dates from
