@@ -64,3 +64,88 @@ All of it was done on the served page, in Chromium.
 - Full storage, and saved data with a person booked twice or a stranger booked. The page says so.
 - Ships' names that are markup, non-Latin or only wide spaces. 280 booked berths, a move from the
   list's second page, and a phone that's 360 pixels wide.
+
+## January 9, 2027, at f44157e
+
+This second review looked at the request's form, touch, the files and the directory. It found two
+more bugs. The code hasn't changed since the first, so that bug still stands. Today is March 1, 2027
+below.
+
+### Bug 1: on a phone, scrolling down to the shortlist changes the joining date
+
+**Input.** The directory has the four people of TICKET.md, and Fe. She's like Ana, but is also aboard
+from September 1, 2026 through April 15, 2027, with 10 days of leave.
+
+1. Open the page on a touch screen of 390 by 800. The request joins on March 22, and Fe is under
+   "Aboard, on leave or booked".
+2. Put a finger on the columns, at x 300 and y 490, and swipe straight up to scroll to the names.
+
+This was seen with Chromium's emulated touch, and not on a real phone.
+
+**The right answer.** The page scrolls, and the request still joins on March 22. README.md moves the
+date on a drag *across* the columns, and this finger never moved sideways. The columns lie across
+the lower middle of the first screen, where a thumb lands, and the names are below them.
+
+**What it did.** The page scrolled, and the joining date became May 9, the column that the finger
+landed on. Fe, who's at sea on March 22, was listed as "Ready to join". There was no message and no
+Undo. The chart shows the new date, but the swipe is taking it off the screen, and the request is
+folded away. Every swipe that began on the columns did this, giving dates from March 2 to May 22, and
+one that began below them didn't. With the sample's people:
+
+- May 9 was still there after a reload.
+- On an open berth's shortlist, the swipe took away every "Book", and offered "Update the berth".
+- On a booked berth's, it moved the berth's own person to "Aboard, on leave or booked".
+
+### Bug 2: a request that's changed back isn't its berth's again
+
+**Input.** With the sample's people, and the request that the page opens on:
+
+1. Change "Ship type" to Chemical tanker. "Also counts as the ship's type" is now empty.
+2. Keep the berth, and book Efren Tolentino. It's "Booked".
+3. Add Gas carrier to "Also counts as the ship's type", and take it out again.
+
+**The right answer.** This is the berth's shortlist again, with Efren ready and marked as booked.
+Every field is as it was in step 2, and README.md says "Changing it back makes it the berth's again".
+It does so if step 1 is left out.
+
+**What it did.** It said "This request differs from the berth that you opened", also after a reload,
+and had no "Move the date" or "Release". Efren was under "Aboard, on leave or booked", 336 days late
+for his own ship. Nothing saved about the berth was lost, and "Back to the berth" put it right.
+
+### For the owner to decide
+
+Each of these was tried, and could hurt someone. They're numbered on from the first review's.
+
+7. **"Update the berth" can replace a berth with another ship's, with no question or Undo.** Keep
+   Luzon, and go on to the next request, such as the Bulker sample. "Update the berth" is then the
+   first button, near "Keep this berth". One press leaves MV Cape Bolinao, and no Luzon.
+8. **A new ship type keeps the old type's requirements.** Change just the type to Gas carrier, and two
+   people are ready who have never served on one and have no gas endorsement. The form shows why, but
+   the copied shortlist doesn't. It tells the owner "On type: 67 mo 3 d", all of it on chemical
+   tankers, and names neither the types counted nor the documents checked.
+9. **"Required" doesn't find a document by the name that files give it.** "Gas tanker endorsement"
+   has "No matches", since it's "Gas endorsement" there. The words stay in the field after Enter or
+   Tab, and the document isn't required. Also, each Backspace too many in that field drops a required
+   document, with no Undo.
+10. **A promotion needs no new certificate.** Change Ana's rank to Master, and she's ready for a
+    master's berth that asks for no time in rank, on her second engineer's certificate of competency.
+11. **"Remove" in a form doesn't ask about another tab's change, as Save does.** With Cy's medical
+    open at June 1, 2027, another tab renews it. "Remove" takes away the new one, which this form
+    never showed. Undo does bring that one back.
+
+### What was tried, and held
+
+All of it was done on the release build, in Chromium.
+
+- 30 random requests, each on a directory of 12 with overlapping, tied and one-day records, against a
+  model that counts day by day. It covered each look back, similar types and February 29. The groups,
+  the copied dates and figures, 360 rows of the directory, and the sea time and days counted in 90
+  files all agreed.
+- Minimums and leave that are blank, fractional, negative or too large. Joining years from 2 to
+  275760, over a reload. A joining date in 2099 draws in under a second.
+- The directory's search, with and without accents, and each column's order, both ways. Files of up
+  to 80 records, on a desktop and a phone. Eight browser languages.
+- Escape through a question, its form and the file. Enter twice on an unlikely date and on "Restore
+  the sample". Undo of a removed document after a newer one was saved.
+- A tab that was frozen, or left and returned to by Back, while another changed a file. A clock that
+  jumps 25 days, as after sleep, which the page follows within a minute.
