@@ -1,5 +1,6 @@
-import test_tabs { BrowserTab, css }
-import ../office { open_office }
+import test_tabs { BrowserTab, css, wait }
+import ../office { four_engineers, keep_berth, open_office }
+import ../rules/examples { day, engineer, service, today }
 
 with test_tabs
 
@@ -28,4 +29,53 @@ test "a column's parts are as tall as their share of the tallest" {
   expect tab.attribute(css(".chosen .ready"), "style") is some(ready) and ready.contains("33%")
   expect tab.attribute(css(".chosen .after-renewal"), "style") is some(more)
     and more.contains("16%")
+}
+
+const plot = ".outlook .plot"
+
+fn line(tab: BrowserTab) -> Text { tab.texts(css(".outlook p"))[0] }
+
+fn joins(tab: BrowserTab) -> Text { tab.texts(css(".key-dates dd"))[0] }
+
+// The middle of a date's column, in pixels from the plot's left edge.
+fn middle_of(tab: BrowserTab, date: Str) -> F64 {
+  (F64(day(date) - today) + 0.5) * tab.bounding_box(css(plot)).width / 84.0
+}
+
+// Fe is at sea on March 22, and back from leave on April 26.
+fn open_phone() -> BrowserTab {
+  voyages = [
+    service("2023-01-01", "2024-12-31", id: 1),
+    service("2026-09-01", "2027-04-15", leave_days: 10, id: 2),
+  ]
+  tab = open_office(four_engineers() + [engineer("Fe", voyages, id: 5)])
+  tab.resize(390, 800)
+  tab
+}
+
+fn swipe_up(tab: BrowserTab, askew: F64) {
+  (x, top) = (middle_of(tab, "2027-05-10"), tab.bounding_box(css(plot)).y)
+  tab.finger_down(css(plot), x, 30.0)
+  tab.finger_move(css(plot), x + askew, -170.0)
+  tab.finger_up()
+  expect tab.bounding_box(css(plot)).y < top
+}
+
+test "a swipe up from a column scrolls the page, and leaves the joining date" {
+  set_time_limit(120s)
+  tab = open_phone()
+  swipe_up(tab, askew: each(0.0, 6.0))
+  for _ in 0..2 {
+    expect joins(tab) == "Mar 22, 2027" and line(tab).starts_with("Mar 22, 2027: 2 ready")
+    expect tab.texts(css("#away h3")) == ["Fe"]
+    tab.reload()
+  }
+}
+
+test "a swipe up from a column leaves each Book in place" {
+  set_time_limit(120s)
+  tab = open_phone()
+  tab.click("Keep this berth")
+  swipe_up(tab, askew: 0.0)
+  expect tab.texts(css(".candidate:has(.pick button) h3")) == ["Ana", "Ben", "Cy"]
 }
