@@ -1,4 +1,5 @@
-import test_tabs { css, open_blank_tab, open_tab, role, wait }
+import random
+import test_tabs { BrowserTab, css, open_blank_tab, open_tab, role, wait }
 import ./office { berths_tab, four_engineers, keep_berth, open_office }
 
 with test_tabs
@@ -99,4 +100,66 @@ test "clicking and typing at random never breaks a page that has bookings" {
 test "clicking and typing at random never breaks the page" {
   set_time_limit(120s)
   open_office().run_random_steps(80)
+}
+
+// What this tab, a reload and a new tab would each take the request to be.
+fn saved_requests(tab: BrowserTab) -> List<Text?> {
+  [tab.stored(:session, "own-request"), tab.stored(:local, "request")]
+}
+
+type Gesture = swipe | interrupted_press | interrupted_drag
+
+// Brings the target on to the screen, and returns a point that's well inside it.
+fn aim(tab: BrowserTab, target: Str, edit rng: random.Rng) -> (F64, F64) {
+  tab.scroll_by(css("body"), 0.0, tab.bounding_box(target).y - 300.0)
+  box = tab.bounding_box(target)
+  (box.width * (0.1 + 0.8 * rng.float()), box.height * (0.1 + 0.8 * rng.float()))
+}
+
+test "no touch that scrolls or is interrupted changes the request, wherever it begins" {
+  set_time_limit(120s)
+  tab = open_office(four_engineers())
+  keep_berth(tab)
+  if each(false, true) { tab.type("Joining date", "2027-03-29") }
+  tab.resize(390, 800)
+  tab.click("Change the request")
+  before = saved_requests(tab)
+  var rng = random.new(1)
+  for part in ["fieldset:first-of-type", ".minimums", ".berth-bar", ".plot", ".outlook", "#ready"] {
+    target = css(part)
+    for gesture in Gesture.all {
+      (x, y) = aim(tab, target, edit rng)
+      sign = if rng.below(2) == 0 { 1.0 } else { -1.0 }
+      tab.finger_down(target, x, y)
+      match gesture {
+        // A thumb wobbles sideways before it sets off.
+        :swipe => {
+          tab.finger_move(target, x + 10.0 * sign * rng.float(), y)
+          tab.finger_move(target, x + 30.0 * sign * rng.float(), y + 120.0 * sign)
+        }
+        :interrupted_press => {}
+        :interrupted_drag => tab.finger_move(target, x + 30.0 * sign, y)
+      }
+
+      expect saved_requests(tab) == before
+      if gesture == :swipe { tab.finger_up() } else { tab.cancel_touch() }
+      expect saved_requests(tab) == before
+    }
+  }
+}
+
+test "nor does the wheel, even over the field that has the focus" {
+  set_time_limit(120s)
+  tab = open_office(four_engineers())
+  keep_berth(tab)
+  tab.resize(1280, 600)
+  before = saved_requests(tab)
+  for field in ["Rank", "Joining date", "Contract", "In rank", "Move the joining date"] {
+    target = if field == "Move the joining date" { css(".plot") } else { Text(field) }
+    for y in [100.0, -100.0] {
+      tab.focus(field)
+      tab.scroll_by(target, 0.0, y)
+      expect saved_requests(tab) == before
+    }
+  }
 }
