@@ -36,7 +36,9 @@ It's written in Stet, whose pages are experimental. It has been tried only in Ch
 
 - **Fill in the request,** or start from a sample. The shortlist follows each change. Each row draws
   that person's leave, bookings and papers against the contract and its margin.
-- **Drag across the columns** to see who would be ready if the joining date moved.
+- **Drag across the columns,** or tap one, to see who would be ready if the joining date moved. A
+  finger's date is taken when it's lifted. Scrolling, or a touch that's interrupted, never changes a
+  request.
 - **Click a name** for their sea time, service records and documents. There you can record a
   renewal, correct a contract or change their rank, and see their standing change. Closing the file
   puts the focus on their name, or on the screen's heading if that isn't showing.

@@ -5,23 +5,23 @@ p { margin: 0; font-size: .875rem; }
 .now { color: var(--ready); }
 .soon { color: var(--renewal); }
 
-.plot { position: relative; display: flex; height: 3.75rem; margin-top: 1.4rem; border-bottom: 1px solid var(--border); }
+.plot { position: relative; display: flex; height: 3.75rem; margin-top: 1.4rem; border-bottom: 1px solid var(--border); cursor: ew-resize; touch-action: pan-y; }
+.plot::before { content: ""; position: absolute; inset: -1.3rem 0 100%; }
 .day { position: relative; display: flex; flex: 1 1 0; flex-direction: column; justify-content: end; min-width: 0; }
 .day i { margin-inline: 8%; opacity: .55; }
 .ready { background: var(--ready); }
 .after-renewal { background: var(--renewal-fill); }
 .day small {
   position: absolute; top: 100%; left: 50%; padding: .2rem 0 0 .2rem; border-left: 1px solid var(--input);
-  font-size: .7rem; line-height: 1.2; white-space: nowrap; color: var(--muted-foreground);
+  font-size: .7rem; line-height: 1.2; white-space: nowrap; color: var(--muted-foreground); pointer-events: none;
 }
 
 /* A date this near the right edge would be cut off. */
 .day:nth-last-of-type(-n + 6) small { display: none; }
 
-/* The slider is invisible, and the chosen column is drawn as its handle. */
-input { position: absolute; inset: -1.3rem 0 0; width: 100%; height: auto; margin: 0; opacity: 0; cursor: ew-resize; appearance: none; touch-action: pan-y; }
-input::-webkit-slider-thumb { appearance: none; width: .6rem; height: 5rem; }
-input::-moz-range-thumb { width: .6rem; height: 5rem; }
+/* The slider is invisible, and the chosen column is drawn as its handle. It's for keys and screen
+   readers alone, since it would jump to a finger that had only come to scroll. */
+input { position: absolute; inset: -1.3rem 0 0; width: 100%; height: auto; margin: 0; opacity: 0; appearance: none; pointer-events: none; }
 .chosen i { opacity: 1; }
 .chosen::before { content: ""; position: absolute; inset: -.3rem auto 0 calc(50% - 1px); z-index: 1; width: 2px; background: var(--foreground); pointer-events: none; }
 .chosen::after {

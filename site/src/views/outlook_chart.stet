@@ -6,11 +6,67 @@ import ../rules/vacancy { Vacancy }
 import ../state/directory
 import ./wording
 
+const slider_id: HtmlName = "outlook-slider"
+
+// A finger that has gone this many pixels sideways is dragging.
+const least_drag = 8.0
+
+// What the pointer is doing to the columns. A mouse chooses as it goes. A finger may turn out to be
+// scrolling, or be interrupted, so it chooses nothing until it's lifted.
+type Gesture =
+  | idle
+  | mouse_down
+  | finger_down(x: F64)
+  | finger_dragged(to: RecordedDay)
+  // Only the browser's click tells a tap from a touch that stops the page's scrolling.
+  | finger_lifted(at: RecordedDay)
+
 pub view OutlookChart(vacancy: Vacancy, berth: Berth?, on.move: RecordedDay) {
+  var gesture = Gesture.idle
+
   live prospects = outlook(directory.crew, vacancy, berth, directory.today)
   live first = @prospects[0].day
-  live chosen = @prospects[vacancy.joining - @first]
+  live wanted = if @gesture is :finger_dragged(day) { day } else { vacancy.joining }
+
+  // Midnight can take a day off the chart.
+  live chosen =
+    @prospects.first_where(it => it.day == @wanted) else @prospects[vacancy.joining - @first]
   live tallest = max(4, @prospects.map(it => it.ready + it.after_renewal).max() else 0)
+
+  fn day_under(pointer: PointerEvent) -> RecordedDay {
+    place = pointer.x / pointer.width * F64(@prospects.size)
+    @prospects[place.floor().to_int_clamped(0, @prospects.size - 1)].day
+  }
+
+  fn press(pointer: PointerEvent) {
+    if pointer.button != 0 or @gesture is :finger_down(_) | :finger_dragged(_) {
+      @gesture = :idle  // A second finger interrupts the first.
+    } else if pointer.touch or pointer.pen {
+      @gesture = :finger_down(pointer.x)
+    } else {
+      @gesture = :mouse_down
+      on.move(day_under(pointer))
+      Window.focus(slider_id)
+    }
+  }
+
+  fn drag(pointer: PointerEvent) {
+    match @gesture {
+      :mouse_down => on.move(day_under(pointer))
+      :finger_down(x) if (pointer.x - x).abs() < least_drag => {}
+      :finger_down(_) | :finger_dragged(_) => @gesture = :finger_dragged(day_under(pointer))
+      :idle | :finger_lifted(_) => {}
+    }
+  }
+
+  fn lift(pointer: PointerEvent) {
+    if @gesture is :finger_dragged(_) { on.move(day_under(pointer)) }
+    @gesture = if @gesture is :finger_down(_) { :finger_lifted(day_under(pointer)) } else { :idle }
+  }
+
+  fn tap() {
+    if replace(edit @gesture, :idle) is :finger_lifted(day) { on.move(day) }
+  }
 
   <section class="outlook">
     <header>
@@ -23,18 +79,27 @@ pub view OutlookChart(vacancy: Vacancy, berth: Berth?, on.move: RecordedDay) {
         }
       </p>
     </header>
-    <div class="plot">
+    <div
+      class="plot"
+      on.pointerdown={press(event)}
+      on.pointermove={drag(event)}
+      on.pointerup={lift(event)}
+      on.pointercancel={@gesture = :idle}
+      on.click={tap()}
+      on.mousedown.prevent={}
+    >
       for prospect in @prospects {
-        <Column prospect={prospect} tallest={@tallest} is_chosen={prospect.day == vacancy.joining}/>
+        <Column prospect={prospect} tallest={@tallest} is_chosen={prospect.day == @chosen.day}/>
       }
       <input
+        id={slider_id}
         type="range"
         aria-label="Move the joining date"
         aria-valuetext={wording.date(@chosen.day)}
         aria-describedby="outlook-summary"
         min="0"
         max={@prospects.size - 1}
-        value={vacancy.joining - @first}
+        value={@chosen.day - @first}
         on.input={on.move(@prospects[value].day)}
       />
     </div>

@@ -1,4 +1,4 @@
-import test_tabs { BrowserTab, css, wait }
+import test_tabs { BrowserTab, css }
 import ../office { four_engineers, keep_berth, open_office }
 import ../rules/examples { day, engineer, service, today }
 
@@ -78,4 +78,51 @@ test "a swipe up from a column leaves each Book in place" {
   tab.click("Keep this berth")
   swipe_up(tab, askew: 0.0)
   expect tab.texts(css(".candidate:has(.pick button) h3")) == ["Ana", "Ben", "Cy"]
+}
+
+test "a tap or a sideways drag chooses the column that's under the finger" {
+  set_time_limit(120s)
+  tab = open_phone()
+  x = middle_of(tab, "2027-05-10")
+  if each(false, true) {
+    tab.finger_down(css(plot), middle_of(tab, "2027-03-22"), -10.0)  // That's on the handle.
+    tab.finger_move(css(plot), x, 0.0)
+    expect line(tab).starts_with("May 10, 2027: 3 ready") and joins(tab) == "Mar 22, 2027"
+  } else {
+    tab.finger_down(css(plot), x, 30.0)
+  }
+
+  tab.finger_up()
+  expect line(tab).starts_with("May 10, 2027: 3 ready") and joins(tab) == "May 10, 2027"
+  expect tab.texts(css("#ready h3")) == ["Ana", "Ben", "Fe"]
+}
+
+test "a drag that's interrupted, even by a second finger, puts the mark back" {
+  set_time_limit(120s)
+  tab = open_phone()
+  tab.finger_down(css(plot), 100.0, 30.0)
+  tab.finger_move(css(plot), 200.0, 30.0)
+  if each(false, true) {
+    tab.cancel_touch()
+  } else {
+    tab.finger_down(css(plot), 50.0, 30.0, finger: 2)
+    for finger in [1, 2] { tab.finger_up(finger: finger) }
+  }
+
+  expect line(tab).starts_with("Mar 22, 2027") and joins(tab) == "Mar 22, 2027"
+}
+
+test "the mouse chooses as it goes, up to the last column, and the keys go on from there" {
+  set_time_limit(120s)
+  tab = open_office()
+  tab.point_at(css(plot), middle_of(tab, "2027-03-01"), 30.0)
+  expect joins(tab) == "Mar 22, 2027"
+  tab.pointer_down()
+  expect joins(tab) == "Mar 1, 2027"
+  tab.point_at(css(plot), middle_of(tab, "2027-05-25"), 90.0)
+  expect joins(tab) == "May 23, 2027"
+  tab.pointer_up()
+  tab.point_at(css(plot), 100.0, 30.0)
+  tab.press("left")
+  expect joins(tab) == "May 22, 2027"
 }
