@@ -1,6 +1,6 @@
-import test_tabs { BrowserTab, css, role, wait }
+import test_tabs { BrowserTab, css, open_tab, role, wait }
 import ../office {
-  enter_request, four_engineers, keep_berth, listed, luzon, open_berth, open_office,
+  enter_request, four_engineers, keep_berth, listed, luzon, open_berth, open_office, saved_text,
 }
 
 with test_tabs
@@ -93,3 +93,26 @@ test "only a berth's own shortlist offers to keep another like it, and the twin 
 }
 
 fn keep_button(tab: BrowserTab) -> Text { tab.texts(css(".berth-bar button:last-child"))[0] }
+
+fn add_similar_type(tab: BrowserTab, kind: Str) {
+  tab.type("Also counts as the ship's type", kind)
+  tab.click(css("[role=option]", text: kind))
+}
+
+test "a similar type that's added and taken out again leaves the request its berth's" {
+  set_time_limit(120s)
+  tab = open_tab("/")
+  tab.type("Ship type", "Chemical tanker")
+  for control in ["Keep this berth", "Book Efren Tolentino"] { tab.click(control) }
+
+  // Berths have always been saved like this, with a similar type that the form doesn't show.
+  expect saved_text(tab).contains(`"similar_types":["chemical_tanker"]`)
+  add_similar_type(tab, "Gas carrier")
+  expect not is_own(tab)
+  tab.click("Remove: Gas carrier")
+  for _ in 0..2 {
+    expect is_own(tab) and tab.is_visible("Release Efren Tolentino from MT Luzon Star")
+    expect tab.texts(css("#ready .candidate:has(.booked) h3")) == ["Efren Tolentino"]
+    tab.reload()
+  }
+}
