@@ -35,11 +35,23 @@ pub data Vacancy {
   months_in_rank_on_type: SeaMonths,
 }
 
+spec fn Vacancy.counts_time_on(self, kind: VesselType) -> Bool {
+  kind == @vessel_type or @similar_types.has(kind)
+}
+
 // The order in which documents and types were picked makes no difference.
 pub fn Vacancy.is_same_as(self, other: Vacancy) -> Bool {
   claim self != other or result
-  claim not result
-    or (@ship, @rank, @joining, @months) == (other.ship, other.rank, other.joining, other.months)
+
+  // They're the same exactly when they name the same ship and ask the same of whoever joins it.
+  claim result
+    == (@ship.trim() == other.ship.trim()
+      and (@rank, @vessel_type, @joining) == (other.rank, other.vessel_type, other.joining)
+      and (@months, @margin, @look_back) == (other.months, other.margin, other.look_back)
+      and (@months_in_rank, @months_on_type) == (other.months_in_rank, other.months_on_type)
+      and @months_in_rank_on_type == other.months_in_rank_on_type
+      and (every paper: Paper { @papers.has(paper) == other.papers.has(paper) })
+      and every kind: VesselType { @counts_time_on(kind) == other.counts_time_on(kind) })
 
   @joining == other.joining
     and Vacancy { ..self, papers: other.papers, similar_types: other.similar_types } == other

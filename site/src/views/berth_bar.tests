@@ -1,3 +1,4 @@
+import random
 import test_tabs { BrowserTab, css, open_tab, role, wait }
 import ../office {
   enter_request, four_engineers, keep_berth, listed, luzon, open_berth, open_office, saved_text,
@@ -114,5 +115,46 @@ test "a similar type that's added and taken out again leaves the request its ber
     expect is_own(tab) and tab.is_visible("Release Efren Tolentino from MT Luzon Star")
     expect tab.texts(css("#ready .candidate:has(.booked) h3")) == ["Efren Tolentino"]
     tab.reload()
+  }
+}
+
+// All that the officer can read in the form, apart from the order of what's picked.
+fn form_shows(tab: BrowserTab) -> List<Text> {
+  fields = [
+    "Ship", "Ship type", "Rank", "Joining date", "Contract", "Margin after the contract", "In rank",
+    "On type", "In rank on type", "Count service from",
+  ]
+  fields.map(field => Text(tab.value(field).trim())) + tab.texts(css(".picker .chip")).sorted()
+}
+
+// Each field has just two values here, so that a request often comes back to its berth.
+fn edit_at_random(tab: BrowserTab, edit rng: random.Rng) {
+  (kinds, pick) = (["Oil tanker", "Chemical tanker"], rng.below(2))
+  match rng.below(5) {
+    0 => tab.type("Ship", ["MT Luzon Star", "MT Luzon Star "][pick])
+    1 | 2 => tab.type("Ship type", kinds[pick])
+    3 => tab.type("On type", ["24", "12"][pick])
+    else => {
+      other = kinds[if tab.value("Ship type") == "oil_tanker" { 1 } else { 0 }]
+      if tab.is_visible("Remove: {other}") {
+        tab.click("Remove: {other}")
+      } else {
+        add_similar_type(tab, other)
+      }
+    }
+  }
+}
+
+test "a request is its berth's exactly when the form shows what the berth's did" {
+  set_time_limit(120s)
+  tab = open_office([])
+  var rng = random.new(each(1, 2, 3))
+  for _ in 0..3 {
+    tab.press_in(css(".berth-bar button:last-child"), "enter")
+    kept = form_shows(tab)
+    for _ in 0..20 {
+      edit_at_random(tab, edit rng)
+      expect is_own(tab) == (form_shows(tab) == kept)
+    }
   }
 }
