@@ -147,6 +147,8 @@ These are proved for every input, in site/src/rules and site/src/state/directory
     only tested.
 18. **After a move, a berth says "Booked" only if its person is ready for the new date:** they
     qualify, are free then, and have papers that last through the new margin's end.
+19. **A request is the same as a berth's exactly when** it names the same ship, requires the same
+    documents, counts time on the same types, and agrees in every other field.
 
 Where the proofs stop:
 
@@ -168,8 +170,7 @@ These are only tested:
   margin and look back.
 - That an action works on what's saved at that moment, even in a tab that hasn't heard of it, and the
   reason that a refusal gives.
-- Whether a request is still its berth's. It's proved only that the very same vacancy is, and that
-  one with another ship, rank, joining date or contract isn't.
+- That the form shows what rule 19 compares, and which berth a tab last opened.
 - That an open shortlist follows its berth's move, and that the copied shortlist names no other
   ship.
 - What a status says after its name: the number ready, the documents and their days, and the risks.
@@ -211,8 +212,10 @@ The limits on dates, months and leave are checked as the page runs, when a form 
 
 For berths:
 
-- A request is a berth's if that berth was the last to be kept or opened in this tab, and they ask
-  the same. Changing it back makes it the berth's again. A reload keeps that, and so does a new tab.
+- A request is a berth's if that berth was the last to be kept or opened in this tab, and the form
+  shows just what the berth's would. The order of documents and types doesn't count, and nor do
+  spaces around the ship's name. Changing it back makes it the berth's again. A reload keeps that,
+  and so does a new tab.
 - On a booked berth's shortlist, the columns count its person as booked on every day but the berth's
   own, since a request for any other day isn't that berth's.
 - Opening a berth has an Undo if it replaces an entered request, and removing one always does.

@@ -39,7 +39,8 @@ spec fn Vacancy.counts_time_on(self, kind: VesselType) -> Bool {
   kind == @vessel_type or @similar_types.has(kind)
 }
 
-// The order in which documents and types were picked makes no difference.
+// What the officer can't see or doesn't mean makes no difference: spaces around the ship's name,
+// the order in which things were picked, and whether the ship's own type is among its similar ones.
 pub fn Vacancy.is_same_as(self, other: Vacancy) -> Bool {
   claim self != other or result
 
@@ -54,9 +55,12 @@ pub fn Vacancy.is_same_as(self, other: Vacancy) -> Bool {
       and every kind: VesselType { @counts_time_on(kind) == other.counts_time_on(kind) })
 
   @joining == other.joining
-    and Vacancy { ..self, papers: other.papers, similar_types: other.similar_types } == other
+    and Vacancy { ..other, ship: @ship, papers: @papers, similar_types: @similar_types } == self
+    and @ship.trim() == other.ship.trim()
     and Paper.all.all(it => @papers.has(it) == other.papers.has(it))
-    and VesselType.all.all(it => @similar_types.has(it) == other.similar_types.has(it))
+    and VesselType.all.all(
+      it => it == @vessel_type or @similar_types.has(it) == other.similar_types.has(it)
+    )
 }
 
 // The day of signing off. Someone who can't join until a later `day` still serves a whole contract,
