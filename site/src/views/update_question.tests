@@ -1,6 +1,9 @@
+import json
+import random
 import test_tabs { BrowserTab, css, open_tab }
 import ../office { four_engineers, keep_berth, open_office, saved_text }
 import ../rules/examples { day }
+import ../state/directory { Saved }
 
 with test_tabs
 
@@ -46,4 +49,67 @@ test "an update asks before it undoes another tab's, and going back changes noth
 
   for control in ["Back to the berth", "Book Ana"] { tab.press_in(control, "enter") }
   expect tab.texts(css(".status-note .badge")) == ["Renewal due"]
+}
+
+// The fields that the model's officer changes.
+data Terms { is_later: Bool = false, has_more_margin: Bool = false }
+
+fn saved_terms(tab: BrowserTab) -> Terms {
+  vacancy = json.decode<Saved>(saved_text(tab)).berths.all[0].vacancy
+  Terms { is_later: vacancy.joining == day("2027-03-29"), has_more_margin: vacancy.margin == 6 }
+}
+
+fn enter(tab: BrowserTab, terms: Terms) {
+  tab.type("Joining date", if terms.is_later { "2027-03-29" } else { "2027-03-22" })
+  tab.type(margin, if terms.has_more_margin { "6 months" } else { "3 months" })
+}
+
+// `left` is what the berth asked for when this tab's request was last the berth's.
+data ModelTab { tab: BrowserTab, request: Terms = Terms {}, left: Terms = Terms {} }
+
+type Step = change_date | change_margin | update_or_go_back | update_anyway | back | reload
+
+test "whatever two tabs do, an update asks exactly when it would replace what it shouldn't" {
+  set_time_limit(120s)
+  first = open_office([])
+  keep_berth(first)
+  var tabs = [ModelTab { tab: first }, ModelTab { tab: open_tab("/") }], berth = Terms {}
+  var rng = random.new(each(1, 2, 3)), questions = 0
+  for _ in 0..60 {
+    edit model = tabs[rng.below(2)]
+    step = Step.all[rng.below(Step.all.size)]
+    match step {
+      :change_date => model.request.is_later = not model.request.is_later
+      :change_margin => model.request.has_more_margin = not model.request.has_more_margin
+      :reload => model.tab.reload()
+      _ if model.request == berth => expect not model.tab.is_visible("Update the berth")
+      :back => {
+        model.tab.press_in("Back to the berth", "enter")
+        model.request = berth
+      }
+      :update_or_go_back | :update_anyway => {
+        must_ask = model.left != berth
+        update(model.tab)
+        expect is_asking(model.tab) == must_ask
+        if must_ask {
+          questions += 1
+          expect saved_terms(model.tab) == berth
+          model.tab.press_in(
+            if step == :update_anyway { "Update anyway" } else { "Go back" },
+            "enter",
+          )
+        }
+
+        if step == :update_anyway or not must_ask { berth = model.request }
+      }
+    }
+
+    enter(model.tab, model.request)
+    expect saved_terms(model.tab) == berth
+    for edit it in tabs {
+      if it.request == berth { it.left = berth }
+    }
+  }
+
+  expect questions > 0
 }
