@@ -54,6 +54,10 @@ and stay there. **Restore the sample** lays them out afresh around today.
   date, and then in the order kept. Opening one shows its shortlist. A request that then differs
   isn't that berth's, and alters it only on **Update the berth**. Only an unbooked berth can be
   updated or removed. On a berth's own shortlist, the button reads **Keep another like it**.
+- **Update the berth** asks first if another tab has changed what the berth asks for since this
+  request was last its own, even after a reload. The question gives each field that would change,
+  with its saved and new values. "Go back" or Escape changes nothing, and "Update anyway" is refused
+  if the berth has changed while the question was open.
 - **Book** is offered for exactly those who are ready, or could renew in time for the joining date.
   A booking holds them from then through the contract's end and 60 days of leave, whatever its
   status, until **Release** or **Sign on**. It never blocks a correction to their file.
@@ -85,6 +89,7 @@ These must always hold:
   for another berth.
 - A booking never adds a day of sea time, and a berth says "Booked" only while its person is ready.
 - A move changes that berth's joining date, and nothing else that's saved about any berth or person.
+- No update replaces another tab's change without asking.
 - After a move, a berth says "Booked" only if its person is ready for the new date.
 
 ## The rules that it keeps
@@ -155,8 +160,6 @@ Where the proofs stop:
 - They're about the values that the rules return. That the page gives them the right values, and
   draws what they answer, is only tested.
 - They take one change at a time. If two tabs save at once, one's change can still be lost.
-- A tab hears of another's changes by itself, even while a request is being edited. So rule 14 doesn't
-  stop **Update the berth** from replacing another tab's update, unasked (see REVIEWS.md).
 - They say nothing of a call that panics. Finding the contract's end, the margin's end, the years
   looked at and an earliest date are proved never to.
 - They take each document's days to renew and its term from the table below, and calendar dates from
@@ -227,6 +230,9 @@ For berths:
 - Any action is refused on a berth that another tab has changed since this one drew it. The page
   then shows it as it is now. For a move, that's since its form was opened. A berth that has been
   changed and changed back counts as unchanged.
+- An update that would be refused isn't questioned first. This tab's own move doesn't make it ask.
+  It does ask if the request was brought back by Undo after this tab had updated the berth, or was
+  saved, already differing, by a version of the page that kept no note of the berth.
 - A move onto the person's other booking is refused, though the ticket for moving doesn't say so,
   since no day may be booked twice. The form names that booking, and stays open for another date.
   Nothing else about the person stops a move, even being aboard. A move has no Undo.

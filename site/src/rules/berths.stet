@@ -59,6 +59,7 @@ pub type Refusal =
   | no_ship
   | gone
   | changed
+  | unconfirmed
   | moved(joining: RecordedDay)
   | taken(seafarer_id: Int)
   | not_booked
@@ -166,18 +167,36 @@ pub fn Berths.keep(edit self, vacancy: Vacancy, least_id: Int) -> Int fails Refu
   id
 }
 
-pub fn Berths.update(edit self, seen: Berth, vacancy: Vacancy) fails Refusal {
+// A request that's to take a berth's place. `last_own` is what the berth asked for when the request
+// was last its own, and is none if that isn't known.
+pub data Update { seen: Berth, vacancy: Vacancy, last_own: Vacancy? }
+
+// The berth has changed since the request left it, or may have.
+pub fn Update.is_overtaken(self) -> Bool {
+  not (@last_own is some(left) and left.is_same_as(@seen.vacancy))
+}
+
+pub fn Berths.update(edit self, update: Update, is_confirmed: Bool) fails Refusal {
   claim succeeds
-    == (old @all.has(seen) and seen.seafarer_id is none and not vacancy.ship.is_blank())
+    == (old @all.has(update.seen)
+      and update.seen.seafarer_id is none
+      and not update.vacancy.ship.is_blank()
+      and (is_confirmed or not update.is_overtaken()))
   claim if succeeds {
-    replaces(@all, old @all, Berth { ..seen, vacancy })
+    replaces(@all, old @all, Berth { ..update.seen, vacancy: update.vacancy })
   } else {
     identical(self, old self)
   }
 
-  at = @find_unbooked(seen)
-  if vacancy.ship.is_blank() { fail Refusal.no_ship }
-  @all[at].vacancy = vacancy
+  // Unless the officer agrees, no saved berth loses anything that the request didn't start from.
+  claim is_confirmed or every at, was in old @all {
+    @all[at] == was or (update.last_own is some(left) and left.is_same_as(was.vacancy))
+  }
+
+  at = @find_unbooked(update.seen)
+  if update.vacancy.ship.is_blank() { fail Refusal.no_ship }
+  if update.is_overtaken() and not is_confirmed { fail Refusal.unconfirmed }
+  @all[at].vacancy = update.vacancy
 }
 
 pub fn Berths.remove(edit self, seen: Berth) fails Refusal {

@@ -5,6 +5,10 @@ fn joining(date: Str, ship: Str = "MT Test") -> Vacancy {
   Vacancy { ..tanker_berth(), ship, joining: day(date) }
 }
 
+fn updating(seen: Berth, vacancy: Vacancy) -> Update {
+  Update { seen, vacancy, last_own: seen.vacancy }
+}
+
 fn ships(berths: Berths) -> List<Text> { berths.by_joining_date().map(it => it.vacancy.ship) }
 
 test "berths go by joining date and then as kept, even if the clock has gone back" {
@@ -15,7 +19,7 @@ test "berths go by joining date and then as kept, even if the clock has gone bac
   expect ships(berths) == ["First", "Second", "Late"]
 
   // An update keeps a berth's place among those of its new date.
-  berths.update(copy berths.all[0], joining("2027-03-22", "Late"))
+  berths.update(updating(berths.all[0], joining("2027-03-22", "Late")), is_confirmed: false)
   expect ships(berths) == ["Late", "First", "Second"]
 }
 
@@ -33,15 +37,21 @@ test "a berth has to name its ship" {
   var berths = Berths()
   expect berths.keep(joining("2027-03-22", " "), 1) fails Refusal.no_ship
   _ = berths.keep(tanker_berth(), 1)
-  expect berths.update(copy berths.all[0], joining("2027-03-22", "")) fails Refusal.no_ship
+  expect berths.update(
+    updating(berths.all[0], joining("2027-03-22", "")),
+    is_confirmed: false,
+  ) fails Refusal.no_ship
 }
 
 test "a berth that has changed or gone since it was seen is left alone" {
   var berths = Berths()
   _ = berths.keep(tanker_berth(), 1)
   seen = copy berths.all[0]
-  berths.update(seen, joining("2027-04-05"))
-  expect berths.update(seen, joining("2027-05-05")) fails Refusal.changed
+  berths.update(updating(seen, joining("2027-04-05")), is_confirmed: false)
+  expect berths.update(
+    updating(seen, joining("2027-05-05")),
+    is_confirmed: false,
+  ) fails Refusal.changed
   expect berths.remove(seen) fails Refusal.changed
   berths.remove(copy berths.all[0])
   expect berths.remove(seen) fails Refusal.gone
@@ -77,7 +87,10 @@ test "a booked berth can only be released, and only by someone who has seen who 
   anas = copy berths.all[0]
   for seen in [open, anas] {
     expect berths.book(seen, engineer("Ben", id: 2), today) fails Refusal.taken(1)
-    expect berths.update(seen, joining("2027-04-05")) fails Refusal.taken(1)
+    expect berths.update(
+      updating(seen, joining("2027-04-05")),
+      is_confirmed: false,
+    ) fails Refusal.taken(1)
     expect berths.remove(seen) fails Refusal.taken(1)
   }
 

@@ -3,7 +3,7 @@ import json { Json }
 import locale
 import storage
 import widgets/toasts
-import ../rules/berths { Berth, Berths, Refusal, is_record_of, removes, replaces }
+import ../rules/berths { Berth, Berths, Refusal, Update, is_record_of, removes, replaces }
 import ../rules/calendar { RecordedDay, last_recorded_day, recorded_day }
 import ../rules/logbook { Service }
 import ../rules/seafarer { Objection, Seafarer }
@@ -103,8 +103,8 @@ pub fn keep_berth(vacancy: Vacancy) -> Int fails Refusal {
   @saved.change(it => it.berths.keep(vacancy, id))
 }
 
-pub fn update_berth(seen: Berth, vacancy: Vacancy) fails Refusal {
-  @saved.change(it => it.berths.update(seen, vacancy))
+pub fn update_berth(update: Update, is_confirmed: Bool) fails Refusal {
+  @saved.change(it => it.berths.update(update, is_confirmed))
 }
 
 pub fn remove_berth(seen: Berth) fails Refusal { @saved.change(it => it.berths.remove(seen)) }

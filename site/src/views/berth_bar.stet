@@ -1,26 +1,43 @@
 // What the request has to do with a berth, under the shortlist's heading.
 import icons { Icon }
 import widgets/toasts
-import ../rules/berths { Berth }
+import ../rules/berths { Berth, Update }
 import ../rules/vacancy { Vacancy }
 import ../state/directory
 import ../state/opened
 import ./berth_buttons { BerthButtons, show_refusal }
 import ./status_note { StatusNote }
+import ./update_question { UpdateQuestion }
 import ./wording
 
 // `vacancy` is none while the request isn't complete. `berth` is the one that was opened, and
-// `is_own` is whether the request is still just that berth's.
-pub view BerthBar(vacancy: Vacancy?, berth: Berth?, is_own: Bool, on.keep: Int, on.open: Berth) {
+// `is_own` is whether the request is still just that berth's. `last_own` is as in Update.
+pub view BerthBar(
+  vacancy: Vacancy?,
+  berth: Berth?,
+  is_own: Bool,
+  last_own: Vacancy?,
+  on.keep: Int,
+  on.open: Berth,
+) {
+  // It's kept as it was asked, so that whatever another tab does meanwhile is noticed.
+  var questioned: Update? = none
+
   fn keep(complete: Vacancy) {
     id = directory.keep_berth(complete) catch refusal { return show_refusal(refusal, complete) }
     toasts.show("The berth is kept.", kind: :success)
     on.keep(id)
   }
 
-  fn update(seen: Berth, complete: Vacancy) {
-    directory.update_berth(seen, complete) catch refusal {
-      return show_refusal(refusal, seen.vacancy)
+  fn save(update: Update, is_confirmed: Bool) {
+    directory.update_berth(update, is_confirmed) catch refusal {
+      if refusal is :unconfirmed {
+        @questioned = update
+      } else {
+        show_refusal(refusal, update.seen.vacancy)
+      }
+
+      return
     }
 
     toasts.show("The berth is updated.", kind: :success)
@@ -53,7 +70,12 @@ pub view BerthBar(vacancy: Vacancy?, berth: Berth?, is_own: Bool, on.keep: Int, 
           <BerthButtons berth={seen}/>
         } else {
           if seen.seafarer_id is none and vacancy is some(complete) {
-            <button class="small" on.click={update(seen, complete)}>"Update the berth"</button>
+            <button
+              class="small"
+              on.click={save(Update { seen, vacancy: complete, last_own }, is_confirmed: false)}
+            >
+              "Update the berth"
+            </button>
           }
           <button class="small" on.click={on.open(seen)}>"Back to the berth"</button>
         }
@@ -67,4 +89,14 @@ pub view BerthBar(vacancy: Vacancy?, berth: Berth?, is_own: Bool, on.keep: Int, 
       }
     </div>
   </section>
+  if @questioned is some(update) {
+    <UpdateQuestion
+      update={update}
+      on.accept={
+        @questioned = none
+        save(update, is_confirmed: true)
+      }
+      on.close={@questioned = none}
+    />
+  }
 }

@@ -84,6 +84,7 @@ pub fn reason(refusal: Refusal, vacancy: Vacancy) -> Text {
     :no_ship => "A berth has to name its ship. Enter the ship's name in the request."
     :gone => "Another tab has removed the berth on {ship}, or signed someone on for it."
     :changed => "Another tab has updated the berth on {ship}. Look at it again first."
+    :unconfirmed => "The update to the berth on {ship} has to be confirmed."
     :moved(joining) => "Another tab has moved the berth on {ship} to {wording.date(joining)}."
     :taken(id) => "Another tab has booked {directory.newest(id).name} for {ship}."
     :not_booked => "Another tab has released the booking for {ship}."

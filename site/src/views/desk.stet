@@ -16,7 +16,8 @@ import ./results { Results }
 import ./wording
 
 // `berth_id` is the berth that was last opened or kept, which the request may since have left.
-data SavedRequest { request: Request, berth_id: Int? = none }
+// `last_own` is what that berth asked for when the request was last its own.
+data SavedRequest { request: Request, berth_id: Int? = none, last_own: Vacancy? = none }
 SavedRequest is Json
 
 type Reading = complete(Vacancy) | incomplete(Problem)
@@ -28,6 +29,7 @@ live latest =
 live own = storage.slot("own-request", @latest.value, area: :session, shows_notice: false)
 var request = @own.value.request
 var berth_id = @own.value.berth_id
+var last_own = @own.value.last_own
 
 live reading = Reading.complete(@request.vacancy(directory.today)) catch problem {
   Reading.incomplete(problem)
@@ -44,35 +46,51 @@ pub live own_berth: Berth? = if @opened_berth is some(berth) and @request.asks_f
   none
 }
 
-task remember_request {
-  restart on @request, @berth_id
+live current = SavedRequest { request: @request, berth_id: @berth_id, last_own: @last_own }
 
-  saved = SavedRequest { request: @request, berth_id: @berth_id }
-  if saved != @own.value { @latest.set(saved) }
-  @own.set(saved)
+task note_own_berth {
+  restart on @current, @own_berth
+
+  if @own_berth is some(berth) { @last_own = berth.vacancy }
+}
+
+task remember_request {
+  restart on @current
+
+  // A change to `last_own` alone doesn't make this the request that was last changed.
+  was = copy @own.value
+  is_changed = (@request, @berth_id) != (was.request, was.berth_id)
+  if is_changed or (@current != was and @latest.value == was) { @latest.set(@current) }
+  @own.set(@current)
 }
 
 // Whatever the officer had entered can be brought back, even if it's an Undo that replaces it.
-action replace_request(take next: Request, next_berth_id: Int?) {
+action replace_request(take next: SavedRequest) {
   overlap if running
 
-  is_kept = @own_berth is not none
-  (before, berth_id_before) = (replace(edit @request, next), replace(edit @berth_id, next_berth_id))
-  if is_kept or before == @request { return }
-  if sample_requests(directory.today).any(sample => Request.of(sample) == before) { return }
-  if await toasts.show_with_button("Your request was replaced.", "Undo") {
-    replace_request(before, berth_id_before)
-  }
+  (before, is_kept) = (copy @current, @own_berth is not none)
+  (@request, @berth_id, @last_own) = (next.request, next.berth_id, next.last_own)
+  if is_kept or before.request == @request { return }
+  if sample_requests(directory.today).any(sample => Request.of(sample) == before.request) { return }
+  if await toasts.show_with_button("Your request was replaced.", "Undo") { replace_request(before) }
 }
 
 pub fn open_berth(berth: Berth) {
-  replace_request(Request.of(berth.vacancy), berth.id)
+  replace_request(SavedRequest {
+    request: Request.of(berth.vacancy),
+    berth_id: berth.id,
+    last_own: berth.vacancy,
+  })
+
   Window.focus(opened.heading_id)
 }
 
-// A berth's own shortlist stays its own when the berth moves. Any other request is left alone.
+// A berth's own shortlist stays its own when the berth moves. Any other request is left alone, but
+// mustn't take this tab's move for another tab's change.
 pub fn follow_move(was: Berth, joining: RecordedDay) {
-  if @berth_id == was.id and @request.asks_for(was.vacancy) { @request.joining = date_of(joining) }
+  if @berth_id != was.id { return }
+  if @request.asks_for(was.vacancy) { @request.joining = date_of(joining) }
+  if edit @last_own is some(left) and left.is_same_as(was.vacancy) { left.joining = joining }
 }
 
 pub view Desk() {
@@ -86,7 +104,10 @@ pub view Desk() {
         if @is_unfolded { "Hide the request" } else { "Change the request" }
       </button>
       <div class="fields">
-        <RequestForm request={edit @request} on.sample={replace_request(value, @berth_id)}/>
+        <RequestForm
+          request={edit @request}
+          on.sample={replace_request(SavedRequest { ..@current, request: value })}
+        />
       </div>
     </aside>
     match @reading {
@@ -120,6 +141,7 @@ view OpenedBerth() {
     vacancy={@vacancy}
     berth={@opened_berth}
     is_own={@own_berth is not none}
+    last_own={@last_own}
     on.keep={@berth_id = value}
     on.open={open_berth(value)}
   />

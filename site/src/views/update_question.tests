@@ -1,7 +1,10 @@
 import json
 import random
-import test_tabs { BrowserTab, css, open_tab }
-import ../office { four_engineers, keep_berth, open_office, saved_text }
+import test_tabs { BrowserTab, css, open_tab, role }
+import ../office {
+  berths_tab, four_engineers, keep_berth, listed, luzon, luzon_with, move_date, open_office,
+  saved_text,
+}
 import ../rules/examples { day }
 import ../state/directory { Saved }
 
@@ -51,6 +54,80 @@ test "an update asks before it undoes another tab's, and going back changes noth
   expect tab.texts(css(".status-note .badge")) == ["Renewal due"]
 }
 
+test "Update anyway replaces the other tab's change, and the next update doesn't ask" {
+  set_time_limit(120s)
+  (tab, _) = overtaken()
+  update(tab)
+  tab.press_in("Update anyway", "enter")
+  expect saved_terms(tab) == Terms { is_later: true } and tab.is_focused(css("h1"))
+  tab.type("Contract", "8 months")
+  update(tab)
+  expect not is_asking(tab) and listed(tab, 3) == ["Mar 29, 2027 to Nov 29, 2027"]
+}
+
+test "Update anyway is refused if the berth has changed while the question was open" {
+  set_time_limit(120s)
+  (tab, other) = overtaken()
+  (control, reason) = each(
+    (Text("Book Ben"), "Another tab has booked Ben for MT Luzon Star."),
+    ("Update the berth", "Another tab has updated the berth on MT Luzon Star."),
+    ("Remove {luzon}", "Another tab has removed the berth on MT Luzon Star,"),
+  )
+  update(tab)
+  if control == "Update the berth" { other.type("Contract", "3 months") }
+  other.press_in(control, "enter")
+  before = saved_text(other)
+  tab.press_in("Update anyway", "enter")
+  expect tab.has_text(css(".toast[data-kind=error]"), reason) and saved_text(tab) == before
+  expect not is_asking(tab) and tab.is_focused(css("h1"))
+}
+
+test "a request that's brought back by Undo, or taken up by a new tab, is still asked about" {
+  set_time_limit(120s)
+  var tab = overtaken().0
+  if each(false, true) {
+    for control in ["Back to the berth", "Undo"] { tab.press_in(control, "enter") }
+  } else {
+    tab.type("Contract", "8 months")
+    tab = open_tab("/")
+  }
+
+  update(tab)
+  expect changes(tab).has("Margin after the contract: from 6 months to 3 months")
+}
+
+test "a move counts as another tab's change only if another tab made it" {
+  set_time_limit(120s)
+  tab = luzon_with("Ana")
+  is_other = each(false, true)
+  tab.type("Contract", "3 months")
+  mover = if is_other { open_tab("/") } else { tab }
+  mover.click(css(berths_tab))
+  move_date(mover, "2027-03-29")
+  mover.press_in("Release Ana from MT Luzon Star", "enter")
+  tab.click(role(:tab, "Shortlist"))
+  update(tab)
+  expect is_asking(tab) == is_other
+}
+
+test "a request that was saved with no note of what its berth asked for is asked about" {
+  set_time_limit(120s)
+  tab = open_office([])
+  keep_berth(tab)
+  has_left = each(false, true)
+  if has_left { tab.type("Contract", "8 months") }
+  (older, note) = (tab.stored(:session, "own-request") else "").cut_text(`,"last_own":`)
+  expect note is not none
+  tab.store(:session, "own-request", older + "}")
+  tab.reload()
+  tab.type("Contract", "7 months")
+  update(tab)
+  expect is_asking(tab) == has_left
+  if has_left {
+    expect tab.has_text(css("dialog"), "Another tab may have changed this berth")
+  }
+}
+
 // The fields that the model's officer changes.
 data Terms { is_later: Bool = false, has_more_margin: Bool = false }
 
@@ -67,7 +144,8 @@ fn enter(tab: BrowserTab, terms: Terms) {
 // `left` is what the berth asked for when this tab's request was last the berth's.
 data ModelTab { tab: BrowserTab, request: Terms = Terms {}, left: Terms = Terms {} }
 
-type Step = change_date | change_margin | update_or_go_back | update_anyway | back | reload
+// Only the first three can be taken while the request is the berth's.
+type Step = change_date | change_margin | reload | update_or_go_back | update_anyway | back
 
 test "whatever two tabs do, an update asks exactly when it would replace what it shouldn't" {
   set_time_limit(120s)
@@ -75,14 +153,14 @@ test "whatever two tabs do, an update asks exactly when it would replace what it
   keep_berth(first)
   var tabs = [ModelTab { tab: first }, ModelTab { tab: open_tab("/") }], berth = Terms {}
   var rng = random.new(each(1, 2, 3)), questions = 0
-  for _ in 0..60 {
+  for _ in 0..40 {
     edit model = tabs[rng.below(2)]
-    step = Step.all[rng.below(Step.all.size)]
+    steps = if model.request == berth { Step.all[..3] } else { Step.all[..] }
+    step = steps[rng.below(steps.size)]
     match step {
       :change_date => model.request.is_later = not model.request.is_later
       :change_margin => model.request.has_more_margin = not model.request.has_more_margin
       :reload => model.tab.reload()
-      _ if model.request == berth => expect not model.tab.is_visible("Update the berth")
       :back => {
         model.tab.press_in("Back to the berth", "enter")
         model.request = berth
@@ -104,9 +182,10 @@ test "whatever two tabs do, an update asks exactly when it would replace what it
       }
     }
 
-    enter(model.tab, model.request)
+    if step is :change_date | :change_margin { enter(model.tab, model.request) }
     expect saved_terms(model.tab) == berth
     for edit it in tabs {
+      expect it.tab.is_visible("Update the berth") == (it.request != berth)
       if it.request == berth { it.left = berth }
     }
   }

@@ -10,6 +10,7 @@ import ../rules/readiness { missing_papers }
 import ../rules/renewals { Renewal, earliest_issue, renewals }
 import ../rules/seafarer { Seafarer }
 import ../rules/shortlist { Candidate }
+import ../rules/trade { Paper, VesselType }
 import ../rules/vacancy { Vacancy }
 
 pub fn date(day: Day) -> Text { locale.date(date_of(day)) }
@@ -45,6 +46,44 @@ pub fn title(vacancy: Vacancy) -> Text {
 }
 
 pub fn berth(vacancy: Vacancy) -> Text { "{title(vacancy)}, joining {date(vacancy.joining)}" }
+
+pub data Change { key field: Text, saved: Text, entered: Text }
+
+// Each of the form's fields in which they differ.
+pub fn changes(saved: Vacancy, entered: Vacancy) -> List<Change> {
+  after = fields(entered)
+  var found = List<Change>()
+  for at, (field, before) in fields(saved) {
+    if before != after[at].1 {
+      found.push(Change { field, saved: before, entered: after[at].1 })
+    }
+  }
+
+  found
+}
+
+fn fields(vacancy: Vacancy) -> List<(Text, Text)> {
+  papers = Paper.all.filter(it => vacancy.papers.has(it))
+  kinds = VesselType.all.filter(it => it != vacancy.vessel_type and vacancy.similar_types.has(it))
+  [
+    ("Ship", vacancy.ship.trim()),
+    ("Ship type", vacancy.vessel_type.label),
+    ("Rank", vacancy.rank.label),
+    ("Joining date", date(vacancy.joining)),
+    ("Contract", months(vacancy.months)),
+    ("Required documents", list_or_none(papers.map(it => it.short))),
+    ("Margin after the contract", months(vacancy.margin)),
+    ("Sea time in rank", months(vacancy.months_in_rank)),
+    ("Sea time on type", months(vacancy.months_on_type)),
+    ("Sea time in rank on type", months(vacancy.months_in_rank_on_type)),
+    ("Also counts as the ship's type", list_or_none(kinds.map(it => it.label))),
+    ("Count service from", vacancy.look_back.label),
+  ]
+}
+
+fn list_or_none(names: [Str]) -> Text {
+  if names.is_empty() { "none" } else { names.join(", ") }
+}
 
 pub fn record(service: Service) -> Text {
   dates = "{date(service.signed_on)} to {date(service.signed_off)}"

@@ -5,6 +5,7 @@ import ../rules/readiness { standing }
 import ../rules/renewals { new_expiry }
 import ../rules/shortlist { candidate }
 import ../rules/trade { Paper }
+import ../sample/requests { sample_requests }
 import ../rules/vacancy { ContractMonths, MarginMonths }
 
 with Intl = messages.English {}
@@ -40,4 +41,38 @@ test "a row names each booking, soonest first" {
     "Booked for MT Booked, Mar 22, 2027 to Dec 22, 2027, with leave through Feb 20, 2028.",
     "Booked for MT Booked, Jun 1, 2028 to Jul 1, 2028, with leave through Aug 30, 2028.",
   ]
+}
+
+test "an update's changes give every field that differs, with both of its values" {
+  (tanker, bulker) = (sample_requests(today)[0], sample_requests(today)[1])
+  common = "Passport, Seaman's book, Competency, Basic training, Medical"
+  expect changes(tanker, bulker).map(it => "{it.field}: {it.saved} / {it.entered}") == [
+    "Ship: MT Luzon Star / MV Cape Bolinao",
+    "Ship type: Oil tanker / Bulk carrier",
+    "Rank: Second Engineer / Master",
+    "Joining date: Mar 22, 2027 / Mar 11, 2027",
+    "Contract: 9 months / 8 months",
+    "Required documents: {common}, Oil endorsement, US visa / {common}",
+    "Margin after the contract: 3 months / 6 months",
+    "Sea time in rank: 18 months / 24 months",
+    "Sea time on type: 24 months / 12 months",
+    "Sea time in rank on type: 12 months / 6 months",
+    "Also counts as the ship's type: Chemical tanker / none",
+    "Count service from: The last 10 years / The whole career",
+  ]
+}
+
+test "there are changes to give exactly when a request differs from its berth" (
+  saved: Vacancy,
+  other: Vacancy,
+) {
+  for entered in [
+    other,
+    Vacancy { ..saved, ship: "{saved.ship} ", papers: saved.papers.reversed() },
+    Vacancy { ..saved, papers: other.papers },
+    Vacancy { ..saved, similar_types: other.similar_types },
+    Vacancy { ..saved, similar_types: saved.similar_types + [saved.vessel_type] },
+  ] {
+    expect changes(saved, entered).is_empty() == saved.is_same_as(entered)
+  }
 }
