@@ -128,6 +128,25 @@ test "a request that was saved with no note of what its berth asked for is asked
   }
 }
 
+test "an update asks before it replaces a berth with another ship's" {
+  set_time_limit(120s)
+  tab = open_office(four_engineers())
+  keep_berth(tab)
+  tab.click("Bulker")
+  update(tab)
+  expect changes(tab).has("Ship: from MT Luzon Star to MV Cape Bolinao")
+  expect changes(tab).has("Rank: from Second Engineer to Master")
+  expect tab.has_text(css("dialog"), "Keep this berth") and not tab.has_text(css("dialog"), "tab")
+  if each(false, true) {
+    tab.press_in("Update anyway", "enter")
+    expect listed(tab, 1) == ["MV Cape Bolinao"]
+  } else {
+    tab.press("escape")
+    tab.press_in("Keep this berth", "enter")
+    expect listed(tab, 1) == ["MV Cape Bolinao", "MT Luzon Star"]
+  }
+}
+
 // The fields that the model's officer changes.
 data Terms { is_later: Bool = false, has_more_margin: Bool = false }
 
