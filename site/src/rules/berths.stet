@@ -193,6 +193,12 @@ pub fn Berths.update(edit self, update: Update, is_confirmed: Bool) fails Refusa
     @all[at] == was or (update.last_own is some(left) and left.is_same_as(was.vacancy))
   }
 
+  // Nor does any become a berth on another ship, or for another rank.
+  claim is_confirmed or every at, was in old @all {
+    @all[at].vacancy.ship.trim() == was.vacancy.ship.trim()
+      and @all[at].vacancy.rank == was.vacancy.rank
+  }
+
   at = @find_unbooked(update.seen)
   if update.vacancy.ship.is_blank() { fail Refusal.no_ship }
   if update.is_overtaken() and not is_confirmed { fail Refusal.unconfirmed }

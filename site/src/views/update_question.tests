@@ -147,6 +147,47 @@ test "an update asks before it replaces a berth with another ship's" {
   }
 }
 
+test "of all the form's fields, only the ship's name and the rank make an update ask" {
+  set_time_limit(120s)
+  tab = open_office([])
+  keep_berth(tab)
+  for (field, text) in [
+    ("Ship", "MT Visayas"),
+    ("Ship type", "Gas carrier"),
+    ("Rank", "Master"),
+    ("Joining date", "2027-03-29"),
+    ("Contract", "8 months"),
+    ("Margin after the contract", "None"),
+    ("In rank", "1"),
+    ("On type", "1"),
+    ("In rank on type", "1"),
+    ("Count service from", "The whole career"),
+    ("Remove: Passport", ""),
+    ("Remove: Chemical tanker", ""),
+  ] {
+    if text == "" { tab.press_in(field, "enter") } else { tab.type(field, text) }
+    update(tab)
+    expect is_asking(tab) == (field is "Ship" | "Rank")
+    if is_asking(tab) {
+      expect changes(tab).size == 1
+      tab.press_in("Update anyway", "enter")
+    }
+
+    expect not tab.is_visible("Update the berth")
+  }
+}
+
+test "another rank and another tab's change get one question between them" {
+  set_time_limit(120s)
+  (tab, _) = overtaken()
+  tab.type("Rank", "Master")
+  update(tab)
+  expect tab.has_text(css("dialog"), "another tab")
+    and tab.has_text(css("dialog"), "Keep this berth")
+  tab.press_in("Update anyway", "enter")
+  expect not is_asking(tab) and saved_terms(tab) == Terms { is_later: true }
+}
+
 // The fields that the model's officer changes.
 data Terms { is_later: Bool = false, has_more_margin: Bool = false }
 
