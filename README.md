@@ -54,10 +54,11 @@ and stay there. **Restore the sample** lays them out afresh around today.
   date, and then in the order kept. Opening one shows its shortlist. A request that then differs
   isn't that berth's, and alters it only on **Update the berth**. Only an unbooked berth can be
   updated or removed. On a berth's own shortlist, the button reads **Keep another like it**.
-- **Update the berth** asks first if another tab has changed what the berth asks for since this
-  request was last its own, even after a reload. The question gives each field that would change,
-  with its saved and new values. "Go back" or Escape changes nothing, and "Update anyway" is refused
-  if the berth has changed while the question was open.
+- **Update the berth** asks first if the ship's name or the rank would change, or if another tab has
+  changed what the berth asks for since this request was last its own, even after a reload. It asks
+  once, and gives each field that would change, with its saved and new values. "Go back" or Escape
+  changes nothing, and "Update anyway" is refused if the berth has changed while the question was
+  open. Any other update takes one press.
 - **Book** is offered for exactly those who are ready, or could renew in time for the joining date.
   A booking holds them from then through the contract's end and 60 days of leave, whatever its
   status, until **Release** or **Sign on**. It never blocks a correction to their file.
@@ -89,7 +90,7 @@ These must always hold:
   for another berth.
 - A booking never adds a day of sea time, and a berth says "Booked" only while its person is ready.
 - A move changes that berth's joining date, and nothing else that's saved about any berth or person.
-- No update replaces another tab's change without asking.
+- No update replaces another tab's change, or a berth's ship or rank, without asking.
 - After a move, a berth says "Booked" only if its person is ready for the new date.
 
 ## The rules that it keeps
@@ -138,8 +139,8 @@ These are proved for every input, in site/src/rules and site/src/state/directory
     renewal waits until any earlier booked contract has ended. No booking adds a day of sea time.
 14. **Booking, releasing, updating or removing a berth changes no other,** and a refusal changes
     nothing. Each is done exactly when it's allowed and the saved berth is still the one that this
-    tab has. Booking is allowed for exactly those who are ready or could renew in time. The list is
-    in order of joining date, and then as kept.
+    tab has. Booking is allowed for exactly those who are ready or could renew in time, and an
+    update has to meet rule 20. The list is in order of joining date, and then as kept.
 15. **A berth's status is the first in the table that fits.** It's "Booked" only while its person is
     ready. If they aren't, it always has a status that the Berths tab counts.
 16. **Signing on removes that berth and gives its person one record,** with its ship, type, rank and
@@ -154,6 +155,9 @@ These are proved for every input, in site/src/rules and site/src/state/directory
     qualify, are free then, and have papers that last through the new margin's end.
 19. **A request is the same as a berth's exactly when** it names the same ship, requires the same
     documents, counts time on the same types, and agrees in every other field.
+20. **An update has to be confirmed exactly when** it would change the berth's ship or rank, or the
+    saved berth isn't known to be the same as when the request was last its own. That each tab keeps
+    that note rightly, and that confirming takes a press of "Update anyway", are only tested.
 
 Where the proofs stop:
 

@@ -176,12 +176,17 @@ pub fn Update.is_overtaken(self) -> Bool {
   not (@last_own is some(left) and left.is_same_as(@seen.vacancy))
 }
 
+// The request is for another ship or rank, so it may be meant as a berth of its own.
+pub fn Update.is_another_berth(self) -> Bool {
+  @vacancy.ship.trim() != @seen.vacancy.ship.trim() or @vacancy.rank != @seen.vacancy.rank
+}
+
 pub fn Berths.update(edit self, update: Update, is_confirmed: Bool) fails Refusal {
   claim succeeds
     == (old @all.has(update.seen)
       and update.seen.seafarer_id is none
       and not update.vacancy.ship.is_blank()
-      and (is_confirmed or not update.is_overtaken()))
+      and (is_confirmed or not (update.is_overtaken() or update.is_another_berth())))
   claim if succeeds {
     replaces(@all, old @all, Berth { ..update.seen, vacancy: update.vacancy })
   } else {
@@ -201,7 +206,10 @@ pub fn Berths.update(edit self, update: Update, is_confirmed: Bool) fails Refusa
 
   at = @find_unbooked(update.seen)
   if update.vacancy.ship.is_blank() { fail Refusal.no_ship }
-  if update.is_overtaken() and not is_confirmed { fail Refusal.unconfirmed }
+  if not is_confirmed and (update.is_overtaken() or update.is_another_berth()) {
+    fail Refusal.unconfirmed
+  }
+
   @all[at].vacancy = update.vacancy
 }
 

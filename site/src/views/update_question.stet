@@ -23,6 +23,11 @@ pub view UpdateQuestion(update: Update, on.accept, on.close) {
           <li>"{change.field}: from " <b>{change.saved}</b> " to " <b>{change.entered}</b></li>
         }
       </ul>
+      if update.is_another_berth() {
+        <p>
+          "This would replace the berth with another. To have both, go back and choose “Keep this berth”."
+        </p>
+      }
     </div>
     <footer>
       <button type="button" autofocus on.click={on.close()}>"Go back"</button>
