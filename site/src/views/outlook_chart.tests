@@ -1,5 +1,5 @@
 import test_tabs { BrowserTab, css }
-import ../office { four_engineers, keep_berth, open_office }
+import ../office { four_engineers, keep_berth, luzon_with, move_date, move_luzon, open_office }
 import ../rules/examples { day, engineer, service, today }
 
 with test_tabs
@@ -125,4 +125,33 @@ test "the mouse chooses as it goes, up to the last column, and the keys go on fr
   tab.point_at(css(plot), 100.0, 30.0)
   tab.press("left")
   expect joins(tab) == "May 22, 2027"
+}
+
+fn choose(tab: BrowserTab, date: Str) { tab.type("Move the joining date", "{day(date) - today}") }
+
+// The shortlist as it shows, and as it's copied.
+fn shortlist(tab: BrowserTab) -> (List<Text>, Text?) {
+  tab.press_in(css(".results > header button"), "enter")
+  (tab.texts(css(".key-dates, .berth-bar, .group")), tab.copied())
+}
+
+test "a booked berth's columns show what a move would give, and leave its shortlist alone" {
+  set_time_limit(120s)
+  tab = luzon_with("Ana")
+  before = shortlist(tab)
+  for (date, counts) in [
+    ("2027-03-21", "Mar 21, 2027: 1 ready, and 1 more"),
+    ("2027-04-15", "Apr 15, 2027: 2 ready, and 2 more"),
+    ("2027-03-29", "Mar 29, 2027: 2 ready, and 1 more"),
+  ] {
+    choose(tab, date)
+    expect line(tab) == "{counts} could renew in time. Ana would be ready."
+    expect tab.count(css(".chosen:nth-child({day(date) - today + 1})")) == 1
+    expect tab.value("Joining date") == "2027-03-22" and shortlist(tab) == before
+    expect tab.is_visible(move_luzon) and tab.is_visible("Release Ana from MT Luzon Star")
+  }
+
+  move_date(tab, "2027-03-29")
+  expect tab.texts(css(".status-note")) == ["Booked"]
+  expect line(tab) == "Mar 29, 2027: 2 ready, and 1 more could renew in time. Ana would be ready."
 }
