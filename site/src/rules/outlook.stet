@@ -21,7 +21,19 @@ pub fn outlook(
   today: RecordedDay,
 ) -> List<Prospect> {
   claim every it in result {
-    counts_right(it, crew, Vacancy { ..vacancy, joining: it.day }, opened, today)
+    counts_right(
+      it,
+      crew,
+      Vacancy { ..vacancy, joining: it.day },
+      if opened is some(berth)
+          and berth.seafarer_id is not none
+          and berth.vacancy.is_same_as(vacancy) {
+        berth.moved_to(it.day)
+      } else {
+        opened
+      },
+      today,
+    )
   }
 
   // The slider finds a day by its place, so they have no gaps and include the joining date.

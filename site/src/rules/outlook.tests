@@ -1,7 +1,7 @@
 import ../sample/requests { sample_requests }
 import ../sample/sample_crew { sample_crew }
-import ./berths { Berths }
-import ./examples { engineer, tanker_berth, today }
+import ./berths { Berths, can_book }
+import ./examples { day, engineer, tanker_berth, today }
 import ./shortlist { shortlist }
 
 test "each day's counts are what the shortlist would have on that day" {
@@ -28,4 +28,41 @@ test "on a berth's own shortlist, its person is counted for the berth's day and 
   counted = outlook(crew, moved, berths.with_id(id), today).filter(it => it.ready > 0)
   expect counted.map(it => it.day) == [tanker_berth().joining]
   expect outlook(crew, moved, none, today).all(it => it.ready == 0)
+}
+
+type Offset = Int where 0 <= it < 100
+
+// Ana's medical lasts for some of the columns, and her second berth may be in the way of some.
+test "a booked berth's column has the counts that really moving there gives" (
+  joining: Offset,
+  medical: Offset,
+  second: Offset,
+  column: Offset,
+) {
+  var ana = engineer("Ana", id: 1)
+  ana.papers[:medical] = day("2028-03-01") + medical
+  people = [
+    ana,
+    engineer("Ben", id: 2),
+    engineer("Cy", expiring: [(:us_visa, "2027-02-10")], id: 3),
+  ]
+  var berths = Berths()
+  for date in [today + joining, day("2028-01-31") + second] {
+    vacancy = Vacancy { ..tanker_berth(), joining: date }
+    id = berths.keep(vacancy, 1)
+    taker = if can_book(berths.with_bookings(ana), vacancy, today) { ana } else { people[1] }
+    berths.book(Berth { id, vacancy }, taker, today)
+  }
+
+  own = copy berths.all[0]
+  columns = outlook(people.map(it => berths.with_bookings(it)), own.vacancy, own, today)
+  seen = columns[column % columns.size]
+  var counted = people.map(it => it.id)
+  _ = berths.move(own, seen.day) catch _ { counted.retain(id => id != own.seafarer_id) }
+
+  moved = own.moved_to(seen.day)
+  crew = people.filter(it => counted.has(it.id)).map(it => berths.with_bookings(it))
+  found = shortlist(crew.map(it => as_judged(it, moved.vacancy, moved)), moved.vacancy, today)
+  expect seen.ready == found.ready.size
+  expect seen.after_renewal == found.after_renewal.count(it => it.earliest <= seen.day)
 }
