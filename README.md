@@ -69,6 +69,11 @@ and stay there. **Restore the sample** lays them out afresh around today.
   overdue. It keeps its person and the rest of its request, and its shortlist follows if that's open
   in this tab. Papers or leave that no longer fit don't stop a move, and the status shows them. A
   move is refused if the booking would then share a day with another of that person's.
+- **On a booked berth's own shortlist, the columns show what a move would give.** Its own booking is
+  no obstacle, and every other is. Choosing a column there moves only the mark, and the line above
+  says whether the berth's person would be ready, could renew in time, or couldn't join then. The
+  mark returns to the joining date when that changes or a berth is opened. Typing another date makes
+  a different request, such as for that person's relief, where their booking counts.
 - **Sign on,** from the joining date onward, replaces a booked berth with one service record.
 - An action that another tab has made impossible is refused, with the reason. **Restore the sample**
   clears the berths.
@@ -91,6 +96,9 @@ These must always hold:
 - A booking never adds a day of sea time, and a berth says "Booked" only while its person is ready.
 - A move changes that berth's joining date, and nothing else that's saved about any berth or person.
 - No update replaces another tab's change, or a berth's ship or rank, without asking.
+- On a booked berth's own shortlist, a column's counts are those that moving there would give. Where
+  the move would be refused for another booking, its person isn't counted.
+- Scrolling never changes a request.
 - After a move, a berth says "Booked" only if its person is ready for the new date.
 
 ## The rules that it keeps
@@ -115,8 +123,7 @@ These are proved for every input, in site/src/rules and site/src/state/directory
    that person could have a new document that lasts the voyage.
 8. **The columns, the file and a row's drawing agree with the shortlist.**
    - Each column counts those who'd be ready for a request on that date, and those who could renew in
-     time for it. On a booked berth, every other date counts its person as booked elsewhere, so the
-     columns don't show what **Move the date** would give.
+     time for it. On a booked berth's own shortlist, it counts as if that berth had moved there.
    - A file says "Lasts the voyage" only of a document that's valid through the margin's end.
    - In a drawing, "Papers valid" never covers leave, a contract, or a day past a required document's
      expiry. "Renewing" never starts sooner than the slowest renewal has to. "Booked" covers just the
@@ -223,8 +230,11 @@ For berths:
   shows just what the berth's would. The order of documents and types doesn't count, and nor do
   spaces around the ship's name. Changing it back makes it the berth's again. A reload keeps that,
   and so does a new tab.
-- On a booked berth's shortlist, the columns count its person as booked on every day but the berth's
-  own, since a request for any other day isn't that berth's.
+- On a request that has left a booked berth, the columns count its person as booked on every day
+  that wouldn't make it the berth's again. A drag that begins there carries the request on past that
+  day, while a key or a tap that lands on it gives the berth's own shortlist.
+- The mark on a booked berth's columns also returns to the joining date on a reload, after a look at
+  another screen, or when the request leaves the berth or the booking is released.
 - Opening a berth has an Undo if it replaces an entered request, and removing one always does.
   Release and Sign on don't ask, and have no Undo.
 - An overdue berth has no shortlist, like any request whose date has passed. It can still be signed

@@ -11,9 +11,15 @@ const days_shown = 84
 // `after_renewal` has only those whose renewals would be done in time.
 pub data Prospect { key day: RecordedDay, ready: Int, after_renewal: Int }
 
+// The berth that was `opened`, if it's booked and this is its own shortlist.
+pub fn own_booked_berth(vacancy: Vacancy, opened: Berth?) -> Berth? {
+  berth = try opened
+  if berth.seafarer_id is not none and berth.vacancy.is_same_as(vacancy) { berth } else { none }
+}
+
 // Twelve weeks that include the joining date. They're counted in whole blocks from today, so that
-// they stay put while the date is dragged across them. The booking of the berth that was `opened`
-// counts on every day but its own, since a request for any other day isn't that berth's.
+// they stay put while the date is dragged across them. On a booked berth's own shortlist, each day
+// counts as if that berth had moved there. Elsewhere it counts as a request for that day would.
 pub fn outlook(
   crew: [Seafarer],
   vacancy: Vacancy,
@@ -42,16 +48,24 @@ pub fn outlook(
 
   qualified = crew.filter(seafarer => is_qualified(seafarer, vacancy, today))
   first = vacancy.joining - (vacancy.joining - today).floor_mod(days_shown)
+  movable = own_booked_berth(vacancy, opened)
   var prospects = List<Prospect>(), moved = copy vacancy
   for day in first..min(first + days_shown, last_recorded_day + 1) {
     invariant moved == Vacancy { ..vacancy, joining: moved.joining }
     invariant every it in prospects {
-      counts_right(it, crew, Vacancy { ..vacancy, joining: it.day }, opened, today)
+      counts_right(
+        it,
+        crew,
+        Vacancy { ..vacancy, joining: it.day },
+        if movable is some(berth) { berth.moved_to(it.day) } else { opened },
+        today,
+      )
     }
 
     invariant prospects.size == day - first and every at, it in prospects { it.day == first + at }
 
     moved.joining = day
+    on_the_day = if movable is some(berth) { some(berth.moved_to(day)) } else { opened }
 
     // The joining date has no bearing on who qualifies.
     prove every it in crew {
@@ -59,9 +73,15 @@ pub fn outlook(
     }
 
     prove qualified == crew.filter(it => is_qualified(it, moved, today))
-    proof counts_only_the_qualified(crew, moved, opened, today)
-    prove counts_right(prospect(qualified, moved, opened, today), crew, moved, opened, today)
-    prospects.push(prospect(qualified, moved, opened, today))
+    proof counts_only_the_qualified(crew, moved, on_the_day, today)
+    prove counts_right(
+      prospect(qualified, moved, on_the_day, today),
+      crew,
+      moved,
+      on_the_day,
+      today,
+    )
+    prospects.push(prospect(qualified, moved, on_the_day, today))
   }
 
   prospects

@@ -19,15 +19,17 @@ test "the outlook has the joining date, and no day that has passed" {
   expect days.has(joining) and days[0] >= today
 }
 
-test "on a berth's own shortlist, its person is counted for the berth's day and no other" {
+test "on a request that has left its berth, that person is counted for the berth's day alone" {
   var berths = Berths()
   id = berths.keep(tanker_berth(), 1)
   berths.book(copy berths.all[0], engineer("Ana"), today)
   crew = [berths.with_bookings(engineer("Ana"))]
-  moved = Vacancy { ..tanker_berth(), joining: today + each(21, 22) }
+  moved = Vacancy { ..tanker_berth(), joining: today + 22 }
   counted = outlook(crew, moved, berths.with_id(id), today).filter(it => it.ready > 0)
   expect counted.map(it => it.day) == [tanker_berth().joining]
   expect outlook(crew, moved, none, today).all(it => it.ready == 0)
+  expect outlook(crew, tanker_berth(), none, today).all(it => it.ready == 0)
+  expect outlook(crew, tanker_berth(), berths.with_id(id), today).all(it => it.ready == 1)
 }
 
 type Offset = Int where 0 <= it < 100

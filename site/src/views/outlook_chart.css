@@ -2,6 +2,7 @@
 header { display: flex; flex-wrap: wrap; align-items: baseline; justify-content: space-between; gap: 0 1rem; }
 h2 { margin: 0; font-size: 1rem; }
 p { margin: 0; font-size: .875rem; }
+.person { display: block; }
 .now { color: var(--ready); }
 .soon { color: var(--renewal); }
 

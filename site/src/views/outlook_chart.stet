@@ -1,7 +1,9 @@
-// A column for each possible joining date, under a slider that moves the date.
+// A column for each possible joining date, under a slider that moves the date. On a booked berth's
+// own shortlist, it moves only the mark, to show what moving the berth would give.
+import ../rules/berth_status { status }
 import ../rules/berths { Berth }
 import ../rules/calendar { RecordedDay, date_of }
-import ../rules/outlook { Prospect, outlook }
+import ../rules/outlook { Prospect, outlook, own_booked_berth }
 import ../rules/vacancy { Vacancy }
 import ../state/directory
 import ./wording
@@ -15,7 +17,8 @@ const least_drag = 8.0
 // scrolling, or be interrupted, so it chooses nothing until it's lifted.
 type Gesture =
   | idle
-  | mouse_down
+  // A drag that's moving the request goes on doing so, even as it passes its berth's own date.
+  | mouse_down(moves_request: Bool)
   | finger_down(x: F64)
   | finger_dragged(to: RecordedDay)
   // Only the browser's click tells a tap from a touch that stops the page's scrolling.
@@ -23,15 +26,28 @@ type Gesture =
 
 pub view OutlookChart(vacancy: Vacancy, berth: Berth?, on.move: RecordedDay) {
   var gesture = Gesture.idle
+  var tried: RecordedDay? = none
 
+  live booked = own_booked_berth(vacancy, berth)
+  live booked_id = @booked?.id
   live prospects = outlook(directory.crew, vacancy, berth, directory.today)
   live first = @prospects[0].day
-  live wanted = if @gesture is :finger_dragged(day) { day } else { vacancy.joining }
+  live wanted = if @gesture is :finger_dragged(day) { day } else { @tried else vacancy.joining }
 
   // Midnight can take a day off the chart.
   live chosen =
     @prospects.first_where(it => it.day == @wanted) else @prospects[vacancy.joining - @first]
   live tallest = max(4, @prospects.map(it => it.ready + it.after_renewal).max() else 0)
+
+  task return_the_mark {
+    restart on vacancy.joining, @booked_id
+
+    @tried = none
+  }
+
+  fn choose(day: RecordedDay) {
+    if @booked is none { on.move(day) } else { @tried = day }
+  }
 
   fn day_under(pointer: PointerEvent) -> RecordedDay {
     place = pointer.x / pointer.width * F64(@prospects.size)
@@ -44,15 +60,16 @@ pub view OutlookChart(vacancy: Vacancy, berth: Berth?, on.move: RecordedDay) {
     } else if pointer.touch or pointer.pen {
       @gesture = :finger_down(pointer.x)
     } else {
-      @gesture = :mouse_down
-      on.move(day_under(pointer))
+      @gesture = :mouse_down(@booked is none)
+      choose(day_under(pointer))
       Window.focus(slider_id)
     }
   }
 
   fn drag(pointer: PointerEvent) {
     match @gesture {
-      :mouse_down => on.move(day_under(pointer))
+      :mouse_down(true) => on.move(day_under(pointer))
+      :mouse_down(false) => choose(day_under(pointer))
       :finger_down(x) if (pointer.x - x).abs() < least_drag => {}
       :finger_down(_) | :finger_dragged(_) => @gesture = :finger_dragged(day_under(pointer))
       :idle | :finger_lifted(_) => {}
@@ -60,12 +77,12 @@ pub view OutlookChart(vacancy: Vacancy, berth: Berth?, on.move: RecordedDay) {
   }
 
   fn lift(pointer: PointerEvent) {
-    if @gesture is :finger_dragged(_) { on.move(day_under(pointer)) }
+    if @gesture is :finger_dragged(_) { choose(day_under(pointer)) }
     @gesture = if @gesture is :finger_down(_) { :finger_lifted(day_under(pointer)) } else { :idle }
   }
 
   fn tap() {
-    if replace(edit @gesture, :idle) is :finger_lifted(day) { on.move(day) }
+    if replace(edit @gesture, :idle) is :finger_lifted(day) { choose(day) }
   }
 
   <section class="outlook">
@@ -76,6 +93,12 @@ pub view OutlookChart(vacancy: Vacancy, berth: Berth?, on.move: RecordedDay) {
         <b class="now">"{@chosen.ready} ready"</b>
         if @chosen.after_renewal > 0 {
           ", and " <b class="soon">"{@chosen.after_renewal} more"</b> " could renew in time"
+        }
+        if @booked is some(own) and own.seafarer_id is some(id) {
+          ". "
+          <span class="person">
+            "{directory.newest(id).name} {fate(own.moved_to(@chosen.day))}."
+          </span>
         }
       </p>
     </header>
@@ -100,10 +123,18 @@ pub view OutlookChart(vacancy: Vacancy, berth: Berth?, on.move: RecordedDay) {
         min="0"
         max={@prospects.size - 1}
         value={@chosen.day - @first}
-        on.input={on.move(@prospects[value].day)}
+        on.input={choose(@prospects[value].day)}
       />
     </div>
   </section>
+}
+
+fn fate(moved: Berth) -> Str {
+  match status(moved, directory.crew, directory.today) {
+    :booked => "would be ready"
+    :renewal_due => "could renew in time"
+    :at_risk | :overdue | :open => "couldn't join then"
+  }
 }
 
 view Column(prospect: Prospect, tallest: Int, is_chosen: Bool) {

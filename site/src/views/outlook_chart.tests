@@ -1,5 +1,7 @@
 import test_tabs { BrowserTab, css }
-import ../office { four_engineers, keep_berth, luzon_with, move_date, move_luzon, open_office }
+import ../office {
+  four_engineers, keep_berth, luzon_with, move_date, move_luzon, open_berth, open_office,
+}
 import ../rules/examples { day, engineer, service, today }
 
 with test_tabs
@@ -154,4 +156,87 @@ test "a booked berth's columns show what a move would give, and leave its shortl
   move_date(tab, "2027-03-29")
   expect tab.texts(css(".status-note")) == ["Booked"]
   expect line(tab) == "Mar 29, 2027: 2 ready, and 1 more could renew in time. Ana would be ready."
+}
+
+test "a date that's typed still makes another request, whose columns count the booking" {
+  set_time_limit(120s)
+  tab = luzon_with("Ana")
+  choose(tab, "2027-03-29")
+  tab.type("Joining date", "2027-03-29")
+  expect tab.has_text(css(".berth-bar"), "This request differs")
+  expect line(tab) == "Mar 29, 2027: 1 ready, and 1 more could renew in time"
+  expect tab.texts(css("#away :is(h3, .badge)")) == ["Ana", "329 days late"]
+  choose(tab, "2027-03-30")
+  expect joins(tab) == "Mar 30, 2027"
+}
+
+test "a column doesn't count the berth's person where another booking would refuse the move" {
+  set_time_limit(120s)
+  tab = luzon_with("Ana")
+  keep_berth(tab, "MT Visayas", "2028-02-28")
+  tab.click("Book Ana")
+  open_berth(tab, "MT Luzon Star")
+  choose(tab, "2027-03-29")
+  expect line(tab) == "Mar 29, 2027: 2 ready, and 1 more could renew in time. Ana would be ready."
+  tab.press_in("Move the joining date", "right")
+  expect line(tab)
+    == "Mar 30, 2027: 1 ready, and 1 more could renew in time. Ana couldn't join then."
+}
+
+test "the line says if the berth's person would need a renewal" {
+  set_time_limit(120s)
+  var crew = four_engineers()
+  crew[0].papers[:medical] = day("2028-03-22")
+  tab = luzon_with("Ana", crew)
+  choose(tab, "2027-03-23")
+  expect line(tab)
+    == "Mar 23, 2027: 1 ready, and 2 more could renew in time. Ana could renew in time."
+}
+
+type Return = moved | opened | left_and_back | released
+
+test "the mark returns to the joining date" {
+  set_time_limit(120s)
+  tab = luzon_with("Ana")
+  choose(tab, "2027-04-15")
+  match each(Return.all) {
+    :moved => move_date(tab, "2027-03-29")
+    :opened => open_berth(tab, "MT Luzon Star")
+    :left_and_back => {
+      tab.type("Contract", "3 months")
+      expect line(tab).starts_with("Mar 22, 2027")
+      tab.click("Back to the berth")
+    }
+    :released => tab.click("Release Ana from MT Luzon Star")
+  }
+
+  expect line(tab).starts_with(joins(tab))
+}
+
+test "a tap or a drag on a booked berth's columns moves only the mark" {
+  set_time_limit(120s)
+  tab = luzon_with("Ana")
+  (from, to) = (middle_of(tab, "2027-03-10"), middle_of(tab, "2027-04-15"))
+  if each(false, true) {
+    tab.point_at(css(plot), from, 30.0)
+    tab.pointer_down()
+    tab.point_at(css(plot), to, 30.0)
+    tab.pointer_up()
+  } else {
+    tab.finger_down(css(plot), to, 30.0)
+    tab.finger_up()
+  }
+
+  expect line(tab).starts_with("Apr 15, 2027: 2 ready") and joins(tab) == "Mar 22, 2027"
+}
+
+test "a request that's dragged across its booked berth's date doesn't stick there" {
+  set_time_limit(120s)
+  tab = luzon_with("Ana")
+  tab.type("Joining date", "2027-03-29")
+  tab.point_at(css(plot), middle_of(tab, "2027-03-29"), 30.0)
+  tab.pointer_down()
+  for date in ["2027-03-22", "2027-03-10"] { tab.point_at(css(plot), middle_of(tab, date), 30.0) }
+  tab.pointer_up()
+  expect joins(tab) == "Mar 10, 2027"
 }
