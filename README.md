@@ -124,6 +124,8 @@ These are proved for every input, in site/src/rules and site/src/state/directory
 8. **The columns, the file and a row's drawing agree with the shortlist.**
    - Each column counts those who'd be ready for a request on that date, and those who could renew in
      time for it. On a booked berth's own shortlist, it counts as if that berth had moved there.
+     Each person then stands as they would once the move was saved, and if another booking would
+     refuse it, the berth's person isn't counted.
    - A file says "Lasts the voyage" only of a document that's valid through the margin's end.
    - In a drawing, "Papers valid" never covers leave, a contract, or a day past a required document's
      expiry. "Renewing" never starts sooner than the slowest renewal has to. "Booked" covers just the
