@@ -311,8 +311,14 @@ pub proof fn a_column_foretells_the_move(
 
   // The two differ only in the moved berth's own booking, which neither counts.
   prove seen.moved_to(joining).vacancy.is_same_as(asked)
-  prove every berth: Berth { berth.id == seen.id or before.all.has(berth) == after.all.has(berth) }
-  prove every booking: Booking { foretold.bookings.has(booking) == found.bookings.has(booking) }
+  prove every berth: Berth {
+    berth.id == seen.id or before.all.has(berth) == after.all.has(berth)
+  }
+
+  prove every booking: Booking {
+    foretold.bookings.has(booking) == found.bookings.has(booking)
+  }
+
   prove foretold.is_unbooked_for(asked, joining) == found.is_unbooked_for(asked, joining)
 }
 

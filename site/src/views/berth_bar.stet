@@ -96,7 +96,12 @@ pub view BerthBar(
         @questioned = none
         save(update, is_confirmed: true)
       }
-      on.close={@questioned = none}
+      on.close={
+        @questioned = none
+
+        // If another tab has been there meanwhile, the button that asked may be gone.
+        if berth != update.seen { Window.focus(opened.heading_id) }
+      }
     />
   }
 }

@@ -1,1 +1,2 @@
 p, ul { margin: 0; overflow-wrap: anywhere; }
+li + li { margin-top: .3rem; }

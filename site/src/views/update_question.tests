@@ -188,6 +188,27 @@ test "another rank and another tab's change get one question between them" {
   expect not is_asking(tab) and saved_terms(tab) == Terms { is_later: true }
 }
 
+test "going back puts the focus on the heading if the button has gone" {
+  set_time_limit(120s)
+  (tab, other) = overtaken()
+  update(tab)
+  other.press_in("Book Ben", "enter")
+  tab.press("escape")
+  expect not is_asking(tab) and tab.is_focused(css("h1"))
+}
+
+test "the longest question fits a small phone, and a double click doesn't answer it" {
+  set_time_limit(120s)
+  tab = open_office([])
+  keep_berth(tab, "W".repeat(60))
+  tab.click("Bulker")
+  tab.resize(360, 640)
+  tab.double_click("Update the berth")
+  expect changes(tab).size == 12 and not tab.overflows_horizontally(css("dialog"))
+  tab.click("Update anyway")
+  expect listed(tab, 1) == ["MV Cape Bolinao"]
+}
+
 // The fields that the model's officer changes.
 data Terms { is_later: Bool = false, has_more_margin: Bool = false }
 

@@ -77,7 +77,7 @@ fn fields(vacancy: Vacancy) -> List<(Text, Text)> {
     ("Sea time on type", months(vacancy.months_on_type)),
     ("Sea time in rank on type", months(vacancy.months_in_rank_on_type)),
     ("Also counts as the ship's type", list_or_none(kinds.map(it => it.label))),
-    ("Count service from", vacancy.look_back.label),
+    ("Service counted", vacancy.look_back.label),
   ]
 }
 

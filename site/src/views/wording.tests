@@ -58,7 +58,7 @@ test "an update's changes give every field that differs, with both of its values
     "Sea time on type: 24 months / 12 months",
     "Sea time in rank on type: 12 months / 6 months",
     "Also counts as the ship's type: Chemical tanker / none",
-    "Count service from: The last 10 years / The whole career",
+    "Service counted: The last 10 years / The whole career",
   ]
 }
 
