@@ -197,6 +197,9 @@ These are only tested:
   advise a renewal that wouldn't last.
 - Where the focus goes when a file or a move's form closes, or a berth's button has done its
   job.
+- That scrolling changes no request, which column a finger or the mouse chooses, where the mark goes,
+  and what the line above the columns says of a berth's person. Touch is only emulated.
+- The fields and values that an update's question gives.
 - The forms, saving, removing, two tabs at once, and all that the page draws or copies. Page tests
   read those figures back from a small directory, and compare them with answers that were worked out
   by hand. One finds everyone of the berth's rank on the page, in a directory of 280.
@@ -244,14 +247,14 @@ For berths:
 - Sign on is offered whatever the status. It's refused for a contract that would end after 2099,
   which no record can hold.
 - Any action is refused on a berth that another tab has changed since this one drew it. The page
-  then shows it as it is now. For a move, that's since its form was opened. A berth that has been
-  changed and changed back counts as unchanged.
+  then shows it as it is now. For a move or an update's question, that's since it was opened. A berth
+  that has been changed and changed back counts as unchanged.
 - An update that would be refused isn't questioned first. This tab's own move doesn't make it ask.
   It does ask if the request was brought back by Undo after this tab had updated the berth, or was
   saved, already differing, by a version of the page that kept no note of the berth.
-- A move onto the person's other booking is refused, though the ticket for moving doesn't say so,
-  since no day may be booked twice. The form names that booking, and stays open for another date.
-  Nothing else about the person stops a move, even being aboard. A move has no Undo.
+- If a move is refused for the person's other booking, the form names that booking, and stays open
+  for another date. Nothing else about the person stops a move, even being aboard. A move has no
+  Undo.
 - A request that has left its berth doesn't offer Move the date, and doesn't follow a move. Nor does
   another tab's request, which then differs from the berth, and offers "Back to the berth".
 - In the directory, someone at home who has a booking is "Booked", and "Free from" is after their
@@ -273,6 +276,19 @@ How long a renewal takes and lasts is made up. A new document's term begins on t
 | Medical certificate | 3 | 730 |
 | Oil, chemical or gas tanker endorsement | 14 | 1,825 |
 | US crew visa | 45 | 1,825 |
+
+## Limits
+
+- A move doesn't question a mistyped year.
+- "Overdue" doesn't say whether the berth's person could still go, and **Sign on** doesn't check.
+- **Release** can't always be put right, since someone who can no longer renew in time has no "Book".
+- A new ship type keeps the old type's documents and similar types. The copied shortlist names
+  neither the types that were counted nor the documents that were checked.
+- "Required" finds a document only by its short name, such as "Gas endorsement". Backspace in that
+  field, once it's empty, drops a required document, with no Undo.
+- A certificate of competency has no grade, so a promotion doesn't call for a new one.
+- "Remove" in a form doesn't ask about another tab's change, as Save does. Undo brings back the newer
+  one.
 
 ## The code
 
