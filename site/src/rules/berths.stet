@@ -186,7 +186,11 @@ pub fn Berths.update(edit self, update: Update, is_confirmed: Bool) fails Refusa
     == (old @all.has(update.seen)
       and update.seen.seafarer_id is none
       and not update.vacancy.ship.is_blank()
-      and (is_confirmed or not (update.is_overtaken() or update.is_another_berth())))
+      and (is_confirmed
+        or (update.last_own is some(left)
+          and left.is_same_as(update.seen.vacancy)
+          and update.vacancy.ship.trim() == update.seen.vacancy.ship.trim()
+          and update.vacancy.rank == update.seen.vacancy.rank)))
   claim if succeeds {
     replaces(@all, old @all, Berth { ..update.seen, vacancy: update.vacancy })
   } else {
@@ -311,10 +315,6 @@ pub proof fn a_column_foretells_the_move(
 
   // The two differ only in the moved berth's own booking, which neither counts.
   prove seen.moved_to(joining).vacancy.is_same_as(asked)
-  prove every berth: Berth {
-    berth.id == seen.id or before.all.has(berth) == after.all.has(berth)
-  }
-
   prove every booking: Booking {
     foretold.bookings.has(booking) == found.bookings.has(booking)
   }
