@@ -289,6 +289,8 @@ How long a renewal takes and lasts is made up. A new document's term begins on t
 - A certificate of competency has no grade, so a promotion doesn't call for a new one.
 - "Remove" in a form doesn't ask about another tab's change, as Save does. Undo brings back the newer
   one.
+- A screen reader calls the slider "Move the joining date" even where it moves only the mark.
+- On a phone, the longest update question opens scrolled past the ship's name.
 
 ## The code
 
