@@ -38,7 +38,6 @@ test "today is the device's own date, and not Greenwich's" {
 }
 
 test "every screen fits a phone, where the request unfolds" {
-  set_time_limit(120s)
   tab = open_tab("/")
   tab.resize(360, 800)
   expect not tab.is_visible("Joining date") and not tab.overflows_horizontally(css("html"))
@@ -54,7 +53,6 @@ test "every screen fits a phone, where the request unfolds" {
 }
 
 test "berths fit a phone, even with the longest ship's name" {
-  set_time_limit(120s)
   tab = open_office(four_engineers())
   keep_berth(tab, "W".repeat(60), "2027-03-04")
   tab.click("Book Cy")
@@ -69,7 +67,6 @@ test "berths fit a phone, even with the longest ship's name" {
 }
 
 test "a berth can be kept, opened, booked and signed on with just the keyboard" {
-  set_time_limit(120s)
   tab = open_office(four_engineers())
   tab.type("Joining date", "2027-03-01")
   tab.press_in("Keep this berth", "enter")
@@ -149,7 +146,6 @@ test "no touch that scrolls or is interrupted changes the request, wherever it b
 }
 
 test "nor does the wheel, even over the field that has the focus" {
-  set_time_limit(120s)
   tab = open_office(four_engineers())
   keep_berth(tab)
   tab.resize(1280, 600)

@@ -1,6 +1,9 @@
 // A small directory for page tests, whose answers can be worked out by hand. Today is March 1,
 // 2027, and the page opens on a tanker that's joined on March 22 and needs papers through March 22,
 // 2028.
+//
+// Stet gives each run of a test 30 seconds. The few tests that it reports as slow, which take 10
+// seconds or more, begin with `set_time_limit(120s)`, so that they also pass on a slower machine.
 import json
 import test_tabs { BrowserTab, css, open_blank_tab, open_tab, role, wait }
 import ./rules/examples { engineer, service }

@@ -9,7 +9,6 @@ import ../rules/examples { day }
 with test_tabs
 
 test "two tabs that change one person at once save both changes, and touch nothing else" {
-  set_time_limit(120s)
   first = open_office()
   second = open_tab("/")
   for tab in [first, second] { tab.click("Ben Diaz") }
@@ -29,7 +28,6 @@ test "two tabs that change one person at once save both changes, and touch nothi
 }
 
 test "a removal takes just that document or record, from just that person" {
-  set_time_limit(120s)
   tab = open_office()
   tab.click("Ben Diaz")
   tab.click(role(:tab, "Documents"))
@@ -110,7 +108,6 @@ fn two_tabs() -> (BrowserTab, BrowserTab) {
 }
 
 test "a tab that hasn't heard can't book someone for a second ship" {
-  set_time_limit(120s)
   (first, second) = two_tabs()
   open_berth(second, "MT Visayas")
   unheard_by(second, () => first.click("Book Ana"))
@@ -177,7 +174,6 @@ test "a tab that hasn't heard can't sign someone on twice, or act on a booking t
 }
 
 test "a tab that hasn't heard of a booking keeps it when it saves something else" {
-  set_time_limit(120s)
   (first, second) = two_tabs()
   unheard_by(second, () => first.click("Book Ana"))
   second.click("Keep another like it")
@@ -233,7 +229,6 @@ fn act(tab: BrowserTab, control: Str) {
 }
 
 test "a tab that hasn't heard of someone's second booking can't move their first onto it" {
-  set_time_limit(120s)
   first = luzon_with("Ana")
   second = open_tab("/")
   office.keep_berth(first, "MT Visayas", "2028-02-21")

@@ -57,7 +57,6 @@ test "wherever someone moves, closing their file puts the focus on their name or
 }
 
 test "in the directory, the focus goes to the name, or to the heading if the search has lost it" {
-  set_time_limit(120s)
   tab = open_office(crew_with_cy(:ready))
   tab.click(role(:tab, "Directory"))
   tab.type("Search", "second engineer")
@@ -70,7 +69,6 @@ test "in the directory, the focus goes to the name, or to the heading if the sea
 }
 
 test "if the joining date passes while a file is open, the focus goes to the shortlist's stand-in" {
-  set_time_limit(120s)
   tab = open_office(crew_with_cy(:ready))
   tab.type("Joining date", "2027-03-01")
   tab.press_in("Cy Lim", "enter")

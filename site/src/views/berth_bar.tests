@@ -9,7 +9,6 @@ with test_tabs
 fn is_own(tab: BrowserTab) -> Bool { not tab.has_text(css(".berth-bar"), "This request differs") }
 
 test "a changed request alters its berth only on Update the berth" {
-  set_time_limit(120s)
   tab = open_office(four_engineers())
   keep_berth(tab, "MT Visayas", "2027-04-05")
   keep_berth(tab)
@@ -43,7 +42,6 @@ test "a request is the berth's whenever it asks the same, in any order and after
 }
 
 test "an update can't blank the ship's name" {
-  set_time_limit(120s)
   tab = open_office(four_engineers())
   keep_berth(tab)
   tab.type("Ship", "")
@@ -53,7 +51,6 @@ test "an update can't blank the ship's name" {
 }
 
 test "a berth whose joining date has passed can be given a new one" {
-  set_time_limit(120s)
   tab = open_office(four_engineers())
   keep_berth(tab, joining: "2027-03-01")
   wait(24h)
@@ -65,7 +62,6 @@ test "a berth whose joining date has passed can be given a new one" {
 }
 
 test "a berth can be removed, and put back" {
-  set_time_limit(120s)
   tab = open_office(four_engineers())
   keep_berth(tab)
   keep_berth(tab, "MT Visayas")
@@ -77,7 +73,6 @@ test "a berth can be removed, and put back" {
 }
 
 test "only a berth's own shortlist offers to keep another like it, and the twin is open" {
-  set_time_limit(120s)
   tab = open_office(four_engineers())
   keep_berth(tab, "MT Visayas", "2027-08-22")
   tab.click("Book Ana")
@@ -101,7 +96,6 @@ fn add_similar_type(tab: BrowserTab, kind: Str) {
 }
 
 test "a similar type that's added and taken out again leaves the request its berth's" {
-  set_time_limit(120s)
   tab = open_tab("/")
   tab.type("Ship type", "Chemical tanker")
   for control in ["Keep this berth", "Book Efren Tolentino"] { tab.click(control) }

@@ -27,7 +27,6 @@ test "only a kept berth offers Book, and to just those who could join on the day
 }
 
 test "a booked berth's shortlist keeps its person as ready, marks them, and offers no Book" {
-  set_time_limit(120s)
   tab = open_office(four_engineers())
   keep_berth(tab)
   tab.press_in("Book Ana", "enter")
@@ -43,7 +42,6 @@ test "a booked berth's shortlist keeps its person as ready, marks them, and offe
 }
 
 test "a booking counts on another shortlist until it's released" {
-  set_time_limit(120s)
   tab = open_office(four_engineers())
   keep_berth(tab)
   tab.click("Book Ana")
@@ -66,7 +64,6 @@ test "a booking counts on another shortlist until it's released" {
 }
 
 test "someone can be booked again from the day after their booking's leave" {
-  set_time_limit(120s)
   tab = open_office(four_engineers()[..1])
   keep_berth(tab)
   tab.click("Book Ana")
@@ -90,7 +87,6 @@ test "a renewal for a later berth waits for the booked contract's end" {
 }
 
 test "a short contract fits before a booking, and the columns show until when" {
-  set_time_limit(120s)
   tab = open_office(four_engineers()[..1])
   keep_berth(tab, "MT Visayas", "2027-08-22")
   tab.click("Book Ana")
@@ -111,7 +107,6 @@ test "a short contract fits before a booking, and the columns show until when" {
 }
 
 test "a file names every booking, and its verdict counts all but the berth's own" {
-  set_time_limit(120s)
   tab = open_office(four_engineers())
   keep_berth(tab, "MT Visayas", "2027-04-05")
   keep_berth(tab)
@@ -141,7 +136,6 @@ test "Sign on is offered from the joining date, and only for a booked berth" {
 }
 
 test "an overdue booking adds no sea time and holds its days, until Sign on makes it a record" {
-  set_time_limit(120s)
   var tab = open_office(four_engineers())
   keep_berth(tab)
   tab.click("Book Ana")

@@ -4,7 +4,6 @@ import ../office { enter_request, four_engineers, keep_berth, listed, open_berth
 with test_tabs
 
 test "berths are listed by joining date and then as kept, after a reload and in another tab" {
-  set_time_limit(120s)
   tab = open_office(four_engineers())
   expect listed(tab, 1).is_empty() and tab.has_text(css("#berths"), "None yet.")
   keep_berth(tab, "MT Visayas", "2027-04-05")
@@ -20,7 +19,6 @@ test "berths are listed by joining date and then as kept, after a reload and in 
 }
 
 test "opening a berth shows its shortlist, and the request that it replaced can be brought back" {
-  set_time_limit(120s)
   tab = open_office(four_engineers())
   keep_berth(tab, "MT Visayas", "2027-04-05")
   tab.type("Ship", "MT Maya")
@@ -39,14 +37,12 @@ test "a request with no ship's name isn't kept, and the page says why" {
 }
 
 test "a double click keeps one berth" {
-  set_time_limit(120s)
   tab = open_office(four_engineers())
   tab.double_click("Keep this berth")
   expect listed(tab, 1) == ["MT Luzon Star"]
 }
 
 test "restoring the sample warns that the berths will go, and leaves none" {
-  set_time_limit(120s)
   tab = open_office(four_engineers())
   keep_berth(tab)
   tab.click(role(:tab, "Directory"))
@@ -69,7 +65,6 @@ test "a directory that was saved before there were berths opens, with none" {
 }
 
 test "a name in the list opens that person's file against that row's berth, and gets the focus back" {
-  set_time_limit(120s)
   tab = open_office(four_engineers())
   for (ship, joining) in [("MT Luzon Star", "2027-03-22"), ("MT Visayas", "2028-02-21")] {
     keep_berth(tab, ship, joining)

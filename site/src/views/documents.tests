@@ -41,7 +41,6 @@ test "recording a renewal makes someone ready, in every tab and after a reload" 
 }
 
 test "each document's form gives its own time to renew, and saves its own term" {
-  set_time_limit(120s)
   tab = open_office()
   open_documents(tab, "Ana Cruz")
   for at, (label, allowed, expires) in [
@@ -111,7 +110,6 @@ test "Undo doesn't replace a date that has been entered since" {
 }
 
 test "a form that was left open doesn't put back a date that another tab has corrected" {
-  set_time_limit(120s)
   first = open_office()
   second = open_tab("/")
   for tab in [first, second] {
@@ -136,7 +134,6 @@ test "a form that was left open doesn't put back a date that another tab has cor
 }
 
 test "a stray click outside the form keeps the date that was typed" {
-  set_time_limit(120s)
   tab = open_office()
   open_documents(tab, "Cy Lim")
   tab.click("Update Medical certificate")
@@ -161,7 +158,6 @@ fn save_medical(tab: BrowserTab, expires: Str) {
 fn medical_on_file(tab: BrowserTab) -> Text { tab.texts(css("#documents td:nth-child(2)"))[4] }
 
 test "a medical with a mistyped year is questioned, and filed only on Save anyway" {
-  set_time_limit(120s)
   tab = open_office(only_cy())
   open_documents(tab, "Cy Lim")
   save_medical(tab, "2037-06-01")
@@ -183,7 +179,6 @@ test "a medical with a mistyped year is questioned, and filed only on Save anywa
 }
 
 test "the first day past a document's own term is questioned, and the last day in it isn't" {
-  set_time_limit(120s)
   tab = open_office()
   open_documents(tab, "Cy Lim")
   for (label, last, too_late) in [
@@ -205,7 +200,6 @@ test "the first day past a document's own term is questioned, and the last day i
 }
 
 test "a second Enter goes back from the question, and going back saves nothing at all" {
-  set_time_limit(120s)
   tab = open_tab("/")
   tab.click(css("#after-renewal li:first-child h3 button"))
   tab.click("Update Medical certificate")
@@ -217,7 +211,6 @@ test "a second Enter goes back from the question, and going back saves nothing a
 }
 
 test "Save anyway still asks before it replaces what another tab saved during the question" {
-  set_time_limit(120s)
   first = open_office(only_cy())
   second = open_tab("/")
   for tab in [first, second] { open_documents(tab, "Cy Lim") }
@@ -238,7 +231,6 @@ test "Save anyway still asks before it replaces what another tab saved during th
 }
 
 test "an untouched form is questioned once another tab has corrected its unlikely date" {
-  set_time_limit(120s)
   var mistyped = only_cy()
   mistyped[0].papers[:medical] = day("2037-06-01")
   tab = open_office(mistyped)

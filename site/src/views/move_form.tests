@@ -18,7 +18,6 @@ fn marked(tab: BrowserTab) -> List<Text> { tab.texts(css(".candidate:has(.booked
 fn complaint(tab: BrowserTab) -> List<Text> { tab.texts(css("dialog form [role=alert]")) }
 
 test "a moved berth keeps its shortlist and its person, and everything follows the new date" {
-  set_time_limit(120s)
   tab = luzon_with("Ana")
   before = saved_text(tab)
   move_date(tab, "2027-03-29")
@@ -44,7 +43,6 @@ test "a moved berth keeps its shortlist and its person, and everything follows t
 }
 
 test "an overdue berth moves to a day from today through 2099, and is signed on from then" {
-  set_time_limit(120s)
   var tab = days_later(luzon_with("Ana"), 24)
   if each(false, true) { tab.click(css(berths_tab)) }
   expect status(tab) == ["Overdue The joining date was 3 days ago."] and counted(tab) == ["1"]
@@ -107,7 +105,6 @@ test "a later date can leave time for a renewal again" {
 }
 
 test "a move from the list puts the berth in its new place, and leaves the others as they were" {
-  set_time_limit(120s)
   tab = luzon_with("Ana")
   keep_berth(tab, "MT Visayas", "2027-04-05")
   tab.click("Book Ben")
@@ -130,7 +127,6 @@ test "a move from the list puts the berth in its new place, and leaves the other
 }
 
 test "a request that has left the berth, or is its twin's, stays as it is" {
-  set_time_limit(120s)
   tab = luzon_with("Ana")
   if each(false, true) {
     tab.type("Contract", "3 months")
@@ -147,7 +143,6 @@ test "a request that has left the berth, or is its twin's, stays as it is" {
 }
 
 test "a move onto the person's other booking is refused, and another date can be tried" {
-  set_time_limit(120s)
   tab = luzon_with("Ana")
   keep_berth(tab, "MT Visayas", "2028-02-28")
   tab.click("Book Ana")
@@ -165,7 +160,6 @@ test "a move onto the person's other booking is refused, and another date can be
 }
 
 test "the keyboard moves an overdue berth, and comes back to its button" {
-  set_time_limit(120s)
   var tab = luzon_with("Ana")
   keep_berth(tab, "MT Visayas", "2027-03-28")
   open_berth(tab, "MT Luzon Star")

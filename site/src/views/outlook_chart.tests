@@ -64,7 +64,6 @@ fn swipe_up(tab: BrowserTab, askew: F64) {
 }
 
 test "a swipe up from a column scrolls the page, and leaves the joining date" {
-  set_time_limit(120s)
   tab = open_phone()
   swipe_up(tab, askew: each(0.0, 6.0))
   for _ in 0..2 {
@@ -75,7 +74,6 @@ test "a swipe up from a column scrolls the page, and leaves the joining date" {
 }
 
 test "a swipe up from a column leaves each Book in place" {
-  set_time_limit(120s)
   tab = open_phone()
   tab.click("Keep this berth")
   swipe_up(tab, askew: 0.0)
@@ -83,7 +81,6 @@ test "a swipe up from a column leaves each Book in place" {
 }
 
 test "a tap or a sideways drag chooses the column that's under the finger" {
-  set_time_limit(120s)
   tab = open_phone()
   x = middle_of(tab, "2027-05-10")
   if each(false, true) {
@@ -100,7 +97,6 @@ test "a tap or a sideways drag chooses the column that's under the finger" {
 }
 
 test "a drag that's interrupted, even by a second finger, puts the mark back" {
-  set_time_limit(120s)
   tab = open_phone()
   tab.finger_down(css(plot), 100.0, 30.0)
   tab.finger_move(css(plot), 200.0, 30.0)
@@ -115,7 +111,6 @@ test "a drag that's interrupted, even by a second finger, puts the mark back" {
 }
 
 test "the mouse chooses as it goes, up to the last column, and the keys go on from there" {
-  set_time_limit(120s)
   tab = open_office()
   tab.point_at(css(plot), middle_of(tab, "2027-03-01"), 30.0)
   expect joins(tab) == "Mar 22, 2027"
@@ -138,7 +133,6 @@ fn shortlist(tab: BrowserTab) -> (List<Text>, Text?) {
 }
 
 test "a booked berth's columns show what a move would give, and leave its shortlist alone" {
-  set_time_limit(120s)
   tab = luzon_with("Ana")
   before = shortlist(tab)
   for (date, counts) in [
@@ -159,7 +153,6 @@ test "a booked berth's columns show what a move would give, and leave its shortl
 }
 
 test "a date that's typed still makes another request, whose columns count the booking" {
-  set_time_limit(120s)
   tab = luzon_with("Ana")
   choose(tab, "2027-03-29")
   tab.type("Joining date", "2027-03-29")
@@ -171,7 +164,6 @@ test "a date that's typed still makes another request, whose columns count the b
 }
 
 test "a column doesn't count the berth's person where another booking would refuse the move" {
-  set_time_limit(120s)
   tab = luzon_with("Ana")
   keep_berth(tab, "MT Visayas", "2028-02-28")
   tab.click("Book Ana")
@@ -184,7 +176,6 @@ test "a column doesn't count the berth's person where another booking would refu
 }
 
 test "the line says if the berth's person would need a renewal" {
-  set_time_limit(120s)
   var crew = four_engineers()
   crew[0].papers[:medical] = day("2028-03-22")
   tab = luzon_with("Ana", crew)
@@ -196,7 +187,6 @@ test "the line says if the berth's person would need a renewal" {
 type Return = moved | opened | left_and_back | released
 
 test "the mark returns to the joining date" {
-  set_time_limit(120s)
   tab = luzon_with("Ana")
   choose(tab, "2027-04-15")
   match each(Return.all) {
@@ -214,7 +204,6 @@ test "the mark returns to the joining date" {
 }
 
 test "a tap or a drag on a booked berth's columns moves only the mark" {
-  set_time_limit(120s)
   tab = luzon_with("Ana")
   (from, to) = (middle_of(tab, "2027-03-10"), middle_of(tab, "2027-04-15"))
   if each(false, true) {
@@ -231,7 +220,6 @@ test "a tap or a drag on a booked berth's columns moves only the mark" {
 }
 
 test "a request that's dragged across its booked berth's date doesn't stick there" {
-  set_time_limit(120s)
   tab = luzon_with("Ana")
   tab.type("Joining date", "2027-03-29")
   tab.point_at(css(plot), middle_of(tab, "2027-03-29"), 30.0)

@@ -14,7 +14,6 @@ fn change_rank(tab: BrowserTab, rank: Rank) {
 }
 
 test "a promoted engineer is offered for the new rank alone, in every tab and after a reload" {
-  set_time_limit(120s)
   dee = engineer("Dee Go", [
     service("2026-03-01", "2026-07-01", rank: :third_engineer, id: 1),
     service("2026-07-01", "2026-11-30", leave_days: 60, id: 2),
@@ -47,7 +46,6 @@ test "a promoted engineer is offered for the new rank alone, in every tab and af
 }
 
 test "any rank can be chosen, and nothing else on anyone's file changes" {
-  set_time_limit(120s)
   tab = open_office()
   tab.click("Ben Diaz")
   var expected = small_crew()
@@ -61,7 +59,6 @@ test "any rank can be chosen, and nothing else on anyone's file changes" {
 }
 
 test "the form starts at the present rank, and Cancel or Escape leaves that as it is" {
-  set_time_limit(120s)
   tab = open_office()
   tab.click("Ben Diaz")
   tab.click("Change rank")
@@ -72,7 +69,6 @@ test "the form starts at the present rank, and Cancel or Escape leaves that as i
 }
 
 test "a change of rank keeps the leave, document and other rank that another tab has saved" {
-  set_time_limit(120s)
   tab = open_office()
   tab.click("Ben Diaz")
   tab.click("Change rank")
@@ -89,7 +85,6 @@ test "a change of rank keeps the leave, document and other rank that another tab
 }
 
 test "Save asks before it replaces a rank that another tab has saved" {
-  set_time_limit(120s)
   first = open_office()
   second = open_tab("/")
   for tab in [first, second] { tab.click("Ben Diaz") }

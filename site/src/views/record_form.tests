@@ -20,7 +20,6 @@ fn enter_record(tab: BrowserTab, signed_on: Str, signed_off: Str) {
 fn counted(tab: BrowserTab) -> List<Text> { tab.texts(css("#records td:nth-child(6)")) }
 
 test "a contract that's entered twice adds its days once" {
-  set_time_limit(120s)
   tab = open_office()
   open_records(tab, "Cy Lim")
   for _ in 0..2 {
@@ -34,7 +33,6 @@ test "a contract that's entered twice adds its days once" {
 }
 
 test "a new record starts in the seafarer's own rank, and is saved with the rank and type chosen" {
-  set_time_limit(120s)
   tab = open_office()
   tab.click(role(:tab, "Directory"))
   open_records(tab, "Hugo Uy")
@@ -68,7 +66,6 @@ test "one more day of leave takes someone off the ready list" {
 }
 
 test "a record with a mistake isn't saved, and keeps what was typed" {
-  set_time_limit(120s)
   tab = open_office()
   open_records(tab, "Cy Lim")
   enter_record(tab, "2026-01-01", "2026-01-30")
@@ -100,7 +97,6 @@ test "removing a record frees the days that it shared, and Undo puts it back" {
 }
 
 test "two tabs that each add a record keep both" {
-  set_time_limit(120s)
   first = open_office()
   second = open_tab("/")
   for tab in [first, second] { open_records(tab, "Cy Lim") }
@@ -112,7 +108,6 @@ test "two tabs that each add a record keep both" {
 }
 
 test "Undo doesn't replace a record that another tab has saved since" {
-  set_time_limit(120s)
   first = open_office()
   second = open_tab("/")
   for tab in [first, second] {
@@ -134,7 +129,6 @@ test "Undo doesn't replace a record that another tab has saved since" {
 }
 
 test "correcting a ship's name doesn't take away leave that another tab has added since" {
-  set_time_limit(120s)
   first = open_office()
   second = open_tab("/")
   for tab in [first, second] {
@@ -153,7 +147,6 @@ test "correcting a ship's name doesn't take away leave that another tab has adde
 }
 
 test "Save shows a newer record, and replaces it only if the officer says so" {
-  set_time_limit(120s)
   tab = open_office()
   open_records(tab, "Ben Diaz")
   tab.click("Edit MT Example, Feb 1, 2027")
@@ -182,7 +175,6 @@ test "Save shows a newer record, and replaces it only if the officer says so" {
 }
 
 test "a record with a mistyped year is questioned, and Escape closes just the question" {
-  set_time_limit(120s)
   tab = open_office()
   open_records(tab, "Cy Lim")
   enter_record(tab, "2015-03-01", "2025-11-30")
@@ -212,7 +204,6 @@ test "a record with a mistyped year is questioned, and Escape closes just the qu
 }
 
 test "a record is questioned from the first day past 12 months, even if that's its due-off day" {
-  set_time_limit(120s)
   tab = open_office()
   open_records(tab, "Cy Lim")
   for (signed_on, last, too_late) in [
@@ -233,7 +224,6 @@ test "a record is questioned from the first day past 12 months, even if that's i
 }
 
 test "a long record that's on file is questioned only if one of its dates is changed" {
-  set_time_limit(120s)
   tab = open_office()
   open_records(tab, "Cy Lim")
   for (field, text) in [("Days of leave promised", "10"), ("Ship's name", "MT Maya")] {
@@ -265,7 +255,6 @@ test "a long record that's on file is questioned only if one of its dates is cha
 }
 
 test "Save anyway still asks before it replaces a record that was saved during the question" {
-  set_time_limit(120s)
   tab = open_office()
   open_records(tab, "Ben Diaz")
   tab.click("Edit MT Example, Feb 1, 2027")

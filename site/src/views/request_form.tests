@@ -32,7 +32,6 @@ test "each rank can be asked for, and finds its own people" {
 }
 
 test "each document can be required, and then has to last" {
-  set_time_limit(120s)
   papers = [
     (Paper.passport, "Passport"),
     (Paper.seamans_book, "Seaman's book"),
@@ -106,7 +105,6 @@ test "each ship type counts its own days" {
 }
 
 test "each type that the owner also accepts adds its days" {
-  set_time_limit(120s)
   tab = open_with_every_type()
   for (label, on_type) in [
     ("Chemical tanker", "3 d"),

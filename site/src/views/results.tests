@@ -140,7 +140,6 @@ test "a request with no ship's name is headed by its rank" {
 }
 
 test "on a narrow phone, no row's badge covers the sea time beside it" {
-  set_time_limit(120s)
   tab = open_tab("/")
   tab.resize(each(320, 360), 800)
   figures = tab.bounding_boxes(css(".tallies dd"))

@@ -56,7 +56,6 @@ test "a row counts the whole career, and a document is good on its last day" {
 }
 
 test "a row names someone's bookings, and they're free from the day after the last" {
-  set_time_limit(120s)
   tab = open_office(four_engineers())
   for (ship, joining, name) in [
     ("MT Visayas", "2028-02-21", "Ana"),

@@ -65,7 +65,6 @@ test "the verdict counts the years that the owner looks at, and says which" {
 }
 
 test "closing a file puts the focus on the name, in the group that a renewal has moved it to" {
-  set_time_limit(120s)
   tab = open_office()
   tab.press_in(css("#after-renewal button", text: "Cy Lim"), "enter")
   for control in ["Update Medical certificate", "Issued today", "Save", "Close"] {

@@ -12,7 +12,6 @@ fn shown(tab: BrowserTab) -> List<Text> { tab.texts(css(".status-note")) }
 fn counted(tab: BrowserTab) -> List<Text> { tab.texts(css(".masthead .troubled")) }
 
 test "an open berth says how many are ready, without those who are booked for its twin" {
-  set_time_limit(120s)
   tab = open_office(four_engineers())
   keep_berth(tab)
   expect shown(tab) == ["Open 2 ready"]
@@ -27,7 +26,6 @@ test "an open berth says how many are ready, without those who are booked for it
 }
 
 test "a renewal is due through its last day to start, and the berth is then at risk until it's in" {
-  set_time_limit(120s)
   var tab = luzon_with("Cy")
   due = "Renewal due Medical certificate: start renewing by Mar 19, 2027."
   expect shown(tab) == [due] and counted(tab) == ["1"]
@@ -79,7 +77,6 @@ fn set_leave(tab: BrowserTab, days: Str) {
 }
 
 test "longer leave saves as usual and puts the berth at risk, which still holds its days" {
-  set_time_limit(120s)
   tab = luzon_with("Ben")
   set_leave(tab, "31")
   expect shown(tab) == ["At risk On leave through Mar 22."] and counted(tab) == ["1"]
@@ -91,7 +88,6 @@ test "longer leave saves as usual and puts the berth at risk, which still holds 
 }
 
 test "another rank puts the berth at risk" {
-  set_time_limit(120s)
   tab = luzon_with("Ben")
   for control in ["Ben", "Change rank"] { tab.click(control) }
   tab.type("Present rank", "Chief Engineer")
@@ -100,7 +96,6 @@ test "another rank puts the berth at risk" {
 }
 
 test "a document that's removed puts the berth at risk, and its person is still marked" {
-  set_time_limit(120s)
   tab = luzon_with("Ben")
   tab.click("Ben")
   tab.click(role(:tab, "Documents"))
@@ -111,7 +106,6 @@ test "a document that's removed puts the berth at risk, and its person is still 
 }
 
 test "a berth is overdue from the day after its joining date, booked or not" {
-  set_time_limit(120s)
   var tab = luzon_with("Ana")
   keep_berth(tab, "MT Bohol")
   tab = days_later(tab, 21)

@@ -34,7 +34,6 @@ fn overtaken() -> (BrowserTab, BrowserTab) {
 }
 
 test "an update asks before it undoes another tab's, and going back changes nothing" {
-  set_time_limit(120s)
   (tab, _) = overtaken()
   if each(false, true) { tab.reload() }
   before = saved_text(tab)
@@ -55,7 +54,6 @@ test "an update asks before it undoes another tab's, and going back changes noth
 }
 
 test "Update anyway replaces the other tab's change, and the next update doesn't ask" {
-  set_time_limit(120s)
   (tab, _) = overtaken()
   update(tab)
   tab.press_in("Update anyway", "enter")
@@ -66,7 +64,6 @@ test "Update anyway replaces the other tab's change, and the next update doesn't
 }
 
 test "Update anyway is refused if the berth has changed while the question was open" {
-  set_time_limit(120s)
   (tab, other) = overtaken()
   (control, reason) = each(
     (Text("Book Ben"), "Another tab has booked Ben for MT Luzon Star."),
@@ -83,7 +80,6 @@ test "Update anyway is refused if the berth has changed while the question was o
 }
 
 test "a request that's brought back by Undo, or taken up by a new tab, is still asked about" {
-  set_time_limit(120s)
   var tab = overtaken().0
   if each(false, true) {
     for control in ["Back to the berth", "Undo"] { tab.press_in(control, "enter") }
@@ -97,7 +93,6 @@ test "a request that's brought back by Undo, or taken up by a new tab, is still 
 }
 
 test "a move counts as another tab's change only if another tab made it" {
-  set_time_limit(120s)
   tab = luzon_with("Ana")
   is_other = each(false, true)
   tab.type("Contract", "3 months")
@@ -111,7 +106,6 @@ test "a move counts as another tab's change only if another tab made it" {
 }
 
 test "a request that was saved with no note of what its berth asked for is asked about" {
-  set_time_limit(120s)
   tab = open_office([])
   keep_berth(tab)
   has_left = each(false, true)
@@ -129,7 +123,6 @@ test "a request that was saved with no note of what its berth asked for is asked
 }
 
 test "an update asks before it replaces a berth with another ship's" {
-  set_time_limit(120s)
   tab = open_office(four_engineers())
   keep_berth(tab)
   tab.click("Bulker")
@@ -148,7 +141,6 @@ test "an update asks before it replaces a berth with another ship's" {
 }
 
 test "of all the form's fields, only the ship's name and the rank make an update ask" {
-  set_time_limit(120s)
   tab = open_office([])
   keep_berth(tab)
   for (field, text) in [
@@ -178,7 +170,6 @@ test "of all the form's fields, only the ship's name and the rank make an update
 }
 
 test "another rank and another tab's change get one question between them" {
-  set_time_limit(120s)
   (tab, _) = overtaken()
   tab.type("Rank", "Master")
   update(tab)
@@ -189,7 +180,6 @@ test "another rank and another tab's change get one question between them" {
 }
 
 test "going back puts the focus on the heading if the button has gone" {
-  set_time_limit(120s)
   (tab, other) = overtaken()
   update(tab)
   other.press_in("Book Ben", "enter")
@@ -198,7 +188,6 @@ test "going back puts the focus on the heading if the button has gone" {
 }
 
 test "the longest question fits a small phone, and a double click doesn't answer it" {
-  set_time_limit(120s)
   tab = open_office([])
   keep_berth(tab, "W".repeat(60))
   tab.click("Bulker")
