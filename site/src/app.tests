@@ -1,6 +1,7 @@
 import random
 import test_tabs { BrowserTab, css, open_blank_tab, open_tab, role, wait }
 import ./office { berths_tab, four_engineers, keep_berth, open_office }
+import ./readings { away }
 
 with test_tabs
 
@@ -82,7 +83,7 @@ test "a berth can be kept, opened, booked and signed on with just the keyboard" 
     tab.press("enter")
   }
 
-  expect tab.is_focused(css("h1")) and tab.texts(css("#away h3")) == ["Ben", "Ana"]
+  expect tab.is_focused(css("h1")) and away(tab) == ["Ben", "Ana"]
 }
 
 test "clicking and typing at random never breaks a page that has bookings" {

@@ -3,10 +3,9 @@ import test_tabs { BrowserTab, css, open_tab, role, wait }
 import ../office {
   enter_request, four_engineers, keep_berth, listed, luzon, open_berth, open_office, saved_text,
 }
+import ../readings { request_differs }
 
 with test_tabs
-
-fn is_own(tab: BrowserTab) -> Bool { not tab.has_text(css(".berth-bar"), "This request differs") }
 
 test "a changed request alters its berth only on Update the berth" {
   tab = open_office(four_engineers())
@@ -16,12 +15,12 @@ test "a changed request alters its berth only on Update the berth" {
   expect listed(tab, 1) == ["MT Luzon Star", "MT Luzon Star", "MT Visayas"]
 
   open_berth(tab, "MT Visayas")
-  expect is_own(tab) and not tab.is_visible("Update the berth")
+  expect not request_differs(tab) and not tab.is_visible("Update the berth")
   tab.type("Joining date", "2027-03-10")
-  expect not is_own(tab) and listed(tab, 3)[2] == "Apr 5, 2027 to Jan 5, 2028"
+  expect request_differs(tab) and listed(tab, 3)[2] == "Apr 5, 2027 to Jan 5, 2028"
   tab.click(role(:tab, "Shortlist"))
   tab.click("Update the berth")
-  expect is_own(tab) and tab.is_focused(css("h1"))
+  expect not request_differs(tab) and tab.is_focused(css("h1"))
   expect listed(tab, 1) == ["MT Visayas", "MT Luzon Star", "MT Luzon Star"]
   expect listed(tab, 3)[0] == "Mar 10, 2027 to Dec 10, 2027"
 }
@@ -30,15 +29,15 @@ test "a request is the berth's whenever it asks the same, in any order and after
   tab = open_office(four_engineers())
   keep_berth(tab)
   tab.click("Remove: Passport")
-  expect not is_own(tab)
+  expect request_differs(tab)
   tab.type("Required", "pass")
   tab.click(role(:option, "Passport"))
   tab.reload()
-  expect is_own(tab) and tab.is_visible("Remove {luzon}")
+  expect not request_differs(tab) and tab.is_visible("Remove {luzon}")
   tab.type("In rank", "")
-  expect not is_own(tab) and not tab.is_visible("Update the berth")
+  expect request_differs(tab) and not tab.is_visible("Update the berth")
   tab.click("Back to the berth")
-  expect is_own(tab) and tab.value("In rank") == "18"
+  expect not request_differs(tab) and tab.value("In rank") == "18"
 }
 
 test "an update can't blank the ship's name" {
@@ -55,7 +54,8 @@ test "a berth whose joining date has passed can be given a new one" {
   keep_berth(tab, joining: "2027-03-01")
   wait(24h)
   expect tab.texts(css("h1")) == ["Second Engineer for MT Luzon Star, joining Mar 1, 2027"]
-  expect tab.is_visible("The joining date has passed, so there's no shortlist.") and is_own(tab)
+  expect tab.is_visible("The joining date has passed, so there's no shortlist.")
+    and not request_differs(tab)
   tab.type("Joining date", "2027-03-09")
   tab.click("Update the berth")
   expect listed(tab, 3) == ["Mar 9, 2027 to Dec 9, 2027"]
@@ -103,10 +103,10 @@ test "a similar type that's added and taken out again leaves the request its ber
   // Berths have always been saved like this, with a similar type that the form doesn't show.
   expect saved_text(tab).contains(`"similar_types":["chemical_tanker"]`)
   add_similar_type(tab, "Gas carrier")
-  expect not is_own(tab)
+  expect request_differs(tab)
   tab.click("Remove: Gas carrier")
   for _ in 0..2 {
-    expect is_own(tab) and tab.is_visible("Release Efren Tolentino from MT Luzon Star")
+    expect not request_differs(tab) and tab.is_visible("Release Efren Tolentino from MT Luzon Star")
     expect tab.texts(css("#ready .candidate:has(.booked) h3")) == ["Efren Tolentino"]
     tab.reload()
   }
@@ -148,7 +148,7 @@ test "a request is its berth's exactly when the form shows what the berth's did"
     kept = form_shows(tab)
     for _ in 0..20 {
       edit_at_random(tab, edit rng)
-      expect is_own(tab) == (form_shows(tab) == kept)
+      expect request_differs(tab) == (form_shows(tab) != kept)
     }
   }
 }

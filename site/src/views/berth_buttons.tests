@@ -1,20 +1,17 @@
 import test_tabs { BrowserTab, css, open_tab, role, wait }
 import ../office {
-  days_later, enter_request, saved_crew, four_engineers, keep_berth, listed, luzon, open_berth,
-  open_office,
+  days_later, enter_request, four_engineers, keep_berth, listed, luzon, open_berth, open_office,
+  saved_crew,
 }
+import ../readings { away, columns_line, marked_booked, offered, ready, verdict }
 import ../rules/examples { day, service }
 
 with test_tabs
-
-fn offered(tab: BrowserTab) -> List<Text> { tab.texts(css(".candidate:has(.pick button) h3")) }
 
 // The earliest date of the last person in a group, and how that compares with the joining date.
 fn last_earliest(tab: BrowserTab, group: Str) -> List<Text> {
   tab.texts(css("{group} li:last-child .earliest :is(strong, .badge)"))
 }
-
-fn ana_only(tab: BrowserTab, group: Str) -> Bool { tab.texts(css("{group} h3")) == ["Ana"] }
 
 test "only a kept berth offers Book, and to just those who could join on the day" {
   tab = open_office(four_engineers())
@@ -33,10 +30,10 @@ test "a booked berth's shortlist keeps its person as ready, marks them, and offe
   expect tab.is_focused("Ana")
   tab.reload()
   for each_tab in [tab, open_tab("/")] {
-    expect each_tab.texts(css("#ready h3")) == ["Ana", "Ben"]
-    expect each_tab.texts(css(".candidate:has(.booked) h3")) == ["Ana"]
+    expect ready(each_tab) == ["Ana", "Ben"]
+    expect marked_booked(each_tab) == ["Ana"]
     expect offered(each_tab).is_empty() and not each_tab.is_visible("Remove {luzon}")
-    expect each_tab.has_text(css(".outlook p"), "2027: 2 ready")
+    expect columns_line(each_tab).contains("2027: 2 ready")
     expect listed(each_tab, 4) == ["Ana"]
   }
 }
@@ -47,7 +44,7 @@ test "a booking counts on another shortlist until it's released" {
   tab.click("Book Ana")
   enter_request(tab, "MT Visayas", "2027-04-05")
   expect not tab.is_visible("Update the berth") and tab.count(css(".candidate .booked")) == 0
-  expect tab.texts(css("#away h2")) == ["Aboard, on leave or booked 1"] and ana_only(tab, "#away")
+  expect tab.texts(css("#away h2")) == ["Aboard, on leave or booked 1"] and away(tab) == ["Ana"]
   expect tab.texts(css("#away .story p"))[0]
     == "Booked for MT Luzon Star, Mar 22, 2027 to Dec 22, 2027, with leave through Feb 20, 2028."
   expect tab.attribute(css("#away .phase-booked"), "data-tip")
@@ -92,10 +89,10 @@ test "a short contract fits before a booking, and the columns show until when" {
   tab.click("Book Ana")
   enter_request(tab, "MT Luzon Star", "2027-03-23")
   tab.type("Contract", "3 months")
-  expect ana_only(tab, "#away") and last_earliest(tab, "#away")[0] == "Jul 22, 2028"
-  expect tab.texts(css(".outlook p")) == ["Mar 23, 2027: 0 ready"]
+  expect away(tab) == ["Ana"] and last_earliest(tab, "#away")[0] == "Jul 22, 2028"
+  expect columns_line(tab) == "Mar 23, 2027: 0 ready"
   tab.type("Move the joining date", "21")
-  expect tab.texts(css(".outlook p")) == ["Mar 22, 2027: 1 ready"]
+  expect columns_line(tab) == "Mar 22, 2027: 1 ready"
   expect last_earliest(tab, "#ready")[0] == "Today" and tab.count(css(".chart .beyond")) == 0
 
   // With no margin, the chart ends before the booking begins.
@@ -111,14 +108,14 @@ test "a file names every booking, and its verdict counts all but the berth's own
   keep_berth(tab, "MT Visayas", "2027-04-05")
   keep_berth(tab)
   tab.click("Book Ana")
-  for (ship, verdict) in [
+  for (ship, expected) in [
     ("MT Luzon Star", "Ready to join. Earliest date: Mar 1, 2027. 21 days to spare."),
     ("MT Visayas", "Not free in time. Earliest date: Feb 21, 2028. 322 days late."),
   ] {
     open_berth(tab, ship)
     tab.click("Ana")
     expect tab.has_text(css("dialog hgroup p"), "from Iloilo. Booked for MT Luzon Star, Mar 22")
-    expect tab.texts(css(".verdict > p")) == [verdict]
+    expect verdict(tab) == [expected]
     tab.press("escape")
   }
 }
@@ -141,7 +138,7 @@ test "an overdue booking adds no sea time and holds its days, until Sign on make
   tab.click("Book Ana")
   tab = days_later(tab, 24)
   enter_request(tab, "MT Visayas", "2027-04-05")
-  expect ana_only(tab, "#away") and tab.texts(css("#away dd"))[0] == "24 mo 11 d"
+  expect away(tab) == ["Ana"] and tab.texts(css("#away dd"))[0] == "24 mo 11 d"
   expect listed(tab, 5) == ["Overdue The joining date was 3 days ago."]
   tab.press_in("Sign on Ana for MT Luzon Star", "enter")
   expect tab.is_focused(css("h1")) and listed(tab, 1).is_empty()

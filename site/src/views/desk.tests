@@ -1,10 +1,9 @@
 import random
-import test_tabs { BrowserTab, css, open_tab, role, wait }
+import test_tabs { css, open_tab, role, wait }
 import ../office { open_office }
+import ../readings { key_dates, ready }
 
 with test_tabs
-
-fn ready(tab: BrowserTab) -> List<Text> { tab.texts(css("#ready h3")) }
 
 test "the joining date decides who is back from leave" {
   tab = open_office()
@@ -17,7 +16,7 @@ test "the joining date decides who is back from leave" {
 test "a shorter contract or margin lets a document last" {
   tab = open_office()
   tab.type("Contract", "8 months")
-  expect tab.texts(css(".key-dates dd")) == ["Mar 22, 2027", "Nov 22, 2027", "Feb 22, 2028"]
+  expect key_dates(tab) == ["Mar 22, 2027", "Nov 22, 2027", "Feb 22, 2028"]
   expect ready(tab) == ["Ana Cruz", "Cy Lim", "Ben Diaz"]
   tab.type("Margin after the contract", "4 months")
   expect ready(tab) == ["Ana Cruz", "Ben Diaz"]
@@ -31,7 +30,7 @@ test "the form has contracts of 1 to 12 months, and each one ends on its own day
   ]
   for at, end in ends {
     tab.type("Contract", (at + 1).with_noun("month", "months"))
-    expect tab.texts(css(".key-dates dd"))[1] == end
+    expect key_dates(tab)[1] == end
   }
 }
 
@@ -47,7 +46,7 @@ test "the form has margins of 0 to 6 months, and each one holds papers to its ow
     ("6 months", "Jun 22, 2028"),
   ] {
     tab.type("Margin after the contract", margin)
-    expect tab.texts(css(".key-dates dd"))[2] == end
+    expect key_dates(tab)[2] == end
   }
 }
 

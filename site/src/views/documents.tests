@@ -1,6 +1,7 @@
 import json
 import test_tabs { BrowserTab, css, open_tab, role, wait }
 import ../office { open_office }
+import ../readings { after_renewal, ready, verdict, verdict_label }
 import ../rules/examples { day, engineer, service }
 import ../state/directory { Saved }
 
@@ -11,7 +12,7 @@ fn open_documents(tab: BrowserTab, name: Str) {
   tab.click(role(:tab, "Documents"))
 }
 
-fn statuses(tab: BrowserTab) -> List<Text> { tab.texts(css("#documents .badge")) }
+fn checks(tab: BrowserTab) -> List<Text> { tab.texts(css("#documents .badge")) }
 
 test "each document is held against the day that this person would need" {
   tab = open_office()
@@ -19,7 +20,7 @@ test "each document is held against the day that this person would need" {
   expect tab.has_text(css("#documents > p"), "last through May 15, 2028.")
   expect tab.texts(css("#documents td:nth-child(2)"))[..2] == ["Apr 1, 2028", "Jan 1, 2031"]
   lasts = "Lasts the voyage"
-  expect statuses(tab)
+  expect checks(tab)
     == ["Needs renewal", lasts, lasts, lasts, lasts, lasts, "Valid", "Valid", lasts]
   expect tab.texts(css("#documents .badge.warning")) == ["Needs renewal"]
   expect tab.texts(css("#documents .badge.success")) == List.filled(6, Text(lasts))
@@ -33,11 +34,9 @@ test "recording a renewal makes someone ready, in every tab and after a reload" 
   tab.click("Issued today")
   expect tab.value("Valid through") == "2029-02-27"
   tab.click("Save")
-  expect tab.texts(css(".verdict strong")) == ["Ready to join."]
+  expect verdict_label(tab) == ["Ready to join."]
   tab.reload()
-  for it in [tab, other] {
-    expect it.texts(css("#ready h3")) == ["Ana Cruz", "Cy Lim", "Ben Diaz"]
-  }
+  for it in [tab, other] { expect ready(it) == ["Ana Cruz", "Cy Lim", "Ben Diaz"] }
 }
 
 test "each document's form gives its own time to renew, and saves its own term" {
@@ -76,7 +75,7 @@ test "a blank or mistyped date is refused, and Escape leaves the file open and u
 
   tab.type("Valid through", "2030-01-01")
   tab.press("escape")
-  expect statuses(tab)[4] == "Needs renewal"
+  expect checks(tab)[4] == "Needs renewal"
 }
 
 test "removing a required document rules someone out, until Undo" {
@@ -84,17 +83,17 @@ test "removing a required document rules someone out, until Undo" {
   open_documents(tab, "Ana Cruz")
   tab.click("Update Passport")
   tab.click("Remove")
-  expect statuses(tab)[0] == "Required, not held"
-  expect tab.texts(css(".verdict > p")) == ["Ruled out. Passport not held."]
+  expect checks(tab)[0] == "Required, not held"
+  expect verdict(tab) == ["Ruled out. Passport not held."]
   tab.click("Undo")
-  expect statuses(tab)[0] == "Lasts the voyage"
+  expect checks(tab)[0] == "Lasts the voyage"
 }
 
 test "an expired document is marked even if the owner doesn't ask for it" {
   tab = open_office()
   tab.click("Remove: US visa")
   open_documents(tab, "Dan Ong")
-  expect statuses(tab)[8] == "Expired"
+  expect checks(tab)[8] == "Expired"
 }
 
 test "Undo doesn't replace a date that has been entered since" {
@@ -106,7 +105,7 @@ test "Undo doesn't replace a date that has been entered since" {
   tab.type("Valid through", "2027-06-01")
   tab.click("Save")
   tab.click("Undo")
-  expect statuses(tab)[0] == "Needs renewal"
+  expect checks(tab)[0] == "Needs renewal"
 }
 
 test "a form that was left open doesn't put back a date that another tab has corrected" {
@@ -122,15 +121,15 @@ test "a form that was left open doesn't put back a date that another tab has cor
   wait(1s)
   first.click("Save")
   wait(1s)
-  expect second.texts(css(".verdict strong")) == ["Ready after a renewal."]
+  expect verdict_label(second) == ["Ready after a renewal."]
   expect first.is_visible("It now says: valid through Jun 1, 2027.")
   first.click("Go back")
-  expect statuses(first)[0] == "Needs renewal" and first.value("Valid through") == "2031-01-01"
+  expect checks(first)[0] == "Needs renewal" and first.value("Valid through") == "2031-01-01"
 
   first.click("Save")
   first.click("Save mine instead")
   wait(1s)
-  expect statuses(second)[0] == "Lasts the voyage" and not first.is_visible("Issued today")
+  expect checks(second)[0] == "Lasts the voyage" and not first.is_visible("Issued today")
 }
 
 test "a stray click outside the form keeps the date that was typed" {
@@ -167,11 +166,11 @@ test "a medical with a mistyped year is questioned, and filed only on Save anywa
   )
   if each(true, false) { tab.click("Go back") } else { tab.press("escape") }
   expect tab.value("Valid through") == "2037-06-01" and medical_on_file(tab) == "Jun 1, 2027"
-  expect tab.texts(css("#after-renewal h3")) == ["Cy Lim"]
+  expect after_renewal(tab) == ["Cy Lim"]
 
   tab.click("Save")
   tab.click("Save anyway")
-  expect medical_on_file(tab) == "Jun 1, 2037" and tab.texts(css("#ready h3")) == ["Cy Lim"]
+  expect medical_on_file(tab) == "Jun 1, 2037" and ready(tab) == ["Cy Lim"]
 
   tab.click("Update Medical certificate")
   tab.click("Save")

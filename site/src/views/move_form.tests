@@ -3,17 +3,10 @@ import ../office {
   berths_tab, days_later, enter_request, four_engineers, keep_berth, listed, luzon_with, move_date,
   move_luzon, open_berth, open_office, saved_crew, saved_text,
 }
+import ../readings { joins, key_dates, marked_booked, statuses, troubled_count }
 import ../rules/examples { day }
 
 with test_tabs
-
-fn status(tab: BrowserTab) -> List<Text> { tab.texts(css(".status-note")) }
-
-fn key_dates(tab: BrowserTab) -> List<Text> { tab.texts(css(".key-dates dd")) }
-
-fn counted(tab: BrowserTab) -> List<Text> { tab.texts(css(".masthead .troubled")) }
-
-fn marked(tab: BrowserTab) -> List<Text> { tab.texts(css(".candidate:has(.booked) h3")) }
 
 fn complaint(tab: BrowserTab) -> List<Text> { tab.texts(css("dialog form [role=alert]")) }
 
@@ -23,11 +16,11 @@ test "a moved berth keeps its shortlist and its person, and everything follows t
   move_date(tab, "2027-03-29")
   expect saved_text(tab)
     == before.replace("\"joining\":{day("2027-03-22")}", "\"joining\":{day("2027-03-29")}")
-  expect marked(tab) == ["Ana"] and status(tab) == ["Booked"]
+  expect marked_booked(tab) == ["Ana"] and statuses(tab) == ["Booked"]
   expect not tab.is_visible("New joining date")
   tab.reload()
   for each_tab in [tab, open_tab("/")] {
-    expect marked(each_tab) == ["Ana"] and status(each_tab) == ["Booked"]
+    expect marked_booked(each_tab) == ["Ana"] and statuses(each_tab) == ["Booked"]
     expect key_dates(each_tab) == ["Mar 29, 2027", "Dec 29, 2027", "Mar 29, 2028"]
   }
 
@@ -45,7 +38,8 @@ test "a moved berth keeps its shortlist and its person, and everything follows t
 test "an overdue berth moves to a day from today through 2099, and is signed on from then" {
   var tab = days_later(luzon_with("Ana"), 24)
   if each(false, true) { tab.click(css(berths_tab)) }
-  expect status(tab) == ["Overdue The joining date was 3 days ago."] and counted(tab) == ["1"]
+  expect statuses(tab) == ["Overdue The joining date was 3 days ago."]
+    and troubled_count(tab) == ["1"]
   before = saved_text(tab)
   for (date, why) in [
     ("2027-03-24", "The joining date has passed. Enter today or a later day."),
@@ -59,7 +53,9 @@ test "an overdue berth moves to a day from today through 2099, and is signed on 
 
   sign_on = "Sign on Ana for MT Luzon Star"
   move_date(tab, "2027-03-29")
-  expect status(tab) == ["Booked"] and counted(tab).is_empty() and not tab.is_visible(sign_on)
+  expect statuses(tab) == ["Booked"]
+    and troubled_count(tab).is_empty()
+    and not tab.is_visible(sign_on)
   tab = days_later(tab, 4)
   tab.click(sign_on)
   expect saved_crew(tab)[0].services[1..].map(it => (it.signed_on, it.signed_off))
@@ -75,7 +71,7 @@ test "cancelling changes nothing, and the next move starts from the berth's own 
     tab.type("New joining date", "2027-03-29")
     tab.press_in(control, key)
     expect not tab.is_visible("New joining date") and saved_text(tab) == before
-    expect marked(tab) == ["Ana"] and key_dates(tab)[0] == "Mar 22, 2027"
+    expect marked_booked(tab) == ["Ana"] and joins(tab) == "Mar 22, 2027"
   }
 }
 
@@ -83,25 +79,25 @@ test "a document that no longer lasts doesn't stop a move, and the status shows 
   var ana = four_engineers()[0]
   ana.papers[:medical] = day("2028-03-22")
   tab = luzon_with("Ana", [ana])
-  expect status(tab) == ["Booked"]
+  expect statuses(tab) == ["Booked"]
   move_date(tab, "2027-03-23")
-  expect status(tab) == ["Renewal due Medical certificate: start renewing by Mar 20, 2027."]
+  expect statuses(tab) == ["Renewal due Medical certificate: start renewing by Mar 20, 2027."]
   move_date(tab, "2027-03-22")
-  expect status(tab) == ["Booked"]
+  expect statuses(tab) == ["Booked"]
 }
 
 test "nor does leave that isn't over" {
   tab = luzon_with("Ben")
   move_date(tab, "2027-03-21", "Move the date for Ben on MT Luzon Star")
-  expect marked(tab) == ["Ben"] and status(tab) == ["At risk On leave through Mar 21."]
+  expect marked_booked(tab) == ["Ben"] and statuses(tab) == ["At risk On leave through Mar 21."]
 }
 
 test "a later date can leave time for a renewal again" {
   tab = days_later(luzon_with("Cy"), 19)
-  expect status(tab)
+  expect statuses(tab)
     == ["At risk Medical certificate expires Jun 1, 2027, and can't be renewed in time."]
   move_date(tab, "2027-03-23", "Move the date for Cy on MT Luzon Star")
-  expect status(tab) == ["Renewal due Medical certificate: start renewing by Mar 20, 2027."]
+  expect statuses(tab) == ["Renewal due Medical certificate: start renewing by Mar 20, 2027."]
 }
 
 test "a move from the list puts the berth in its new place, and leaves the others as they were" {
@@ -114,16 +110,16 @@ test "a move from the list puts the berth in its new place, and leaves the other
   expect listed(tab, 1) == ["MT Visayas", "MT Luzon Star"] and listed(tab, 4) == ["Ben", "Ana"]
   expect listed(tab, 3) == [visayas, "May 31, 2027 to Feb 29, 2028"]
   tab.click(role(:tab, "Shortlist"))
-  expect marked(tab) == ["Ben"] and key_dates(tab)[0] == "Apr 5, 2027"
+  expect marked_booked(tab) == ["Ben"] and joins(tab) == "Apr 5, 2027"
   open_berth(tab, "MT Luzon Star")
   expect key_dates(tab) == ["May 31, 2027", "Feb 29, 2028", "May 29, 2028"]
 
   tab.click(css(berths_tab))
   move_date(tab, "2027-04-05")
   expect listed(tab, 1) == ["MT Luzon Star", "MT Visayas"] and listed(tab, 4) == ["Ana", "Ben"]
-  expect listed(tab, 3) == [visayas, visayas] and status(tab) == ["Booked", "Booked"]
+  expect listed(tab, 3) == [visayas, visayas] and statuses(tab) == ["Booked", "Booked"]
   tab.click(role(:tab, "Shortlist"))
-  expect marked(tab) == ["Ana"] and key_dates(tab)[0] == "Apr 5, 2027"
+  expect marked_booked(tab) == ["Ana"] and joins(tab) == "Apr 5, 2027"
 }
 
 test "a request that has left the berth, or is its twin's, stays as it is" {
@@ -139,7 +135,7 @@ test "a request that has left the berth, or is its twin's, stays as it is" {
   move_date(tab, "2027-03-29")
   expect listed(tab, 3).last() == "Mar 29, 2027 to Dec 29, 2027"
   tab.click(role(:tab, "Shortlist"))
-  expect key_dates(tab)[0] == "Mar 22, 2027" and marked(tab).is_empty()
+  expect joins(tab) == "Mar 22, 2027" and marked_booked(tab).is_empty()
 }
 
 test "a move onto the person's other booking is refused, and another date can be tried" {
@@ -156,7 +152,7 @@ test "a move onto the person's other booking is refused, and another date can be
   tab.type("New joining date", "2027-03-29")
   tab.press_in("Move", "enter")
   expect listed(tab, 3) == ["Mar 29, 2027 to Dec 29, 2027", "Feb 28, 2028 to Nov 28, 2028"]
-  expect status(tab) == ["Booked", "Booked"]
+  expect statuses(tab) == ["Booked", "Booked"]
 }
 
 test "the keyboard moves an overdue berth, and comes back to its button" {

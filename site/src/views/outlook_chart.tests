@@ -2,17 +2,18 @@ import test_tabs { BrowserTab, css }
 import ../office {
   four_engineers, keep_berth, luzon_with, move_date, move_luzon, open_berth, open_office,
 }
+import ../readings { away, columns_line, joins, offered, ready, request_differs, statuses }
 import ../rules/examples { day, engineer, service, today }
 
 with test_tabs
 
 test "moving the slider moves the joining date, and the shortlist with it" {
   tab = open_office()
-  expect tab.texts(css(".outlook p")) == ["Mar 22, 2027: 2 ready, and 1 more could renew in time"]
+  expect columns_line(tab) == "Mar 22, 2027: 2 ready, and 1 more could renew in time"
   tab.type("Move the joining date", "45")
   expect tab.value("Joining date") == "2027-04-15"
-  expect tab.texts(css(".outlook p")) == ["Apr 15, 2027: 3 ready, and 2 more could renew in time"]
-  expect tab.texts(css("#ready h3")) == ["Ana Cruz", "Ben Diaz", "Eli Sy"]
+  expect columns_line(tab) == "Apr 15, 2027: 3 ready, and 2 more could renew in time"
+  expect ready(tab) == ["Ana Cruz", "Ben Diaz", "Eli Sy"]
   tab.type("Move the joining date", "0")
   expect tab.value("Joining date") == "2027-03-01"
 }
@@ -28,16 +29,12 @@ test "a column's parts are as tall as their share of the tallest" {
   tab = open_office()
 
   // The tallest has all six, once Fe's passport could be renewed on May 15.
-  expect tab.attribute(css(".chosen .ready"), "style") is some(ready) and ready.contains("33%")
+  expect tab.attribute(css(".chosen .ready"), "style") is some(style) and style.contains("33%")
   expect tab.attribute(css(".chosen .after-renewal"), "style") is some(more)
     and more.contains("16%")
 }
 
 const plot = ".outlook .plot"
-
-fn line(tab: BrowserTab) -> Text { tab.texts(css(".outlook p"))[0] }
-
-fn joins(tab: BrowserTab) -> Text { tab.texts(css(".key-dates dd"))[0] }
 
 // The middle of a date's column, in pixels from the plot's left edge.
 fn middle_of(tab: BrowserTab, date: Str) -> F64 {
@@ -67,8 +64,8 @@ test "a swipe up from a column scrolls the page, and leaves the joining date" {
   tab = open_phone()
   swipe_up(tab, askew: each(0.0, 6.0))
   for _ in 0..2 {
-    expect joins(tab) == "Mar 22, 2027" and line(tab).starts_with("Mar 22, 2027: 2 ready")
-    expect tab.texts(css("#away h3")) == ["Fe"]
+    expect joins(tab) == "Mar 22, 2027" and columns_line(tab).starts_with("Mar 22, 2027: 2 ready")
+    expect away(tab) == ["Fe"]
     tab.reload()
   }
 }
@@ -77,7 +74,7 @@ test "a swipe up from a column leaves each Book in place" {
   tab = open_phone()
   tab.click("Keep this berth")
   swipe_up(tab, askew: 0.0)
-  expect tab.texts(css(".candidate:has(.pick button) h3")) == ["Ana", "Ben", "Cy"]
+  expect offered(tab) == ["Ana", "Ben", "Cy"]
 }
 
 test "a tap or a sideways drag chooses the column that's under the finger" {
@@ -86,14 +83,14 @@ test "a tap or a sideways drag chooses the column that's under the finger" {
   if each(false, true) {
     tab.finger_down(css(plot), middle_of(tab, "2027-03-22"), -10.0)  // That's on the handle.
     tab.finger_move(css(plot), x, 0.0)
-    expect line(tab).starts_with("May 10, 2027: 3 ready") and joins(tab) == "Mar 22, 2027"
+    expect columns_line(tab).starts_with("May 10, 2027: 3 ready") and joins(tab) == "Mar 22, 2027"
   } else {
     tab.finger_down(css(plot), x, 30.0)
   }
 
   tab.finger_up()
-  expect line(tab).starts_with("May 10, 2027: 3 ready") and joins(tab) == "May 10, 2027"
-  expect tab.texts(css("#ready h3")) == ["Ana", "Ben", "Fe"]
+  expect columns_line(tab).starts_with("May 10, 2027: 3 ready") and joins(tab) == "May 10, 2027"
+  expect ready(tab) == ["Ana", "Ben", "Fe"]
 }
 
 test "a drag that's interrupted, even by a second finger, puts the mark back" {
@@ -107,7 +104,7 @@ test "a drag that's interrupted, even by a second finger, puts the mark back" {
     for finger in [1, 2] { tab.finger_up(finger: finger) }
   }
 
-  expect line(tab).starts_with("Mar 22, 2027") and joins(tab) == "Mar 22, 2027"
+  expect columns_line(tab).starts_with("Mar 22, 2027") and joins(tab) == "Mar 22, 2027"
 }
 
 test "the mouse chooses as it goes, up to the last column, and the keys go on from there" {
@@ -141,23 +138,24 @@ test "a booked berth's columns show what a move would give, and leave its shortl
     ("2027-03-29", "Mar 29, 2027: 2 ready, and 1 more"),
   ] {
     choose(tab, date)
-    expect line(tab) == "{counts} could renew in time. Ana would be ready."
+    expect columns_line(tab) == "{counts} could renew in time. Ana would be ready."
     expect tab.count(css(".chosen:nth-child({day(date) - today + 1})")) == 1
     expect tab.value("Joining date") == "2027-03-22" and shortlist(tab) == before
     expect tab.is_visible(move_luzon) and tab.is_visible("Release Ana from MT Luzon Star")
   }
 
   move_date(tab, "2027-03-29")
-  expect tab.texts(css(".status-note")) == ["Booked"]
-  expect line(tab) == "Mar 29, 2027: 2 ready, and 1 more could renew in time. Ana would be ready."
+  expect statuses(tab) == ["Booked"]
+  expect columns_line(tab)
+    == "Mar 29, 2027: 2 ready, and 1 more could renew in time. Ana would be ready."
 }
 
 test "a date that's typed still makes another request, whose columns count the booking" {
   tab = luzon_with("Ana")
   choose(tab, "2027-03-29")
   tab.type("Joining date", "2027-03-29")
-  expect tab.has_text(css(".berth-bar"), "This request differs")
-  expect line(tab) == "Mar 29, 2027: 1 ready, and 1 more could renew in time"
+  expect request_differs(tab)
+  expect columns_line(tab) == "Mar 29, 2027: 1 ready, and 1 more could renew in time"
   expect tab.texts(css("#away :is(h3, .badge)")) == ["Ana", "329 days late"]
   choose(tab, "2027-03-30")
   expect joins(tab) == "Mar 30, 2027"
@@ -169,9 +167,10 @@ test "a column doesn't count the berth's person where another booking would refu
   tab.click("Book Ana")
   open_berth(tab, "MT Luzon Star")
   choose(tab, "2027-03-29")
-  expect line(tab) == "Mar 29, 2027: 2 ready, and 1 more could renew in time. Ana would be ready."
+  expect columns_line(tab)
+    == "Mar 29, 2027: 2 ready, and 1 more could renew in time. Ana would be ready."
   tab.press_in("Move the joining date", "right")
-  expect line(tab)
+  expect columns_line(tab)
     == "Mar 30, 2027: 1 ready, and 1 more could renew in time. Ana couldn't join then."
 }
 
@@ -180,7 +179,7 @@ test "the line says if the berth's person would need a renewal" {
   crew[0].papers[:medical] = day("2028-03-22")
   tab = luzon_with("Ana", crew)
   choose(tab, "2027-03-23")
-  expect line(tab)
+  expect columns_line(tab)
     == "Mar 23, 2027: 1 ready, and 2 more could renew in time. Ana could renew in time."
 }
 
@@ -194,13 +193,13 @@ test "the mark returns to the joining date" {
     :opened => open_berth(tab, "MT Luzon Star")
     :left_and_back => {
       tab.type("Contract", "3 months")
-      expect line(tab).starts_with("Mar 22, 2027")
+      expect columns_line(tab).starts_with("Mar 22, 2027")
       tab.click("Back to the berth")
     }
     :released => tab.click("Release Ana from MT Luzon Star")
   }
 
-  expect line(tab).starts_with(joins(tab))
+  expect columns_line(tab).starts_with(joins(tab))
 }
 
 test "a tap or a drag on a booked berth's columns moves only the mark" {
@@ -216,7 +215,7 @@ test "a tap or a drag on a booked berth's columns moves only the mark" {
     tab.finger_up()
   }
 
-  expect line(tab).starts_with("Apr 15, 2027: 2 ready") and joins(tab) == "Mar 22, 2027"
+  expect columns_line(tab).starts_with("Apr 15, 2027: 2 ready") and joins(tab) == "Mar 22, 2027"
 }
 
 test "a request that's dragged across its booked berth's date doesn't stick there" {

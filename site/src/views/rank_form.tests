@@ -1,6 +1,7 @@
 import json
 import test_tabs { BrowserTab, css, open_tab, role, wait }
 import ../office { open_office, saved_crew, small_crew }
+import ../readings { columns_line, ready, verdict_label }
 import ../rules/examples { day, engineer, service }
 import ../rules/trade { Rank }
 import ../state/directory { Saved }
@@ -23,21 +24,21 @@ test "a promoted engineer is offered for the new rank alone, in every tab and af
   for minimum in ["In rank", "On type", "In rank on type"] { tab.type(role(:field, minimum), "0") }
   other = open_tab("/")
   expect not tab.is_visible("Dee Go")
-  expect tab.texts(css(".outlook p")) == ["Mar 22, 2027: 0 ready"]
+  expect columns_line(tab) == "Mar 22, 2027: 0 ready"
 
   tab.click(role(:tab, "Directory"))
   tab.click("Dee Go")
   expect tab.count(css(".verdict")) == 0
   change_rank(tab, :second_engineer)
-  expect tab.texts(css(".verdict strong")) == ["Ready to join."]
+  expect verdict_label(tab) == ["Ready to join."]
   expect tab.texts(css(".roster td:is(:nth-child(2), :nth-child(6))"))
     == ["Second Engineer", "5 mo 2 d"]
 
   tab.reload()
   for it in [tab, other] {
-    expect it.texts(css("#ready h3")) == ["Dee Go"]
+    expect ready(it) == ["Dee Go"]
     expect it.texts(css("#ready .tallies dd")) == ["5 mo 2 d", "9 mo 5 d", "5 mo 2 d"]
-    expect it.texts(css(".outlook p")) == ["Mar 22, 2027: 1 ready"]
+    expect columns_line(it) == "Mar 22, 2027: 1 ready"
   }
 
   expect saved_crew(tab) == [dee]

@@ -1,6 +1,7 @@
 import json
 import test_tabs { BrowserTab, css, open_tab, role, wait }
 import ../office { open_office, small_crew }
+import ../readings { gauges, ready, verdict_label }
 import ../state/directory { Saved }
 
 with test_tabs
@@ -29,7 +30,7 @@ test "a contract that's entered twice adds its days once" {
   }
 
   expect counted(tab) == ["30", "0 30 days repeated", "731"]
-  expect tab.texts(css(".gauge b")) == ["25 mo 11 d", "25 mo 11 d", "25 mo 11 d"]
+  expect gauges(tab) == ["25 mo 11 d", "25 mo 11 d", "25 mo 11 d"]
 }
 
 test "a new record starts in the seafarer's own rank, and is saved with the rank and type chosen" {
@@ -62,7 +63,7 @@ test "one more day of leave takes someone off the ready list" {
   tab.click("Save")
   expect counted(tab) == ["19", "731"]
   tab.click("Close")
-  expect tab.texts(css("#ready h3")) == ["Ana Cruz"]
+  expect ready(tab) == ["Ana Cruz"]
 }
 
 test "a record with a mistake isn't saved, and keeps what was typed" {
@@ -124,7 +125,7 @@ test "Undo doesn't replace a record that another tab has saved since" {
   wait(1s)
   for tab in [first, second] {
     expect tab.texts(css("#records td:nth-child(5)")) == ["45 d", "0 d"]
-    expect tab.texts(css(".verdict strong")) == ["Not free in time."]
+    expect verdict_label(tab) == ["Not free in time."]
   }
 }
 
@@ -143,7 +144,7 @@ test "correcting a ship's name doesn't take away leave that another tab has adde
   first.click("Save")
   wait(1s)
   expect second.texts(css("#records td:nth-child(5)")) == ["45 d", "0 d"]
-  expect second.texts(css(".verdict strong")) == ["Not free in time."]
+  expect verdict_label(second) == ["Not free in time."]
 }
 
 test "Save shows a newer record, and replaces it only if the officer says so" {
@@ -195,7 +196,7 @@ test "a record with a mistyped year is questioned, and Escape closes just the qu
   expect tab.is_visible("Mar 1, 2015 to Nov 30, 2025 is 3,928 days, which is over 12 months.")
   tab.press("escape")
   expect not tab.is_visible("Save anyway") and fields.map(field => tab.value(field)) == typed
-  expect tab.texts(css(".gauge b")) == ["24 mo 11 d", "24 mo 11 d", "24 mo 11 d"]
+  expect gauges(tab) == ["24 mo 11 d", "24 mo 11 d", "24 mo 11 d"]
 
   tab.click("Save")
   tab.click("Save anyway")

@@ -1,5 +1,6 @@
 import test_tabs { BrowserTab, css, role }
 import ../office { open_office }
+import ../readings { after_renewal }
 import ../rules/examples { engineer, service }
 import ../rules/seafarer { Seafarer }
 import ../rules/trade { Rank }
@@ -67,7 +68,7 @@ test "each document can be required, and then has to last" {
     tab.type("Required", label)
     tab.click(role(:option, label))
     required.push("Short {label}")
-    expect tab.texts(css("#after-renewal h3")).sorted() == required.sorted()
+    expect after_renewal(tab).sorted() == required.sorted()
   }
 }
 

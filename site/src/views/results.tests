@@ -1,5 +1,6 @@
 import test_tabs { css, open_tab, wait }
 import ../office { open_office, small_crew }
+import ../readings { after_renewal, away, key_dates, ready }
 import ../rules/examples { day, today }
 import ../rules/trade { Rank }
 import ../sample/sample_crew { sample_crew }
@@ -9,15 +10,15 @@ with test_tabs
 test "the page opens on a second engineer for a tanker that sails in three weeks" {
   tab = open_tab("/")
   expect tab.texts(css("h1")) == ["Second Engineer for MT Luzon Star"]
-  expect tab.texts(css(".key-dates dd")) == ["Mar 22, 2027", "Dec 22, 2027", "Mar 22, 2028"]
+  expect key_dates(tab) == ["Mar 22, 2027", "Dec 22, 2027", "Mar 22, 2028"]
   expect tab.count(css("#ready li")) > 0 and tab.count(css("#after-renewal li")) > 0
 }
 
 test "everyone is in their group, with their earliest date" {
   tab = open_office()
-  expect tab.texts(css("#ready h3")) == ["Ana Cruz", "Ben Diaz"]
-  expect tab.texts(css("#after-renewal h3")) == ["Cy Lim", "Dan Ong"]
-  expect tab.texts(css("#away h3")) == ["Eli Sy", "Fe Tan"]
+  expect ready(tab) == ["Ana Cruz", "Ben Diaz"]
+  expect after_renewal(tab) == ["Cy Lim", "Dan Ong"]
+  expect away(tab) == ["Eli Sy", "Fe Tan"]
   expect tab.texts(css(".count")) == ["2", "2", "2", "1"]
   expect tab.texts(css(".earliest strong"))
     == ["Today", "Mar 22", "Mar 4", "Apr 15", "Mar 23", "May 15"]

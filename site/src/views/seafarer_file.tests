@@ -1,5 +1,6 @@
 import test_tabs { css, role }
 import ../office { open_office }
+import ../readings { gauges, verdict, verdict_label }
 
 with test_tabs
 
@@ -8,8 +9,7 @@ test "a name opens that person's file, and Escape closes it" {
   tab.click("Fe Tan")
   expect tab.texts(css("dialog hgroup p"))
     == ["Second Engineer, from Iloilo. Aboard through Apr 30, then on leave through May 10."]
-  expect tab.texts(css(".verdict > p"))
-    == ["Not free in time. Earliest date: May 15, 2027. 54 days late."]
+  expect verdict(tab) == ["Not free in time. Earliest date: May 15, 2027. 54 days late."]
   tab.press("escape")
   expect not tab.is_visible(role(:dialog)) and tab.is_focused("Fe Tan")
 }
@@ -37,7 +37,7 @@ test "someone who's ruled out has a file that says by how much" {
   expect tab.texts(css(".gauge.short small")) == ["In rank", "On type"]
   expect tab.attribute(css(".gauge:first-child i"), "style") is some(style)
     and style.contains("67%")
-  expect tab.texts(css(".verdict strong")) == ["Ruled out."]
+  expect verdict_label(tab) == ["Ruled out."]
 }
 
 test "the career chart has each contract in its rank's lane, and marks the repeated days" {
@@ -60,7 +60,7 @@ test "the verdict counts the years that the owner looks at, and says which" {
   tab.click("Ana Cruz")
 
   // That leaves her the 310 days from March 2, 2024 to January 5, 2025.
-  expect tab.texts(css(".gauge b")) == ["10 mo 10 d", "10 mo 10 d", "10 mo 10 d"]
+  expect gauges(tab) == ["10 mo 10 d", "10 mo 10 d", "10 mo 10 d"]
   expect tab.texts(css(".verdict > small")) == ["This counts service from the last 3 years."]
 }
 
