@@ -6,7 +6,8 @@
 // seconds or more, begin with `set_time_limit(120s)`, so that they also pass on a slower machine.
 import json
 import test_tabs { BrowserTab, css, open_blank_tab, open_tab, role, wait }
-import ./rules/examples { engineer, service }
+import ./readings { BerthsColumn, berth_cells }
+import ./rules/examples { day, engineer, service, today }
 import ./rules/seafarer { Seafarer }
 import ./state/directory { Saved }
 
@@ -102,10 +103,10 @@ pub const luzon = "Second Engineer for MT Luzon Star, joining Mar 22, 2027"
 
 pub const berths_tab = ".masthead [role=tab]:nth-child(2)"
 
-// One column of the list of berths, counting from 1.
-pub fn listed(tab: BrowserTab, column: Int) -> List<Text> {
+// Goes to the list of berths, and reads one of its columns.
+pub fn listed(tab: BrowserTab, column: BerthsColumn) -> List<Text> {
   tab.click(css(berths_tab))
-  tab.texts(css("#berths tbody tr:has(.ship) td:nth-child({column})"))
+  berth_cells(tab, column)
 }
 
 pub fn open_berth(tab: BrowserTab, ship: Str) {
@@ -120,6 +121,11 @@ pub fn move_date(tab: BrowserTab, joining: Str, button: Str = move_luzon) {
   tab.press_in(button, "enter")
   tab.type("New joining date", joining)
   tab.press_in("Move", "enter")
+}
+
+// Sets the slider, while the columns begin on March 1, 2027.
+pub fn choose_column(tab: BrowserTab, date: Str) {
+  tab.type("Move the joining date", "{day(date) - today}")
 }
 
 // Moves on by whole days with the page shut, since an open one wakes each minute.

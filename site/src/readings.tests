@@ -1,6 +1,32 @@
 // What the page shows, for page tests to read back. Reading presses nothing.
 import test_tabs { BrowserTab, css }
 
+// The tables' columns, from left to right.
+pub type BerthsColumn = ship | rank | contract | person | status
+pub type RecordsColumn = ship | rank | signed_on | signed_off | leave | days_counted
+
+pub type RosterColumn =
+  | person
+  | rank
+  | mostly_on
+  | status
+  | free_from
+  | in_rank
+  | all_sea_time
+  | first_expiry
+
+pub fn berth_cells(tab: BrowserTab, column: BerthsColumn) -> List<Text> {
+  tab.texts(css("#berths tbody tr:has(.ship) td:nth-child({Int(column) + 1})"))
+}
+
+pub fn record_cells(tab: BrowserTab, column: RecordsColumn) -> List<Text> {
+  tab.texts(css("#records td:nth-child({Int(column) + 1})"))
+}
+
+pub fn roster_cells(tab: BrowserTab, column: RosterColumn) -> List<Text> {
+  tab.texts(css(".roster tbody td:nth-child({Int(column) + 1})"))
+}
+
 // The names in each of the shortlist's groups.
 pub fn ready(tab: BrowserTab) -> List<Text> { tab.texts(css("#ready h3")) }
 

@@ -4,6 +4,7 @@ import ../office {
   days_later, four_engineers, listed, luzon, luzon_with, move_date, move_luzon, open_berth,
   open_office, saved_crew, saved_text, small_crew,
 }
+import ../readings { roster_cells }
 import ../rules/examples { day }
 
 with test_tabs
@@ -58,7 +59,7 @@ type Happening = night_passes | reload | new_tab | request_changed | save_damage
 // Each person's first document to expire, for the directory's first page.
 fn expiry_dates(tab: BrowserTab) -> List<Text> {
   tab.click(role(:tab, "Directory"))
-  cells = tab.texts(css("tbody td:nth-child(8)"))
+  cells = roster_cells(tab, :first_expiry)
   tab.click(role(:tab, "Shortlist"))
   cells.map(cell => cell.replace(", expired", ""))
 }
@@ -116,7 +117,8 @@ test "a tab that hasn't heard can't book someone for a second ship" {
     "Book Ana",
     "Ana can't be booked for MT Visayas. Booked for MT Luzon Star, Mar 22, 2027 to Dec 22, 2027, with leave through Feb 20, 2028.",
   )
-  expect listed(second, 4) == ["Ana", "Nobody"] and listed(second, 5) == ["Booked", "Open 1 ready"]
+  expect listed(second, :person) == ["Ana", "Nobody"]
+    and listed(second, :status) == ["Booked", "Open 1 ready"]
 }
 
 test "a tab that hasn't heard can't book, update or remove a berth that has been booked" {
@@ -177,7 +179,7 @@ test "a tab that hasn't heard of a booking keeps it when it saves something else
   (first, second) = two_tabs()
   unheard_by(second, () => first.click("Book Ana"))
   second.click("Keep another like it")
-  expect listed(second, 4) == ["Ana", "Nobody", "Nobody"]
+  expect listed(second, :person) == ["Ana", "Nobody", "Nobody"]
 }
 
 test "a tab that hasn't heard of a move can't sign on or release for the old date" {
@@ -241,6 +243,7 @@ test "a tab that hasn't heard of someone's second booking can't move their first
   // A date that fits is taken, and the other tab's booking is kept.
   second.type("New joining date", "2027-03-21")
   second.press_in("Move", "enter")
-  expect listed(second, 3) == ["Mar 21, 2027 to Dec 21, 2027", "Feb 21, 2028 to Nov 21, 2028"]
-  expect listed(second, 4) == ["Ana", "Ana"]
+  expect listed(second, :contract)
+    == ["Mar 21, 2027 to Dec 21, 2027", "Feb 21, 2028 to Nov 21, 2028"]
+  expect listed(second, :person) == ["Ana", "Ana"]
 }

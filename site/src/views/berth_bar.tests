@@ -12,17 +12,17 @@ test "a changed request alters its berth only on Update the berth" {
   keep_berth(tab, "MT Visayas", "2027-04-05")
   keep_berth(tab)
   tab.click("Keep another like it")
-  expect listed(tab, 1) == ["MT Luzon Star", "MT Luzon Star", "MT Visayas"]
+  expect listed(tab, :ship) == ["MT Luzon Star", "MT Luzon Star", "MT Visayas"]
 
   open_berth(tab, "MT Visayas")
   expect not request_differs(tab) and not tab.is_visible("Update the berth")
   tab.type("Joining date", "2027-03-10")
-  expect request_differs(tab) and listed(tab, 3)[2] == "Apr 5, 2027 to Jan 5, 2028"
+  expect request_differs(tab) and listed(tab, :contract)[2] == "Apr 5, 2027 to Jan 5, 2028"
   tab.click(role(:tab, "Shortlist"))
   tab.click("Update the berth")
   expect not request_differs(tab) and tab.is_focused(css("h1"))
-  expect listed(tab, 1) == ["MT Visayas", "MT Luzon Star", "MT Luzon Star"]
-  expect listed(tab, 3)[0] == "Mar 10, 2027 to Dec 10, 2027"
+  expect listed(tab, :ship) == ["MT Visayas", "MT Luzon Star", "MT Luzon Star"]
+  expect listed(tab, :contract)[0] == "Mar 10, 2027 to Dec 10, 2027"
 }
 
 test "a request is the berth's whenever it asks the same, in any order and after a reload" {
@@ -46,7 +46,7 @@ test "an update can't blank the ship's name" {
   tab.type("Ship", "")
   tab.click("Update the berth")
   expect tab.has_text(css(".toast"), "A berth has to name its ship.")
-  expect listed(tab, 1) == ["MT Luzon Star"]
+  expect listed(tab, :ship) == ["MT Luzon Star"]
 }
 
 test "a berth whose joining date has passed can be given a new one" {
@@ -58,18 +58,18 @@ test "a berth whose joining date has passed can be given a new one" {
     and not request_differs(tab)
   tab.type("Joining date", "2027-03-09")
   tab.click("Update the berth")
-  expect listed(tab, 3) == ["Mar 9, 2027 to Dec 9, 2027"]
+  expect listed(tab, :contract) == ["Mar 9, 2027 to Dec 9, 2027"]
 }
 
 test "a berth can be removed, and put back" {
   tab = open_office(four_engineers())
   keep_berth(tab)
   keep_berth(tab, "MT Visayas")
-  expect listed(tab, 1).size == 2
+  expect listed(tab, :ship).size == 2
   tab.press_in("Remove {luzon}", "enter")
-  expect tab.is_focused(css("h1")) and listed(tab, 1) == ["MT Visayas"]
+  expect tab.is_focused(css("h1")) and listed(tab, :ship) == ["MT Visayas"]
   tab.click("Undo")
-  expect listed(tab, 1) == ["MT Luzon Star", "MT Visayas"]
+  expect listed(tab, :ship) == ["MT Luzon Star", "MT Visayas"]
 }
 
 test "only a berth's own shortlist offers to keep another like it, and the twin is open" {
@@ -84,8 +84,8 @@ test "only a berth's own shortlist offers to keep another like it, and the twin 
   expect keep_button(tab) == "Keep another like it"
   if each(false, true) { tab.click("Book Ben") }
   tab.press_in("Keep another like it", "enter")
-  expect listed(tab, 1) == ["MT Luzon Star", "MT Luzon Star", "MT Visayas"]
-  expect listed(tab, 4)[1] == "Nobody" and listed(tab, 5)[1].starts_with("Open")
+  expect listed(tab, :ship) == ["MT Luzon Star", "MT Luzon Star", "MT Visayas"]
+  expect listed(tab, :person)[1] == "Nobody" and listed(tab, :status)[1].starts_with("Open")
 }
 
 fn keep_button(tab: BrowserTab) -> Text { tab.texts(css(".berth-bar button:last-child"))[0] }

@@ -1,7 +1,7 @@
 import test_tabs { BrowserTab, css, open_tab, role, wait }
 import ../office {
-  days_later, enter_request, four_engineers, keep_berth, listed, luzon, open_berth, open_office,
-  saved_crew,
+  choose_column, days_later, enter_request, four_engineers, keep_berth, listed, luzon, open_berth,
+  open_office, saved_crew,
 }
 import ../readings { away, columns_line, marked_booked, offered, ready, verdict }
 import ../rules/examples { day, service }
@@ -34,7 +34,7 @@ test "a booked berth's shortlist keeps its person as ready, marks them, and offe
     expect marked_booked(each_tab) == ["Ana"]
     expect offered(each_tab).is_empty() and not each_tab.is_visible("Remove {luzon}")
     expect columns_line(each_tab).contains("2027: 2 ready")
-    expect listed(each_tab, 4) == ["Ana"]
+    expect listed(each_tab, :person) == ["Ana"]
   }
 }
 
@@ -53,9 +53,10 @@ test "a booking counts on another shortlist until it's released" {
   tab.click("Copy the shortlist")
   expect tab.copied() is some(letter) and letter.contains("1. Ben") and not letter.contains("Ana")
 
-  expect listed(tab, 1) == ["MT Luzon Star"] and listed(tab, 3) == ["Mar 22, 2027 to Dec 22, 2027"]
+  expect listed(tab, :ship) == ["MT Luzon Star"]
+    and listed(tab, :contract) == ["Mar 22, 2027 to Dec 22, 2027"]
   tab.press_in("Release Ana from MT Luzon Star", "enter")
-  expect tab.is_focused(css("h1")) and listed(tab, 4) == ["Nobody"]
+  expect tab.is_focused(css("h1")) and listed(tab, :person) == ["Nobody"]
   tab.click(role(:tab, "Shortlist"))
   expect tab.texts(css("#ready li:first-child :is(h3, strong)")) == ["Ana", "Today"]
 }
@@ -69,7 +70,7 @@ test "someone can be booked again from the day after their booking's leave" {
   keep_berth(tab, "MT Visayas", "2028-02-21")
   expect last_earliest(tab, "#ready") == ["Feb 21, 2028", "Just in time"]
   tab.click("Book Ana")
-  expect listed(tab, 4) == ["Ana", "Nobody", "Ana"]
+  expect listed(tab, :person) == ["Ana", "Nobody", "Ana"]
 }
 
 test "a renewal for a later berth waits for the booked contract's end" {
@@ -91,7 +92,7 @@ test "a short contract fits before a booking, and the columns show until when" {
   tab.type("Contract", "3 months")
   expect away(tab) == ["Ana"] and last_earliest(tab, "#away")[0] == "Jul 22, 2028"
   expect columns_line(tab) == "Mar 23, 2027: 0 ready"
-  tab.type("Move the joining date", "21")
+  choose_column(tab, "2027-03-22")
   expect columns_line(tab) == "Mar 22, 2027: 1 ready"
   expect last_earliest(tab, "#ready")[0] == "Today" and tab.count(css(".chart .beyond")) == 0
 
@@ -100,7 +101,7 @@ test "a short contract fits before a booking, and the columns show until when" {
   expect tab.attribute(css(".chart .beyond"), "data-tip") == "Booked from Aug 22, 2027"
   tab.click("Keep this berth")
   tab.click("Book Ana")
-  expect listed(tab, 4) == ["Ana", "Ana"]
+  expect listed(tab, :person) == ["Ana", "Ana"]
 }
 
 test "a file names every booking, and its verdict counts all but the berth's own" {
@@ -139,9 +140,9 @@ test "an overdue booking adds no sea time and holds its days, until Sign on make
   tab = days_later(tab, 24)
   enter_request(tab, "MT Visayas", "2027-04-05")
   expect away(tab) == ["Ana"] and tab.texts(css("#away dd"))[0] == "24 mo 11 d"
-  expect listed(tab, 5) == ["Overdue The joining date was 3 days ago."]
+  expect listed(tab, :status) == ["Overdue The joining date was 3 days ago."]
   tab.press_in("Sign on Ana for MT Luzon Star", "enter")
-  expect tab.is_focused(css("h1")) and listed(tab, 1).is_empty()
+  expect tab.is_focused(css("h1")) and listed(tab, :ship).is_empty()
 
   tab.click(role(:tab, "Shortlist"))
   expect tab.texts(css("#away dd"))[0] == "24 mo 15 d"

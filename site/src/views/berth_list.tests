@@ -5,15 +5,15 @@ with test_tabs
 
 test "berths are listed by joining date and then as kept, after a reload and in another tab" {
   tab = open_office(four_engineers())
-  expect listed(tab, 1).is_empty() and tab.has_text(css("#berths"), "None yet.")
+  expect listed(tab, :ship).is_empty() and tab.has_text(css("#berths"), "None yet.")
   keep_berth(tab, "MT Visayas", "2027-04-05")
   keep_berth(tab)
   keep_berth(tab, "MT Bohol")
   tab.reload()
   for each_tab in [tab, open_tab("/")] {
-    expect listed(each_tab, 1) == ["MT Luzon Star", "MT Bohol", "MT Visayas"]
-    expect listed(each_tab, 2)[2] == "Second Engineer"
-    expect listed(each_tab, 3)[1..]
+    expect listed(each_tab, :ship) == ["MT Luzon Star", "MT Bohol", "MT Visayas"]
+    expect listed(each_tab, :rank)[2] == "Second Engineer"
+    expect listed(each_tab, :contract)[1..]
       == ["Mar 22, 2027 to Dec 22, 2027", "Apr 5, 2027 to Jan 5, 2028"]
   }
 }
@@ -33,13 +33,13 @@ test "a request with no ship's name isn't kept, and the page says why" {
   tab = open_office(four_engineers())
   keep_berth(tab, " ")
   expect tab.has_text(css(".toast"), "A berth has to name its ship.")
-  expect listed(tab, 1).is_empty()
+  expect listed(tab, :ship).is_empty()
 }
 
 test "a double click keeps one berth" {
   tab = open_office(four_engineers())
   tab.double_click("Keep this berth")
-  expect listed(tab, 1) == ["MT Luzon Star"]
+  expect listed(tab, :ship) == ["MT Luzon Star"]
 }
 
 test "restoring the sample warns that the berths will go, and leaves none" {
@@ -49,7 +49,7 @@ test "restoring the sample warns that the berths will go, and leaves none" {
   tab.click("Restore the sample")
   expect tab.has_text(role(:dialog), "so will all the berths")
   tab.click("Restore")
-  expect listed(tab, 1).is_empty()
+  expect listed(tab, :ship).is_empty()
 }
 
 test "a directory that was saved before there were berths opens, with none" {
@@ -59,7 +59,7 @@ test "a directory that was saved before there were berths opens, with none" {
     "directory",
     `{"crew":[{"id":1,"name":"Ana","hometown":"Iloilo","rank":"bosun","services":[],"papers":[]}]}`,
   )
-  expect listed(tab, 1).is_empty()
+  expect listed(tab, :ship).is_empty()
   tab.click(role(:tab, "Directory"))
   expect tab.texts(css("tbody button")) == ["Ana"]
 }
@@ -72,8 +72,8 @@ test "a name in the list opens that person's file against that row's berth, and 
   }
 
   enter_request(tab, "MT Maya", "2027-04-05")
-  expect listed(tab, 4) == ["Ana", "Ana"]
-  name = css("#berths tr:nth-of-type(2) td:nth-child(4) button")
+  expect listed(tab, :person) == ["Ana", "Ana"]
+  name = css("#berths tr:nth-of-type(2) [id^=name-]")
   tab.press_in(name, "enter")
   expect tab.texts(css(".verdict > :is(h3, p)")) == [
     "Second Engineer for MT Visayas",

@@ -12,13 +12,20 @@ fn open_documents(tab: BrowserTab, name: Str) {
   tab.click(role(:tab, "Documents"))
 }
 
+// The table has a row for each document, in the order of Paper.all.
+fn expiries(tab: BrowserTab) -> List<Text> { tab.texts(css("#documents td:nth-child(2)")) }
+
+fn expiry_of(tab: BrowserTab, paper: Paper) -> Text { expiries(tab)[Int(paper)] }
+
 fn checks(tab: BrowserTab) -> List<Text> { tab.texts(css("#documents .badge")) }
+
+fn check_of(tab: BrowserTab, paper: Paper) -> Text { checks(tab)[Int(paper)] }
 
 test "each document is held against the day that this person would need" {
   tab = open_office()
   open_documents(tab, "Fe Tan")
   expect tab.has_text(css("#documents > p"), "last through May 15, 2028.")
-  expect tab.texts(css("#documents td:nth-child(2)"))[..2] == ["Apr 1, 2028", "Jan 1, 2031"]
+  expect expiries(tab)[..2] == ["Apr 1, 2028", "Jan 1, 2031"]
   lasts = "Lasts the voyage"
   expect checks(tab)
     == ["Needs renewal", lasts, lasts, lasts, lasts, lasts, "Valid", "Valid", lasts]
@@ -53,13 +60,13 @@ test "each document's form gives its own time to renew, and saves its own term" 
     ("Gas tanker endorsement", 14, "Feb 27, 2032"),
     ("US crew visa", 45, "Feb 27, 2032"),
   ] {
-    var expected = tab.texts(css("#documents td:nth-child(2)"))
+    var expected = expiries(tab)
     expected[at] = expires
     tab.click("Update {label}")
     expect tab.is_visible("For Ana Cruz. Allow {allowed} days ashore for a renewal.")
     tab.click("Issued today")
     tab.click("Save")
-    expect tab.texts(css("#documents td:nth-child(2)")) == expected
+    expect expiries(tab) == expected
   }
 }
 
@@ -75,7 +82,7 @@ test "a blank or mistyped date is refused, and Escape leaves the file open and u
 
   tab.type("Valid through", "2030-01-01")
   tab.press("escape")
-  expect checks(tab)[4] == "Needs renewal"
+  expect check_of(tab, :medical) == "Needs renewal"
 }
 
 test "removing a required document rules someone out, until Undo" {
@@ -83,17 +90,17 @@ test "removing a required document rules someone out, until Undo" {
   open_documents(tab, "Ana Cruz")
   tab.click("Update Passport")
   tab.click("Remove")
-  expect checks(tab)[0] == "Required, not held"
+  expect check_of(tab, :passport) == "Required, not held"
   expect verdict(tab) == ["Ruled out. Passport not held."]
   tab.click("Undo")
-  expect checks(tab)[0] == "Lasts the voyage"
+  expect check_of(tab, :passport) == "Lasts the voyage"
 }
 
 test "an expired document is marked even if the owner doesn't ask for it" {
   tab = open_office()
   tab.click("Remove: US visa")
   open_documents(tab, "Dan Ong")
-  expect checks(tab)[8] == "Expired"
+  expect check_of(tab, :us_visa) == "Expired"
 }
 
 test "Undo doesn't replace a date that has been entered since" {
@@ -105,7 +112,7 @@ test "Undo doesn't replace a date that has been entered since" {
   tab.type("Valid through", "2027-06-01")
   tab.click("Save")
   tab.click("Undo")
-  expect checks(tab)[0] == "Needs renewal"
+  expect check_of(tab, :passport) == "Needs renewal"
 }
 
 test "a form that was left open doesn't put back a date that another tab has corrected" {
@@ -124,12 +131,13 @@ test "a form that was left open doesn't put back a date that another tab has cor
   expect verdict_label(second) == ["Ready after a renewal."]
   expect first.is_visible("It now says: valid through Jun 1, 2027.")
   first.click("Go back")
-  expect checks(first)[0] == "Needs renewal" and first.value("Valid through") == "2031-01-01"
+  expect check_of(first, :passport) == "Needs renewal"
+    and first.value("Valid through") == "2031-01-01"
 
   first.click("Save")
   first.click("Save mine instead")
   wait(1s)
-  expect checks(second)[0] == "Lasts the voyage" and not first.is_visible("Issued today")
+  expect check_of(second, :passport) == "Lasts the voyage" and not first.is_visible("Issued today")
 }
 
 test "a stray click outside the form keeps the date that was typed" {
@@ -154,23 +162,21 @@ fn save_medical(tab: BrowserTab, expires: Str) {
   tab.click("Save")
 }
 
-fn medical_on_file(tab: BrowserTab) -> Text { tab.texts(css("#documents td:nth-child(2)"))[4] }
-
 test "a medical with a mistyped year is questioned, and filed only on Save anyway" {
   tab = open_office(only_cy())
   open_documents(tab, "Cy Lim")
   save_medical(tab, "2037-06-01")
-  expect medical_on_file(tab) == "Jun 1, 2027"
+  expect expiry_of(tab, :medical) == "Jun 1, 2027"
   expect tab.is_visible(
     "You entered Jun 1, 2037, but one issued today would be valid only through Feb 27, 2029."
   )
   if each(true, false) { tab.click("Go back") } else { tab.press("escape") }
-  expect tab.value("Valid through") == "2037-06-01" and medical_on_file(tab) == "Jun 1, 2027"
+  expect tab.value("Valid through") == "2037-06-01" and expiry_of(tab, :medical) == "Jun 1, 2027"
   expect after_renewal(tab) == ["Cy Lim"]
 
   tab.click("Save")
   tab.click("Save anyway")
-  expect medical_on_file(tab) == "Jun 1, 2037" and ready(tab) == ["Cy Lim"]
+  expect expiry_of(tab, :medical) == "Jun 1, 2037" and ready(tab) == ["Cy Lim"]
 
   tab.click("Update Medical certificate")
   tab.click("Save")
@@ -194,8 +200,8 @@ test "the first day past a document's own term is questioned, and the last day i
     expect not tab.is_visible("Issued today")
   }
 
-  expect tab.texts(css("#documents td:nth-child(2)"))[0] == "Feb 25, 2037"
-  expect medical_on_file(tab) == "Feb 27, 2029"
+  expect expiry_of(tab, :passport) == "Feb 25, 2037"
+  expect expiry_of(tab, :medical) == "Feb 27, 2029"
 }
 
 test "a second Enter goes back from the question, and going back saves nothing at all" {
@@ -222,11 +228,11 @@ test "Save anyway still asks before it replaces what another tab saved during th
   expect first.is_visible("It now says: valid through Jul 1, 2027.")
   first.click("Go back")
   wait(1s)
-  for tab in [first, second] { expect medical_on_file(tab) == "Jul 1, 2027" }
+  for tab in [first, second] { expect expiry_of(tab, :medical) == "Jul 1, 2027" }
 
   for control in ["Save", "Save anyway", "Save mine instead"] { first.click(control) }
   wait(1s)
-  for tab in [first, second] { expect medical_on_file(tab) == "Jun 1, 2037" }
+  for tab in [first, second] { expect expiry_of(tab, :medical) == "Jun 1, 2037" }
 }
 
 test "an untouched form is questioned once another tab has corrected its unlikely date" {
@@ -245,5 +251,5 @@ test "an untouched form is questioned once another tab has corrected its unlikel
   tab.click("Save anyway")
   expect tab.is_visible("It now says: valid through Jun 1, 2027.")
   tab.click("Go back")
-  expect medical_on_file(tab) == "Jun 1, 2027"
+  expect expiry_of(tab, :medical) == "Jun 1, 2027"
 }

@@ -3,7 +3,7 @@ import ../office {
   berths_tab, days_later, enter_request, four_engineers, keep_berth, listed, luzon_with, move_date,
   move_luzon, open_berth, open_office, saved_crew, saved_text,
 }
-import ../readings { joins, key_dates, marked_booked, statuses, troubled_count }
+import ../readings { joins, key_dates, marked_booked, roster_cells, statuses, troubled_count }
 import ../rules/examples { day }
 
 with test_tabs
@@ -31,8 +31,8 @@ test "a moved berth keeps its shortlist and its person, and everything follows t
   expect tab.texts(css("#away :is(h3, .earliest strong, .badge)"))
     == ["Ana", "Feb 28, 2028", "329 days late"]
   tab.click(role(:tab, "Directory"))
-  expect tab.texts(css("tbody tr:first-of-type td:is(:nth-child(4), :nth-child(5))"))
-    == ["Booked Booked for MT Luzon Star, Mar 29, 2027.", "Feb 28, 2028"]
+  expect roster_cells(tab, :status)[0] == "Booked Booked for MT Luzon Star, Mar 29, 2027."
+  expect roster_cells(tab, :free_from)[0] == "Feb 28, 2028"
 }
 
 test "an overdue berth moves to a day from today through 2099, and is signed on from then" {
@@ -107,8 +107,9 @@ test "a move from the list puts the berth in its new place, and leaves the other
   visayas = "Apr 5, 2027 to Jan 5, 2028"
   tab.click(css(berths_tab))
   move_date(tab, "2027-05-31")
-  expect listed(tab, 1) == ["MT Visayas", "MT Luzon Star"] and listed(tab, 4) == ["Ben", "Ana"]
-  expect listed(tab, 3) == [visayas, "May 31, 2027 to Feb 29, 2028"]
+  expect listed(tab, :ship) == ["MT Visayas", "MT Luzon Star"]
+    and listed(tab, :person) == ["Ben", "Ana"]
+  expect listed(tab, :contract) == [visayas, "May 31, 2027 to Feb 29, 2028"]
   tab.click(role(:tab, "Shortlist"))
   expect marked_booked(tab) == ["Ben"] and joins(tab) == "Apr 5, 2027"
   open_berth(tab, "MT Luzon Star")
@@ -116,8 +117,9 @@ test "a move from the list puts the berth in its new place, and leaves the other
 
   tab.click(css(berths_tab))
   move_date(tab, "2027-04-05")
-  expect listed(tab, 1) == ["MT Luzon Star", "MT Visayas"] and listed(tab, 4) == ["Ana", "Ben"]
-  expect listed(tab, 3) == [visayas, visayas] and statuses(tab) == ["Booked", "Booked"]
+  expect listed(tab, :ship) == ["MT Luzon Star", "MT Visayas"]
+    and listed(tab, :person) == ["Ana", "Ben"]
+  expect listed(tab, :contract) == [visayas, visayas] and statuses(tab) == ["Booked", "Booked"]
   tab.click(role(:tab, "Shortlist"))
   expect marked_booked(tab) == ["Ana"] and joins(tab) == "Apr 5, 2027"
 }
@@ -133,7 +135,7 @@ test "a request that has left the berth, or is its twin's, stays as it is" {
   tab.click(css(berths_tab))
   expect tab.count(css("button", text: "Move the date")) == 1
   move_date(tab, "2027-03-29")
-  expect listed(tab, 3).last() == "Mar 29, 2027 to Dec 29, 2027"
+  expect listed(tab, :contract).last() == "Mar 29, 2027 to Dec 29, 2027"
   tab.click(role(:tab, "Shortlist"))
   expect joins(tab) == "Mar 22, 2027" and marked_booked(tab).is_empty()
 }
@@ -151,7 +153,7 @@ test "a move onto the person's other booking is refused, and another date can be
     ]
   tab.type("New joining date", "2027-03-29")
   tab.press_in("Move", "enter")
-  expect listed(tab, 3) == ["Mar 29, 2027 to Dec 29, 2027", "Feb 28, 2028 to Nov 28, 2028"]
+  expect listed(tab, :contract) == ["Mar 29, 2027 to Dec 29, 2027", "Feb 28, 2028 to Nov 28, 2028"]
   expect statuses(tab) == ["Booked", "Booked"]
 }
 
@@ -168,7 +170,7 @@ test "the keyboard moves an overdue berth, and comes back to its button" {
   expect tab.is_focused("New joining date")
   tab.type("New joining date", "2027-03-29")
   tab.press("enter")
-  expect tab.is_focused(move_luzon) and listed(tab, 3)[1] == "Mar 29, 2027 to Dec 29, 2027"
+  expect tab.is_focused(move_luzon) and listed(tab, :contract)[1] == "Mar 29, 2027 to Dec 29, 2027"
 }
 
 test "a berth is moved on a phone, even with the longest ship's name" {
@@ -191,5 +193,5 @@ test "a berth is moved on a phone, even with the longest ship's name" {
   expect complaint(tab).size == 1 and not tab.overflows_horizontally(css("dialog"))
   tab.type("New joining date", joining)
   tab.click("Move")
-  expect listed(tab, 3).has(expected)
+  expect listed(tab, :contract).has(expected)
 }

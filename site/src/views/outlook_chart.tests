@@ -1,6 +1,7 @@
 import test_tabs { BrowserTab, css }
 import ../office {
-  four_engineers, keep_berth, luzon_with, move_date, move_luzon, open_berth, open_office,
+  choose_column, four_engineers, keep_berth, luzon_with, move_date, move_luzon, open_berth,
+  open_office,
 }
 import ../readings { away, columns_line, joins, offered, ready, request_differs, statuses }
 import ../rules/examples { day, engineer, service, today }
@@ -10,11 +11,11 @@ with test_tabs
 test "moving the slider moves the joining date, and the shortlist with it" {
   tab = open_office()
   expect columns_line(tab) == "Mar 22, 2027: 2 ready, and 1 more could renew in time"
-  tab.type("Move the joining date", "45")
+  choose_column(tab, "2027-04-15")
   expect tab.value("Joining date") == "2027-04-15"
   expect columns_line(tab) == "Apr 15, 2027: 3 ready, and 2 more could renew in time"
   expect ready(tab) == ["Ana Cruz", "Ben Diaz", "Eli Sy"]
-  tab.type("Move the joining date", "0")
+  choose_column(tab, "2027-03-01")
   expect tab.value("Joining date") == "2027-03-01"
 }
 
@@ -121,8 +122,6 @@ test "the mouse chooses as it goes, up to the last column, and the keys go on fr
   expect joins(tab) == "May 22, 2027"
 }
 
-fn choose(tab: BrowserTab, date: Str) { tab.type("Move the joining date", "{day(date) - today}") }
-
 // The shortlist as it shows, and as it's copied.
 fn shortlist(tab: BrowserTab) -> (List<Text>, Text?) {
   tab.press_in(css(".results > header button"), "enter")
@@ -137,7 +136,7 @@ test "a booked berth's columns show what a move would give, and leave its shortl
     ("2027-04-15", "Apr 15, 2027: 2 ready, and 2 more"),
     ("2027-03-29", "Mar 29, 2027: 2 ready, and 1 more"),
   ] {
-    choose(tab, date)
+    choose_column(tab, date)
     expect columns_line(tab) == "{counts} could renew in time. Ana would be ready."
     expect tab.count(css(".chosen:nth-child({day(date) - today + 1})")) == 1
     expect tab.value("Joining date") == "2027-03-22" and shortlist(tab) == before
@@ -152,12 +151,12 @@ test "a booked berth's columns show what a move would give, and leave its shortl
 
 test "a date that's typed still makes another request, whose columns count the booking" {
   tab = luzon_with("Ana")
-  choose(tab, "2027-03-29")
+  choose_column(tab, "2027-03-29")
   tab.type("Joining date", "2027-03-29")
   expect request_differs(tab)
   expect columns_line(tab) == "Mar 29, 2027: 1 ready, and 1 more could renew in time"
   expect tab.texts(css("#away :is(h3, .badge)")) == ["Ana", "329 days late"]
-  choose(tab, "2027-03-30")
+  choose_column(tab, "2027-03-30")
   expect joins(tab) == "Mar 30, 2027"
 }
 
@@ -166,7 +165,7 @@ test "a column doesn't count the berth's person where another booking would refu
   keep_berth(tab, "MT Visayas", "2028-02-28")
   tab.click("Book Ana")
   open_berth(tab, "MT Luzon Star")
-  choose(tab, "2027-03-29")
+  choose_column(tab, "2027-03-29")
   expect columns_line(tab)
     == "Mar 29, 2027: 2 ready, and 1 more could renew in time. Ana would be ready."
   tab.press_in("Move the joining date", "right")
@@ -178,7 +177,7 @@ test "the line says if the berth's person would need a renewal" {
   var crew = four_engineers()
   crew[0].papers[:medical] = day("2028-03-22")
   tab = luzon_with("Ana", crew)
-  choose(tab, "2027-03-23")
+  choose_column(tab, "2027-03-23")
   expect columns_line(tab)
     == "Mar 23, 2027: 1 ready, and 2 more could renew in time. Ana could renew in time."
 }
@@ -187,7 +186,7 @@ type Return = moved | opened | left_and_back | released
 
 test "the mark returns to the joining date" {
   tab = luzon_with("Ana")
-  choose(tab, "2027-04-15")
+  choose_column(tab, "2027-04-15")
   match each(Return.all) {
     :moved => move_date(tab, "2027-03-29")
     :opened => open_berth(tab, "MT Luzon Star")

@@ -1,7 +1,7 @@
 import json
 import test_tabs { BrowserTab, css, open_tab, role, wait }
 import ../office { open_office, saved_crew, small_crew }
-import ../readings { columns_line, ready, verdict_label }
+import ../readings { columns_line, ready, roster_cells, verdict_label }
 import ../rules/examples { day, engineer, service }
 import ../rules/trade { Rank }
 import ../state/directory { Saved }
@@ -31,8 +31,8 @@ test "a promoted engineer is offered for the new rank alone, in every tab and af
   expect tab.count(css(".verdict")) == 0
   change_rank(tab, :second_engineer)
   expect verdict_label(tab) == ["Ready to join."]
-  expect tab.texts(css(".roster td:is(:nth-child(2), :nth-child(6))"))
-    == ["Second Engineer", "5 mo 2 d"]
+  expect roster_cells(tab, :rank) == ["Second Engineer"]
+  expect roster_cells(tab, :in_rank) == ["5 mo 2 d"]
 
   tab.reload()
   for it in [tab, other] {

@@ -1,7 +1,7 @@
 import json
 import test_tabs { BrowserTab, css, open_tab, role, wait }
 import ../office { open_office, small_crew }
-import ../readings { gauges, ready, verdict_label }
+import ../readings { gauges, ready, record_cells, verdict_label }
 import ../state/directory { Saved }
 
 with test_tabs
@@ -18,8 +18,6 @@ fn enter_record(tab: BrowserTab, signed_on: Str, signed_off: Str) {
   tab.type("Signed off, or due off", signed_off)
 }
 
-fn counted(tab: BrowserTab) -> List<Text> { tab.texts(css("#records td:nth-child(6)")) }
-
 test "a contract that's entered twice adds its days once" {
   tab = open_office()
   open_records(tab, "Cy Lim")
@@ -29,7 +27,7 @@ test "a contract that's entered twice adds its days once" {
     wait(1s)
   }
 
-  expect counted(tab) == ["30", "0 30 days repeated", "731"]
+  expect record_cells(tab, :days_counted) == ["30", "0 30 days repeated", "731"]
   expect gauges(tab) == ["25 mo 11 d", "25 mo 11 d", "25 mo 11 d"]
 }
 
@@ -46,7 +44,7 @@ test "a new record starts in the seafarer's own rank, and is saved with the rank
   tab.click("Save")
 
   // Leave is 60 days unless it's changed.
-  expect tab.texts(css("#records td:nth-child(5)")) == ["60 d", "60 d", "0 d"]
+  expect record_cells(tab, :leave) == ["60 d", "60 d", "0 d"]
   tab.click(role(:tab, "Sea time"))
   expect tab.texts(css("#sea-time td")) == [
     "Chief Engineer", "Oil tanker", "10", "10 d",
@@ -61,7 +59,7 @@ test "one more day of leave takes someone off the ready list" {
   tab.click("Edit MT Example, Feb 1, 2027")
   tab.type("Days of leave promised", "31")
   tab.click("Save")
-  expect counted(tab) == ["19", "731"]
+  expect record_cells(tab, :days_counted) == ["19", "731"]
   tab.click("Close")
   expect ready(tab) == ["Ana Cruz"]
 }
@@ -79,12 +77,12 @@ test "a record with a mistake isn't saved, and keeps what was typed" {
   ] {
     tab.type(field, bad)
     tab.click("Save")
-    expect tab.is_visible(mistake.message) and counted(tab) == ["731"]
+    expect tab.is_visible(mistake.message) and record_cells(tab, :days_counted) == ["731"]
     tab.type(field, good)
   }
 
   tab.click("Save")
-  expect counted(tab) == ["30", "731"]
+  expect record_cells(tab, :days_counted) == ["30", "731"]
 }
 
 test "removing a record frees the days that it shared, and Undo puts it back" {
@@ -92,9 +90,9 @@ test "removing a record frees the days that it shared, and Undo puts it back" {
   open_records(tab, "Ana Cruz")
   tab.click("Edit MT Third, Jan 1, 2023")
   tab.click("Remove")
-  expect counted(tab) == ["36", "10", "31"]
+  expect record_cells(tab, :days_counted) == ["36", "10", "31"]
   tab.click("Undo")
-  expect counted(tab) == ["5 31 days repeated", "731", "10", "31"]
+  expect record_cells(tab, :days_counted) == ["5 31 days repeated", "731", "10", "31"]
 }
 
 test "two tabs that each add a record keep both" {
@@ -105,7 +103,9 @@ test "two tabs that each add a record keep both" {
   enter_record(second, "2026-02-01", "2026-02-20")
   for tab in [first, second] { tab.click("Save") }
   wait(1s)
-  for tab in [first, second] { expect counted(tab) == ["20", "10", "731"] }
+  for tab in [first, second] {
+    expect record_cells(tab, :days_counted) == ["20", "10", "731"]
+  }
 }
 
 test "Undo doesn't replace a record that another tab has saved since" {
@@ -124,7 +124,7 @@ test "Undo doesn't replace a record that another tab has saved since" {
   first.click("Undo")
   wait(1s)
   for tab in [first, second] {
-    expect tab.texts(css("#records td:nth-child(5)")) == ["45 d", "0 d"]
+    expect record_cells(tab, :leave) == ["45 d", "0 d"]
     expect verdict_label(tab) == ["Not free in time."]
   }
 }
@@ -143,7 +143,7 @@ test "correcting a ship's name doesn't take away leave that another tab has adde
   first.type("Ship's name", "MT Maya")
   first.click("Save")
   wait(1s)
-  expect second.texts(css("#records td:nth-child(5)")) == ["45 d", "0 d"]
+  expect record_cells(second, :leave) == ["45 d", "0 d"]
   expect verdict_label(second) == ["Not free in time."]
 }
 
@@ -162,16 +162,16 @@ test "Save shows a newer record, and replaces it only if the officer says so" {
   )
   tab.click("Go back")
   expect tab.value("Days of leave promised") == "50"
-  expect tab.texts(css("#records td:nth-child(5)")) == ["45 d", "0 d"]
+  expect record_cells(tab, :leave) == ["45 d", "0 d"]
 
   // A change that's made while the question is open is asked about too.
   tab.click("Save")
   crew[1].services[1].leave_days = 46
   tab.store(:local, "directory", json.encode(Saved { crew }))
   tab.click("Save mine instead")
-  expect tab.texts(css("#records td:nth-child(5)")) == ["46 d", "0 d"]
+  expect record_cells(tab, :leave) == ["46 d", "0 d"]
   tab.click("Save mine instead")
-  expect tab.texts(css("#records td:nth-child(5)")) == ["50 d", "0 d"]
+  expect record_cells(tab, :leave) == ["50 d", "0 d"]
   expect not tab.is_visible("Days of leave promised")
 }
 
@@ -192,7 +192,7 @@ test "a record with a mistyped year is questioned, and Escape closes just the qu
   ]
   typed = fields.map(field => tab.value(field))
   tab.click("Save")
-  expect counted(tab) == ["731"]
+  expect record_cells(tab, :days_counted) == ["731"]
   expect tab.is_visible("Mar 1, 2015 to Nov 30, 2025 is 3,928 days, which is over 12 months.")
   tab.press("escape")
   expect not tab.is_visible("Save anyway") and fields.map(field => tab.value(field)) == typed
@@ -220,7 +220,7 @@ test "a record is questioned from the first day past 12 months, even if that's i
     tab.click("Save")
   }
 
-  expect tab.texts(css("#records td:nth-child(4)"))
+  expect record_cells(tab, :signed_off)
     == ["Mar 1, 2028 Due off", "Jan 10, 2026", "Feb 28, 2025", "Dec 31, 2024"]
 }
 
@@ -231,7 +231,7 @@ test "a long record that's on file is questioned only if one of its dates is cha
     tab.click("Edit MT Example, Jan 1, 2023")
     tab.type(field, text)
     tab.click("Save")
-    expect not tab.is_visible(field) and counted(tab) == ["731"]
+    expect not tab.is_visible(field) and record_cells(tab, :days_counted) == ["731"]
   }
 
   for (field, text, dates) in [
@@ -252,7 +252,7 @@ test "a long record that's on file is questioned only if one of its dates is cha
   tab.type("Ship's name", "")
   tab.click("Save")
   expect tab.is_visible(Mistake.no_vessel.message) and not tab.is_visible("Save anyway")
-  expect counted(tab) == ["731"]
+  expect record_cells(tab, :days_counted) == ["731"]
 }
 
 test "Save anyway still asks before it replaces a record that was saved during the question" {
@@ -268,6 +268,6 @@ test "Save anyway still asks before it replaces a record that was saved during t
   tab.click("Save anyway")
   expect tab.is_visible("This has been changed in another tab")
   tab.click("Go back")
-  expect tab.texts(css("#records td:nth-child(5)")) == ["45 d", "0 d"]
-    and counted(tab) == ["19", "731"]
+  expect record_cells(tab, :leave) == ["45 d", "0 d"]
+    and record_cells(tab, :days_counted) == ["19", "731"]
 }

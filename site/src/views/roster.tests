@@ -1,5 +1,6 @@
 import test_tabs { BrowserTab, css, role }
 import ../office { four_engineers, keep_berth, open_office }
+import ../readings { roster_cells }
 import ../rules/examples { engineer, service }
 
 with test_tabs
@@ -14,12 +15,12 @@ fn names(tab: BrowserTab) -> List<Text> { tab.texts(css("tbody button")) }
 
 test "a row has someone's status, sea time and first expiry" {
   tab = open_roster()
-  expect tab.texts(css("tbody td:nth-child(4)")) == [
+  expect roster_cells(tab, :status) == [
     "Available", "On leave", "Available", "Available", "On leave", "Aboard", "Available",
     "Available",
   ]
-  expect tab.texts(css("tbody td:nth-child(5)"))[..2] == ["Today", "Mar 22, 2027"]
-  expect tab.texts(css("tbody td:nth-child(8)"))[2..4]
+  expect roster_cells(tab, :free_from)[..2] == ["Today", "Mar 22, 2027"]
+  expect roster_cells(tab, :first_expiry)[2..4]
     == ["Mar 21, 2028 Medical", "Feb 10, 2027 US visa, expired"]
   tab.type("Search", "ana")
   expect tab.texts(css("tbody td"))[..7] == [
@@ -50,9 +51,9 @@ test "a row counts the whole career, and a document is good on its last day" {
   ana = engineer("Ana", [service("2001-01-01", "2001-01-10")], [(:medical, "2027-03-01")], id: 1)
   tab = open_office([ana, Seafarer { ..engineer("Ben", id: 2), papers: Map() }])
   tab.click(role(:tab, "Directory"))
-  expect tab.texts(css("tbody td:nth-child(7)")) == ["10 d", "0 d"]
-  expect tab.texts(css("tbody td:nth-child(8)")) == ["Mar 1, 2027 Medical", ""]
-  expect tab.texts(css("tbody td:nth-child(3)")) == ["Oil tanker", ""]
+  expect roster_cells(tab, :all_sea_time) == ["10 d", "0 d"]
+  expect roster_cells(tab, :first_expiry) == ["Mar 1, 2027 Medical", ""]
+  expect roster_cells(tab, :mostly_on) == ["Oil tanker", ""]
 }
 
 test "a row names someone's bookings, and they're free from the day after the last" {
@@ -67,13 +68,13 @@ test "a row names someone's bookings, and they're free from the day after the la
   }
 
   tab.click(role(:tab, "Directory"))
-  expect tab.texts(css("tbody td:nth-child(4)"))[..3] == [
+  expect roster_cells(tab, :status)[..3] == [
     "Booked Booked for MT Luzon Star, Mar 22, 2027. Booked for MT Visayas, Feb 21, 2028.",
     "On leave Booked for MT Bohol, Mar 22, 2027.",
     "Available",
   ]
-  expect tab.texts(css("tbody td:nth-child(5)"))[..3] == ["Jan 21, 2029", "Feb 21, 2028", "Today"]
-  expect tab.texts(css("tbody td:nth-child(7)"))[0] == "24 mo 11 d"
+  expect roster_cells(tab, :free_from)[..3] == ["Jan 21, 2029", "Feb 21, 2028", "Today"]
+  expect roster_cells(tab, :all_sea_time)[0] == "24 mo 11 d"
   tab.type("Search", "booked")
   expect names(tab) == ["Ana", "Ben"]
 }

@@ -13,12 +13,13 @@ test "an open berth says how many are ready, without those who are booked for it
   keep_berth(tab)
   expect statuses(tab) == ["Open 2 ready"]
   tab.click("Keep another like it")
-  expect listed(tab, 5) == ["Open 2 ready", "Open 2 ready"]
+  expect listed(tab, :status) == ["Open 2 ready", "Open 2 ready"]
   tab.click(css("#berths tr:first-of-type .ship"))
   tab.click("Book Ana")
   tab.reload()
   for each_tab in [tab, open_tab("/")] {
-    expect listed(each_tab, 5) == ["Booked", "Open 1 ready"] and troubled_count(each_tab).is_empty()
+    expect listed(each_tab, :status) == ["Booked", "Open 1 ready"]
+      and troubled_count(each_tab).is_empty()
   }
 }
 
@@ -89,7 +90,7 @@ test "another rank puts the berth at risk" {
   for control in ["Ben", "Change rank"] { tab.click(control) }
   tab.type("Present rank", "Chief Engineer")
   for control in ["Save", "Close"] { tab.press_in(control, "enter") }
-  expect listed(tab, 5) == ["At risk The rank on file is Chief Engineer."]
+  expect listed(tab, :status) == ["At risk The rank on file is Chief Engineer."]
 }
 
 test "a document that's removed puts the berth at risk, and its person is still marked" {
@@ -106,8 +107,8 @@ test "a berth is overdue from the day after its joining date, booked or not" {
   var tab = luzon_with("Ana")
   keep_berth(tab, "MT Bohol")
   tab = days_later(tab, 21)
-  expect listed(tab, 5) == ["Booked", "Open 1 ready"] and troubled_count(tab).is_empty()
+  expect listed(tab, :status) == ["Booked", "Open 1 ready"] and troubled_count(tab).is_empty()
   wait(24h)
-  expect listed(tab, 5) == List.filled(2, Text("Overdue The joining date was 1 day ago."))
+  expect listed(tab, :status) == List.filled(2, Text("Overdue The joining date was 1 day ago."))
   expect troubled_count(tab) == ["2"]
 }

@@ -60,7 +60,7 @@ test "Update anyway replaces the other tab's change, and the next update doesn't
   expect saved_terms(tab) == Terms { is_later: true } and tab.is_focused(css("h1"))
   tab.type("Contract", "8 months")
   update(tab)
-  expect not is_asking(tab) and listed(tab, 3) == ["Mar 29, 2027 to Nov 29, 2027"]
+  expect not is_asking(tab) and listed(tab, :contract) == ["Mar 29, 2027 to Nov 29, 2027"]
 }
 
 test "Update anyway is refused if the berth has changed while the question was open" {
@@ -132,11 +132,11 @@ test "an update asks before it replaces a berth with another ship's" {
   expect tab.has_text(css("dialog"), "Keep this berth") and not tab.has_text(css("dialog"), "tab")
   if each(false, true) {
     tab.press_in("Update anyway", "enter")
-    expect listed(tab, 1) == ["MV Cape Bolinao"]
+    expect listed(tab, :ship) == ["MV Cape Bolinao"]
   } else {
     tab.press("escape")
     tab.press_in("Keep this berth", "enter")
-    expect listed(tab, 1) == ["MV Cape Bolinao", "MT Luzon Star"]
+    expect listed(tab, :ship) == ["MV Cape Bolinao", "MT Luzon Star"]
   }
 }
 
@@ -195,7 +195,7 @@ test "the longest question fits a small phone, and a double click doesn't answer
   tab.double_click("Update the berth")
   expect changes(tab).size == 12 and not tab.overflows_horizontally(css("dialog"))
   tab.click("Update anyway")
-  expect listed(tab, 1) == ["MV Cape Bolinao"]
+  expect listed(tab, :ship) == ["MV Cape Bolinao"]
 }
 
 // The fields that the model's officer changes.
