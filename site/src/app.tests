@@ -1,6 +1,6 @@
 import random
 import test_tabs { BrowserTab, css, open_blank_tab, open_tab, role, wait }
-import ./office { berths_tab, four_engineers, keep_berth, open_office }
+import ./office { berths_tab, four_engineers, keep_berth, open_office, saved_text, store_text }
 import ./readings { away }
 
 with test_tabs
@@ -8,7 +8,7 @@ with test_tabs
 test "a saved directory that can't be read gives way to the sample, and the page says so" {
   tab = open_tab("/")
   expect not tab.is_visible(css("main > .alert"))
-  tab.store(:local, "directory", `{"crew":[{"name":"Ana"}]}`)
+  store_text(tab, `{"crew":[{"name":"Ana"}]}`)
   expect tab.is_visible(css("main > .alert")) and tab.count(css(".candidate")) > 0
 }
 
@@ -17,8 +17,7 @@ test "nor can a directory be read that has a booking for somebody who isn't in i
   keep_berth(tab)
   tab.click("Book Ana")
   expect not tab.is_visible(css("main > .alert"))
-  text = tab.stored(:local, "directory") else panic("nothing is saved")
-  tab.store(:local, "directory", text.replace(`"seafarer_id":1`, `"seafarer_id":9`))
+  store_text(tab, saved_text(tab).replace(`"seafarer_id":1`, `"seafarer_id":9`))
   expect tab.is_visible(css("main > .alert"))
 }
 

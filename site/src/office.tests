@@ -11,8 +11,10 @@ import ./rules/examples { day, engineer, service, today }
 import ./rules/seafarer { Seafarer }
 import ./state/directory { Saved }
 
+// 731 days as a tanker's second engineer, which is enough for the request that the page opens on.
+pub const two_years = service("2023-01-01", "2024-12-31", id: 1)
+
 pub fn small_crew() -> List<Seafarer> {
-  two_years = service("2023-01-01", "2024-12-31", id: 1)  // 731 days
   var gil = engineer("Gil Yap", [service("2025-01-01", "2025-12-31", id: 1)], id: 7)
   _ = gil.papers.swap_remove(:us_visa)
 
@@ -58,7 +60,6 @@ pub fn small_crew() -> List<Seafarer> {
 
 // The four people of the cases for berths. Ana and Ben are ready for the tanker.
 pub fn four_engineers() -> List<Seafarer> {
-  two_years = service("2023-01-01", "2024-12-31", id: 1)
   [
     engineer("Ana", [two_years], id: 1),
     engineer("Ben", [two_years, service("2027-02-01", "2027-02-19", leave_days: 30, id: 2)], id: 2),
@@ -70,14 +71,35 @@ pub fn four_engineers() -> List<Seafarer> {
 pub fn open_office(crew: List<Seafarer> = small_crew()) -> BrowserTab {
   tab = open_blank_tab()
   tab.visit("/")
-  tab.store(:local, "directory", json.encode(Saved { crew }))
+  store_crew(tab, crew)
   tab
 }
 
-pub fn saved_crew(tab: BrowserTab) -> List<Seafarer> { json.decode<Saved>(saved_text(tab)).crew }
+// Saves a directory with these people and no berths, as another tab would.
+pub fn store_crew(tab: BrowserTab, crew: List<Seafarer>, is_heard: Bool = true) {
+  store_text(tab, json.encode(Saved { crew }), is_heard: is_heard)
+}
+
+pub fn store_text(tab: BrowserTab, text: Str, is_heard: Bool = true) {
+  tab.store(:local, "directory", text, is_heard: is_heard)
+}
+
+pub fn saved_crew(tab: BrowserTab) -> List<Seafarer> { saved_directory(tab).crew }
+
+pub fn saved_directory(tab: BrowserTab) -> Saved { json.decode<Saved>(saved_text(tab)) }
 
 pub fn saved_text(tab: BrowserTab) -> Text {
   tab.stored(:local, "directory") else panic("nothing is saved")
+}
+
+pub fn open_records(tab: BrowserTab, name: Str) {
+  tab.click(name)
+  tab.click(role(:tab, "Service records"))
+}
+
+pub fn open_documents(tab: BrowserTab, name: Str) {
+  tab.click(name)
+  tab.click(role(:tab, "Documents"))
 }
 
 pub fn enter_request(tab: BrowserTab, ship: Str, joining: Str) {

@@ -1,8 +1,9 @@
 import json
 import test_tabs { BrowserTab, css, open_tab, role, wait }
 import ../office {
-  days_later, four_engineers, listed, luzon, luzon_with, move_date, move_luzon, open_berth,
-  open_office, saved_crew, saved_text, small_crew,
+  berths_tab, days_later, four_engineers, listed, luzon, luzon_with, move_date, move_luzon,
+  open_berth, open_documents, open_office, open_records, saved_crew, saved_directory, saved_text,
+  small_crew, store_text,
 }
 import ../readings { roster_cells }
 import ../rules/examples { day }
@@ -30,8 +31,7 @@ test "two tabs that change one person at once save both changes, and touch nothi
 
 test "a removal takes just that document or record, from just that person" {
   tab = open_office()
-  tab.click("Ben Diaz")
-  tab.click(role(:tab, "Documents"))
+  open_documents(tab, "Ben Diaz")
   tab.click("Update Medical certificate")
   tab.click("Remove")
   tab.click(role(:tab, "Service records"))
@@ -77,7 +77,7 @@ test "no date on file changes unless the officer changes it" {
         tab = open_tab("/")
       }
       :request_changed => tab.click("Bulker")
-      :save_damaged => tab.store(:local, "directory", "damaged")
+      :save_damaged => store_text(tab, "damaged")
     }
   }
 
@@ -89,8 +89,8 @@ fn unheard_by(tab: BrowserTab, steps: fn()) {
   before = saved_text(tab)
   steps()
   after = saved_text(tab)
-  tab.store(:local, "directory", before)
-  tab.store(:local, "directory", after, is_heard: false)
+  store_text(tab, before)
+  store_text(tab, after, is_heard: false)
 }
 
 fn expect_refusal(tab: BrowserTab, control: Str, reason: Str, focus: Text = css("h1")) {
@@ -148,9 +148,9 @@ test "a tab that hasn't heard can't book for a berth that has been updated or re
 
 test "a tab that hasn't heard can't book someone whose file has changed" {
   (first, second) = two_tabs()
-  var changed = json.decode<Saved>(saved_text(first))
+  var changed = saved_directory(first)
   changed.crew[1].services[1].leave_days = 31
-  second.store(:local, "directory", json.encode(changed), is_heard: false)
+  store_text(second, json.encode(changed), is_heard: false)
   expect_refusal(
     second,
     "Book Ben",
@@ -201,7 +201,7 @@ test "a tab can't move a berth that another has moved, released or signed on, wh
   first = days_later(luzon_with("Ana"), 21)
   second = open_tab("/")
   is_in_list = each(false, true)
-  if is_in_list { second.click(css(office.berths_tab)) }
+  if is_in_list { second.click(css(berths_tab)) }
   (control, reason) = each(
     (move_luzon, "Another tab has moved the berth on MT Luzon Star to Mar 29, 2027."),
     ("Release Ana from MT Luzon Star", "Another tab has released the booking for MT Luzon Star."),

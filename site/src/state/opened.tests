@@ -1,9 +1,7 @@
-import json
-import test_tabs { BrowserTab, css, role, wait }
-import ../office { open_office }
+import test_tabs { css, role, wait }
+import ../office { open_office, store_crew, two_years }
 import ../rules/examples { engineer, service }
 import ../rules/seafarer { Seafarer }
-import ./directory { Saved }
 
 with test_tabs
 
@@ -17,7 +15,6 @@ table Place     | group: Str {
 
 // Cy is in that place on the shortlist. Gil is always ruled out, so that group is always there.
 fn crew_with_cy(place: Place) -> List<Seafarer> {
-  two_years = service("2023-01-01", "2024-12-31", id: 1)
   cy = match place {
     :ready => engineer("Cy Lim", [two_years])
     :after_renewal => engineer("Cy Lim", [two_years], [(:medical, "2027-06-01")])
@@ -29,10 +26,6 @@ fn crew_with_cy(place: Place) -> List<Seafarer> {
   [cy, engineer("Gil Yap", id: 1)]
 }
 
-fn move_cy(tab: BrowserTab, place: Place) {
-  tab.store(:local, "directory", json.encode(Saved { crew: crew_with_cy(place) }))
-}
-
 test "wherever someone moves, closing their file puts the focus on their name or the heading" {
   set_time_limit(120s)
   tab = open_office(crew_with_cy(:ready))
@@ -41,9 +34,9 @@ test "wherever someone moves, closing their file puts the focus on their name or
   showing = Place.all.filter(it => it != :other_rank and (is_unfolded or it != :ruled_out))
   for from in showing {
     for to in Place.all {
-      move_cy(tab, from)
+      store_crew(tab, crew_with_cy(from))
       tab.press_in("Cy Lim", "enter")
-      move_cy(tab, to)
+      store_crew(tab, crew_with_cy(to))
       if (Int(from) + Int(to)) % 2 == 0 { tab.press("escape") } else { tab.click("Close") }
       expected = if showing.has(to) {
         css("{to.group} button", text: "Cy Lim")
@@ -62,7 +55,7 @@ test "in the directory, the focus goes to the name, or to the heading if the sea
   tab.type("Search", "second engineer")
   for (place, expected) in [(Place.away, Text("Cy Lim")), (Place.other_rank, css(".roster h1"))] {
     tab.press_in("Cy Lim", "enter")
-    move_cy(tab, place)
+    store_crew(tab, crew_with_cy(place))
     tab.press("escape")
     expect tab.is_focused(expected)
   }

@@ -1,5 +1,7 @@
 import test_tabs { css, open_tab, role }
-import ../office { enter_request, four_engineers, keep_berth, listed, open_berth, open_office }
+import ../office {
+  enter_request, four_engineers, keep_berth, listed, open_berth, open_office, store_text,
+}
 
 with test_tabs
 
@@ -54,9 +56,8 @@ test "restoring the sample warns that the berths will go, and leaves none" {
 
 test "a directory that was saved before there were berths opens, with none" {
   tab = open_tab("/")
-  tab.store(
-    :local,
-    "directory",
+  store_text(
+    tab,
     `{"crew":[{"id":1,"name":"Ana","hometown":"Iloilo","rank":"bosun","services":[],"papers":[]}]}`,
   )
   expect listed(tab, :ship).is_empty()

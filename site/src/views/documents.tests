@@ -1,16 +1,9 @@
-import json
-import test_tabs { BrowserTab, css, open_tab, role, wait }
-import ../office { open_office }
+import test_tabs { BrowserTab, css, open_tab, wait }
+import ../office { open_documents, open_office, store_crew, two_years }
 import ../readings { after_renewal, ready, verdict, verdict_label }
-import ../rules/examples { day, engineer, service }
-import ../state/directory { Saved }
+import ../rules/examples { day, engineer }
 
 with test_tabs
-
-fn open_documents(tab: BrowserTab, name: Str) {
-  tab.click(name)
-  tab.click(role(:tab, "Documents"))
-}
 
 // The table has a row for each document, in the order of Paper.all.
 fn expiries(tab: BrowserTab) -> List<Text> { tab.texts(css("#documents td:nth-child(2)")) }
@@ -153,7 +146,7 @@ test "a stray click outside the form keeps the date that was typed" {
 
 // His medical runs through June 1, 2027, and is all that keeps him from being ready.
 fn only_cy() -> List<Seafarer> {
-  [engineer("Cy Lim", [service("2023-01-01", "2024-12-31")], [(:medical, "2027-06-01")])]
+  [engineer("Cy Lim", [two_years], [(:medical, "2027-06-01")])]
 }
 
 fn save_medical(tab: BrowserTab, expires: Str) {
@@ -241,12 +234,7 @@ test "an untouched form is questioned once another tab has corrected its unlikel
   tab = open_office(mistyped)
   open_documents(tab, "Cy Lim")
   tab.click("Update Medical certificate")
-  tab.store(
-    :local,
-    "directory",
-    json.encode(Saved { crew: only_cy() }),
-    is_heard: each(true, false),
-  )
+  store_crew(tab, only_cy(), is_heard: each(true, false))
   tab.click("Save")
   tab.click("Save anyway")
   expect tab.is_visible("It now says: valid through Jun 1, 2027.")

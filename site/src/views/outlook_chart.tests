@@ -1,7 +1,7 @@
 import test_tabs { BrowserTab, css }
 import ../office {
   choose_column, four_engineers, keep_berth, luzon_with, move_date, move_luzon, open_berth,
-  open_office,
+  open_office, two_years,
 }
 import ../readings { away, columns_line, joins, offered, ready, request_differs, statuses }
 import ../rules/examples { day, engineer, service, today }
@@ -44,10 +44,7 @@ fn middle_of(tab: BrowserTab, date: Str) -> F64 {
 
 // Fe is at sea on March 22, and back from leave on April 26.
 fn open_phone() -> BrowserTab {
-  voyages = [
-    service("2023-01-01", "2024-12-31", id: 1),
-    service("2026-09-01", "2027-04-15", leave_days: 10, id: 2),
-  ]
+  voyages = [two_years, service("2026-09-01", "2027-04-15", leave_days: 10, id: 2)]
   tab = open_office(four_engineers() + [engineer("Fe", voyages, id: 5)])
   tab.resize(390, 800)
   tab

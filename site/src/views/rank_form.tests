@@ -1,10 +1,8 @@
-import json
 import test_tabs { BrowserTab, css, open_tab, role, wait }
-import ../office { open_office, saved_crew, small_crew }
+import ../office { open_office, saved_crew, small_crew, store_crew }
 import ../readings { columns_line, ready, roster_cells, verdict_label }
 import ../rules/examples { day, engineer, service }
 import ../rules/trade { Rank }
-import ../state/directory { Saved }
 
 with test_tabs
 
@@ -79,7 +77,7 @@ test "a change of rank keeps the leave, document and other rank that another tab
   crew[0].rank = :master
   crew[1].services[1].leave_days = 45
   crew[1].papers[:passport] = day("2027-06-01")
-  tab.store(:local, "directory", json.encode(Saved { crew }), is_heard: each(true, false))
+  store_crew(tab, crew, is_heard: each(true, false))
   tab.click("Save")
   crew[1].rank = :chief_engineer
   expect saved_crew(tab) == crew and not tab.is_visible("Present rank")

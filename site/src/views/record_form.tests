@@ -1,15 +1,8 @@
-import json
 import test_tabs { BrowserTab, css, open_tab, role, wait }
-import ../office { open_office, small_crew }
+import ../office { open_office, open_records, small_crew, store_crew }
 import ../readings { gauges, ready, record_cells, verdict_label }
-import ../state/directory { Saved }
 
 with test_tabs
-
-fn open_records(tab: BrowserTab, name: Str) {
-  tab.click(name)
-  tab.click("Service records")
-}
 
 fn enter_record(tab: BrowserTab, signed_on: Str, signed_off: Str) {
   tab.click("Add a record")
@@ -155,7 +148,7 @@ test "Save shows a newer record, and replaces it only if the officer says so" {
 
   var crew = small_crew()
   crew[1].services[1].leave_days = 45
-  tab.store(:local, "directory", json.encode(Saved { crew }), is_heard: each(true, false))
+  store_crew(tab, crew, is_heard: each(true, false))
   tab.click("Save")
   expect tab.is_visible(
     "It now says: Second Engineer on MT Example (Oil tanker), Feb 1, 2027 to Feb 19, 2027, with 45 days of leave."
@@ -167,7 +160,7 @@ test "Save shows a newer record, and replaces it only if the officer says so" {
   // A change that's made while the question is open is asked about too.
   tab.click("Save")
   crew[1].services[1].leave_days = 46
-  tab.store(:local, "directory", json.encode(Saved { crew }))
+  store_crew(tab, crew)
   tab.click("Save mine instead")
   expect record_cells(tab, :leave) == ["46 d", "0 d"]
   tab.click("Save mine instead")
@@ -264,7 +257,7 @@ test "Save anyway still asks before it replaces a record that was saved during t
 
   var crew = small_crew()
   crew[1].services[1].leave_days = 45
-  tab.store(:local, "directory", json.encode(Saved { crew }), is_heard: each(true, false))
+  store_crew(tab, crew, is_heard: each(true, false))
   tab.click("Save anyway")
   expect tab.is_visible("This has been changed in another tab")
   tab.click("Go back")

@@ -1,5 +1,5 @@
 import test_tabs { BrowserTab, css, role }
-import ../office { open_office }
+import ../office { open_office, two_years }
 import ../readings { after_renewal }
 import ../rules/examples { engineer, service }
 import ../rules/seafarer { Seafarer }
@@ -46,7 +46,6 @@ test "each document can be required, and then has to last" {
   ]
 
   // Each person has one document that's a day too short, and is named after it.
-  two_years = service("2023-01-01", "2024-12-31")
   tab = open_office(
     papers.map(
       ((paper, label)) => engineer(

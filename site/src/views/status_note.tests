@@ -1,7 +1,7 @@
-import test_tabs { BrowserTab, css, open_tab, role, wait }
+import test_tabs { BrowserTab, css, open_tab, wait }
 import ../office {
   days_later, enter_request, four_engineers, keep_berth, listed, luzon_with, open_berth,
-  open_office,
+  open_documents, open_office, open_records,
 }
 import ../readings { away, statuses, troubled_count }
 import ../rules/examples { day }
@@ -67,8 +67,7 @@ test "a medical that lasts the booked voyage leaves it booked" {
 }
 
 fn set_leave(tab: BrowserTab, days: Str) {
-  tab.click("Ben")
-  tab.click(role(:tab, "Service records"))
+  open_records(tab, "Ben")
   tab.click("Edit MT Example, Feb 1, 2027")
   tab.type("Days of leave promised", days)
   for control in ["Save", "Close"] { tab.press_in(control, "enter") }
@@ -95,8 +94,7 @@ test "another rank puts the berth at risk" {
 
 test "a document that's removed puts the berth at risk, and its person is still marked" {
   tab = luzon_with("Ben")
-  tab.click("Ben")
-  tab.click(role(:tab, "Documents"))
+  open_documents(tab, "Ben")
   for control in ["Update US crew visa", "Remove", "Close"] { tab.press_in(control, "enter") }
   expect statuses(tab) == ["At risk US crew visa not held."]
   tab.click(css("#ruled-out summary"))

@@ -1,12 +1,10 @@
-import json
 import random
 import test_tabs { BrowserTab, css, open_tab, role }
 import ../office {
   berths_tab, four_engineers, keep_berth, listed, luzon, luzon_with, move_date, open_office,
-  saved_text,
+  saved_directory, saved_text,
 }
 import ../rules/examples { day }
-import ../state/directory { Saved }
 
 with test_tabs
 
@@ -202,7 +200,7 @@ test "the longest question fits a small phone, and a double click doesn't answer
 data Terms { is_later: Bool = false, has_more_margin: Bool = false }
 
 fn saved_terms(tab: BrowserTab) -> Terms {
-  vacancy = json.decode<Saved>(saved_text(tab)).berths.all[0].vacancy
+  vacancy = saved_directory(tab).berths.all[0].vacancy
   Terms { is_later: vacancy.joining == day("2027-03-29"), has_more_margin: vacancy.margin == 6 }
 }
 
