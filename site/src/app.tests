@@ -5,6 +5,20 @@ import ./readings { away }
 
 with test_tabs
 
+// What this tab, a reload and a new tab would each take the request to be.
+fn saved_requests(tab: BrowserTab) -> List<Text?> {
+  [tab.stored(:session, "own-request"), tab.stored(:local, "request")]
+}
+
+type Gesture = swipe | interrupted_press | interrupted_drag
+
+// Brings the target on to the screen, and returns a point that's well inside it.
+fn aim(tab: BrowserTab, target: Str, edit rng: random.Rng) -> (F64, F64) {
+  tab.scroll_by(css("body"), 0.0, tab.bounding_box(target).y - 300.0)
+  box = tab.bounding_box(target)
+  (box.width * (0.1 + 0.8 * rng.float()), box.height * (0.1 + 0.8 * rng.float()))
+}
+
 test "a saved directory that can't be read gives way to the sample, and the page says so" {
   tab = open_tab("/")
   expect not tab.is_visible(css("main > .alert"))
@@ -97,20 +111,6 @@ test "clicking and typing at random never breaks a page that has bookings" {
 test "clicking and typing at random never breaks the page" {
   set_time_limit(120s)
   open_office().run_random_steps(80)
-}
-
-// What this tab, a reload and a new tab would each take the request to be.
-fn saved_requests(tab: BrowserTab) -> List<Text?> {
-  [tab.stored(:session, "own-request"), tab.stored(:local, "request")]
-}
-
-type Gesture = swipe | interrupted_press | interrupted_drag
-
-// Brings the target on to the screen, and returns a point that's well inside it.
-fn aim(tab: BrowserTab, target: Str, edit rng: random.Rng) -> (F64, F64) {
-  tab.scroll_by(css("body"), 0.0, tab.bounding_box(target).y - 300.0)
-  box = tab.bounding_box(target)
-  (box.width * (0.1 + 0.8 * rng.float()), box.height * (0.1 + 0.8 * rng.float()))
 }
 
 test "no touch that scrolls or is interrupted changes the request, wherever it begins" {

@@ -11,6 +11,22 @@ fn updating(seen: Berth, vacancy: Vacancy) -> Update {
 
 fn ships(berths: Berths) -> List<Text> { berths.by_joining_date().map(it => it.vacancy.ship) }
 
+fn kept(dates: [Str]) -> Berths {
+  var berths = Berths()
+  for date in dates { _ = berths.keep(joining(date), 1) }
+  berths
+}
+
+// Ana has a berth on each of these dates.
+fn booked_on(dates: [Str]) -> Berths {
+  var berths = kept(dates)
+  for at in 0..dates.size {
+    berths.book(copy berths.all[at], engineer("Ana", id: 7), today)
+  }
+
+  berths
+}
+
 test "berths go by joining date and then as kept, even if the clock has gone back" {
   var berths = Berths()
   _ = berths.keep(joining("2027-04-05", "Late"), 30)
@@ -55,12 +71,6 @@ test "a berth that has changed or gone since it was seen is left alone" {
   expect berths.remove(seen) fails Refusal.changed
   berths.remove(copy berths.all[0])
   expect berths.remove(seen) fails Refusal.gone
-}
-
-fn kept(dates: [Str]) -> Berths {
-  var berths = Berths()
-  for date in dates { _ = berths.keep(joining(date), 1) }
-  berths
 }
 
 test "someone can have a second berth only once the first one's leave is over" {
@@ -120,16 +130,6 @@ test "nobody signs on before the joining date, twice, or for a contract that no 
   expect berths.sign_on(soon, 1, day("2027-03-22")).signed_off == day("2027-12-22")
   expect berths.sign_on(soon, 2, day("2027-03-22")) fails Refusal.gone
   expect berths.sign_on(last, 3, day("2099-12-31")) fails Refusal.ends_past_2099
-}
-
-// Ana has a berth on each of these dates.
-fn booked_on(dates: [Str]) -> Berths {
-  var berths = kept(dates)
-  for at in 0..dates.size {
-    berths.book(copy berths.all[at], engineer("Ana", id: 7), today)
-  }
-
-  berths
 }
 
 test "a move changes just that berth's date, and may overlap its old days or someone else's" {

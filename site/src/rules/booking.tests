@@ -12,6 +12,8 @@ fn verdict(seafarer: Seafarer, joining: Str, months: ContractMonths = 9) -> (Sta
   (standing(seafarer, berth, today), earliest_day(seafarer, berth, today))
 }
 
+type Offset = Int where 0 <= it <= 700
+
 test "a booking holds someone through its contract and 60 days of leave" {
   ana = booked(engineer("Ana"), "2027-03-22", "2027-12-22")
   expect verdict(ana, "2027-04-05") == (:away, day("2028-02-21"))
@@ -49,8 +51,6 @@ test "there's an earliest day after a booking at the calendar's end" {
   ana = booked(engineer("Ana"), "2099-12-31", "2099-12-31")
   expect verdict(ana, "2099-12-31", months: 12) == (:away, day("2099-12-31") + 61)
 }
-
-type Offset = Int where 0 <= it <= 700
 
 test "the earliest day matches a search through the calendar, a day at a time" (
   contracts: [(Offset, ContractMonths); 2],

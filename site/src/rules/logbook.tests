@@ -4,6 +4,11 @@ fn in_2026(services: [Service]) -> Logbook {
   Logbook.of(services, period("2026-01-01", "2026-12-31"))
 }
 
+// The numbers are small so that the records often overlap.
+type Few = Int where 0 <= it <= 30
+
+data Contract { start: Few, length: Few, is_senior: Bool }
+
 test "separate contracts add up, with their first and last days" {
   expect in_2026([]).days() == 0
   expect in_2026([service("2026-05-01", "2026-05-10"), service("2026-01-01", "2026-01-31")]).days()
@@ -33,10 +38,6 @@ test "days outside the window are left out" {
     == 7
   expect in_2026([service("2025-01-01", "2025-12-31")]).entries.is_empty()
 }
-
-// The numbers are small so that the records often overlap.
-type Few = Int where 0 <= it <= 30
-data Contract { start: Few, length: Few, is_senior: Bool }
 
 test "each rank's total agrees with going through the calendar a day at a time" (
   contracts: List<Contract>,

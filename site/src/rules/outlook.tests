@@ -4,6 +4,8 @@ import ./berths { Berths, can_book }
 import ./examples { day, engineer, tanker_berth, today }
 import ./shortlist { shortlist }
 
+type Offset = Int where 0 <= it < 100
+
 test "each day's counts are what the shortlist would have on that day" {
   (crew, vacancy) = (sample_crew(today), sample_requests(today)[0])
   for seen in outlook(crew, vacancy, none, today) {
@@ -31,8 +33,6 @@ test "on a request that has left its berth, that person is counted for the berth
   expect outlook(crew, tanker_berth(), none, today).all(it => it.ready == 0)
   expect outlook(crew, tanker_berth(), berths.with_id(id), today).all(it => it.ready == 1)
 }
-
-type Offset = Int where 0 <= it < 100
 
 // Ana's medical lasts for some of the columns, and her second berth may be in the way of some.
 test "a booked berth's column has the counts that really moving there gives" (

@@ -10,6 +10,47 @@ import ../rules/examples { day }
 
 with test_tabs
 
+type Happening = night_passes | reload | new_tab | request_changed | save_damaged
+
+// Each person's first document to expire, for the directory's first page.
+fn first_expiries(tab: BrowserTab) -> List<Text> {
+  tab.click(role(:tab, "Directory"))
+  cells = roster_cells(tab, :first_expiry)
+  tab.click(role(:tab, "Shortlist"))
+  cells.map(cell => cell.replace(", expired", ""))
+}
+
+// Takes `steps` in another tab, and leaves `tab` showing what was there before them.
+fn unheard_by(tab: BrowserTab, steps: fn()) {
+  before = saved_text(tab)
+  steps()
+  after = saved_text(tab)
+  store_text(tab, before)
+  store_text(tab, after, is_heard: false)
+}
+
+fn expect_refusal(tab: BrowserTab, control: Str, reason: Str, focus: Text = css("h1")) {
+  before = saved_text(tab)
+  tab.press_in(control, "enter")
+  expect tab.texts(css(".toast[data-kind=error]")) == ["{reason} ×"]  // That is its Dismiss button.
+  expect saved_text(tab) == before and tab.is_focused(focus)
+}
+
+// Both tabs are on Luzon's shortlist, and Visayas is kept too.
+fn two_tabs() -> (BrowserTab, BrowserTab) {
+  first = open_office(four_engineers())
+  office.keep_berth(first, "MT Visayas", "2027-04-05")
+  office.keep_berth(first)
+  (first, open_tab("/"))
+}
+
+// When a move is begun, against another tab's change.
+type Timing = begun_after | begun_before | begun_before_and_heard
+
+fn act(tab: BrowserTab, control: Str) {
+  if control == move_luzon { move_date(tab, "2027-03-29") } else { tab.click(control) }
+}
+
 test "two tabs that change one person at once save both changes, and touch nothing else" {
   first = open_office()
   second = open_tab("/")
@@ -54,20 +95,10 @@ test "a document in the sample has the same expiry date on the next day" {
   expect tab.texts(first_expiry) == ["First to expire: Medical certificate, on Jun 8, 2028."]
 }
 
-type Happening = night_passes | reload | new_tab | request_changed | save_damaged
-
-// Each person's first document to expire, for the directory's first page.
-fn expiry_dates(tab: BrowserTab) -> List<Text> {
-  tab.click(role(:tab, "Directory"))
-  cells = roster_cells(tab, :first_expiry)
-  tab.click(role(:tab, "Shortlist"))
-  cells.map(cell => cell.replace(", expired", ""))
-}
-
 test "no date on file changes unless the officer changes it" {
   set_time_limit(120s)
   var tab = open_tab("/")
-  at_first = expiry_dates(tab)
+  at_first = first_expiries(tab)
   for happening in [each(Happening.all), :night_passes, each(Happening.reload, :new_tab)] {
     match happening {
       :night_passes => wait(24h)
@@ -81,31 +112,7 @@ test "no date on file changes unless the officer changes it" {
     }
   }
 
-  expect at_first.size == 25 and expiry_dates(tab) == at_first
-}
-
-// Takes `steps` in another tab, and leaves `tab` showing what was there before them.
-fn unheard_by(tab: BrowserTab, steps: fn()) {
-  before = saved_text(tab)
-  steps()
-  after = saved_text(tab)
-  store_text(tab, before)
-  store_text(tab, after, is_heard: false)
-}
-
-fn expect_refusal(tab: BrowserTab, control: Str, reason: Str, focus: Text = css("h1")) {
-  before = saved_text(tab)
-  tab.press_in(control, "enter")
-  expect tab.texts(css(".toast[data-kind=error]")) == ["{reason} ×"]  // That is its Dismiss button.
-  expect saved_text(tab) == before and tab.is_focused(focus)
-}
-
-// Both tabs are on Luzon's shortlist, and Visayas is kept too.
-fn two_tabs() -> (BrowserTab, BrowserTab) {
-  first = open_office(four_engineers())
-  office.keep_berth(first, "MT Visayas", "2027-04-05")
-  office.keep_berth(first)
-  (first, open_tab("/"))
+  expect at_first.size == 25 and first_expiries(tab) == at_first
 }
 
 test "a tab that hasn't heard can't book someone for a second ship" {
@@ -194,8 +201,6 @@ test "a tab that hasn't heard of a move can't sign on or release for the old dat
   expect saved_crew(second) == four_engineers()
 }
 
-type Timing = begun_after | begun_before | begun_before_and_heard
-
 test "a tab can't move a berth that another has moved, released or signed on, whenever it began" {
   set_time_limit(120s)
   first = days_later(luzon_with("Ana"), 21)
@@ -224,10 +229,6 @@ test "a tab can't move a berth that another has moved, released or signed on, wh
   has_button = is_in_list and control == move_luzon
   expect_refusal(second, "Move", reason, focus: if has_button { move_luzon } else { css("h1") })
   expect not second.is_visible("New joining date")
-}
-
-fn act(tab: BrowserTab, control: Str) {
-  if control == move_luzon { move_date(tab, "2027-03-29") } else { tab.click(control) }
 }
 
 test "a tab that hasn't heard of someone's second booking can't move their first onto it" {

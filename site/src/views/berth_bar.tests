@@ -7,6 +7,40 @@ import ../readings { request_differs }
 
 with test_tabs
 
+fn keep_button(tab: BrowserTab) -> Text { tab.texts(css(".berth-bar button:last-child"))[0] }
+
+fn add_similar_type(tab: BrowserTab, kind: Str) {
+  tab.type("Also counts as the ship's type", kind)
+  tab.click(css("[role=option]", text: kind))
+}
+
+// All that the officer can read in the form, apart from the order of what's picked.
+fn form_shows(tab: BrowserTab) -> List<Text> {
+  fields = [
+    "Ship", "Ship type", "Rank", "Joining date", "Contract", "Margin after the contract", "In rank",
+    "On type", "In rank on type", "Count service from",
+  ]
+  fields.map(field => Text(tab.value(field).trim())) + tab.texts(css(".picker .chip")).sorted()
+}
+
+// Each field has just two values here, so that a request often comes back to its berth.
+fn edit_at_random(tab: BrowserTab, edit rng: random.Rng) {
+  (kinds, pick) = (["Oil tanker", "Chemical tanker"], rng.below(2))
+  match rng.below(5) {
+    0 => tab.type("Ship", ["MT Luzon Star", "MT Luzon Star "][pick])
+    1 | 2 => tab.type("Ship type", kinds[pick])
+    3 => tab.type("On type", ["24", "12"][pick])
+    else => {
+      other = kinds[if tab.value("Ship type") == "oil_tanker" { 1 } else { 0 }]
+      if tab.is_visible("Remove: {other}") {
+        tab.click("Remove: {other}")
+      } else {
+        add_similar_type(tab, other)
+      }
+    }
+  }
+}
+
 test "a changed request alters its berth only on Update the berth" {
   tab = open_office(four_engineers())
   keep_berth(tab, "MT Visayas", "2027-04-05")
@@ -88,13 +122,6 @@ test "only a berth's own shortlist offers to keep another like it, and the twin 
   expect listed(tab, :person)[1] == "Nobody" and listed(tab, :status)[1].starts_with("Open")
 }
 
-fn keep_button(tab: BrowserTab) -> Text { tab.texts(css(".berth-bar button:last-child"))[0] }
-
-fn add_similar_type(tab: BrowserTab, kind: Str) {
-  tab.type("Also counts as the ship's type", kind)
-  tab.click(css("[role=option]", text: kind))
-}
-
 test "a similar type that's added and taken out again leaves the request its berth's" {
   tab = open_tab("/")
   tab.type("Ship type", "Chemical tanker")
@@ -109,33 +136,6 @@ test "a similar type that's added and taken out again leaves the request its ber
     expect not request_differs(tab) and tab.is_visible("Release Efren Tolentino from MT Luzon Star")
     expect tab.texts(css("#ready .candidate:has(.booked) h3")) == ["Efren Tolentino"]
     tab.reload()
-  }
-}
-
-// All that the officer can read in the form, apart from the order of what's picked.
-fn form_shows(tab: BrowserTab) -> List<Text> {
-  fields = [
-    "Ship", "Ship type", "Rank", "Joining date", "Contract", "Margin after the contract", "In rank",
-    "On type", "In rank on type", "Count service from",
-  ]
-  fields.map(field => Text(tab.value(field).trim())) + tab.texts(css(".picker .chip")).sorted()
-}
-
-// Each field has just two values here, so that a request often comes back to its berth.
-fn edit_at_random(tab: BrowserTab, edit rng: random.Rng) {
-  (kinds, pick) = (["Oil tanker", "Chemical tanker"], rng.below(2))
-  match rng.below(5) {
-    0 => tab.type("Ship", ["MT Luzon Star", "MT Luzon Star "][pick])
-    1 | 2 => tab.type("Ship type", kinds[pick])
-    3 => tab.type("On type", ["24", "12"][pick])
-    else => {
-      other = kinds[if tab.value("Ship type") == "oil_tanker" { 1 } else { 0 }]
-      if tab.is_visible("Remove: {other}") {
-        tab.click("Remove: {other}")
-      } else {
-        add_similar_type(tab, other)
-      }
-    }
   }
 }
 

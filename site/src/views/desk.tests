@@ -5,6 +5,8 @@ import ../readings { key_dates, ready }
 
 with test_tabs
 
+type Step = enter | reload | close_and_open | try_sample_and_undo
+
 test "the joining date decides who is back from leave" {
   tab = open_office()
   tab.type("Joining date", "2027-03-21")
@@ -133,8 +135,6 @@ test "a request that a sample has replaced can be brought back" {
   tab.click("Undo")
   expect tab.texts(css("h1")) == ["Able Seafarer for MT Maya"]
 }
-
-type Step = enter | reload | close_and_open | try_sample_and_undo
 
 test "each tab keeps the request that was entered in it" {
   set_time_limit(120s)

@@ -14,6 +14,17 @@ fn checks(tab: BrowserTab) -> List<Text> { tab.texts(css("#documents .badge")) }
 
 fn check_of(tab: BrowserTab, paper: Paper) -> Text { checks(tab)[Int(paper)] }
 
+// His medical runs through June 1, 2027, and is all that keeps him from being ready.
+fn only_cy() -> List<Seafarer> {
+  [engineer("Cy Lim", [two_years], [(:medical, "2027-06-01")])]
+}
+
+fn save_medical(tab: BrowserTab, expires: Str) {
+  tab.click("Update Medical certificate")
+  tab.type("Valid through", expires)
+  tab.click("Save")
+}
+
 test "each document is held against the day that this person would need" {
   tab = open_office()
   open_documents(tab, "Fe Tan")
@@ -142,17 +153,6 @@ test "a stray click outside the form keeps the date that was typed" {
   tab.pointer_down()
   tab.pointer_up()
   expect tab.is_visible("Issued today") and tab.value("Valid through") == "2029-01-01"
-}
-
-// His medical runs through June 1, 2027, and is all that keeps him from being ready.
-fn only_cy() -> List<Seafarer> {
-  [engineer("Cy Lim", [two_years], [(:medical, "2027-06-01")])]
-}
-
-fn save_medical(tab: BrowserTab, expires: Str) {
-  tab.click("Update Medical certificate")
-  tab.type("Valid through", expires)
-  tab.click("Save")
 }
 
 test "a medical with a mistyped year is questioned, and filed only on Save anyway" {

@@ -8,6 +8,38 @@ import ../rules/examples { day, engineer, service, today }
 
 with test_tabs
 
+const plot = ".outlook .plot"
+
+// The middle of a date's column, in pixels from the plot's left edge.
+fn middle_of(tab: BrowserTab, date: Str) -> F64 {
+  (F64(day(date) - today) + 0.5) * tab.bounding_box(css(plot)).width / 84.0
+}
+
+// Fe is at sea on March 22, and back from leave on April 26.
+fn open_phone() -> BrowserTab {
+  voyages = [two_years, service("2026-09-01", "2027-04-15", leave_days: 10, id: 2)]
+  tab = open_office(four_engineers() + [engineer("Fe", voyages, id: 5)])
+  tab.resize(390, 800)
+  tab
+}
+
+fn swipe_up(tab: BrowserTab, askew: F64) {
+  (x, top) = (middle_of(tab, "2027-05-10"), tab.bounding_box(css(plot)).y)
+  tab.finger_down(css(plot), x, 30.0)
+  tab.finger_move(css(plot), x + askew, -170.0)
+  tab.finger_up()
+  expect tab.bounding_box(css(plot)).y < top
+}
+
+// The shortlist as it shows, and as it's copied.
+fn shortlist(tab: BrowserTab) -> (List<Text>, Text?) {
+  tab.press_in(css(".results > header button"), "enter")
+  (tab.texts(css(".key-dates, .berth-bar, .group")), tab.copied())
+}
+
+// The ways in which the mark comes to return to the joining date.
+type Return = moved | opened | left_and_back | released
+
 test "moving the slider moves the joining date, and the shortlist with it" {
   tab = open_office()
   expect columns_line(tab) == "Mar 22, 2027: 2 ready, and 1 more could renew in time"
@@ -33,29 +65,6 @@ test "a column's parts are as tall as their share of the tallest" {
   expect tab.attribute(css(".chosen .ready"), "style") is some(style) and style.contains("33%")
   expect tab.attribute(css(".chosen .after-renewal"), "style") is some(more)
     and more.contains("16%")
-}
-
-const plot = ".outlook .plot"
-
-// The middle of a date's column, in pixels from the plot's left edge.
-fn middle_of(tab: BrowserTab, date: Str) -> F64 {
-  (F64(day(date) - today) + 0.5) * tab.bounding_box(css(plot)).width / 84.0
-}
-
-// Fe is at sea on March 22, and back from leave on April 26.
-fn open_phone() -> BrowserTab {
-  voyages = [two_years, service("2026-09-01", "2027-04-15", leave_days: 10, id: 2)]
-  tab = open_office(four_engineers() + [engineer("Fe", voyages, id: 5)])
-  tab.resize(390, 800)
-  tab
-}
-
-fn swipe_up(tab: BrowserTab, askew: F64) {
-  (x, top) = (middle_of(tab, "2027-05-10"), tab.bounding_box(css(plot)).y)
-  tab.finger_down(css(plot), x, 30.0)
-  tab.finger_move(css(plot), x + askew, -170.0)
-  tab.finger_up()
-  expect tab.bounding_box(css(plot)).y < top
 }
 
 test "a swipe up from a column scrolls the page, and leaves the joining date" {
@@ -119,12 +128,6 @@ test "the mouse chooses as it goes, up to the last column, and the keys go on fr
   expect joins(tab) == "May 22, 2027"
 }
 
-// The shortlist as it shows, and as it's copied.
-fn shortlist(tab: BrowserTab) -> (List<Text>, Text?) {
-  tab.press_in(css(".results > header button"), "enter")
-  (tab.texts(css(".key-dates, .berth-bar, .group")), tab.copied())
-}
-
 test "a booked berth's columns show what a move would give, and leave its shortlist alone" {
   tab = luzon_with("Ana")
   before = shortlist(tab)
@@ -178,8 +181,6 @@ test "the line says if the berth's person would need a renewal" {
   expect columns_line(tab)
     == "Mar 23, 2027: 1 ready, and 2 more could renew in time. Ana could renew in time."
 }
-
-type Return = moved | opened | left_and_back | released
 
 test "the mark returns to the joining date" {
   tab = luzon_with("Ana")

@@ -7,6 +7,24 @@ import ../rules/trade { Rank }
 
 with test_tabs
 
+// Ana has 1 day on oil tankers, 2 on chemical tankers, 4 on gas carriers, and so on up to 32.
+fn open_with_every_type() -> BrowserTab {
+  tab = open_office([
+    engineer("Ana", [
+      service("2026-01-01", "2026-01-01", vessel_type: :oil_tanker, id: 1),
+      service("2026-02-01", "2026-02-02", vessel_type: :chemical_tanker, id: 2),
+      service("2026-03-01", "2026-03-04", vessel_type: :gas_carrier, id: 3),
+      service("2026-04-01", "2026-04-08", vessel_type: :bulk_carrier, id: 4),
+      service("2026-05-01", "2026-05-16", vessel_type: :container_ship, id: 5),
+      service("2026-06-01", "2026-07-02", vessel_type: :car_carrier, id: 6),
+    ]),
+  ])
+
+  for minimum in ["In rank", "On type", "In rank on type"] { tab.type(minimum, "0") }
+  tab.click("Remove: Chemical tanker")
+  tab
+}
+
 test "each rank can be asked for, and finds its own people" {
   ranks = [
     (Rank.master, "Master"),
@@ -69,24 +87,6 @@ test "each document can be required, and then has to last" {
     required.push("Short {label}")
     expect after_renewal(tab).sorted() == required.sorted()
   }
-}
-
-// Ana has 1 day on oil tankers, 2 on chemical tankers, 4 on gas carriers, and so on up to 32.
-fn open_with_every_type() -> BrowserTab {
-  tab = open_office([
-    engineer("Ana", [
-      service("2026-01-01", "2026-01-01", vessel_type: :oil_tanker, id: 1),
-      service("2026-02-01", "2026-02-02", vessel_type: :chemical_tanker, id: 2),
-      service("2026-03-01", "2026-03-04", vessel_type: :gas_carrier, id: 3),
-      service("2026-04-01", "2026-04-08", vessel_type: :bulk_carrier, id: 4),
-      service("2026-05-01", "2026-05-16", vessel_type: :container_ship, id: 5),
-      service("2026-06-01", "2026-07-02", vessel_type: :car_carrier, id: 6),
-    ]),
-  ])
-
-  for minimum in ["In rank", "On type", "In rank on type"] { tab.type(minimum, "0") }
-  tab.click("Remove: Chemical tanker")
-  tab
 }
 
 test "each ship type counts its own days" {

@@ -8,6 +8,13 @@ import ../rules/examples { day }
 
 with test_tabs
 
+fn set_leave(tab: BrowserTab, days: Str) {
+  open_records(tab, "Ben")
+  tab.click("Edit MT Example, Feb 1, 2027")
+  tab.type("Days of leave promised", days)
+  for control in ["Save", "Close"] { tab.press_in(control, "enter") }
+}
+
 test "an open berth says how many are ready, without those who are booked for its twin" {
   tab = open_office(four_engineers())
   keep_berth(tab)
@@ -64,13 +71,6 @@ test "a medical that lasts the booked voyage leaves it booked" {
   var ana = four_engineers()[0]
   ana.papers[:medical] = day("2028-06-01")
   expect statuses(luzon_with("Ana", [ana])) == ["Booked"]
-}
-
-fn set_leave(tab: BrowserTab, days: Str) {
-  open_records(tab, "Ben")
-  tab.click("Edit MT Example, Feb 1, 2027")
-  tab.type("Days of leave promised", days)
-  for control in ["Save", "Close"] { tab.press_in(control, "enter") }
 }
 
 test "longer leave saves as usual and puts the berth at risk, which still holds its days" {

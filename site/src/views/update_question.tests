@@ -31,6 +31,25 @@ fn overtaken() -> (BrowserTab, BrowserTab) {
   (first, second)
 }
 
+// The fields that the model's officer changes.
+data Terms { is_later: Bool = false, has_more_margin: Bool = false }
+
+fn saved_terms(tab: BrowserTab) -> Terms {
+  vacancy = saved_directory(tab).berths.all[0].vacancy
+  Terms { is_later: vacancy.joining == day("2027-03-29"), has_more_margin: vacancy.margin == 6 }
+}
+
+fn enter(tab: BrowserTab, terms: Terms) {
+  tab.type("Joining date", if terms.is_later { "2027-03-29" } else { "2027-03-22" })
+  tab.type(margin, if terms.has_more_margin { "6 months" } else { "3 months" })
+}
+
+// `left` is what the berth asked for when this tab's request was last the berth's.
+data ModelTab { tab: BrowserTab, request: Terms = Terms {}, left: Terms = Terms {} }
+
+// Only the first three can be taken while the request is the berth's.
+type Step = change_date | change_margin | reload | update_or_go_back | update_anyway | back
+
 test "an update asks before it undoes another tab's, and going back changes nothing" {
   (tab, _) = overtaken()
   if each(false, true) { tab.reload() }
@@ -195,25 +214,6 @@ test "the longest question fits a small phone, and a double click doesn't answer
   tab.click("Update anyway")
   expect listed(tab, :ship) == ["MV Cape Bolinao"]
 }
-
-// The fields that the model's officer changes.
-data Terms { is_later: Bool = false, has_more_margin: Bool = false }
-
-fn saved_terms(tab: BrowserTab) -> Terms {
-  vacancy = saved_directory(tab).berths.all[0].vacancy
-  Terms { is_later: vacancy.joining == day("2027-03-29"), has_more_margin: vacancy.margin == 6 }
-}
-
-fn enter(tab: BrowserTab, terms: Terms) {
-  tab.type("Joining date", if terms.is_later { "2027-03-29" } else { "2027-03-22" })
-  tab.type(margin, if terms.has_more_margin { "6 months" } else { "3 months" })
-}
-
-// `left` is what the berth asked for when this tab's request was last the berth's.
-data ModelTab { tab: BrowserTab, request: Terms = Terms {}, left: Terms = Terms {} }
-
-// Only the first three can be taken while the request is the berth's.
-type Step = change_date | change_margin | reload | update_or_go_back | update_anyway | back
 
 test "whatever two tabs do, an update asks exactly when it would replace what it shouldn't" {
   set_time_limit(120s)
