@@ -2,8 +2,8 @@ import json
 import test_tabs { BrowserTab, css, open_tab, role, wait }
 import ../office {
   berths_tab, days_later, four_engineers, listed, luzon, luzon_with, move_date, move_luzon,
-  open_berth, open_documents, open_office, open_records, saved_crew, saved_directory, saved_text,
-  small_crew, store_text,
+  open_berth, open_documents, open_office, saved_crew, saved_directory, saved_text, small_crew,
+  store_text,
 }
 import ../readings { roster_cells }
 import ../rules/examples { day }

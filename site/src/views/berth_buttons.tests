@@ -1,9 +1,9 @@
 import test_tabs { BrowserTab, css, open_tab, role, wait }
 import ../office {
-  choose_column, days_later, enter_request, four_engineers, keep_berth, listed, luzon, open_berth,
-  open_office, saved_crew,
+  choose_column, days_later, enter_request, four_engineers, keep_berth, listed, luzon, luzon_with,
+  open_berth, open_office, saved_crew,
 }
-import ../readings { away, columns_line, marked_booked, offered, ready, verdict }
+import ../readings { away, columns_line, marked_booked, offered, ready, statuses, verdict }
 import ../rules/examples { day, service }
 
 with test_tabs
@@ -168,4 +168,15 @@ test "the longest contract is signed on with no question" {
   keep_berth(tab, joining: "2027-03-01")
   for control in ["Book Ana", "Sign on Ana for MT Luzon Star"] { tab.click(control) }
   expect saved_crew(tab)[0].services[1].signed_off == day("2028-03-01")
+}
+
+test "someone can be signed on for a berth that's at risk" {
+  tab = days_later(luzon_with("Cy"), 21)
+  expect statuses(tab)
+    == ["At risk Medical certificate expires Jun 1, 2027, and can't be renewed in time."]
+  tab.press_in("Sign on Cy for MT Luzon Star", "enter")
+  expect away(tab) == ["Cy"]
+  expect tab.texts(css("#away .story p"))[0]
+    == "Aboard through Dec 22, then on leave through Feb 20, 2028."
+  expect listed(tab, :ship).is_empty()
 }

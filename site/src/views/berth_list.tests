@@ -1,7 +1,9 @@
 import test_tabs { css, open_tab, role }
 import ../office {
-  enter_request, four_engineers, keep_berth, listed, open_berth, open_office, store_text,
+  berths_tab, days_later, enter_request, four_engineers, keep_berth, listed, luzon_with, move_date,
+  open_berth, open_office, store_text,
 }
+import ../readings { statuses, verdict }
 
 with test_tabs
 
@@ -82,4 +84,18 @@ test "a name in the list opens that person's file against that row's berth, and 
   ]
   tab.press("escape")
   expect tab.is_focused(name)
+}
+
+test "a file from an overdue berth's row has no verdict, until the berth is moved to today" {
+  tab = days_later(luzon_with("Ana"), 24)
+  enter_request(tab, "MT Visayas", "2027-04-05")
+  tab.click(css(berths_tab))
+  tab.press_in("Ana", "enter")
+  expect tab.has_text(css("dialog hgroup p"), "Booked for MT Luzon Star, Mar 22, 2027")
+  expect verdict(tab).is_empty()
+  tab.press("escape")
+  move_date(tab, "2027-03-25")
+  expect statuses(tab) == ["Booked"] and tab.is_visible("Sign on Ana for MT Luzon Star")
+  tab.press_in("Ana", "enter")
+  expect verdict(tab) == ["Ready to join. Earliest date: Mar 25, 2027. Just in time."]
 }

@@ -1,7 +1,7 @@
 import random
 import test_tabs { css, open_tab, role, wait }
-import ../office { open_office }
-import ../readings { key_dates, ready }
+import ../office { berths_tab, keep_berth, listed, luzon_with, move_date, open_office }
+import ../readings { key_dates, ready, request_differs }
 
 with test_tabs
 
@@ -164,4 +164,26 @@ test "each tab keeps the request that was entered in it" {
 
     expect tabs.map(it => it.value("Ship")) == ships
   }
+}
+
+test "an update of the berth doesn't make a tab's request the one that was last changed" {
+  first = open_office([])
+  keep_berth(first)
+  (second, third) = (open_tab("/"), open_tab("/"))
+  for tab in [first, second] { tab.type("Contract", "8 months") }
+  third.type("Ship", "MT Maya")
+  second.click("Update the berth")
+  expect not request_differs(first)
+  expect open_tab("/").value("Ship") == "MT Maya"
+}
+
+test "a new tab starts with the note of this tab's move, and so isn't asked about it" {
+  first = luzon_with("Ana")
+  first.type("Contract", "3 months")
+  first.click(css(berths_tab))
+  move_date(first, "2027-03-29")
+  first.press_in("Release Ana from MT Luzon Star", "enter")
+  second = open_tab("/")
+  second.click("Update the berth")
+  expect listed(second, :contract) == ["Mar 22, 2027 to Jun 22, 2027"]
 }

@@ -180,21 +180,30 @@ test "the first day past a document's own term is questioned, and the last day i
   tab = open_office()
   open_documents(tab, "Cy Lim")
   for (label, last, too_late) in [
-    ("Medical certificate", "2029-02-27", "2029-02-28"),
     ("Passport", "2037-02-25", "2037-02-26"),
+    ("Seaman's book", "2037-02-25", "2037-02-26"),
+    ("Certificate of competency", "2032-02-27", "2032-02-28"),
+    ("Basic safety training", "2032-02-27", "2032-02-28"),
+    ("Medical certificate", "2029-02-27", "2029-02-28"),
+    ("Oil tanker endorsement", "2032-02-27", "2032-02-28"),
+    ("Chemical tanker endorsement", "2032-02-27", "2032-02-28"),
+    ("Gas tanker endorsement", "2032-02-27", "2032-02-28"),
+    ("US crew visa", "2032-02-27", "2032-02-28"),
   ] {
     tab.click("Update {label}")
     tab.type("Valid through", too_late)
     tab.click("Save")
     expect tab.is_visible("Is this date right?")
     tab.click("Go back")
-    tab.type("Valid through", last)
+    tab.click("Issued today")
+    expect tab.value("Valid through") == last
     tab.click("Save")
     expect not tab.is_visible("Issued today")
   }
 
   expect expiry_of(tab, :passport) == "Feb 25, 2037"
   expect expiry_of(tab, :medical) == "Feb 27, 2029"
+  expect expiry_of(tab, :us_visa) == "Feb 27, 2032"
 }
 
 test "a second Enter goes back from the question, and going back saves nothing at all" {

@@ -1,4 +1,4 @@
-import test_tabs { BrowserTab, css }
+import test_tabs { BrowserTab, css, role }
 import ../office {
   choose_column, four_engineers, keep_berth, luzon_with, move_date, move_luzon, open_berth,
   open_office, two_years,
@@ -223,4 +223,30 @@ test "a request that's dragged across its booked berth's date doesn't stick ther
   for date in ["2027-03-22", "2027-03-10"] { tab.point_at(css(plot), middle_of(tab, date), 30.0) }
   tab.pointer_up()
   expect joins(tab) == "Mar 10, 2027"
+}
+
+test "a key that lands on a booked berth's date gives its own shortlist, and the next moves the mark" {
+  tab = luzon_with("Ana")
+  tab.type("Joining date", "2027-03-23")
+  expect request_differs(tab) and ready(tab) == ["Ben"]
+  expect columns_line(tab) == "Mar 23, 2027: 1 ready, and 1 more could renew in time"
+  tab.press_in("Move the joining date", "left")
+  expect not request_differs(tab) and ready(tab) == ["Ana", "Ben"]
+  expect columns_line(tab).starts_with("Mar 22, 2027: 2 ready")
+  tab.press("left")
+  expect columns_line(tab)
+    == "Mar 21, 2027: 1 ready, and 1 more could renew in time. Ana would be ready."
+  expect tab.value("Joining date") == "2027-03-22" and joins(tab) == "Mar 22, 2027"
+}
+
+test "the mark also returns after a look at another screen, and after a reload" {
+  tab = luzon_with("Ana")
+  choose_column(tab, "2027-04-15")
+  expect columns_line(tab).starts_with("Apr 15, 2027")
+  for screen in ["Directory", "Shortlist"] { tab.click(role(:tab, screen)) }
+  expect columns_line(tab).starts_with("Mar 22, 2027")
+  choose_column(tab, "2027-04-15")
+  expect columns_line(tab).starts_with("Apr 15, 2027")
+  tab.reload()
+  expect columns_line(tab).starts_with("Mar 22, 2027")
 }

@@ -110,3 +110,12 @@ test "a berth is overdue from the day after its joining date, booked or not" {
   expect listed(tab, :status) == List.filled(2, Text("Overdue The joining date was 1 day ago."))
   expect troubled_count(tab) == ["2"]
 }
+
+test "an open berth counts someone whose later booking begins after its contract and leave" {
+  (joining, expected) = each(("2028-02-21", "Open 2 ready"), ("2028-02-20", "Open 1 ready"))
+  tab = open_office(four_engineers())
+  keep_berth(tab)
+  keep_berth(tab, "MT Visayas", joining)
+  tab.click("Book Ana")
+  expect listed(tab, :status) == [expected, "Booked"]
+}

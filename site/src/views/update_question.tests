@@ -260,3 +260,30 @@ test "whatever two tabs do, an update asks exactly when it would replace what it
 
   expect questions > 0
 }
+
+test "a berth that another tab has changed and changed back is updated with no question" {
+  (first, second) = overtaken()
+  second.type(margin, "3 months")
+  update(second)
+  expect saved_terms(second) == Terms {}
+  update(first)
+  expect not is_asking(first) and saved_terms(first) == Terms { is_later: true }
+  expect saved_directory(first).berths.all[0].vacancy.margin == 3
+}
+
+test "a request that Undo brings back is asked about, if this tab has updated the berth since" {
+  tab = open_office(four_engineers())
+  keep_berth(tab)
+  tab.type("Contract", "8 months")
+  tab.press_in("Back to the berth", "enter")
+  tab.type(margin, "6 months")
+  update(tab)
+  expect not is_asking(tab) and saved_terms(tab) == Terms { has_more_margin: true }
+  tab.press_in("Undo", "enter")
+  update(tab)
+  expect is_asking(tab)
+  expect changes(tab) == [
+    "Contract: from 9 months to 8 months",
+    "Margin after the contract: from 6 months to 3 months",
+  ]
+}
