@@ -9,6 +9,8 @@ import ./renewals { could_join, earliest_day }
 import ./seafarer { Seafarer }
 import ./vacancy { Vacancy }
 
+part proofs/berths
+
 // Ids go up in the order that berths are kept.
 pub data Berth { key id: Int, vacancy: Vacancy, seafarer_id: Int? = none }
 
@@ -109,36 +111,6 @@ pub fn as_judged(seafarer: Seafarer, vacancy: Vacancy, opened: read Berth?) -> S
   berth = opened else return seafarer
   if not berth.vacancy.is_same_as(vacancy) { return seafarer }
   Seafarer { ..seafarer, bookings: seafarer.bookings.filter(it => it.berth_id != berth.id) }
-}
-
-pub proof fn bookings_add_no_sea_time(
-  berths: Berths,
-  seafarer: Seafarer,
-  vacancy: Vacancy,
-  opened: Berth?,
-  today: RecordedDay,
-  measure: Measure,
-) {
-  spec judged = as_judged(berths.with_bookings(seafarer), vacancy, opened)
-  claim sea_days(judged, vacancy, today, measure) == sea_days(seafarer, vacancy, today, measure)
-}
-
-// From the saved berths to a row: neither "ready" nor an earliest date takes a day that's held for
-// any berth but the one that was opened.
-pub proof fn other_berths_are_respected(
-  berths: Berths,
-  other: Berth,
-  seafarer: Seafarer,
-  vacancy: Vacancy,
-  opened: Berth?,
-  today: RecordedDay,
-) {
-  require berths.all.has(other) and other.seafarer_id == seafarer.id and opened?.id != other.id
-
-  spec judged = as_judged(berths.with_bookings(seafarer), vacancy, opened)
-  claim standing(judged, vacancy, today) != :ready
-    or not other.booking().clashes_with(vacancy, vacancy.joining)
-  claim not other.booking().clashes_with(vacancy, earliest_day(judged, vacancy, today))
 }
 
 // They're ready, or could join on the day after renewing.
@@ -291,54 +263,6 @@ pub fn Berths.move(edit self, seen: Berth, joining: RecordedDay) fails Refusal {
   }
 
   @all[at] = moved
-}
-
-// A column judges someone before the move, by their bookings as they are. They'd stand just the
-// same on the berth's shortlist once the move was saved.
-pub proof fn a_column_foretells_the_move(
-  before: Berths,
-  after: Berths,
-  seen: Berth,
-  vacancy: Vacancy,
-  joining: RecordedDay,
-  seafarer: Seafarer,
-  today: RecordedDay,
-) {
-  require before.all.has(seen) and seen.vacancy.is_same_as(vacancy)
-  require replaces(after.all, before.all, seen.moved_to(joining))
-
-  spec asked = Vacancy { ..vacancy, joining }
-  spec foretold = as_judged(before.with_bookings(seafarer), asked, seen.moved_to(joining))
-  spec found = as_judged(after.with_bookings(seafarer), asked, seen.moved_to(joining))
-  claim standing(foretold, asked, today) == standing(found, asked, today)
-  claim could_join(foretold, asked, today, joining) == could_join(found, asked, today, joining)
-
-  // The two differ only in the moved berth's own booking, which neither counts.
-  prove seen.moved_to(joining).vacancy.is_same_as(asked)
-  prove every booking: Booking {
-    foretold.bookings.has(booking) == found.bookings.has(booking)
-  }
-
-  prove foretold.is_unbooked_for(asked, joining) == found.is_unbooked_for(asked, joining)
-}
-
-// Where another booking would refuse the move, a column doesn't count the berth's person.
-pub proof fn a_refused_move_is_not_counted(
-  berths: Berths,
-  seen: Berth,
-  other: Berth,
-  vacancy: Vacancy,
-  joining: RecordedDay,
-  seafarer: Seafarer,
-  today: RecordedDay,
-) {
-  require seen.seafarer_id == seafarer.id and seen.vacancy.is_same_as(vacancy)
-  require berths.all.has(other) and other.id != seen.id
-  require not can_both_stand(other, seen.moved_to(joining))
-
-  spec asked = Vacancy { ..vacancy, joining }
-  spec judged = as_judged(berths.with_bookings(seafarer), asked, seen.moved_to(joining))
-  claim standing(judged, asked, today) is :away | :unqualified
 }
 
 pub fn Berth.can_sign_on(self, today: RecordedDay) -> Bool {
