@@ -6,8 +6,8 @@ import widgets/dialog { ConfirmDialog }
 import widgets/tabs { Tabs }
 import widgets/toasts { ToastList }
 import widgets/tooltips { Tooltips }
+import ./rules/berth { Berth }
 import ./rules/berth_status { status }
-import ./rules/berths { Berth }
 import ./rules/calendar { RecordedDay }
 import ./rules/vacancy { Vacancy }
 import ./state/directory

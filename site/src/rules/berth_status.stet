@@ -1,6 +1,7 @@
 // How a berth stands today. Nothing here is saved, so it follows the files and the calendar.
-import ./berths { Berth, as_judged }
+import ./berth { Berth }
 import ./calendar { Day, RecordedDay }
+import ./judging { as_judged }
 import ./readiness { is_free_to_join, meets_request, papers_last, standing }
 import ./renewals { could_join }
 import ./seafarer { Seafarer, is_free }

@@ -1,48 +1,17 @@
 // The berths that the officer has kept, and who's booked to each.
 import json { Json }
+import ./berth { Berth, can_both_stand }
 import ./booking { Booking, booked_leave }
 import ./calendar { RecordedDay, last_recorded_day }
 import ./experience { Measure, sea_days }
+import ./judging { as_judged, can_book }
 import ./logbook { Service }
-import ./readiness { is_qualified, standing }
+import ./readiness { standing }
 import ./renewals { could_join, earliest_day }
 import ./seafarer { Seafarer }
 import ./vacancy { Vacancy }
 
 part proofs/berths
-
-// Ids go up in the order that berths are kept.
-pub data Berth { key id: Int, vacancy: Vacancy, seafarer_id: Int? = none }
-
-pub fn Berth.booking(self) -> Booking {
-  claim every day: Int {
-    result.holds(day) == (@vacancy.joining <= day <= @vacancy.contract_end(@vacancy.joining) + 60)
-  }
-
-  Booking {
-    berth_id: @id,
-    ship: @vacancy.ship.trim(),
-    joining: @vacancy.joining,
-    contract_end: @vacancy.contract_end(@vacancy.joining),
-  }
-}
-
-// One person can't have both, unless one's contract and leave are over before the other's begin.
-fn can_both_stand(a: Berth, b: Berth) -> Bool {
-  claim result
-    == (a.seafarer_id is none
-      or a.seafarer_id != b.seafarer_id
-      or every day: Int { not (a.booking().holds(day) and b.booking().holds(day)) })
-
-  // If they share any day, they share the later joining date.
-  spec later = max(a.vacancy.joining, b.vacancy.joining)
-  prove a.booking().holds(later) == (later <= a.booking().last_day())
-  prove b.booking().holds(later) == (later <= b.booking().last_day())
-  a.seafarer_id is none
-    or a.seafarer_id != b.seafarer_id
-    or a.booking().last_day() < b.vacancy.joining
-    or b.booking().last_day() < a.vacancy.joining
-}
 
 pub type Berths { pub readonly all: List<Berth> = [] }
   // No berth is there twice, so none has two people, and nobody's bookings share a day.
@@ -94,34 +63,6 @@ pub fn Berths.with_bookings(self, seafarer: Seafarer) -> Seafarer {
 
   bookings = @all.filter(it => it.seafarer_id == seafarer.id).map(it => it.booking())
   Seafarer { ..seafarer, bookings }
-}
-
-// Someone as the shortlist for `vacancy` judges them. Every booking counts, except that of the
-// berth that was `opened`, for as long as the request is still just that berth's.
-pub fn as_judged(seafarer: Seafarer, vacancy: Vacancy, opened: read Berth?) -> Seafarer {
-  claim identical(result, Seafarer { ..seafarer, bookings: result.bookings })
-  claim every booking: Booking {
-    result.bookings.has(booking)
-      == (seafarer.bookings.has(booking)
-        and not (opened is some(berth)
-          and berth.id == booking.berth_id
-          and berth.vacancy.is_same_as(vacancy)))
-  }
-
-  berth = opened else return seafarer
-  if not berth.vacancy.is_same_as(vacancy) { return seafarer }
-  Seafarer { ..seafarer, bookings: seafarer.bookings.filter(it => it.berth_id != berth.id) }
-}
-
-// They're ready, or could join on the day after renewing.
-pub fn can_book(seafarer: Seafarer, vacancy: Vacancy, today: RecordedDay) -> Bool {
-  claim result == match standing(seafarer, vacancy, today) {
-    :ready => today <= vacancy.joining
-    :after_renewal => could_join(seafarer, vacancy, today, vacancy.joining)
-    :away | :unqualified => false
-  }
-
-  is_qualified(seafarer, vacancy, today) and could_join(seafarer, vacancy, today, vacancy.joining)
 }
 
 // Returns the new berth's id, which is `least_id` unless that wouldn't put it last.
@@ -234,14 +175,6 @@ pub fn Berths.release(edit self, seen: Berth) fails Refusal {
   @all[at].seafarer_id = none
 }
 
-pub fn Berth.moved_to(self, joining: RecordedDay) -> Berth {
-  claim result.vacancy.joining == joining
-  claim (result.id, result.seafarer_id) == (@id, @seafarer_id)
-  claim identical(Vacancy { ..result.vacancy, joining: @vacancy.joining }, @vacancy)
-
-  Berth { ..self, vacancy: Vacancy { ..@vacancy, joining } }
-}
-
 // The ship comes when it comes, so its person's file has no say, and the status shows any trouble.
 // But nobody can be promised to two ships for one day.
 pub fn Berths.move(edit self, seen: Berth, joining: RecordedDay) fails Refusal {
@@ -263,10 +196,6 @@ pub fn Berths.move(edit self, seen: Berth, joining: RecordedDay) fails Refusal {
   }
 
   @all[at] = moved
-}
-
-pub fn Berth.can_sign_on(self, today: RecordedDay) -> Bool {
-  @seafarer_id is not none and @vacancy.joining <= today
 }
 
 // Removes the berth, and returns the record to file in its place.

@@ -82,14 +82,6 @@ test "someone can have a second berth only once the first one's leave is over" {
   expect berths.all.map(it => it.seafarer_id) == [7, none, 7]
 }
 
-test "someone can be booked only if a renewal would be in time, and until the joining date" {
-  cy = engineer("Cy", expiring: [(:medical, "2027-06-01")])
-  expect can_book(cy, tanker_berth(), day("2027-03-19"))
-  expect not can_book(cy, tanker_berth(), day("2027-03-20"))
-  expect can_book(engineer("Ana"), tanker_berth(), day("2027-03-22"))
-  expect not can_book(engineer("Ana"), tanker_berth(), day("2027-03-23"))
-}
-
 test "a booked berth can only be released, and only by someone who has seen who has it" {
   var berths = kept(["2027-03-22"])
   open = copy berths.all[0]

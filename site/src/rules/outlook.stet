@@ -1,6 +1,7 @@
 // How many people there would be to choose from, if the joining date moved.
-import ./berths { Berth, as_judged }
+import ./berth { Berth }
 import ./calendar { RecordedDay, last_recorded_day }
+import ./judging { as_judged }
 import ./readiness { availability, is_qualified, standing }
 import ./renewals { could_join }
 import ./seafarer { Seafarer }

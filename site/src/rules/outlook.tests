@@ -1,7 +1,8 @@
 import ../sample/requests { sample_requests }
 import ../sample/sample_crew { sample_crew }
-import ./berths { Berths, can_book }
+import ./berths { Berths }
 import ./examples { day, engineer, tanker_berth, today }
+import ./judging { can_book }
 import ./shortlist { shortlist }
 
 type Offset = Int where 0 <= it < 100
@@ -53,6 +54,7 @@ test "a booked berth's column has the counts that really moving there gives" (
     vacancy = Vacancy { ..tanker_berth(), joining: date }
     id = berths.keep(vacancy, 1)
     taker = if can_book(berths.with_bookings(ana), vacancy, today) { ana } else { people[1] }
+
     berths.book(Berth { id, vacancy }, taker, today)
   }
 

@@ -3,7 +3,8 @@ import json { Json }
 import locale
 import storage
 import widgets/toasts
-import ../rules/berths { Berth, Berths, Refusal, Update, is_record_of, removes, replaces }
+import ../rules/berth { Berth }
+import ../rules/berths { Berths, Refusal, Update, is_record_of, removes, replaces }
 import ../rules/calendar { RecordedDay, last_recorded_day, recorded_day }
 import ../rules/logbook { Service }
 import ../rules/seafarer { Objection, Seafarer }

@@ -1,5 +1,5 @@
 // Which berth's date is being moved, and where the focus goes afterward.
-import ../rules/berths { Berth }
+import ../rules/berth { Berth }
 import ./opened
 
 // It's kept as it was when the move began, so that whatever another tab does meanwhile is noticed.

@@ -1,7 +1,8 @@
 // What the request has to do with a berth, under the shortlist's heading.
 import icons { Icon }
 import widgets/toasts
-import ../rules/berths { Berth, Update }
+import ../rules/berth { Berth }
+import ../rules/berths { Update }
 import ../rules/vacancy { Vacancy }
 import ../state/directory
 import ../state/opened

@@ -1,7 +1,8 @@
 // What can be done to a berth, from its shortlist or from the list. Most buttons go once they have
 // done their job, so the focus then moves to the person's name or the screen's heading.
 import widgets/toasts
-import ../rules/berths { Berth, Refusal }
+import ../rules/berth { Berth }
+import ../rules/berths { Refusal }
 import ../rules/seafarer { Seafarer }
 import ../rules/vacancy { Vacancy }
 import ../state/directory

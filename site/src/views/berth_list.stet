@@ -1,7 +1,7 @@
 // The berths that have been kept, soonest first.
 import fields { Fields }
 import extra/data_table { Table, actions_column, column }
-import ../rules/berths { Berth }
+import ../rules/berth { Berth }
 import ../state/directory
 import ../state/opened
 import ./berth_buttons { BerthButtons }

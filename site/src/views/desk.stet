@@ -3,7 +3,7 @@ import icons { Icon }
 import json { Json }
 import storage
 import widgets/toasts
-import ../rules/berths { Berth }
+import ../rules/berth { Berth }
 import ../rules/calendar { RecordedDay, date_of }
 import ../rules/request { Problem, Request }
 import ../rules/vacancy { Vacancy }

@@ -2,7 +2,7 @@
 import time
 import widgets/dialog { AlertDialog }
 import widgets/toasts
-import ../rules/berths { Berth }
+import ../rules/berth { Berth }
 import ../rules/calendar { RecordedDay, date_of }
 import ../rules/request { joining_day }
 import ../state/directory

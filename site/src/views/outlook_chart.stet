@@ -1,7 +1,7 @@
 // A column for each possible joining date, under a slider that moves the date. On a booked berth's
 // own shortlist, it moves only the mark, to show what moving the berth would give.
+import ../rules/berth { Berth }
 import ../rules/berth_status { status }
-import ../rules/berths { Berth }
 import ../rules/calendar { RecordedDay, date_of }
 import ../rules/outlook { Prospect, outlook, own_booked_berth }
 import ../rules/vacancy { Vacancy }

@@ -1,8 +1,9 @@
 // The shortlist for one vacancy.
 import avatar { Avatar }
 import icons { Icon }
-import ../rules/berths { Berth, as_judged, can_book }
+import ../rules/berth { Berth }
 import ../rules/calendar { RecordedDay }
+import ../rules/judging { as_judged, can_book }
 import ../rules/seafarer { Seafarer }
 import ../rules/shortlist { Candidate, shortlist }
 import ../rules/vacancy { Vacancy }
@@ -18,6 +19,7 @@ import ./wording
 // `berth` is the one that was opened, which the request may since have left.
 pub view Results(vacancy: Vacancy, berth: Berth?, children: view(), on.move: RecordedDay) {
   live own: Berth? = if berth is some(it) and it.vacancy.is_same_as(vacancy) { it } else { none }
+
   live found =
     shortlist(directory.crew.map(it => as_judged(it, vacancy, berth)), vacancy, directory.today)
 

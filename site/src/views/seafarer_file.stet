@@ -3,7 +3,8 @@ import avatar { Avatar }
 import icons { Icon }
 import widgets/dialog { Sheet }
 import widgets/tabs { Tabs }
-import ../rules/berths { Berth, as_judged }
+import ../rules/berth { Berth }
+import ../rules/judging { as_judged }
 import ../rules/readiness { standing }
 import ../rules/seafarer { Seafarer }
 import ../rules/vacancy { Vacancy }
@@ -26,6 +27,7 @@ pub view SeafarerFile(seafarer: Seafarer, vacancy: Vacancy?, opened_berth: Berth
   live berth = if vacancy?.rank == seafarer.rank { vacancy } else { none }
 
   live judged = if @berth is some(it) { as_judged(seafarer, it, opened_berth) } else { seafarer }
+
   live commitments = wording.commitments(seafarer, directory.today, :officer)
 
   // The file opens at what the officer most likely came for.

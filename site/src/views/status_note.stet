@@ -1,6 +1,6 @@
 // A berth's status, and what lies behind it.
+import ../rules/berth { Berth }
 import ../rules/berth_status { Status, holder, ready_count, status }
-import ../rules/berths { Berth }
 import ../rules/calendar { RecordedDay }
 import ../rules/seafarer { Seafarer }
 import ../state/directory

@@ -1,0 +1,36 @@
+// How a shortlist judges a person: which of their bookings count, and whether they can be booked.
+import ./berth { Berth }
+import ./booking { Booking }
+import ./calendar { RecordedDay }
+import ./readiness { is_qualified, standing }
+import ./renewals { could_join }
+import ./seafarer { Seafarer }
+import ./vacancy { Vacancy }
+
+// Someone as the shortlist for `vacancy` judges them. Every booking counts, except that of the
+// berth that was `opened`, for as long as the request is still just that berth's.
+pub fn as_judged(seafarer: Seafarer, vacancy: Vacancy, opened: read Berth?) -> Seafarer {
+  claim identical(result, Seafarer { ..seafarer, bookings: result.bookings })
+  claim every booking: Booking {
+    result.bookings.has(booking)
+      == (seafarer.bookings.has(booking)
+        and not (opened is some(berth)
+          and berth.id == booking.berth_id
+          and berth.vacancy.is_same_as(vacancy)))
+  }
+
+  berth = opened else return seafarer
+  if not berth.vacancy.is_same_as(vacancy) { return seafarer }
+  Seafarer { ..seafarer, bookings: seafarer.bookings.filter(it => it.berth_id != berth.id) }
+}
+
+// They're ready, or could join on the day after renewing.
+pub fn can_book(seafarer: Seafarer, vacancy: Vacancy, today: RecordedDay) -> Bool {
+  claim result == match standing(seafarer, vacancy, today) {
+    :ready => today <= vacancy.joining
+    :after_renewal => could_join(seafarer, vacancy, today, vacancy.joining)
+    :away | :unqualified => false
+  }
+
+  is_qualified(seafarer, vacancy, today) and could_join(seafarer, vacancy, today, vacancy.joining)
+}
