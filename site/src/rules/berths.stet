@@ -30,7 +30,6 @@ pub type Refusal =
   | no_ship
   | gone
   | changed
-  | unconfirmed
   | moved(joining: RecordedDay)
   | taken(seafarer_id: Int)
   | not_booked
@@ -94,16 +93,21 @@ pub fn Update.is_another_berth(self) -> Bool {
   @vacancy.ship.trim() != @seen.vacancy.ship.trim() or @vacancy.rank != @seen.vacancy.rank
 }
 
-pub fn Berths.update(edit self, update: Update, is_confirmed: Bool) fails Refusal {
+// The update is allowed, but the officer has to be asked first.
+pub data Unconfirmed {}
+
+pub fn Berths.update(edit self, update: Update, is_confirmed: Bool) fails Refusal | Unconfirmed {
+  spec is_allowed = old @all.has(update.seen)
+    and update.seen.seafarer_id is none
+    and not update.vacancy.ship.is_blank()
   claim succeeds
-    == (old @all.has(update.seen)
-      and update.seen.seafarer_id is none
-      and not update.vacancy.ship.is_blank()
+    == (is_allowed
       and (is_confirmed
         or (update.last_own is some(left)
           and left.is_same_as(update.seen.vacancy)
           and update.vacancy.ship.trim() == update.seen.vacancy.ship.trim()
           and update.vacancy.rank == update.seen.vacancy.rank)))
+  claim (fails Unconfirmed {}) == (is_allowed and fails)
   claim if succeeds {
     replaces(@all, old @all, Berth { ..update.seen, vacancy: update.vacancy })
   } else {
@@ -124,7 +128,7 @@ pub fn Berths.update(edit self, update: Update, is_confirmed: Bool) fails Refusa
   at = @find_unbooked(update.seen)
   if update.vacancy.ship.is_blank() { fail Refusal.no_ship }
   if not is_confirmed and (update.is_overtaken() or update.is_another_berth()) {
-    fail Refusal.unconfirmed
+    fail Unconfirmed {}
   }
 
   @all[at].vacancy = update.vacancy
@@ -252,17 +256,19 @@ pub spec fn removes(after: [Berth], before: [Berth], berth: Berth) -> Bool {
 // Where the berth is, so long as it's still just what the officer saw.
 fn Berths.find(self, seen: Berth) -> Int fails Refusal {
   at = @all.find_where(it => it.id == seen.id) else fail Refusal.gone
-  if @all[at].seafarer_id != seen.seafarer_id {
-    fail Refusal.taken(@all[at].seafarer_id else fail Refusal.not_booked)
-  }
-
-  joining = @all[at].vacancy.joining
-  if seen.seafarer_id is not none and joining != seen.vacancy.joining {
-    fail Refusal.moved(joining)
-  }
-
-  if @all[at].vacancy != seen.vacancy { fail Refusal.changed }
+  if @all[at] != seen { fail what_happened(seen, @all[at]) }
   at
+}
+
+// What another tab has done to a berth that's no longer as it was seen.
+fn what_happened(seen: Berth, now: Berth) -> Refusal {
+  if now.seafarer_id != seen.seafarer_id {
+    return if now.seafarer_id is some(id) { :taken(id) } else { :not_booked }
+  }
+
+  // A booked berth can't be updated, so a new date is a move, and the officer is told where to.
+  is_moved = now.seafarer_id is not none and now.vacancy.joining != seen.vacancy.joining
+  if is_moved { :moved(now.vacancy.joining) } else { :changed }
 }
 
 fn Berths.find_unbooked(self, seen: Berth) -> Int fails Refusal {

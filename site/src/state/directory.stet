@@ -4,7 +4,7 @@ import locale
 import storage
 import widgets/toasts
 import ../rules/berth { Berth }
-import ../rules/berths { Berths, Refusal, Update, is_record_of, removes, replaces }
+import ../rules/berths { Berths, Refusal, Unconfirmed, Update, is_record_of, removes, replaces }
 import ../rules/calendar { RecordedDay, last_recorded_day, recorded_day }
 import ../rules/logbook { Service }
 import ../rules/seafarer { Objection, Seafarer }
@@ -104,7 +104,7 @@ pub fn keep_berth(vacancy: Vacancy) -> Int fails Refusal {
   @saved.change(it => it.berths.keep(vacancy, id))
 }
 
-pub fn update_berth(update: Update, is_confirmed: Bool) fails Refusal {
+pub fn update_berth(update: Update, is_confirmed: Bool) fails Refusal | Unconfirmed {
   @saved.change(it => it.berths.update(update, is_confirmed))
 }
 

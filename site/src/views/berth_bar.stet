@@ -2,11 +2,12 @@
 import icons { Icon }
 import widgets/toasts
 import ../rules/berth { Berth }
-import ../rules/berths { Update }
+import ../rules/berths { Refusal, Unconfirmed, Update }
 import ../rules/vacancy { Vacancy }
 import ../state/directory
 import ../state/opened
-import ./berth_buttons { BerthButtons, show_refusal }
+import ./berth_buttons { BerthButtons }
+import ./refusals { show_refusal }
 import ./status_note { StatusNote }
 import ./update_question { UpdateQuestion }
 import ./wording
@@ -31,11 +32,10 @@ pub view BerthBar(
   }
 
   fn save(update: Update, is_confirmed: Bool) {
-    directory.update_berth(update, is_confirmed) catch refusal {
-      if refusal is :unconfirmed {
-        @questioned = update
-      } else {
-        show_refusal(refusal, update.seen.vacancy)
+    directory.update_berth(update, is_confirmed) catch failure {
+      match failure {
+        Unconfirmed(_) => @questioned = update
+        Refusal(refusal) => show_refusal(refusal, update.seen.vacancy)
       }
 
       return

@@ -6,7 +6,7 @@ import ../rules/berth { Berth }
 import ../rules/calendar { RecordedDay, date_of }
 import ../rules/request { joining_day }
 import ../state/directory
-import ./berth_buttons { reason, show_refusal }
+import ./refusals { reason, show_refusal }
 import ./wording
 
 // `seen` is the berth as it was when the move began.
