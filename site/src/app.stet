@@ -12,7 +12,7 @@ import ./rules/calendar { RecordedDay }
 import ./rules/vacancy { Vacancy }
 import ./state/directory
 import ./state/moving
-import ./state/opened
+import ./state/open_file
 import ./views/berth_list { BerthList }
 import ./views/desk { Desk }
 import ./views/move_form { MoveForm }
@@ -72,13 +72,15 @@ view Page() {
       }
     </tabs.Panel>
   </main>
-  if opened.seafarer is some(seafarer) {
+  if open_file.seafarer is some(seafarer) {
     <SeafarerFile
       key={seafarer.id}
       seafarer={seafarer}
-      vacancy={file_vacancy(opened.from_berth, desk.vacancy, directory.today)}
-      opened_berth={if opened.from_berth is none { desk.opened_berth } else { opened.from_berth }}
-      on.close={opened.close()}
+      vacancy={file_vacancy(open_file.from_berth, desk.vacancy, directory.today)}
+      opened_berth={
+        if open_file.from_berth is none { desk.opened_berth } else { open_file.from_berth }
+      }
+      on.close={open_file.close()}
     />
   }
   if moving.berth is some(seen) {

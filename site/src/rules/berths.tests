@@ -1,8 +1,8 @@
 import json
-import ./examples { day, engineer, tanker_berth, today }
+import ./examples { day, engineer, tanker_vacancy, today }
 
 fn joining(date: Str, ship: Str = "MT Test") -> Vacancy {
-  Vacancy { ..tanker_berth(), ship, joining: day(date) }
+  Vacancy { ..tanker_vacancy(), ship, joining: day(date) }
 }
 
 fn updating(seen: Berth, vacancy: Vacancy) -> Update {
@@ -52,7 +52,7 @@ test "a berth that's put back has its old place, and is there just once" {
 test "a berth has to name its ship" {
   var berths = Berths()
   expect berths.keep(joining("2027-03-22", " "), 1) fails Refusal.no_ship
-  _ = berths.keep(tanker_berth(), 1)
+  _ = berths.keep(tanker_vacancy(), 1)
   expect berths.update(
     updating(berths.all[0], joining("2027-03-22", "")),
     is_confirmed: false,
@@ -61,7 +61,7 @@ test "a berth has to name its ship" {
 
 test "a berth that has changed or gone since it was seen is left alone" {
   var berths = Berths()
-  _ = berths.keep(tanker_berth(), 1)
+  _ = berths.keep(tanker_vacancy(), 1)
   seen = copy berths.all[0]
   berths.update(updating(seen, joining("2027-04-05")), is_confirmed: false)
   expect berths.update(

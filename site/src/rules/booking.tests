@@ -1,5 +1,5 @@
 import ./calendar { months_after }
-import ./examples { booked, day, engineer, tanker_berth, today }
+import ./examples { booked, day, engineer, tanker_vacancy, today }
 import ./readiness { Standing, standing }
 import ./renewals { earliest_day }
 import ./seafarer { Seafarer }
@@ -8,8 +8,8 @@ import ./trade { Paper }
 import ./vacancy { ContractMonths, Vacancy }
 
 fn verdict(seafarer: Seafarer, joining: Str, months: ContractMonths = 9) -> (Standing, Day) {
-  berth = Vacancy { ..tanker_berth(), joining: day(joining), months }
-  (standing(seafarer, berth, today), earliest_day(seafarer, berth, today))
+  vacancy = Vacancy { ..tanker_vacancy(), joining: day(joining), months }
+  (standing(seafarer, vacancy, today), earliest_day(seafarer, vacancy, today))
 }
 
 type Offset = Int where 0 <= it <= 700
@@ -37,7 +37,7 @@ test "a contract can fit between two bookings, in whichever order they were made
 test "for a start after a booking, a renewal begins once that contract has ended" {
   ana = booked(engineer("Ana", expiring: [(:medical, "2028-06-01")]), "2027-03-22", "2027-12-22")
   expect verdict(ana, "2028-03-01") == (:after_renewal, day("2028-02-21"))
-  row = candidate(ana, Vacancy { ..tanker_berth(), joining: day("2028-03-01") }, today)
+  row = candidate(ana, Vacancy { ..tanker_vacancy(), joining: day("2028-03-01") }, today)
   expect row.renewals.map(it => it.in_hand) == [day("2027-12-26")]
 }
 
@@ -85,6 +85,6 @@ test "the earliest day matches a search through the calendar, a day at a time" (
     start += 1
   }
 
-  berth = Vacancy { ..tanker_berth(), joining: today + joining, months, papers: [:us_visa] }
-  expect earliest_day(ana, berth, today) == start
+  vacancy = Vacancy { ..tanker_vacancy(), joining: today + joining, months, papers: [:us_visa] }
+  expect earliest_day(ana, vacancy, today) == start
 }

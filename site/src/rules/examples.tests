@@ -61,7 +61,7 @@ pub fn booked(seafarer: Seafarer, joining: Str, contract_end: Str) -> Seafarer {
 }
 
 // It asks for no experience. The contract ends on 2027-12-22, and the margin on 2028-03-22.
-pub fn tanker_berth() -> Vacancy {
+pub fn tanker_vacancy() -> Vacancy {
   Vacancy {
     ship: "MT Test",
     rank: :second_engineer,

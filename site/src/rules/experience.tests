@@ -1,4 +1,4 @@
-import ./examples { day, engineer, service, tanker_berth, today }
+import ./examples { day, engineer, service, tanker_vacancy, today }
 
 fn served(services: List<Service>, vacancy: Vacancy) -> List<Int> {
   tallies(engineer("Ana", services), vacancy, today).map(tally => tally.served)
@@ -12,23 +12,23 @@ test "each measure counts its own records" {
     service("2025-05-01", "2025-07-19", rank: :third_engineer, vessel_type: :bulk_carrier),
   ]
 
-  expect served(services, tanker_berth()) == [50, 30, 10]
-  expect served(services, Vacancy { ..tanker_berth(), similar_types: [:chemical_tanker] })
+  expect served(services, tanker_vacancy()) == [50, 30, 10]
+  expect served(services, Vacancy { ..tanker_vacancy(), similar_types: [:chemical_tanker] })
     == [50, 70, 50]
 }
 
 test "days that haven't been served yet don't count" {
-  expect served([service("2027-02-20", "2027-10-01")], tanker_berth()) == [10, 10, 10]
+  expect served([service("2027-02-20", "2027-10-01")], tanker_vacancy()) == [10, 10, 10]
 }
 
 test "the owner can leave out old service" {
-  recent = Vacancy { ..tanker_berth(), look_back: :three_years }
+  recent = Vacancy { ..tanker_vacancy(), look_back: :three_years }
   expect served([service("2023-06-01", "2024-03-05")], recent) == [4, 4, 4]
 }
 
 test "a month is 30 days, and each measure has its own minimum" {
   berth = Vacancy {
-    ..tanker_berth(),
+    ..tanker_vacancy(),
     months_in_rank: 1,
     months_on_type: 2,
     months_in_rank_on_type: 3,

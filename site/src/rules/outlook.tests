@@ -1,7 +1,7 @@
 import ../sample/requests { sample_requests }
 import ../sample/sample_crew { sample_crew }
 import ./berths { Berths }
-import ./examples { day, engineer, tanker_berth, today }
+import ./examples { day, engineer, tanker_vacancy, today }
 import ./judging { can_book }
 import ./shortlist { shortlist }
 
@@ -18,21 +18,21 @@ test "each day's counts are what the shortlist would have on that day" {
 
 test "the outlook has the joining date, and no day that has passed" {
   joining: RecordedDay = each(today, today + 83, today + 84, last_recorded_day)
-  days = outlook([], Vacancy { ..tanker_berth(), joining }, none, today).map(it => it.day)
+  days = outlook([], Vacancy { ..tanker_vacancy(), joining }, none, today).map(it => it.day)
   expect days.has(joining) and days[0] >= today
 }
 
 test "on a request that has left its berth, that person is counted for the berth's day alone" {
   var berths = Berths()
-  id = berths.keep(tanker_berth(), 1)
+  id = berths.keep(tanker_vacancy(), 1)
   berths.book(copy berths.all[0], engineer("Ana"), today)
   crew = [berths.with_bookings(engineer("Ana"))]
-  moved = Vacancy { ..tanker_berth(), joining: today + 22 }
+  moved = Vacancy { ..tanker_vacancy(), joining: today + 22 }
   counted = outlook(crew, moved, berths.with_id(id), today).filter(it => it.ready > 0)
-  expect counted.map(it => it.day) == [tanker_berth().joining]
+  expect counted.map(it => it.day) == [tanker_vacancy().joining]
   expect outlook(crew, moved, none, today).all(it => it.ready == 0)
-  expect outlook(crew, tanker_berth(), none, today).all(it => it.ready == 0)
-  expect outlook(crew, tanker_berth(), berths.with_id(id), today).all(it => it.ready == 1)
+  expect outlook(crew, tanker_vacancy(), none, today).all(it => it.ready == 0)
+  expect outlook(crew, tanker_vacancy(), berths.with_id(id), today).all(it => it.ready == 1)
 }
 
 // Ana's medical lasts for some of the columns, and her second berth may be in the way of some.
@@ -51,7 +51,7 @@ test "a booked berth's column has the counts that really moving there gives" (
   ]
   var berths = Berths()
   for date in [today + joining, day("2028-01-31") + second] {
-    vacancy = Vacancy { ..tanker_berth(), joining: date }
+    vacancy = Vacancy { ..tanker_vacancy(), joining: date }
     id = berths.keep(vacancy, 1)
     taker = if can_book(berths.with_bookings(ana), vacancy, today) { ana } else { people[1] }
 

@@ -1,8 +1,8 @@
-import ./examples { booked, day, engineer, period, service, tanker_berth, today }
+import ./examples { booked, day, engineer, period, service, tanker_vacancy, today }
 import ./seafarer { Seafarer }
 import ./shortlist { candidate }
 
-fn legs_of(seafarer: Seafarer, vacancy: Vacancy = tanker_berth()) -> List<(Phase, Period)> {
+fn legs_of(seafarer: Seafarer, vacancy: Vacancy = tanker_vacancy()) -> List<(Phase, Period)> {
   found =
     legs(candidate(seafarer, vacancy, today), vacancy, today, period("2027-03-01", "2028-04-30"))
   found.map(leg => (leg.phase, leg.period))
@@ -30,14 +30,14 @@ test "papers that have already expired are never drawn as valid" {
 
 test "with no documents asked for, nothing lapses" {
   ana = engineer("Ana", expiring: [(:medical, "2027-01-01")])
-  expect legs_of(ana, Vacancy { ..tanker_berth(), papers: [] })
+  expect legs_of(ana, Vacancy { ..tanker_vacancy(), papers: [] })
     == [(:valid, period("2027-03-01", "2028-04-30"))]
 }
 
 test "a renewal that would be too soon is waited for" {
   // Papers are needed through March 22, 2029, so a medical can't be issued before March 24, 2027.
-  berth = Vacancy { ..tanker_berth(), joining: day("2028-03-22") }
-  expect legs_of(engineer("Ana", expiring: [(:medical, "2027-10-01")]), berth)[..2] == [
+  vacancy = Vacancy { ..tanker_vacancy(), joining: day("2028-03-22") }
+  expect legs_of(engineer("Ana", expiring: [(:medical, "2027-10-01")]), vacancy)[..2] == [
     (:waiting, period("2027-03-01", "2027-03-20")),
     (:renewing, period("2027-03-21", "2027-03-23")),
   ]
@@ -53,7 +53,7 @@ test "a booking that's in the way is drawn after the gap that's too short" {
 
 test "a later booking cuts valid papers in two" {
   ana = booked(engineer("Ana"), "2027-08-22", "2027-09-22")
-  expect legs_of(ana, Vacancy { ..tanker_berth(), months: 3 }) == [
+  expect legs_of(ana, Vacancy { ..tanker_vacancy(), months: 3 }) == [
     (:valid, period("2027-03-01", "2027-08-21")),
     (:booked, period("2027-08-22", "2027-11-21")),
     (:valid, period("2027-11-22", "2028-04-30")),

@@ -1,4 +1,4 @@
-// Whether a seafarer can take a berth on its joining date.
+// Whether a seafarer can take a vacancy on its joining date.
 import ./calendar { Day, RecordedDay }
 import ./experience { sea_days, tallies }
 import ./seafarer { Seafarer, is_aboard_or_on_leave, is_free }

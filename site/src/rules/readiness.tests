@@ -1,6 +1,6 @@
-import ./examples { engineer, service, tanker_berth, today }
+import ./examples { engineer, service, tanker_vacancy, today }
 
-fn standing_of(seafarer: Seafarer) -> Standing { standing(seafarer, tanker_berth(), today) }
+fn standing_of(seafarer: Seafarer) -> Standing { standing(seafarer, tanker_vacancy(), today) }
 
 test "a document has to be valid on the margin's last day" {
   expect standing_of(engineer("Ana", expiring: [(:medical, "2028-03-22")])) == :ready
@@ -32,10 +32,10 @@ test "another rank, a document never held or too little sea time rules someone o
 
   var ben = engineer("Ben")
   _ = ben.papers.swap_remove(:us_visa)
-  expect standing_of(ben) == :unqualified and missing_papers(ben, tanker_berth()) == [:us_visa]
+  expect standing_of(ben) == :unqualified and missing_papers(ben, tanker_vacancy()) == [:us_visa]
 
   // These 29 days would pass for a month if they were counted twice.
   twice = service("2026-01-01", "2026-01-29")
-  berth = Vacancy { ..tanker_berth(), months_in_rank: 1 }
-  expect standing(engineer("Cy", [twice, twice]), berth, today) == :unqualified
+  vacancy = Vacancy { ..tanker_vacancy(), months_in_rank: 1 }
+  expect standing(engineer("Cy", [twice, twice]), vacancy, today) == :unqualified
 }

@@ -1,7 +1,7 @@
-import ./examples { day, engineer, service, tanker_berth, today }
+import ./examples { day, engineer, service, tanker_vacancy, today }
 import ./vacancy { ContractMonths, MarginMonths, longest_contract, longest_margin }
 
-fn earliest(seafarer: Seafarer) -> Day { earliest_day(seafarer, tanker_berth(), today) }
+fn earliest(seafarer: Seafarer) -> Day { earliest_day(seafarer, tanker_vacancy(), today) }
 
 test "with nothing to renew, the earliest day is today or the day after leave" {
   expect earliest(engineer("Ana")) == today
@@ -12,7 +12,7 @@ test "with nothing to renew, the earliest day is today or the day after leave" {
 test "renewals go on side by side, so the slowest one sets the day" {
   ana = engineer("Ana", expiring: [(:medical, "2027-06-01"), (:passport, "2027-07-01")])
   expect earliest(ana) == day("2027-03-15")
-  expect renewals(ana, tanker_berth(), today, earliest(ana)) == [
+  expect renewals(ana, tanker_vacancy(), today, earliest(ana)) == [
     Renewal { paper: :passport, expires: day("2027-07-01"), in_hand: day("2027-03-15") },
     Renewal { paper: :medical, expires: day("2027-06-01"), in_hand: day("2027-03-04") },
   ]
@@ -21,7 +21,7 @@ test "renewals go on side by side, so the slowest one sets the day" {
 test "each document takes its own time to renew, and a new one lasts its own term" {
   dates = Paper.all.map(paper => {
     ana = engineer("Ana", expiring: [(paper, "2027-06-01")])
-    in_hand = earliest_day(ana, Vacancy { ..tanker_berth(), papers: [paper] }, today)
+    in_hand = earliest_day(ana, Vacancy { ..tanker_vacancy(), papers: [paper] }, today)
     (paper, in_hand, new_expiry(paper, today))
   })
 
@@ -53,17 +53,17 @@ test "waiting for leave to end can bring on a renewal that the joining date woul
     [service("2026-06-01", "2027-03-20", leave_days: 5)],
     [(:us_visa, "2028-03-25")],
   )
-  expect renewals(ana, tanker_berth(), today, day("2027-03-22")).is_empty()
+  expect renewals(ana, tanker_vacancy(), today, day("2027-03-22")).is_empty()
   expect earliest(ana) == day("2027-05-05")
 }
 
 test "for a joining that's far off, a renewal waits until the new document would last" {
-  berth = Vacancy { ..tanker_berth(), joining: day("2030-01-01") }
+  vacancy = Vacancy { ..tanker_vacancy(), joining: day("2030-01-01") }
   ana = engineer("Ana", expiring: [(:medical, "2027-06-01")])
-  expect earliest_day(ana, berth, today) == day("2029-01-02")
+  expect earliest_day(ana, vacancy, today) == day("2029-01-02")
 
   // A medical from that day lasts through the margin's last, January 1, 2031, and no longer.
-  expect renewals(ana, berth, today, day("2029-01-02"))
+  expect renewals(ana, vacancy, today, day("2029-01-02"))
     == [Renewal { paper: :medical, expires: day("2027-06-01"), in_hand: day("2029-01-02") }]
 }
 
@@ -86,6 +86,6 @@ test "there's an earliest day, whatever the dates" (
     [(:medical, "1900-01-01")],
   )
   ana.services[0].signed_off = signed_off
-  berth = Vacancy { ..tanker_berth(), joining, months, margin }
-  expect earliest_day(ana, berth, today) > signed_off + 365
+  vacancy = Vacancy { ..tanker_vacancy(), joining, months, margin }
+  expect earliest_day(ana, vacancy, today) > signed_off + 365
 }

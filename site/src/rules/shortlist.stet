@@ -26,7 +26,7 @@ pub fn shortlist(crew: [Seafarer], vacancy: Vacancy, today: RecordedDay) -> Shor
   claim lists_exactly(result.away, crew, vacancy, today, :away)
   claim lists_misses(result.unqualified, crew, vacancy, today)
 
-  // Nobody of the berth's rank vanishes, and there are just as many places as there are of them.
+  // Nobody of the vacancy's rank vanishes, and there are just as many places as there are of them.
   claim every seafarer in crew {
     seafarer.rank != vacancy.rank
       or result.unqualified.has(seafarer)
@@ -83,7 +83,7 @@ pub spec fn lists_exactly(
     and every i in 1..listed.size { listed[i - 1].earliest <= listed[i].earliest }
 }
 
-// The list has those of the berth's rank who don't meet the request, and nobody else.
+// The list has those of the vacancy's rank who don't meet the request, and nobody else.
 pub spec fn lists_misses(
   listed: [Seafarer],
   crew: [Seafarer],

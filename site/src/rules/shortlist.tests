@@ -1,4 +1,4 @@
-import ./examples { engineer, service, tanker_berth, today }
+import ./examples { engineer, service, tanker_vacancy, today }
 import ./trade { Paper }
 
 fn names(candidates: [Candidate]) -> List<Text> { candidates.map(it => it.seafarer.name) }
@@ -17,7 +17,7 @@ test "each group is in order of date, and then of time in rank on type" {
     Seafarer { ..engineer("Chief", [year]), rank: :chief_engineer },
   ]
 
-  found = shortlist(crew, Vacancy { ..tanker_berth(), months_in_rank: 3 }, today)
+  found = shortlist(crew, Vacancy { ..tanker_vacancy(), months_in_rank: 3 }, today)
   expect names(found.ready) == ["Senior", "Junior", "Back soon"]
   expect names(found.after_renewal) == ["Quick medical", "Slow visa"]
   expect names(found.away) == ["At sea"]
@@ -27,8 +27,8 @@ test "each group is in order of date, and then of time in rank on type" {
 test "someone who has never held a required document is ruled out, whichever it is" {
   var ana = engineer("Ana")
   _ = ana.papers.swap_remove(each(Paper.all))
-  found = shortlist([ana], Vacancy { ..tanker_berth(), papers: Paper.all }, today)
+  found = shortlist([ana], Vacancy { ..tanker_vacancy(), papers: Paper.all }, today)
   expect found == Shortlist { ready: [], after_renewal: [], away: [], unqualified: [ana] }
 }
 
-expect shortlist([], tanker_berth(), today).ready.is_empty()
+expect shortlist([], tanker_vacancy(), today).ready.is_empty()

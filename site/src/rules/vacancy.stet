@@ -1,4 +1,4 @@
-// A berth to fill, with what the shipowner asks of whoever fills it.
+// A vacancy is a complete request: a job on a ship, and what the owner asks of whoever takes it.
 import ./calendar { Day, RecordedDay, StartDay, is_months_after, months_after }
 import ./trade { Paper, Rank, VesselType }
 

@@ -1,22 +1,22 @@
-import ./examples { day, tanker_berth, today }
+import ./examples { day, tanker_vacancy, today }
 
 test "joining late moves the contract's end and the margin, but being early doesn't" {
-  berth = tanker_berth()
-  expect berth.contract_end(today) == day("2027-12-22")
-  expect berth.margin_end(today) == day("2028-03-22")
-  expect berth.contract_end(day("2027-04-05")) == day("2028-01-05")
-  expect berth.margin_end(day("2027-04-05")) == day("2028-04-05")
+  vacancy = tanker_vacancy()
+  expect vacancy.contract_end(today) == day("2027-12-22")
+  expect vacancy.margin_end(today) == day("2028-03-22")
+  expect vacancy.contract_end(day("2027-04-05")) == day("2028-01-05")
+  expect vacancy.margin_end(day("2027-04-05")) == day("2028-04-05")
 }
 
 test "every length of contract and of margin is served in full" {
   // From January 31, each contract ends on the last day of a month.
-  berth = Vacancy { ..tanker_berth(), joining: day("2027-01-31") }
+  vacancy = Vacancy { ..tanker_vacancy(), joining: day("2027-01-31") }
   ends = [
     "2027-02-28", "2027-03-31", "2027-04-30", "2027-05-31", "2027-06-30", "2027-07-31",
     "2027-08-31", "2027-09-30", "2027-10-31", "2027-11-30", "2027-12-31", "2028-01-31",
   ]
   for at, end in ends {
-    expect Vacancy { ..berth, months: at + 1 }.contract_end(berth.joining) == day(end)
+    expect Vacancy { ..vacancy, months: at + 1 }.contract_end(vacancy.joining) == day(end)
   }
 
   margins = [
@@ -24,11 +24,11 @@ test "every length of contract and of margin is served in full" {
     "2028-07-31",
   ]
   for margin, end in margins {
-    expect Vacancy { ..berth, months: 12, margin }.margin_end(berth.joining) == day(end)
+    expect Vacancy { ..vacancy, months: 12, margin }.margin_end(vacancy.joining) == day(end)
   }
 }
 
 test "the margin is counted from the contract's end, even if a short month has cut that" {
-  berth = Vacancy { ..tanker_berth(), joining: day("2027-08-31"), months: 6, margin: 1 }
-  expect berth.margin_end(today) == day("2028-03-29")
+  vacancy = Vacancy { ..tanker_vacancy(), joining: day("2027-08-31"), months: 6, margin: 1 }
+  expect vacancy.margin_end(today) == day("2028-03-29")
 }

@@ -1,6 +1,6 @@
 // Which berth's date is being moved, and where the focus goes afterward.
 import ../rules/berth { Berth }
-import ./opened
+import ./heading
 
 // It's kept as it was when the move began, so that whatever another tab does meanwhile is noticed.
 pub var berth: Berth? = none
@@ -17,5 +17,5 @@ pub action end() {
   seen = @berth.take() else return
   button = button_id(seen.id)
   await next_draw()
-  Window.focus(if Window.find("#{button}", "id").is_empty() { opened.heading_id } else { button })
+  Window.focus(if Window.find("#{button}", "id").is_empty() { heading.id } else { button })
 }

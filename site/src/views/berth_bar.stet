@@ -5,7 +5,7 @@ import ../rules/berth { Berth }
 import ../rules/berths { Refusal, Unconfirmed, Update }
 import ../rules/vacancy { Vacancy }
 import ../state/directory
-import ../state/opened
+import ../state/heading
 import ./berth_buttons { BerthButtons }
 import ./refusals { show_refusal }
 import ./status_note { StatusNote }
@@ -42,7 +42,7 @@ pub view BerthBar(
     }
 
     toasts.show("The berth is updated.", kind: :success)
-    Window.focus(opened.heading_id)
+    heading.focus()
   }
 
   <section class="berth-bar" aria-label="Berth">
@@ -60,7 +60,7 @@ pub view BerthBar(
           <StatusNote berth={own}/>
         }
         some(left) => <p>
-          "This request differs from the berth that you opened: {wording.berth(left.vacancy)}."
+          "This request differs from the berth that you opened: {wording.berth_name(left)}."
           if left.seafarer_id is not none { " That's booked, so it can't be updated." }
         </p>
       }
@@ -101,7 +101,7 @@ pub view BerthBar(
         @questioned = none
 
         // If another tab has been there meanwhile, the button that asked may be gone.
-        if berth != update.seen { Window.focus(opened.heading_id) }
+        if berth != update.seen { heading.focus() }
       }
     />
   }

@@ -4,8 +4,9 @@ import widgets/toasts
 import ../rules/berth { Berth }
 import ../rules/seafarer { Seafarer }
 import ../state/directory
+import ../state/heading
 import ../state/moving
-import ../state/opened
+import ../state/open_file
 import ./refusals { show_refusal }
 import ./wording
 
@@ -14,7 +15,7 @@ pub view BookButton(berth: Berth, seafarer: Seafarer) {
     (id, name) = (seafarer.id, copy seafarer.name)
     directory.book(berth, id) catch refusal { return show_refusal(refusal, berth.vacancy) }
     toasts.show("{name} is booked.", kind: :success)
-    Window.focus(opened.name_id(id))
+    Window.focus(open_file.name_id(id))
   }
 
   <button class="small primary" aria-label="Book {seafarer.name}" on.click={book()}>"Book"</button>
@@ -45,7 +46,7 @@ pub view BerthButtons(berth: Berth) {
       "Release"
     </button>
   } else {
-    name = wording.berth(berth.vacancy)
+    name = wording.berth_name(berth)
     <button class="small" aria-label="Remove {name}" on.click={remove(berth)}>"Remove"</button>
   }
 }
@@ -53,20 +54,20 @@ pub view BerthButtons(berth: Berth) {
 fn sign_on(berth: Berth) {
   directory.sign_on(berth) catch refusal { return show_refusal(refusal, berth.vacancy) }
   toasts.show("Signed on. The contract is now a service record.", kind: :success)
-  Window.focus(opened.heading_id)
+  heading.focus()
 }
 
 fn release(berth: Berth) {
   directory.release(berth) catch refusal { return show_refusal(refusal, berth.vacancy) }
   toasts.show("The booking is released.", kind: :success)
-  Window.focus(opened.heading_id)
+  heading.focus()
 }
 
 action remove(berth: Berth) {
   overlap if running
 
   directory.remove_berth(berth) catch refusal { return show_refusal(refusal, berth.vacancy) }
-  Window.focus(opened.heading_id)
+  heading.focus()
   if await toasts.show_with_button("The berth was removed.", "Undo") {
     directory.put_back_berth(berth)
   }

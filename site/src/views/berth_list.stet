@@ -3,7 +3,7 @@ import fields { Fields }
 import extra/data_table { Table, actions_column, column }
 import ../rules/berth { Berth }
 import ../state/directory
-import ../state/opened
+import ../state/heading
 import ./berth_buttons { BerthButtons }
 import ./file_link { FileLink }
 import ./status_note { StatusNote }
@@ -40,7 +40,7 @@ pub view BerthList(on.open: Berth) {
 
   <section id="berths" class="berths">
     <hgroup>
-      <h1 id={opened.heading_id} tabindex="-1">"Berths"</h1>
+      <h1 id={heading.id} tabindex="-1">"Berths"</h1>
       <p>"In order of joining date. Open one for its shortlist."</p>
     </hgroup>
     <Table

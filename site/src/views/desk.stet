@@ -9,7 +9,7 @@ import ../rules/request { Problem, Request }
 import ../rules/vacancy { Vacancy }
 import ../sample/requests { sample_requests }
 import ../state/directory
-import ../state/opened
+import ../state/heading
 import ./berth_bar { BerthBar }
 import ./request_form { RequestForm }
 import ./results { Results }
@@ -82,7 +82,7 @@ pub fn open_berth(berth: Berth) {
     last_own: berth.vacancy,
   })
 
-  Window.focus(opened.heading_id)
+  heading.focus()
 }
 
 // A berth's own shortlist stays its own when the berth moves. Any other request is left alone, but
@@ -123,10 +123,10 @@ pub view Desk() {
           <Icon name={icons.clipboard_pen}/>
           // A berth's own request was complete when it was kept, so its date must have passed.
           if @own_berth is some(overdue) {
-            <h1 id={opened.heading_id} tabindex="-1">{wording.berth(overdue.vacancy)}</h1>
+            <h1 id={heading.id} tabindex="-1">{wording.berth_name(overdue)}</h1>
             <p>"The joining date has passed, so there's no shortlist."</p>
           } else {
-            <h1 id={opened.heading_id} tabindex="-1">"The request isn't complete"</h1>
+            <h1 id={heading.id} tabindex="-1">"The request isn't complete"</h1>
             <p>{problem.message}</p>
           }
         </div>

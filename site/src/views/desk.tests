@@ -77,7 +77,7 @@ test "the owner chooses what sea time counts, and how much is enough" {
   expect tab.texts(css("#ready li:first-child dd")) == ["24 mo 16 d", "24 mo 11 d", "24 mo 11 d"]
 }
 
-test "only people of the berth's rank are considered" {
+test "only people of the vacancy's rank are considered" {
   tab = open_office()
   tab.type("Rank", "Chief Engineer")
   tab.type("In rank", "0")

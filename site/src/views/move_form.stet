@@ -41,7 +41,7 @@ pub view MoveForm(seen: Berth, on.move: RecordedDay, on.close) {
     <form novalidate on.submit={move()}>
       <hgroup>
         <h2>"Move the date"</h2>
-        <p>"{wording.berth(seen.vacancy)}. The booking moves with it."</p>
+        <p>"{wording.berth_name(seen)}. The booking moves with it."</p>
       </hgroup>
       <label>
         "New joining date"

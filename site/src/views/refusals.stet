@@ -3,13 +3,13 @@ import widgets/toasts
 import ../rules/berths { Refusal }
 import ../rules/vacancy { Vacancy }
 import ../state/directory
-import ../state/opened
+import ../state/heading
 import ./wording
 
 // The tab has caught up with the others by now, so the button that was pressed may be gone.
 pub fn show_refusal(refusal: Refusal, vacancy: Vacancy) {
   toasts.show(reason(refusal, vacancy), kind: :error, duration: 15s)
-  if refusal is not :no_ship { Window.focus(opened.heading_id) }
+  if refusal is not :no_ship { heading.focus() }
 }
 
 pub fn reason(refusal: Refusal, vacancy: Vacancy) -> Text {

@@ -13,7 +13,7 @@ import ./wording
 pub view RequestForm(edit request: Request, on.sample: Request) {
   <form aria-label="Owner's request" on.submit={}>
     <Samples request={@request} on.choose={on.sample(value)}/>
-    <Berth request={edit @request}/>
+    <Job request={edit @request}/>
     <Documents request={edit @request}/>
     <SeaTime request={edit @request}/>
   </form>
@@ -35,7 +35,7 @@ view Samples(request: Request, on.choose: Request) {
   </div>
 }
 
-view Berth(edit request: Request) {
+view Job(edit request: Request) {
   <fieldset>
     <legend>"The berth"</legend>
     <label>"Ship" <input maxlength="60" value={edit @request.ship}/></label>

@@ -8,7 +8,7 @@ import ../rules/seafarer { Seafarer }
 import ../rules/shortlist { Candidate, shortlist }
 import ../rules/vacancy { Vacancy }
 import ../state/directory
-import ../state/opened
+import ../state/heading
 import ./berth_buttons { BookButton }
 import ./copy_button { CopyButton }
 import ./file_link { FileLink }
@@ -25,7 +25,7 @@ pub view Results(vacancy: Vacancy, berth: Berth?, children: view(), on.move: Rec
 
   <div class="results">
     <header>
-      <h1 id={opened.heading_id} tabindex="-1">{wording.title(vacancy)}</h1>
+      <h1 id={heading.id} tabindex="-1">{wording.title(vacancy)}</h1>
       <CopyButton shortlist={@found} vacancy={vacancy}/>
     </header>
     <KeyDates vacancy={vacancy}/>

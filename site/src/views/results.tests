@@ -28,7 +28,7 @@ test "everyone is in their group, with their earliest date" {
   ]
 }
 
-test "everyone of the berth's rank is on the page just once, even with no documents at all" {
+test "everyone of the vacancy's rank is on the page just once, even with no documents at all" {
   var crew = sample_crew(today)
   for edit seafarer in crew {
     if seafarer.id % 5 == 0 { _ = seafarer.papers.swap_remove(:passport) }

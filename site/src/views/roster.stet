@@ -8,7 +8,7 @@ import ../rules/logbook { Logbook }
 import ../rules/seafarer { Seafarer, Whereabouts }
 import ../rules/trade { Rank, VesselType }
 import ../state/directory
-import ../state/opened
+import ../state/heading
 import ./file_link { FileLink }
 import ./wording
 
@@ -97,7 +97,7 @@ pub view Roster() {
   <section class="roster">
     <header>
       <hgroup>
-        <h1 id={opened.heading_id} tabindex="-1">"Directory"</h1>
+        <h1 id={heading.id} tabindex="-1">"Directory"</h1>
         <p>
           "{@rows.size.with_noun("seafarer", "seafarers")}, all made up. Your changes stay in this browser."
         </p>

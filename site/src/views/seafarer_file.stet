@@ -23,15 +23,15 @@ table Part  | label: Str {
 }
 
 pub view SeafarerFile(seafarer: Seafarer, vacancy: Vacancy?, opened_berth: Berth?, on.close) {
-  // A berth in another rank has no bearing on them.
-  live berth = if vacancy?.rank == seafarer.rank { vacancy } else { none }
+  // A vacancy in another rank has no bearing on them.
+  live relevant = if vacancy?.rank == seafarer.rank { vacancy } else { none }
 
-  live judged = if @berth is some(it) { as_judged(seafarer, it, opened_berth) } else { seafarer }
+  live judged = if @relevant is some(it) { as_judged(seafarer, it, opened_berth) } else { seafarer }
 
   live commitments = wording.commitments(seafarer, directory.today, :officer)
 
   // The file opens at what the officer most likely came for.
-  var part = if @berth is some(it) and standing(@judged, it, directory.today) == :after_renewal {
+  var part = if @relevant is some(it) and standing(@judged, it, directory.today) == :after_renewal {
     Part.documents
   } else {
     Part.sea_time
@@ -56,7 +56,7 @@ pub view SeafarerFile(seafarer: Seafarer, vacancy: Vacancy?, opened_berth: Berth
         <Icon name={icons.pencil}/>"Change rank"
       </button>
     </header>
-    if @berth is some(berth) { <Verdict seafarer={@judged} vacancy={berth}/> }
+    if @relevant is some(it) { <Verdict seafarer={@judged} vacancy={it}/> }
     <Tabs
       id="file"
       aria-label="Parts of the file"
@@ -70,7 +70,7 @@ pub view SeafarerFile(seafarer: Seafarer, vacancy: Vacancy?, opened_berth: Berth
       match @part {
         :sea_time => <SeaTime seafarer={seafarer}/>
         :records => <Records seafarer={seafarer}/>
-        :documents => <Documents key={seafarer.id} seafarer={@judged} vacancy={@berth}/>
+        :documents => <Documents key={seafarer.id} seafarer={@judged} vacancy={@relevant}/>
       }
     </tabs.Panel>
   </Sheet>

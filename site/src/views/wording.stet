@@ -1,5 +1,6 @@
 // How dates, sea time and reasons are put into words.
 import locale
+import ../rules/berth { Berth }
 import ../rules/berth_status { last_start }
 import ../rules/booking { Booking }
 import ../rules/calendar { Day, Period, RecordedDay, date_of }
@@ -45,7 +46,9 @@ pub fn title(vacancy: Vacancy) -> Text {
   }
 }
 
-pub fn berth(vacancy: Vacancy) -> Text { "{title(vacancy)}, joining {date(vacancy.joining)}" }
+pub fn berth_name(berth: Berth) -> Text {
+  "{title(berth.vacancy)}, joining {date(berth.vacancy.joining)}"
+}
 
 pub data Change { key field: Text, saved: Text, entered: Text }
 

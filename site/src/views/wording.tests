@@ -1,6 +1,6 @@
 import messages
 import ../rules/calendar { months_after }
-import ../rules/examples { booked, engineer, tanker_berth, today }
+import ../rules/examples { booked, engineer, tanker_vacancy, today }
 import ../rules/readiness { standing }
 import ../rules/renewals { new_expiry }
 import ../rules/shortlist { candidate }
@@ -20,14 +20,14 @@ test "a renewal on any day that a row allows would last, and the row rules out n
 ) {
   // Near this joining date, a document that's issued today stops being enough.
   joining = months_after(today + paper.term_days, -months - margin) + offset
-  berth = Vacancy { ..tanker_berth(), papers: [paper], joining, months, margin }
+  vacancy = Vacancy { ..tanker_vacancy(), papers: [paper], joining, months, margin }
   var ana = engineer("Ana", expiring: [(paper, "2027-06-01")])
-  row = story(candidate(ana, berth, today), berth, today, :officer).join(" ")
+  row = story(candidate(ana, vacancy, today), vacancy, today, :officer).join(" ")
 
   var issued: RecordedDay = today
   loop {
     ana.papers[paper] = new_expiry(paper, issued)
-    if standing(ana, berth, today) == :ready { break }
+    if standing(ana, vacancy, today) == :ready { break }
     issued += 1
   }
 
@@ -37,7 +37,7 @@ test "a renewal on any day that a row allows would last, and the row rules out n
 
 test "a row names each booking, soonest first" {
   ana = booked(booked(engineer("Ana"), "2028-06-01", "2028-07-01"), "2027-03-22", "2027-12-22")
-  expect story(candidate(ana, tanker_berth(), today), tanker_berth(), today, :officer)[..2] == [
+  expect story(candidate(ana, tanker_vacancy(), today), tanker_vacancy(), today, :officer)[..2] == [
     "Booked for MT Booked, Mar 22, 2027 to Dec 22, 2027, with leave through Feb 20, 2028.",
     "Booked for MT Booked, Jun 1, 2028 to Jul 1, 2028, with leave through Aug 30, 2028.",
   ]

@@ -1,8 +1,6 @@
 // Whose file is open over the page, and where the focus goes when it closes.
 import ./directory
-
-// The heading of whichever screen is showing.
-pub const heading_id: HtmlName = "screen-heading"
+import ./heading
 
 // In the list of berths, someone's name is there once for each berth that they have.
 pub fn name_id(seafarer_id: Int, berth_id: Int? = none) -> HtmlName {
@@ -24,5 +22,5 @@ pub fn open(seafarer_id: Int, berth_id: Int?) { (@id, @from_berth_id) = (seafare
 pub fn close() {
   name = name_id(@id.take() else return, berth_id: @from_berth_id)
   is_showing = not Window.find("#{name}:not(details:not([open]) *)", "id").is_empty()
-  Window.focus(if is_showing { name } else { heading_id })
+  Window.focus(if is_showing { name } else { heading.id })
 }
