@@ -13,6 +13,7 @@ import ./rules/vacancy { Vacancy }
 import ./state/directory
 import ./state/moving
 import ./state/open_file
+import ./state/tab_request
 import ./views/berth_list { BerthList }
 import ./views/desk { Desk }
 import ./views/move_form { MoveForm }
@@ -65,7 +66,7 @@ view Page() {
         :berths => <BerthList
           on.open={
             @screen = :shortlist
-            desk.open_berth(value)
+            tab_request.open_berth(value)
           }
         />
         :everyone => <Roster/>
@@ -76,9 +77,9 @@ view Page() {
     <SeafarerFile
       key={seafarer.id}
       seafarer={seafarer}
-      vacancy={file_vacancy(open_file.from_berth, desk.vacancy, directory.today)}
+      vacancy={file_vacancy(open_file.from_berth, tab_request.vacancy, directory.today)}
       opened_berth={
-        if open_file.from_berth is none { desk.opened_berth } else { open_file.from_berth }
+        if open_file.from_berth is none { tab_request.opened_berth } else { open_file.from_berth }
       }
       on.close={open_file.close()}
     />
@@ -87,7 +88,7 @@ view Page() {
     <MoveForm
       key={seen.id}
       seen={seen}
-      on.move={desk.follow_move(seen, value)}
+      on.move={tab_request.follow_move(seen, value)}
       on.close={moving.end()}
     />
   }
