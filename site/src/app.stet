@@ -6,10 +6,7 @@ import widgets/dialog { ConfirmDialog }
 import widgets/tabs { Tabs }
 import widgets/toasts { ToastList }
 import widgets/tooltips { Tooltips }
-import ./rules/berth { Berth }
 import ./rules/berth_status { status }
-import ./rules/calendar { RecordedDay }
-import ./rules/vacancy { Vacancy }
 import ./state/directory
 import ./state/moving
 import ./state/open_file
@@ -77,10 +74,8 @@ view Page() {
     <SeafarerFile
       key={seafarer.id}
       seafarer={seafarer}
-      vacancy={file_vacancy(open_file.from_berth, tab_request.vacancy, directory.today)}
-      opened_berth={
-        if open_file.from_berth is none { tab_request.opened_berth } else { open_file.from_berth }
-      }
+      vacancy={open_file.vacancy}
+      own_berth={open_file.own_berth}
       on.close={open_file.close()}
     />
   }
@@ -95,10 +90,4 @@ view Page() {
   <ConfirmDialog/>
   <ToastList/>
   <Tooltips/>
-}
-
-// A file that's opened from a berth's row is measured against that berth, until its day has passed.
-fn file_vacancy(from_berth: Berth?, requested: Vacancy?, today: RecordedDay) -> Vacancy? {
-  berth = from_berth else return requested
-  if berth.vacancy.joining < today { none } else { berth.vacancy }
 }

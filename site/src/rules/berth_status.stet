@@ -20,15 +20,11 @@ pub table Status | label: Str    | needs_attention: Bool {
 pub fn holder(berth: Berth, crew: [Seafarer]) -> Seafarer? {
   claim (result is none) == (berth.seafarer_id is none)
   claim if result is some(person) {
-    crew.any(it => it.id == berth.seafarer_id and person == as_judged(it, berth.vacancy, berth))
+    crew.any(it => it.id == berth.seafarer_id and person == as_judged(it, berth))
   }
 
   id = try berth.seafarer_id
-  as_judged(
-    crew.first_where(it => it.id == id) else panic("nobody has this id"),
-    berth.vacancy,
-    berth,
-  )
+  as_judged(crew.first_where(it => it.id == id) else panic("nobody has this id"), berth)
 }
 
 pub fn status(berth: Berth, crew: [Seafarer], today: RecordedDay) -> Status {

@@ -7,6 +7,7 @@ import ./experience { Measure, sea_days }
 import ./judging { as_judged, can_book }
 import ./logbook { Service }
 import ./readiness { standing }
+import ./relation { Relation }
 import ./renewals { could_join, earliest_day }
 import ./seafarer { Seafarer }
 import ./vacancy { Vacancy }

@@ -7,20 +7,15 @@ import ./renewals { could_join }
 import ./seafarer { Seafarer }
 import ./vacancy { Vacancy }
 
-// Someone as the shortlist for `vacancy` judges them. Every booking counts, except that of the
-// berth that was `opened`, for as long as the request is still just that berth's.
-pub fn as_judged(seafarer: Seafarer, vacancy: Vacancy, opened: read Berth?) -> Seafarer {
+// Someone as a shortlist judges them. Every booking counts, except that for its own berth.
+pub fn as_judged(seafarer: Seafarer, own_berth: read Berth?) -> Seafarer {
   claim identical(result, Seafarer { ..seafarer, bookings: result.bookings })
   claim every booking: Booking {
     result.bookings.has(booking)
-      == (seafarer.bookings.has(booking)
-        and not (opened is some(berth)
-          and berth.id == booking.berth_id
-          and berth.vacancy.is_same_as(vacancy)))
+      == (seafarer.bookings.has(booking) and own_berth?.id != booking.berth_id)
   }
 
-  berth = opened else return seafarer
-  if not berth.vacancy.is_same_as(vacancy) { return seafarer }
+  berth = own_berth else return seafarer
   Seafarer { ..seafarer, bookings: seafarer.bookings.filter(it => it.berth_id != berth.id) }
 }
 

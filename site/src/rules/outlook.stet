@@ -3,6 +3,7 @@ import ./berth { Berth }
 import ./calendar { RecordedDay, last_recorded_day }
 import ./judging { as_judged }
 import ./readiness { availability, is_qualified, standing }
+import ./relation { Relation }
 import ./renewals { could_join }
 import ./seafarer { Seafarer }
 import ./vacancy { Vacancy }
@@ -12,19 +13,13 @@ const days_shown = 84
 // `after_renewal` has only those whose renewals would be done in time.
 pub data Prospect { key day: RecordedDay, ready: Int, after_renewal: Int }
 
-// The berth that was `opened`, if it's booked and this is its own shortlist.
-pub fn own_booked_berth(vacancy: Vacancy, opened: Berth?) -> Berth? {
-  berth = try opened
-  if berth.seafarer_id is not none and berth.vacancy.is_same_as(vacancy) { berth } else { none }
-}
-
 // Twelve weeks that include the joining date. They're counted in whole blocks from today, so that
 // they stay put while the date is dragged across them. On a booked berth's own shortlist, each day
 // counts as if that berth had moved there. Elsewhere it counts as a request for that day would.
 pub fn outlook(
   crew: [Seafarer],
   vacancy: Vacancy,
-  opened: Berth?,
+  opened_berth: Berth?,
   today: RecordedDay,
 ) -> List<Prospect> {
   claim every it in result {
@@ -32,12 +27,12 @@ pub fn outlook(
       it,
       crew,
       Vacancy { ..vacancy, joining: it.day },
-      if opened is some(berth)
+      if opened_berth is some(berth)
           and berth.seafarer_id is not none
           and berth.vacancy.is_same_as(vacancy) {
         berth.moved_to(it.day)
       } else {
-        opened
+        opened_berth
       },
       today,
     )
@@ -49,7 +44,7 @@ pub fn outlook(
 
   qualified = crew.filter(seafarer => is_qualified(seafarer, vacancy, today))
   first = vacancy.joining - (vacancy.joining - today).floor_mod(days_shown)
-  movable = own_booked_berth(vacancy, opened)
+  movable = Relation.of(vacancy, opened_berth).movable_berth()
   var prospects = List<Prospect>(), moved = copy vacancy
   for day in first..min(first + days_shown, last_recorded_day + 1) {
     invariant moved == Vacancy { ..vacancy, joining: moved.joining }
@@ -58,7 +53,7 @@ pub fn outlook(
         it,
         crew,
         Vacancy { ..vacancy, joining: it.day },
-        if movable is some(berth) { berth.moved_to(it.day) } else { opened },
+        if movable is some(berth) { berth.moved_to(it.day) } else { opened_berth },
         today,
       )
     }
@@ -66,7 +61,7 @@ pub fn outlook(
     invariant prospects.size == day - first and every at, it in prospects { it.day == first + at }
 
     moved.joining = day
-    on_the_day = if movable is some(berth) { some(berth.moved_to(day)) } else { opened }
+    on_the_day = if movable is some(berth) { some(berth.moved_to(day)) } else { opened_berth }
 
     // The joining date has no bearing on who qualifies.
     prove every it in crew {
@@ -93,29 +88,30 @@ pub spec fn counts_right(
   prospect: Prospect,
   crew: [Seafarer],
   vacancy: Vacancy,
-  opened: Berth?,
+  opened_berth: Berth?,
   today: RecordedDay,
 ) -> Bool {
-  prospect.ready
-      == crew.count(it => standing(as_judged(it, vacancy, opened), vacancy, today) == :ready)
+  own_berth = Relation.of(vacancy, opened_berth).own_berth()
+  prospect.ready == crew.count(it => standing(as_judged(it, own_berth), vacancy, today) == :ready)
     and prospect.after_renewal == crew.count(
-      it => standing(as_judged(it, vacancy, opened), vacancy, today) == :after_renewal
-        and could_join(as_judged(it, vacancy, opened), vacancy, today, vacancy.joining)
+      it => standing(as_judged(it, own_berth), vacancy, today) == :after_renewal
+        and could_join(as_judged(it, own_berth), vacancy, today, vacancy.joining)
     )
 }
 
 fn prospect(
   qualified: [Seafarer],
   vacancy: Vacancy,
-  opened: Berth?,
+  opened_berth: Berth?,
   today: RecordedDay,
 ) -> Prospect {
+  own_berth = Relation.of(vacancy, opened_berth).own_berth()
   Prospect {
     day: vacancy.joining,
-    ready: qualified.count(it => availability(as_judged(it, vacancy, opened), vacancy) == :ready),
+    ready: qualified.count(it => availability(as_judged(it, own_berth), vacancy) == :ready),
     after_renewal: qualified.count(
-      it => availability(as_judged(it, vacancy, opened), vacancy) == :after_renewal
-        and could_join(as_judged(it, vacancy, opened), vacancy, today, vacancy.joining)
+      it => availability(as_judged(it, own_berth), vacancy) == :after_renewal
+        and could_join(as_judged(it, own_berth), vacancy, today, vacancy.joining)
     ),
   }
 }
@@ -124,9 +120,15 @@ fn prospect(
 proof fn counts_only_the_qualified(
   crew: [Seafarer],
   vacancy: Vacancy,
-  opened: Berth?,
+  opened_berth: Berth?,
   today: RecordedDay,
 ) {
   spec qualified = crew.filter(it => is_qualified(it, vacancy, today))
-  claim counts_right(prospect(qualified, vacancy, opened, today), crew, vacancy, opened, today)
+  claim counts_right(
+    prospect(qualified, vacancy, opened_berth, today),
+    crew,
+    vacancy,
+    opened_berth,
+    today,
+  )
 }

@@ -66,7 +66,7 @@ test "a booked berth's column has the counts that really moving there gives" (
 
   moved = own.moved_to(seen.day)
   crew = people.filter(it => counted.has(it.id)).map(it => berths.with_bookings(it))
-  found = shortlist(crew.map(it => as_judged(it, moved.vacancy, moved)), moved.vacancy, today)
+  found = shortlist(crew.map(it => as_judged(it, moved)), moved.vacancy, today)
   expect seen.ready == found.ready.size
   expect seen.after_renewal == found.after_renewal.count(it => it.earliest <= seen.day)
 }

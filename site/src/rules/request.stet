@@ -54,10 +54,9 @@ pub fn Request.of(vacancy: Vacancy) -> Request {
   }
 }
 
-// Whether it's just this vacancy, even if the joining date has passed.
-pub fn Request.asks_for(self, vacancy: Vacancy) -> Bool {
-  entered = @vacancy(first_recorded_day) catch _ { return false }
-  entered.is_same_as(vacancy)
+// What it asks for, even if the joining date has passed. That's none if it isn't complete.
+pub fn Request.asked(self) -> Vacancy? {
+  @vacancy(first_recorded_day) catch _ { none }
 }
 
 // A minimum that doesn't read is refused, since taking it for 0 would shortlist the wrong people.

@@ -4,6 +4,7 @@ import storage
 import widgets/toasts
 import ../rules/berth { Berth }
 import ../rules/calendar { RecordedDay, date_of }
+import ../rules/relation { Relation }
 import ../rules/request { Problem, Request }
 import ../rules/vacancy { Vacancy }
 import ../sample/requests { sample_requests }
@@ -38,22 +39,15 @@ pub live reading = Reading.complete(@current.request.vacancy(directory.today)) c
 
 pub live vacancy: Vacancy? = if @reading is :complete(complete) { complete } else { none }
 
-pub live opened_berth = directory.berths.with_id(@current.berth_id)
-
-// The berth whose shortlist this is. A request that differs from it isn't that berth's.
-pub live own_berth: Berth? = if @opened_berth is some(berth)
-    and @current.request.asks_for(berth.vacancy) {
-  berth
-} else {
-  none
-}
+pub live relation =
+  Relation.of(@current.request.asked(), directory.berths.with_id(@current.berth_id))
 
 pub live last_own = @current.last_own
 
 task note_own_berth {
-  restart on @current, @own_berth
+  restart on @current, @relation
 
-  if @own_berth is some(berth) { @current.last_own = berth.vacancy }
+  if @relation is :own(berth) { @current.last_own = berth.vacancy }
 }
 
 task remember_request {
@@ -99,7 +93,7 @@ pub fn open_berth(berth: Berth) {
 action replace_request(take next: SavedRequest) {
   overlap if running
 
-  is_kept = @own_berth is not none
+  is_kept = @relation is :own(_)
   before = replace(edit @current, next)
   if is_kept or before.request == @current.request { return }
   if sample_requests(directory.today).any(sample => Request.of(sample) == before.request) { return }
@@ -110,7 +104,7 @@ action replace_request(take next: SavedRequest) {
 // mustn't take this tab's move for another tab's change.
 pub fn follow_move(was: Berth, joining: RecordedDay) {
   if @current.berth_id != was.id { return }
-  if @current.request.asks_for(was.vacancy) { set_joining(joining) }
+  if Relation.of(@current.request.asked(), was) is :own(_) { set_joining(joining) }
   if edit @current.last_own is some(left) and left.is_same_as(was.vacancy) {
     left.joining = joining
   }

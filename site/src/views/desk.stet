@@ -23,16 +23,16 @@ pub view Desk() {
     match tab_request.reading {
       :complete(vacancy) => <Results
         vacancy={vacancy}
-        berth={tab_request.opened_berth}
+        relation={tab_request.relation}
         on.move={tab_request.set_joining(value)}
       >
-        <OpenedBerth/>
+        <BerthBar vacancy={tab_request.vacancy} relation={tab_request.relation}/>
       </Results>
       :incomplete(problem) => <div>
         <div class="empty" role="status">
           <Icon name={icons.clipboard_pen}/>
           // A berth's own request was complete when it was kept, so its date must have passed.
-          if tab_request.own_berth is some(overdue) {
+          if tab_request.relation is :own(overdue) {
             <h1 id={heading.id} tabindex="-1">{wording.berth_name(overdue)}</h1>
             <p>"The joining date has passed, so there's no shortlist."</p>
           } else {
@@ -40,19 +40,10 @@ pub view Desk() {
             <p>{problem.message}</p>
           }
         </div>
-        if tab_request.opened_berth is not none { <OpenedBerth/> }
+        if tab_request.relation is not :no_berth {
+          <BerthBar vacancy={tab_request.vacancy} relation={tab_request.relation}/>
+        }
       </div>
     }
   </div>
-}
-
-view OpenedBerth() {
-  <BerthBar
-    vacancy={tab_request.vacancy}
-    berth={tab_request.opened_berth}
-    is_own={tab_request.own_berth is not none}
-    last_own={tab_request.last_own}
-    on.keep={tab_request.kept_as(value)}
-    on.open={tab_request.open_berth(value)}
-  />
 }

@@ -3,7 +3,8 @@
 import ../rules/berth { Berth }
 import ../rules/berth_status { status }
 import ../rules/calendar { RecordedDay, date_of }
-import ../rules/outlook { Prospect, outlook, own_booked_berth }
+import ../rules/outlook { Prospect, outlook }
+import ../rules/relation { Relation }
 import ../rules/vacancy { Vacancy }
 import ../state/directory
 import ./wording
@@ -24,13 +25,13 @@ type Gesture =
   // Only the browser's click tells a tap from a touch that stops the page's scrolling.
   | finger_lifted(at: RecordedDay)
 
-pub view OutlookChart(vacancy: Vacancy, berth: Berth?, on.move: RecordedDay) {
+pub view OutlookChart(vacancy: Vacancy, relation: Relation, on.move: RecordedDay) {
   var gesture = Gesture.idle
   var tried: RecordedDay? = none
 
-  live booked = own_booked_berth(vacancy, berth)
+  live booked = relation.movable_berth()
   live booked_id = @booked?.id
-  live prospects = outlook(directory.crew, vacancy, berth, directory.today)
+  live prospects = outlook(directory.crew, vacancy, relation.opened_berth(), directory.today)
   live first = @prospects[0].day
   live wanted = if @gesture is :finger_dragged(day) { day } else { @tried else vacancy.joining }
 

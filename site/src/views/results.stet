@@ -4,6 +4,7 @@ import icons { Icon }
 import ../rules/berth { Berth }
 import ../rules/calendar { RecordedDay }
 import ../rules/judging { as_judged, can_book }
+import ../rules/relation { Relation }
 import ../rules/seafarer { Seafarer }
 import ../rules/shortlist { Candidate, shortlist }
 import ../rules/vacancy { Vacancy }
@@ -16,12 +17,10 @@ import ./outlook_chart { OutlookChart }
 import ./voyage_chart { VoyageChart, VoyageLegend }
 import ./wording
 
-// `berth` is the one that was opened, which the request may since have left.
-pub view Results(vacancy: Vacancy, berth: Berth?, children: view(), on.move: RecordedDay) {
-  live own: Berth? = if berth is some(it) and it.vacancy.is_same_as(vacancy) { it } else { none }
-
+pub view Results(vacancy: Vacancy, relation: Relation, children: view(), on.move: RecordedDay) {
+  live own_berth = relation.own_berth()
   live found =
-    shortlist(directory.crew.map(it => as_judged(it, vacancy, berth)), vacancy, directory.today)
+    shortlist(directory.crew.map(it => as_judged(it, @own_berth)), vacancy, directory.today)
 
   <div class="results">
     <header>
@@ -30,7 +29,7 @@ pub view Results(vacancy: Vacancy, berth: Berth?, children: view(), on.move: Rec
     </header>
     <KeyDates vacancy={vacancy}/>
     children()
-    <OutlookChart vacancy={vacancy} berth={berth} on.move={on.move(value)}/>
+    <OutlookChart vacancy={vacancy} relation={relation} on.move={on.move(value)}/>
     <VoyageLegend/>
     <Group
       id="ready"
@@ -39,7 +38,7 @@ pub view Results(vacancy: Vacancy, berth: Berth?, children: view(), on.move: Rec
       empty="Nobody is ready as things stand."
       candidates={@found.ready}
       vacancy={vacancy}
-      berth={@own}
+      own_berth={@own_berth}
     />
     <Group
       id="after-renewal"
@@ -48,7 +47,7 @@ pub view Results(vacancy: Vacancy, berth: Berth?, children: view(), on.move: Rec
       empty="Nobody is waiting on just a renewal."
       candidates={@found.after_renewal}
       vacancy={vacancy}
-      berth={@own}
+      own_berth={@own_berth}
     />
     <Group
       id="away"
@@ -57,10 +56,10 @@ pub view Results(vacancy: Vacancy, berth: Berth?, children: view(), on.move: Rec
       empty="Nobody who qualifies is away."
       candidates={@found.away}
       vacancy={vacancy}
-      berth={@own}
+      own_berth={@own_berth}
     />
     if not @found.unqualified.is_empty() {
-      <RuledOut seafarers={@found.unqualified} vacancy={vacancy} berth={@own}/>
+      <RuledOut seafarers={@found.unqualified} vacancy={vacancy} own_berth={@own_berth}/>
     }
   </div>
 }
@@ -85,7 +84,7 @@ view Group(
   empty: Str,
   candidates: [Candidate],
   vacancy: Vacancy,
-  berth: Berth?,
+  own_berth: Berth?,
 ) {
   <section id={id} class="group">
     <header>
@@ -97,14 +96,14 @@ view Group(
     } else {
       <ol>
         for candidate in candidates key candidate.seafarer.id {
-          <CandidateRow candidate={candidate} vacancy={vacancy} berth={berth}/>
+          <CandidateRow candidate={candidate} vacancy={vacancy} own_berth={own_berth}/>
         }
       </ol>
     }
   </section>
 }
 
-view CandidateRow(candidate: Candidate, vacancy: Vacancy, berth: Berth?) {
+view CandidateRow(candidate: Candidate, vacancy: Vacancy, own_berth: Berth?) {
   live is_late = candidate.earliest > vacancy.joining
 
   <li class="candidate">
@@ -137,7 +136,7 @@ view CandidateRow(candidate: Candidate, vacancy: Vacancy, berth: Berth?) {
       <span class="badge" class.danger={@is_late} class.success={not @is_late}>
         {wording.slack(candidate.earliest, vacancy.joining)}
       </span>
-      if berth is some(own) { <Pick seafarer={candidate.seafarer} berth={own}/> }
+      if own_berth is some(berth) { <Pick seafarer={candidate.seafarer} berth={berth}/> }
     </div>
   </li>
 }
@@ -151,7 +150,7 @@ view Pick(seafarer: Seafarer, berth: Berth) {
   }
 }
 
-view RuledOut(seafarers: [Seafarer], vacancy: Vacancy, berth: Berth?) {
+view RuledOut(seafarers: [Seafarer], vacancy: Vacancy, own_berth: Berth?) {
   <details id="ruled-out">
     <summary>
       "Ruled out on experience or documents " <span class="count">"{seafarers.size}"</span>
@@ -161,7 +160,7 @@ view RuledOut(seafarers: [Seafarer], vacancy: Vacancy, berth: Berth?) {
         <li>
           <FileLink id={seafarer.id} name={seafarer.name}/>
           <span>{wording.shortfalls(seafarer, vacancy, directory.today).join(" · ")}</span>
-          if berth is some(own) { <Pick seafarer={seafarer} berth={own}/> }
+          if own_berth is some(berth) { <Pick seafarer={seafarer} berth={berth}/> }
         </li>
       }
     </ul>

@@ -22,11 +22,11 @@ table Part  | label: Str {
   documents | "Documents"
 }
 
-pub view SeafarerFile(seafarer: Seafarer, vacancy: Vacancy?, opened_berth: Berth?, on.close) {
+pub view SeafarerFile(seafarer: Seafarer, vacancy: Vacancy?, own_berth: Berth?, on.close) {
   // A vacancy in another rank has no bearing on them.
   live relevant = if vacancy?.rank == seafarer.rank { vacancy } else { none }
 
-  live judged = if @relevant is some(it) { as_judged(seafarer, it, opened_berth) } else { seafarer }
+  live judged = as_judged(seafarer, own_berth)
 
   live commitments = wording.commitments(seafarer, directory.today, :officer)
 

@@ -5,11 +5,12 @@ pub proof fn bookings_add_no_sea_time(
   berths: Berths,
   seafarer: Seafarer,
   vacancy: Vacancy,
-  opened: Berth?,
+  opened_berth: Berth?,
   today: RecordedDay,
   measure: Measure,
 ) {
-  spec judged = as_judged(berths.with_bookings(seafarer), vacancy, opened)
+  spec own_berth = Relation.of(vacancy, opened_berth).own_berth()
+  spec judged = as_judged(berths.with_bookings(seafarer), own_berth)
   claim sea_days(judged, vacancy, today, measure) == sea_days(seafarer, vacancy, today, measure)
 }
 
@@ -20,12 +21,15 @@ pub proof fn other_berths_are_respected(
   other: Berth,
   seafarer: Seafarer,
   vacancy: Vacancy,
-  opened: Berth?,
+  opened_berth: Berth?,
   today: RecordedDay,
 ) {
-  require berths.all.has(other) and other.seafarer_id == seafarer.id and opened?.id != other.id
+  require berths.all.has(other)
+    and other.seafarer_id == seafarer.id
+    and opened_berth?.id != other.id
 
-  spec judged = as_judged(berths.with_bookings(seafarer), vacancy, opened)
+  spec own_berth = Relation.of(vacancy, opened_berth).own_berth()
+  spec judged = as_judged(berths.with_bookings(seafarer), own_berth)
   claim standing(judged, vacancy, today) != :ready
     or not other.booking().clashes_with(vacancy, vacancy.joining)
   claim not other.booking().clashes_with(vacancy, earliest_day(judged, vacancy, today))
@@ -46,8 +50,9 @@ pub proof fn a_column_foretells_the_move(
   require replaces(after.all, before.all, seen.moved_to(joining))
 
   spec asked = Vacancy { ..vacancy, joining }
-  spec foretold = as_judged(before.with_bookings(seafarer), asked, seen.moved_to(joining))
-  spec found = as_judged(after.with_bookings(seafarer), asked, seen.moved_to(joining))
+  spec own_berth = Relation.of(asked, seen.moved_to(joining)).own_berth()
+  spec foretold = as_judged(before.with_bookings(seafarer), own_berth)
+  spec found = as_judged(after.with_bookings(seafarer), own_berth)
   claim standing(foretold, asked, today) == standing(found, asked, today)
   claim could_join(foretold, asked, today, joining) == could_join(found, asked, today, joining)
 
@@ -75,6 +80,7 @@ pub proof fn a_refused_move_is_not_counted(
   require not can_both_stand(other, seen.moved_to(joining))
 
   spec asked = Vacancy { ..vacancy, joining }
-  spec judged = as_judged(berths.with_bookings(seafarer), asked, seen.moved_to(joining))
+  spec own_berth = Relation.of(asked, seen.moved_to(joining)).own_berth()
+  spec judged = as_judged(berths.with_bookings(seafarer), own_berth)
   claim standing(judged, asked, today) is :away | :unqualified
 }
