@@ -8,6 +8,8 @@ import ./renewals { could_join }
 import ./seafarer { Seafarer }
 import ./vacancy { Vacancy }
 
+part proofs/outlook
+
 const days_shown = 84
 
 // `after_renewal` has only those whose renewals would be done in time.
@@ -22,21 +24,7 @@ pub fn outlook(
   opened_berth: Berth?,
   today: RecordedDay,
 ) -> List<Prospect> {
-  claim every it in result {
-    counts_right(
-      it,
-      crew,
-      Vacancy { ..vacancy, joining: it.day },
-      if opened_berth is some(berth)
-          and berth.seafarer_id is not none
-          and berth.vacancy.is_same_as(vacancy) {
-        berth.moved_to(it.day)
-      } else {
-        opened_berth
-      },
-      today,
-    )
-  }
+  claim every it in result { is_right(it, crew, vacancy, opened_berth, today) }
 
   // The slider finds a day by its place, so they have no gaps and include the joining date.
   claim not result.is_empty() and every at, it in result { it.day == result[0].day + at }
@@ -44,91 +32,78 @@ pub fn outlook(
 
   qualified = crew.filter(seafarer => is_qualified(seafarer, vacancy, today))
   first = vacancy.joining - (vacancy.joining - today).floor_mod(days_shown)
-  movable = Relation.of(vacancy, opened_berth).movable_berth()
-  var prospects = List<Prospect>(), moved = copy vacancy
+  relation = Relation.of(vacancy, opened_berth)
+  var prospects = List<Prospect>(), asked = copy vacancy
   for day in first..min(first + days_shown, last_recorded_day + 1) {
-    invariant moved == Vacancy { ..vacancy, joining: moved.joining }
-    invariant every it in prospects {
-      counts_right(
-        it,
-        crew,
-        Vacancy { ..vacancy, joining: it.day },
-        if movable is some(berth) { berth.moved_to(it.day) } else { opened_berth },
-        today,
-      )
+    invariant asked == Vacancy { ..vacancy, joining: asked.joining }
+    invariant prospects.size == day - first and every at, it in prospects {
+      it.day == first + at and is_right(it, crew, vacancy, opened_berth, today)
     }
 
-    invariant prospects.size == day - first and every at, it in prospects { it.day == first + at }
-
-    moved.joining = day
-    on_the_day = if movable is some(berth) { some(berth.moved_to(day)) } else { opened_berth }
-
-    // The joining date has no bearing on who qualifies.
-    prove every it in crew {
-      is_qualified(it, moved, today) == is_qualified(it, vacancy, today)
-    }
-
-    prove qualified == crew.filter(it => is_qualified(it, moved, today))
-    proof counts_only_the_qualified(crew, moved, on_the_day, today)
-    prove counts_right(
-      prospect(qualified, moved, on_the_day, today),
-      crew,
-      moved,
-      on_the_day,
-      today,
-    )
-    prospects.push(prospect(qualified, moved, on_the_day, today))
+    asked.joining = day
+    proof next_is_right(crew, vacancy, opened_berth, asked, today)
+    prospects.push(prospect(qualified, asked, own_berth_for(asked, relation), today))
   }
 
   prospects
 }
 
-// The counts are those that the shortlist for `vacancy` would have.
-pub spec fn counts_right(
+// A booked berth moves along with its own shortlist. Any other stays where it is, so it's the own
+// berth of one column at most.
+fn own_berth_for(asked: Vacancy, relation: Relation) -> Berth? {
+  if relation.movable_berth() is some(berth) { return berth.moved_to(asked.joining) }
+  Relation.of(asked, relation.opened_berth()).own_berth()
+}
+
+fn prospect(
+  qualified: [Seafarer],
+  asked: Vacancy,
+  own_berth: Berth?,
+  today: RecordedDay,
+) -> Prospect {
+  Prospect {
+    day: asked.joining,
+    ready: qualified.count(it => availability(as_judged(it, own_berth), asked) == :ready),
+    after_renewal: qualified.count(
+      it => availability(as_judged(it, own_berth), asked) == :after_renewal
+        and could_join(as_judged(it, own_berth), asked, today, asked.joining)
+    ),
+  }
+}
+
+// The counts are those that the shortlist would have for that day.
+spec fn is_right(
   prospect: Prospect,
   crew: [Seafarer],
   vacancy: Vacancy,
   opened_berth: Berth?,
   today: RecordedDay,
 ) -> Bool {
-  own_berth = Relation.of(vacancy, opened_berth).own_berth()
-  prospect.ready == crew.count(it => standing(as_judged(it, own_berth), vacancy, today) == :ready)
-    and prospect.after_renewal == crew.count(
-      it => standing(as_judged(it, own_berth), vacancy, today) == :after_renewal
-        and could_join(as_judged(it, own_berth), vacancy, today, vacancy.joining)
-    )
+  asked = Vacancy { ..vacancy, joining: prospect.day }
+  own_berth = Relation.of(asked, once_moved(opened_berth, vacancy, prospect.day)).own_berth()
+  counts_right(prospect, crew, asked, own_berth, today)
 }
 
-fn prospect(
-  qualified: [Seafarer],
-  vacancy: Vacancy,
-  opened_berth: Berth?,
-  today: RecordedDay,
-) -> Prospect {
-  own_berth = Relation.of(vacancy, opened_berth).own_berth()
-  Prospect {
-    day: vacancy.joining,
-    ready: qualified.count(it => availability(as_judged(it, own_berth), vacancy) == :ready),
-    after_renewal: qualified.count(
-      it => availability(as_judged(it, own_berth), vacancy) == :after_renewal
-        and could_join(as_judged(it, own_berth), vacancy, today, vacancy.joining)
-    ),
+// The opened berth as a column takes it to be, which is moved if it's booked and the request's own.
+spec fn once_moved(opened_berth: Berth?, vacancy: Vacancy, day: RecordedDay) -> Berth? {
+  berth = try opened_berth
+  if berth.seafarer_id is not none and berth.vacancy.is_same_as(vacancy) {
+    berth.moved_to(day)
+  } else {
+    berth
   }
 }
 
-// A booking has no bearing on who qualifies, so those who don't can be left out beforehand.
-proof fn counts_only_the_qualified(
+spec fn counts_right(
+  prospect: Prospect,
   crew: [Seafarer],
-  vacancy: Vacancy,
-  opened_berth: Berth?,
+  asked: Vacancy,
+  own_berth: Berth?,
   today: RecordedDay,
-) {
-  spec qualified = crew.filter(it => is_qualified(it, vacancy, today))
-  claim counts_right(
-    prospect(qualified, vacancy, opened_berth, today),
-    crew,
-    vacancy,
-    opened_berth,
-    today,
-  )
+) -> Bool {
+  prospect.ready == crew.count(it => standing(as_judged(it, own_berth), asked, today) == :ready)
+    and prospect.after_renewal == crew.count(
+      it => standing(as_judged(it, own_berth), asked, today) == :after_renewal
+        and could_join(as_judged(it, own_berth), asked, today, asked.joining)
+    )
 }
