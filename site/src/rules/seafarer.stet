@@ -21,6 +21,8 @@ pub data Seafarer {
 
 Seafarer is Json { skip bookings }
 
+pub fn Seafarer.service(self, id: Int) -> Service? { @services.first_where(it => it.id == id) }
+
 // Leave begins on the day after signing off.
 pub spec fn is_aboard_or_on_leave(seafarer: Seafarer, day: Int) -> Bool {
   any service in seafarer.services {

@@ -44,23 +44,15 @@ pub fn newest(id: Int) -> Seafarer { @berths.with_bookings(@saved.value.seafarer
 
 pub fn restore_sample() { @saved.set(Saved { crew: sample_crew(@today) }) }
 
-// This, `file_service` and `file_rank` return none once it's filed. With an objection, nothing is
-// saved.
 pub fn file_paper(
   id: Int,
   paper: Paper,
   expires: RecordedDay,
   seen: RecordedDay?,
   is_confirmed: Bool,
-) -> Objection? {
+) fails Objection {
   day = @today
-  @saved.change(
-    it => it.seafarer(id).file_paper(paper, expires, seen, day, is_confirmed)
-  ) catch objection {
-    return objection
-  }
-
-  none
+  @saved.change(it => it.seafarer(id).file_paper(paper, expires, seen, day, is_confirmed))
 }
 
 pub action remove_paper(id: Int, paper: Paper) {
@@ -77,12 +69,8 @@ pub action remove_paper(id: Int, paper: Paper) {
 // The random part keeps apart those that two tabs make at once.
 pub fn new_id() -> Int { Clock.now().ms() * 1000 + Random.below(1000) }
 
-pub fn file_service(id: Int, service: Service, seen: Service?, is_confirmed: Bool) -> Objection? {
-  @saved.change(it => it.seafarer(id).file_service(service, seen, is_confirmed)) catch objection {
-    return objection
-  }
-
-  none
+pub fn file_service(id: Int, service: Service, seen: Service?, is_confirmed: Bool) fails Objection {
+  @saved.change(it => it.seafarer(id).file_service(service, seen, is_confirmed))
 }
 
 pub action remove_service(id: Int, service: Service) {
@@ -94,9 +82,8 @@ pub action remove_service(id: Int, service: Service) {
   }
 }
 
-pub fn file_rank(id: Int, rank: Rank, seen: Rank) -> Objection? {
-  @saved.change(it => it.file_rank(id, rank, seen)) catch objection { return objection }
-  none
+pub fn file_rank(id: Int, rank: Rank, seen: Rank) fails Objection {
+  @saved.change(it => it.file_rank(id, rank, seen))
 }
 
 pub fn keep_berth(vacancy: Vacancy) -> Int fails Refusal {

@@ -1,18 +1,17 @@
 // Records a renewal, or corrects a document's date.
 import time
 import widgets/dialog { AlertDialog }
-import ../rules/calendar { RecordedDay, date_of, recorded_day }
+import ../rules/calendar { date_of, recorded_day }
 import ../rules/renewals { new_expiry }
 import ../rules/seafarer { Seafarer }
 import ../rules/trade { Paper }
 import ../state/directory
-import ./date_question { may_save_expiry }
-import ./replace_question { may_replace }
+import ./filing
 import ./wording
 
 pub view DocumentForm(seafarer: Seafarer, paper: Paper, on.close) {
-  var opened_on: RecordedDay? = seafarer.papers.get(paper)
-  var expires: time.Date? = @opened_on.map(day => date_of(day))
+  var first_seen = seafarer
+  var expires: time.Date? = seafarer.papers.get(paper).map(day => date_of(day))
   var is_refused = false
 
   fn save() {
@@ -21,21 +20,7 @@ pub view DocumentForm(seafarer: Seafarer, paper: Paper, on.close) {
     day = recorded_day(date) else return
     @is_refused = false
 
-    var seen = @opened_on, is_confirmed = false
-    while directory.file_paper(seafarer.id, paper, day, seen, is_confirmed) is some(objection) {
-      match objection {
-        :unlikely_date => {
-          is_confirmed = await may_save_expiry(paper, day)
-          if not is_confirmed { return }
-        }
-        :changed_since => {
-          seen = directory.newest(seafarer.id).papers.get(paper)
-          if not await may_replace(seen.map(it => "valid through {wording.date(it)}")) { return }
-        }
-      }
-    }
-
-    await on.close()
+    if await filing.save(:paper(paper, day), @first_seen) { await on.close() }
   }
 
   fn remove() {

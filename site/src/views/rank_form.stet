@@ -1,22 +1,15 @@
 // Changes someone's present rank.
 import widgets/dialog { AlertDialog }
 import ../rules/seafarer { Seafarer }
-import ../state/directory
 import ./choices { RankSelect }
-import ./replace_question { may_replace }
+import ./filing
 
 pub view RankForm(seafarer: Seafarer, on.close) {
-  var opened_on = seafarer.rank
+  var first_seen = seafarer
   var rank = seafarer.rank
 
   fn save() {
-    var seen = @opened_on
-    while directory.file_rank(seafarer.id, @rank, seen) is not none {
-      seen = directory.newest(seafarer.id).rank
-      if not await may_replace(Text(seen.label)) { return }
-    }
-
-    await on.close()
+    if await filing.save(:rank(@rank), @first_seen) { await on.close() }
   }
 
   <AlertDialog aria-label="Change rank" on.close={on.close()}>

@@ -4,15 +4,13 @@ import ../rules/seafarer { Seafarer }
 import ../rules/service_draft { Mistake, ServiceDraft }
 import ../state/directory
 import ./choices { RankSelect, VesselTypeSelect }
-import ./date_question { may_save_record }
-import ./replace_question { may_replace }
-import ./wording
+import ./filing
 
 // The record is a new one if the seafarer has none with this id.
 pub view RecordForm(seafarer: Seafarer, id: Int, on.close) {
-  live filed = seafarer.services.first_where(service => service.id == id)
+  live filed = seafarer.service(id)
   live title = if @filed is none { "New service record" } else { "Service record" }
-  var opened_on = @filed
+  var first_seen = seafarer
   var draft = @filed.map(service => ServiceDraft.of(service))
     else ServiceDraft { rank: seafarer.rank }
   var mistake: Mistake? = none
@@ -25,21 +23,7 @@ pub view RecordForm(seafarer: Seafarer, id: Int, on.close) {
 
     @mistake = none
 
-    var seen = @opened_on, is_confirmed = false
-    while directory.file_service(seafarer.id, service, seen, is_confirmed) is some(objection) {
-      match objection {
-        :unlikely_date => {
-          is_confirmed = await may_save_record(service)
-          if not is_confirmed { return }
-        }
-        :changed_since => {
-          seen = directory.newest(seafarer.id).services.first_where(it => it.id == id)
-          if not await may_replace(seen.map(it => wording.record(it))) { return }
-        }
-      }
-    }
-
-    await on.close()
+    if await filing.save(:service(service), @first_seen) { await on.close() }
   }
 
   fn remove() {
