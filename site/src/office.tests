@@ -8,8 +8,8 @@ import json
 import test_tabs { BrowserTab, css, open_blank_tab, open_tab, role, wait }
 import ./readings { BerthsColumn, berth_cells }
 import ./rules/examples { day, engineer, service, today }
+import ./rules/saved { Saved }
 import ./rules/seafarer { Seafarer }
-import ./state/directory { Saved }
 
 // 731 days as a tanker's second engineer, which is enough for the request that the page opens on.
 pub const two_years = service("2023-01-01", "2024-12-31", id: 1)
