@@ -1,7 +1,9 @@
 import random
 import test_tabs { BrowserTab, css, open_blank_tab, open_tab, role, wait }
-import ./office { berths_tab, four_engineers, keep_berth, open_office, saved_text, store_text }
-import ./readings { away }
+import ./office {
+  berths_tab, days_later, four_engineers, keep_berth, listed, open_office, saved_text, store_text,
+}
+import ./readings { after_renewal, away, ready, statuses }
 
 with test_tabs
 
@@ -17,6 +19,34 @@ fn aim(tab: BrowserTab, target: Str, edit rng: random.Rng) -> (F64, F64) {
   tab.scroll_by(css("body"), 0.0, tab.bounding_box(target).y - 300.0)
   box = tab.bounding_box(target)
   (box.width * (0.1 + 0.8 * rng.float()), box.height * (0.1 + 0.8 * rng.float()))
+}
+
+test "README.md's example runs as shown, on a first visit or after restoring the sample" {
+  // Each has the days until the first visit, the days from then to the example, and the contract.
+  (first_visit, later, contract) = each(
+    (0, 0, "Mar 22, 2027 to Dec 22, 2027"),
+    (344, 0, "Feb 29, 2028 to Nov 29, 2028"),
+    (0, 70, "May 31, 2027 to Feb 29, 2028"),
+  )
+  var tab = days_later(open_blank_tab(), first_visit)
+  if later > 0 {
+    tab = days_later(tab, later)
+    tab.click(role(:tab, "Directory"))
+    for control in ["Restore the sample", "Restore"] { tab.click(control) }
+    tab.click(role(:tab, "Shortlist"))
+  }
+
+  tab.click("Tanker")
+  expect (tab.value("Contract"), tab.value("Margin after the contract")) == ("9", "3")
+  expect ready(tab) == ["Efren Tolentino", "Gemma Dalisay", "Maricel Fajardo"]
+  expect after_renewal(tab)[0] == "Benjie Magbanua"
+  expect tab.texts(css("#after-renewal .earliest .badge"))[0] == "18 days to spare"
+  tab.click("Keep this berth")
+  expect statuses(tab) == ["Open 3 ready"]
+  tab.click("Book Efren Tolentino")
+  expect tab.is_visible("Efren Tolentino has this berth.") and statuses(tab) == ["Booked"]
+  expect listed(tab, :ship) == ["MT Luzon Star"] and listed(tab, :person) == ["Efren Tolentino"]
+  expect listed(tab, :contract) == [contract]
 }
 
 test "a saved directory that can't be read gives way to the sample, and the page says so" {
