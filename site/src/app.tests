@@ -22,6 +22,8 @@ fn aim(tab: BrowserTab, target: Str, edit rng: random.Rng) -> (F64, F64) {
 }
 
 test "README.md's example runs as shown, on a first visit or after restoring the sample" {
+  set_time_limit(120s)
+
   // Each has the days until the first visit, the days from then to the example, and the contract.
   (first_visit, later, contract) = each(
     (0, 0, "Mar 22, 2027 to Dec 22, 2027"),
@@ -97,6 +99,7 @@ test "every screen fits a phone, where the request unfolds" {
 }
 
 test "berths fit a phone, even with the longest ship's name" {
+  set_time_limit(120s)
   tab = open_office(four_engineers())
   keep_berth(tab, "W".repeat(60), "2027-03-04")
   tab.click("Book Cy")

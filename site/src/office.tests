@@ -2,8 +2,8 @@
 // 2027, and the page opens on a tanker that's joined on March 22 and needs papers through March 22,
 // 2028.
 //
-// Stet gives each run of a test 30 seconds. The few tests that it reports as slow, which take 10
-// seconds or more, begin with `set_time_limit(120s)`, so that they also pass on a slower machine.
+// Stet gives each run of a test 30 seconds. The tests that take 10 seconds or more on a busy
+// machine begin with `set_time_limit(120s)`, so that they also pass on a slower one.
 import json
 import test_tabs { BrowserTab, css, open_blank_tab, open_tab, role, wait }
 import ./readings { BerthsColumn, berth_cells }

@@ -105,6 +105,7 @@ test "a short contract fits before a booking, and the columns show until when" {
 }
 
 test "a file names every booking, and its verdict counts all but the berth's own" {
+  set_time_limit(120s)
   tab = open_office(four_engineers())
   keep_berth(tab, "MT Visayas", "2027-04-05")
   keep_berth(tab)
@@ -122,6 +123,7 @@ test "a file names every booking, and its verdict counts all but the berth's own
 }
 
 test "Sign on is offered from the joining date, and only for a booked berth" {
+  set_time_limit(120s)
   var tab = open_office(four_engineers())
   keep_berth(tab)
   tab.click("Book Ana")

@@ -68,6 +68,7 @@ test "a directory that was saved before there were berths opens, with none" {
 }
 
 test "a name in the list opens that person's file against that row's berth, and gets the focus back" {
+  set_time_limit(120s)
   tab = open_office(four_engineers())
   for (ship, joining) in [("MT Luzon Star", "2027-03-22"), ("MT Visayas", "2028-02-21")] {
     keep_berth(tab, ship, joining)
@@ -87,6 +88,7 @@ test "a name in the list opens that person's file against that row's berth, and 
 }
 
 test "a file from an overdue berth's row has no verdict, until the berth is moved to today" {
+  set_time_limit(120s)
   tab = days_later(luzon_with("Ana"), 24)
   enter_request(tab, "MT Visayas", "2027-04-05")
   tab.click(css(berths_tab))

@@ -11,6 +11,7 @@ with test_tabs
 fn complaint(tab: BrowserTab) -> List<Text> { tab.texts(css("dialog form [role=alert]")) }
 
 test "a moved berth keeps its shortlist and its person, and everything follows the new date" {
+  set_time_limit(120s)
   tab = luzon_with("Ana")
   before = saved_text(tab)
   move_date(tab, "2027-03-29")

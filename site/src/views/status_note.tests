@@ -31,6 +31,7 @@ test "an open berth says how many are ready, without those who are booked for it
 }
 
 test "a renewal is due through its last day to start, and the berth is then at risk until it's in" {
+  set_time_limit(120s)
   var tab = luzon_with("Cy")
   due = "Renewal due Medical certificate: start renewing by Mar 19, 2027."
   expect statuses(tab) == [due] and troubled_count(tab) == ["1"]

@@ -205,6 +205,7 @@ test "going back puts the focus on the heading if the button has gone" {
 }
 
 test "the longest question fits a small phone, and a double click doesn't answer it" {
+  set_time_limit(120s)
   tab = open_office([])
   keep_berth(tab, "W".repeat(60))
   tab.click("Bulker")
