@@ -129,7 +129,7 @@ the brief leaves open was decided here.
   February 29, and a month's margin then ends on March 29.
 - Signing off isn't confirmed (owner). The record is the truth, so until an extension is entered,
   someone who has stayed aboard past their due-off day can be listed as ready.
-- A row draws a booking over any leave that it overlaps, and as an arrow if it's past the chart's
+- A row draws a booking over any leave that it overlaps, and as an arrow if it's past the row's
   edge.
 - In the copied shortlist, a booking for another berth reads "Booked elsewhere", with its dates and
   no ship.
